@@ -1,0 +1,43 @@
+// The operator's settings for a farm.
+import json { Json }
+
+// A name is also a file's name, so it keeps to characters that are safe in one.
+pub type Name = Text where is_name(it), "must be letters, digits, - and _"
+
+const name_characters = ascii_set_where(c => c is 'a'..='z' | 'A'..='Z' | '0'..='9' | '-' | '_')
+
+fn is_name(text: Str) -> Bool {
+  text.size > 0 and text.bytes.all(c => name_characters.has(c))
+}
+
+// In the forecast's own unit, such as meters a second.
+pub type WindSpeed = F64 where 0.0 <= it <= F64.max_value(), "must be a number from 0 up"
+
+// A million degrees is far more than any cable can take.
+pub type Angle = Int where 1 <= it <= 1_000_000
+type StartingTwist = Int where -1_000_000 <= it <= 1_000_000
+
+pub data Listing {
+  name: Name,
+  starting_twist: StartingTwist = 0,  // the twist when its yaw log begins
+}
+
+pub data Farm {
+  outage_cap: Size,  // how many turbines may be out at once
+  wind_threshold: WindSpeed,
+  twist_limit: Angle,  // a turbine is due at this much twist, either way
+  turn_back: Angle,    // how far a maneuver turns
+  yaw_rate: Angle,     // degrees a minute
+  turbines: List<Listing>,
+}
+  where turn_back <= twist_limit, "turn_back is above twist_limit, so it could turn past center",
+    has_distinct_names(turbines), "two turbines have the same name"
+
+pub Farm is Json
+
+// Case is ignored, as it is by some file systems.
+fn has_distinct_names(turbines: [Listing]) -> Bool {
+  Set.of(turbines.map(listing => listing.name.lower_ascii())).size == turbines.size
+}
+
+pub fn Farm.is_due(self, twist: Int) -> Bool { twist.abs() >= @twist_limit }

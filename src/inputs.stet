@@ -1,0 +1,29 @@
+// Reads the files that the operator keeps in a farm's folder.
+import io
+import json
+import ./farm { Farm }
+import ./turbine { Reading }
+import ./yaw_log
+
+pub data BadFile { path: Text, problem: Text }
+
+pub fn read_farm(folder: Path) -> Farm {
+  path: Path = "{folder}/farm.json"
+  text = io.read_text(path)
+  json.decode_strict<Farm>(text) catch e { fail BadFile { path: "{path}", problem: "{e}" } }
+}
+
+// Returns a turbine's readings up to `now`.
+pub fn read_yaw_log(folder: Path, name: Str, now: Moment) -> List<Reading> {
+  path: Path = "{folder}/yaw/{name}.csv"
+  var text = io.read_text(path)
+
+  // The logger may be partway through its last row, and 27 in place of 271 could cost a whole turn.
+  if text.find_last('\n') is some(end) and end + 1 < text.size {
+    Log.line("untwist: {path}: the last row has no line ending, so it isn't counted yet")
+    text.truncate(end + 1)
+  }
+
+  readings = yaw_log.parse(text) catch e { fail BadFile { path: "{path}", problem: "{e}" } }
+  readings.filter(reading => reading.time <= now)
+}
