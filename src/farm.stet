@@ -41,3 +41,6 @@ fn has_distinct_names(turbines: [Listing]) -> Bool {
 }
 
 pub fn Farm.is_due(self, twist: Int) -> Bool { twist.abs() >= @twist_limit }
+
+// How long a turbine is out for a maneuver, in whole minutes.
+pub fn Farm.maneuver_time(self) -> Duration { 1m * @turn_back.ceil_div(@yaw_rate) }

@@ -1,0 +1,65 @@
+// Decides which turbines untwist, and when.
+import ./farm { Farm, WindSpeed }
+import ./forecast { Forecast }
+
+pub data Candidate { turbine: Text, twist: Int }
+
+pub data Period { start: Moment, end: Moment }
+
+// Maneuvers that run at the same time. Each takes as long as any other.
+pub data Wave { period: Period, turbines: List<Candidate> }
+
+pub data Plan {
+  waves: List<Wave>,
+  waiting: List<Candidate>,  // These are due, but there's no calm time or no slot for them.
+}
+
+// Plans a maneuver for each candidate that's due, the most twisted first, at `earliest` or later.
+pub fn plan(
+  farm: Farm,
+  forecast: Forecast,
+  candidates: [Candidate],
+  free_slots: Size,
+  earliest: Moment,
+) -> Plan {
+  var due = candidates.filter(candidate => farm.is_due(candidate.twist))
+  due.sort_by(candidate => -candidate.twist.abs())
+
+  wanted = if free_slots == 0 { 0 } else { due.size.ceil_div(free_slots) }
+  periods = calm_periods(forecast, farm.wind_threshold, earliest, farm.maneuver_time(), wanted)
+  var waves = List<Wave>(), placed = 0
+  for period in periods {
+    next = min(placed + free_slots, due.size)
+    waves.push(Wave { period, turbines: due[placed..next] })
+    placed = next
+  }
+
+  Plan { waves, waiting: due[placed..] }
+}
+
+// Returns the first periods of this length that lie wholly in calm hours, up to `wanted` of them.
+// An hour that the forecast leaves out isn't known to be calm.
+fn calm_periods(
+  forecast: Forecast,
+  threshold: WindSpeed,
+  earliest: Moment,
+  length: Duration,
+  wanted: Int,
+) -> List<Period> {
+  var periods = List<Period>(), start = earliest
+  for i, hour in forecast.hours {
+    follows_gap = i == 0 or forecast.hours[i - 1].end() < hour.start
+    if follows_gap { start = max(start, hour.start) }
+    if hour.wind >= threshold {
+      start = max(start, hour.end())
+      continue
+    }
+
+    while periods.size < wanted and length <= hour.end() - start {
+      periods.push(Period { start, end: start + length })
+      start += length
+    }
+  }
+
+  periods
+}

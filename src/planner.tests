@@ -1,0 +1,97 @@
+import ./forecast { Hour }
+
+// What the forecast says of an hour, on a farm whose threshold is 6.
+table Weather  | wind: F64? {
+  calm         | 5.9
+  at_threshold | 6.0
+  windy        | 6.1
+  left_out     | none
+}
+
+fn at(minute: Int) -> Moment { Moment.epoch() + 1m * minute }
+
+fn forecast_of(weather: [Weather]) -> Forecast {
+  var hours = List<Hour>()
+  for i, hour in weather {
+    if hour.wind is some(wind) { hours.push(Hour { start: at(60 * i), wind }) }
+  }
+
+  Forecast { hours }
+}
+
+// Returns a plan for turbines that are named by their positions, on a farm where they're due
+// at 720.
+fn plan_for(twists: [Int], weather: [Weather], slots: Size, minutes: Int, from: Int) -> Plan {
+  farm = Farm {
+    outage_cap: slots,
+    wind_threshold: 6.0,
+    twist_limit: 720,
+    turn_back: 2 * minutes - 1,
+    yaw_rate: 2,
+    turbines: [],
+  }
+
+  candidates = List.filled_by(twists.size, i => Candidate { turbine: "{i}", twist: twists[i] })
+  plan(farm, forecast_of(weather), candidates, slots, at(from))
+}
+
+// Returns each turbine's name and the minute at which it starts, in order.
+fn outline(planned: Plan) -> List<Text> {
+  var lines = List<Text>()
+  for wave in planned.waves {
+    minute = (wave.period.start - at(0)) / 1m
+    for candidate in wave.turbines { lines.push("{candidate.turbine} at {minute}") }
+  }
+
+  lines + planned.waiting.map(candidate => "{candidate.turbine} waits")
+}
+
+test "the most twisted go first, and a tie goes to the one that's listed first" {
+  expect outline(plan_for([720, 719, -900, 900, 800], [:windy, :calm], 2, 24, 0))
+    == ["2 at 60", "3 at 60", "4 at 84", "0 at 84"]
+}
+
+test "a long maneuver needs calm hours in a row" {
+  weather: List<Weather> = [:calm, each(Weather.windy, :at_threshold, :left_out), :calm, :calm]
+  expect outline(plan_for([800, 750], weather, 1, 61, 0)) == ["0 at 120", "1 waits"]
+}
+
+test "everyone waits if there's no slot, no forecast, or only an old one" {
+  expect outline(plan_for([800], [:calm], 0, 24, 0)) == ["0 waits"]
+  expect outline(plan_for([800], [], 1, 24, 0)) == ["0 waits"]
+  expect outline(plan_for([800], [:calm], 1, 24, 37)) == ["0 waits"]
+  expect outline(plan_for([800], [:calm], 1, 24, 36)) == ["0 at 36"]
+}
+
+type Twist = Int where -1500 <= it <= 1500
+type Slots = Int where 0 <= it <= 3
+type Minutes = Int where 1 <= it <= 150
+type Weathers = List<Weather> where it.size <= 12
+
+test "matches a model that tries every minute" (
+  twists: List<Twist>,
+  weather: Weathers,
+  slots: Slots,
+  minutes: Minutes,
+  from: Minutes,
+) {
+  var expected = List<Text>(), turbines_out = List.filled(60 * weather.size, 0)
+  for i in List.filled_by(twists.size, i => i).sorted_by(i => -twists[i].abs()) {
+    if -720 < twists[i] < 720 { continue }
+    var line = "{i} waits"
+    for start in from..=turbines_out.size - minutes {
+      if every t in start..start + minutes {
+        weather[t / 60] == :calm and turbines_out[t] < slots
+      } {
+        for t in start..start + minutes { turbines_out[t] += 1 }
+        line = "{i} at {start}"
+        break
+      }
+    }
+
+    expected.push(line)
+  }
+
+  expect outline(plan_for(twists.map(twist => Int(twist)), weather, slots, minutes, from))
+    == expected
+}
