@@ -2,6 +2,7 @@
 import io
 import json
 import ./farm { Farm }
+import ./forecast { Forecast }
 import ./turbine { Reading }
 import ./yaw_log
 
@@ -11,6 +12,12 @@ pub fn read_farm(folder: Path) -> Farm {
   path: Path = "{folder}/farm.json"
   text = io.read_text(path)
   json.decode_strict<Farm>(text) catch e { fail BadFile { path: "{path}", problem: "{e}" } }
+}
+
+pub fn read_forecast(folder: Path) -> Forecast {
+  path: Path = "{folder}/forecast.csv"
+  text = io.read_text(path)
+  forecast.parse(text) catch e { fail BadFile { path: "{path}", problem: "{e}" } }
 }
 
 // Returns a turbine's readings up to `now`.

@@ -2,8 +2,10 @@ import cli
 import io
 import system
 import ./farm { Farm }
+import ./forecast { Forecast }
 import ./inputs { BadFile }
 import ./ledger { Ledger }
+import ./planner { Candidate, Plan }
 import ./report
 
 // Tracks the cable twist of a wind farm's turbines, and untwists them when the wind is low.
@@ -15,6 +17,7 @@ data Options {
 
 type Command =
   | status  // show each turbine's twist
+  | plan    // show the maneuvers that are due, and when they'd run
 
 Options is cli.Cli { folder as "FARM", now as "--now TIME", command as "COMMAND" }
 
@@ -28,10 +31,23 @@ fn load_ledger(folder: Path, farm: Farm, now: Moment) -> Ledger {
   ledger
 }
 
+fn make_plan(farm: Farm, wind: Forecast, ledger: Ledger, now: Moment) -> Plan {
+  candidates = farm.turbines.map(listing => {
+    Candidate { turbine: listing.name, twist: ledger.turbines[listing.name].twist }
+  })
+
+  planner.plan(farm, wind, candidates, farm.outage_cap, now.round_up(1m))
+}
+
 fn execute(folder: Path, command: Command, now: Moment) -> u8 {
   farm = inputs.read_farm(folder)
   match command {
     :status => io.write_stdout(report.status(farm, load_ledger(folder, farm, now)))
+    :plan => {
+      plan = make_plan(farm, inputs.read_forecast(folder), load_ledger(folder, farm, now), now)
+      io.write_stdout(report.plan(farm, plan))
+      if not plan.waiting.is_empty() { return 1 }
+    }
   }
 
   0

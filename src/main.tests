@@ -13,6 +13,14 @@ const farm_json = """
   }
   """
 
+const forecast_csv = """
+  hour,wind
+  2027-01-07T08:00:00Z,11
+  2027-01-07T09:00:00Z,4.5
+  2027-01-07T10:00:00Z,5
+
+  """
+
 const still_log = "time,heading\n2027-01-07T07:00:00Z,90\n"
 const turning_log = "time,heading\n2027-01-07T07:00:00Z,350\n2027-01-07T07:50:00Z,90\n"
 
@@ -22,6 +30,7 @@ fn with_farm(scene: fn()) {
     autostart: false,
     files: [
       ("farm/farm.json", farm_json),
+      ("farm/forecast.csv", forecast_csv),
       ("farm/yaw/A.csv", turning_log),
       ("farm/yaw/B.csv", still_log),
       ("farm/yaw/C.csv", still_log),
@@ -103,5 +112,36 @@ test "a yaw log that's damaged or missing is named" with scenarios {
 
     remove_file("farm/yaw/B.csv")
     expect untwist("status") == refusal("farm/yaw/B.csv: no such file or folder")
+  })
+}
+
+test "plan puts the due turbines in the first calm hour, two at a time" with scenarios {
+  with_farm(() => {
+    expect untwist("plan") == CommandResult {
+      stdout: """
+        start                 end                   turbine  twist  turn
+        2027-01-07T09:00:00Z  2027-01-07T09:24:00Z  B        -900°  720° clockwise
+        2027-01-07T09:00:00Z  2027-01-07T09:24:00Z  A         800°  720° counterclockwise
+        2027-01-07T09:24:00Z  2027-01-07T09:48:00Z  C         750°  720° counterclockwise
+
+        """,
+    }
+  })
+}
+
+test "plan names a due turbine that it can't place, and exits with 1" with scenarios {
+  with_farm(() => {
+    outcome = untwist("plan", "10:30")
+    expect outcome.exit_code == 1
+    expect outcome.stdout.lines().last()
+      == "C is due at 750°, but the forecast has no calm time with a free outage slot"
+  })
+}
+
+test "a damaged forecast is named" with scenarios {
+  with_farm(() => {
+    replace_in("farm/forecast.csv", "4.5", "-4.5")
+    expect untwist("plan")
+      == refusal("farm/forecast.csv: wind: must be a number from 0 up, on line 3")
   })
 }

@@ -3,17 +3,52 @@ import time
 import unicode
 import ./farm { Farm }
 import ./ledger { Ledger }
+import ./planner { Candidate, Plan }
+import ./turbine { Direction }
 
 pub fn status(farm: Farm, ledger: Ledger) -> Text {
   var rows: List<List<Text>> = [["turbine", "twist", "logged until", "state"]]
   for listing in farm.turbines {
-    turbine = ledger.turbines[listing.name]
-    logged_until = if turbine.last_reading is some(last) { timestamp(last.time) } else { "never" }
-    state = if farm.is_due(turbine.twist) { "due" } else { "ok" }
-    rows.push([listing.name, "{turbine.twist}°", logged_until, state])
+    record = ledger.turbines[listing.name]
+    logged_until = if record.last_reading is some(last) { timestamp(last.time) } else { "never" }
+    state = if farm.is_due(record.twist) { "due" } else { "ok" }
+    rows.push([listing.name, "{record.twist}°", logged_until, state])
   }
 
   unicode.format_table(rows, [:left, :right])
+}
+
+pub fn plan(farm: Farm, planned: Plan) -> Text {
+  var rows: List<List<Text>> = [["start", "end", "turbine", "twist", "turn"]]
+  for wave in planned.waves {
+    for candidate in wave.turbines {
+      rows.push([
+        timestamp(wave.period.start),
+        timestamp(wave.period.end),
+        candidate.turbine,
+        "{candidate.twist}°",
+        "{farm.turn_back}° {Direction.toward_center(candidate.twist).name}",
+      ])
+    }
+  }
+
+  maneuvers = if planned.waves.is_empty() {
+    "no maneuvers are planned\n"
+  } else {
+    unicode.format_table(rows, [:left, :left, :left, :right])
+  }
+
+  maneuvers + waiting(planned.waiting)
+}
+
+fn waiting(candidates: [Candidate]) -> Text {
+  var text = ""
+  for candidate in candidates {
+    text.add("{candidate.turbine} is due at {candidate.twist}°, ")
+    text.add("but the forecast has no calm time with a free outage slot\n")
+  }
+
+  text
 }
 
 // Unlike a Moment's own text, this has no fraction on a whole second.

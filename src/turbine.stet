@@ -6,6 +6,15 @@ pub type Degrees = Int where -(1 << 60) <= it <= 1 << 60
 // A compass bearing, in whole degrees.
 pub type Heading = Int where 0 <= it < 360
 
+pub table Direction | sign: Int {
+  clockwise         | 1
+  counterclockwise  | -1
+}
+
+pub fn Direction.toward_center(twist: Int) -> Direction {
+  if twist > 0 { :counterclockwise } else { :clockwise }
+}
+
 pub data Reading { time: Moment, heading: Heading }
 
 pub type Turbine {
