@@ -1,5 +1,6 @@
 // The records of all of a farm's turbines.
-import ./turbine { Degrees, Reading, Turbine }
+import ./maneuver { Degrees }
+import ./turbine { Reading, Turbine }
 
 pub type Ledger { pub readonly turbines: Map<Text, Turbine> }
 

@@ -1,10 +1,9 @@
 // Decides which turbines untwist, and when.
 import ./farm { Farm, WindSpeed }
 import ./forecast { Forecast }
+import ./maneuver { Period }
 
 pub data Candidate { turbine: Text, twist: Int }
-
-pub data Period { start: Moment, end: Moment }
 
 // Maneuvers that run at the same time. Each takes as long as any other.
 pub data Wave { period: Period, turbines: List<Candidate> }

@@ -3,8 +3,8 @@ import time
 import unicode
 import ./farm { Farm }
 import ./ledger { Ledger }
+import ./maneuver { Direction }
 import ./planner { Candidate, Plan }
-import ./turbine { Direction }
 
 pub fn status(farm: Farm, ledger: Ledger) -> Text {
   var rows: List<List<Text>> = [["turbine", "twist", "logged until", "state"]]

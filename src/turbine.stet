@@ -1,36 +1,70 @@
 // What's on record for one turbine: how twisted its cables are, and how that came about.
-
-// Clockwise is positive, as seen from above. The bounds only keep the arithmetic from overflowing.
-pub type Degrees = Int where -(1 << 60) <= it <= 1 << 60
+import ./maneuver { Arc, Degrees, Direction, Entry, Order, Period, Stop }
 
 // A compass bearing, in whole degrees.
 pub type Heading = Int where 0 <= it < 360
-
-pub table Direction | sign: Int {
-  clockwise         | 1
-  counterclockwise  | -1
-}
-
-pub fn Direction.toward_center(twist: Int) -> Direction {
-  if twist > 0 { :counterclockwise } else { :clockwise }
-}
 
 pub data Reading { time: Moment, heading: Heading }
 
 pub type Turbine {
   pub readonly twist: Degrees,
   pub readonly last_reading: Reading? = none,  // The log is counted up to here.
+  pub readonly under_way: Order? = none,
+  pub readonly history: List<Entry> = [],
 }
 
 pub fn Turbine.new(twist: Degrees) -> Turbine { Turbine { twist } }
 
-// Adds the nacelle's movement to its twist. The readings have to be in order of time, and those
-// that have been counted before are skipped.
+// Puts a maneuver on record as under way, and returns the order for the controller.
+pub fn Turbine.start(edit self, name: Str, degrees: Arc, period: Period) -> Order {
+  require @under_way is none, degrees <= @twist.abs()
+
+  direction = Direction.toward_center(@twist)
+  order = Order { turbine: name, number: @history.size + 1, direction, degrees, period }
+  @under_way = order
+  order
+}
+
+// Ends the maneuver that's under way.
+pub fn Turbine.finish(edit self, stop: Stop) -> Entry {
+  require @under_way is not none
+
+  order = @under_way.take() else panic("a maneuver is under way")
+  twist_before = @twist
+  @twist += order.direction.sign * stop.turned
+  entry = Entry {
+    order,
+    outcome: if stop.turned >= order.degrees { :completed } else { :abandoned(stop.cause) },
+    stopped_at: stop.time,
+    twist_before,
+    turned: stop.turned,
+    twist_left: @twist,
+  }
+
+  @history.push(entry)
+  entry
+}
+
+// Adds the nacelle's movement to its twist, apart from its maneuvers, which are in the twist
+// already. The readings have to be in order of time, and those that were counted before are
+// skipped.
 pub fn Turbine.follow_log(edit self, readings: [Reading]) {
+  // Until a maneuver has ended, there's no telling which part of the movement was its own.
+  if @under_way is not none { return }
+
+  unlogged = @history.filter(entry => {
+    if @last_reading is some(last) { entry.stopped_at > last.time } else { true }
+  })
+
   for reading in readings {
+    if unlogged.any(entry => entry.was_turning_at(reading.time)) { continue }
     if @last_reading is some(last) {
       if reading.time <= last.time { continue }
-      @twist += shortest_turn(last.heading, reading.heading, @twist)
+      maneuvered = unlogged.sum(entry => {
+        if last.time < entry.stopped_at <= reading.time { entry.movement() } else { 0 }
+      })
+
+      @twist += shortest_turn((last.heading + maneuvered).floor_mod(360), reading.heading, @twist)
     }
 
     @last_reading = reading

@@ -1,3 +1,5 @@
+import ./maneuver { Outcome }
+
 fn at(minute: Int) -> Moment { Moment.epoch() + 1m * minute }
 
 fn every_ten_minutes(headings: [Heading]) -> List<Reading> {
@@ -43,4 +45,80 @@ test "the twist is the nacelle's net movement, however the log is split, repeate
   turbine.follow_log(log[Int(trim) % (read_first + 1)..])
   turbine.follow_log(log)
   expect turbine.twist == swings.sum()
+}
+
+fn Turbine.start_at(edit self, minute: Int, degrees: Arc) -> Order {
+  @start("A", degrees, Period { start: at(minute), end: at(minute + 30) })
+}
+
+fn ending(twist: Degrees, turned: Arc) -> (Outcome, Int) {
+  var turbine = Turbine.new(twist)
+  _ = turbine.start_at(0, 720)
+  entry = turbine.finish(Stop { turned, time: at(24), cause: :high_wind })
+  expect turbine.history == [entry] and turbine.twist == entry.twist_left
+  (entry.outcome, entry.twist_left)
+}
+
+test ending {
+  800, 720  => (:completed, 80)
+  -720, 720 => (:completed, 0)
+  800, 719  => (:abandoned(:high_wind), 81)
+  -800, 300 => (:abandoned(:high_wind), -500)
+  800, 0    => (:abandoned(:high_wind), 800)
+}
+
+test "the log waits until a maneuver has ended" {
+  log = every_ten_minutes([0, 100, 0, 260, 270])
+  var turbine = Turbine.new(800)
+  turbine.follow_log(log[..1])
+  _ = turbine.start_at(10, 720)
+  turbine.follow_log(log)
+  expect turbine.twist == 800
+
+  _ = turbine.finish(Stop { turned: 200, time: at(30), cause: :fault })
+  turbine.follow_log(log)
+  expect turbine.twist == 800 + 100 - 200 + 10
+}
+
+type Step =
+  | swing(Swing)  // The nacelle follows the wind, and that's logged.
+  | untwist(turned: Turned, is_logged: Bool)
+  | read_log
+
+type Turned = Int where 0 <= it <= 720
+
+// The log is read only now and then, so readings from before a maneuver often arrive after it.
+test "the recorded twist is the true one, through any mix of readings and maneuvers" (
+  steps: List<Step>,
+) {
+  start = each(-1_000_000, 1_000_000)
+  var turbine = Turbine.new(start), truth = start, minute = 0
+  var log: List<Reading> = [Reading { time: at(0), heading: truth.floor_mod(360) }]
+  for step in steps {
+    match step {
+      :swing(swing) => {
+        truth += swing
+        minute += 10
+        log.push(Reading { time: at(minute), heading: truth.floor_mod(360) })
+      }
+      :untwist(turned, is_logged) => {
+        _ = turbine.start_at(minute, 720)
+        _ = turbine.finish(Stop { turned, time: at(minute + 20), cause: :fault })
+        for part in [turned / 2, turned - turned / 2] {
+          truth -= start.sign() * part
+          minute += 10
+          if is_logged {
+            log.push(Reading { time: at(minute), heading: truth.floor_mod(360) })
+          }
+        }
+      }
+      :read_log => {
+        turbine.follow_log(log)
+        expect turbine.twist == truth
+      }
+    }
+  }
+
+  turbine.follow_log(log)
+  expect turbine.twist == truth
 }

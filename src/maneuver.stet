@@ -1,0 +1,54 @@
+// What a maneuver is asked to do, and how it can end.
+
+// Clockwise is positive, as seen from above. The bounds only keep the arithmetic from overflowing.
+pub type Degrees = Int where -(1 << 60) <= it <= 1 << 60
+
+// A turn in a direction that's given separately.
+pub type Arc = Degrees where it >= 0
+
+pub table Direction | sign: Int {
+  clockwise         | 1
+  counterclockwise  | -1
+}
+
+pub fn Direction.toward_center(twist: Int) -> Direction {
+  if twist > 0 { :counterclockwise } else { :clockwise }
+}
+
+pub data Period { start: Moment, end: Moment }
+
+pub data Order {
+  turbine: Text,
+  number: Size,  // A turbine's maneuvers are numbered from 1.
+  direction: Direction,
+  degrees: Arc,
+  period: Period,
+}
+
+// Why a maneuver stopped short.
+pub table Cause | text: Str {
+  high_wind     | "the wind rose"
+  fault         | "a yaw fault"
+  no_answer     | "the controller stopped answering"
+  interrupted   | "the run was interrupted"
+}
+
+// Where a nacelle came to rest. `cause` only counts if that was short of the order.
+pub data Stop { turned: Arc, time: Moment, cause: Cause }
+
+pub type Outcome = completed | abandoned(Cause)
+
+// The record of a maneuver that has ended.
+pub data Entry {
+  order: Order,
+  outcome: Outcome,
+  stopped_at: Moment,
+  twist_before: Degrees,
+  turned: Arc,
+  twist_left: Degrees,
+}
+
+// The change in the nacelle's heading.
+pub fn Entry.movement(self) -> Int { @order.direction.sign * @turned }
+
+pub fn Entry.was_turning_at(self, time: Moment) -> Bool { @order.period.start < time < @stopped_at }
