@@ -1,12 +1,71 @@
-// The records of all of a farm's turbines.
-import ./maneuver { Degrees }
+// The records of all of a farm's turbines, and the outage slots that they hold.
+import ./maneuver { Arc, Degrees, Entry, Order, Period, Stop }
 import ./turbine { Reading, Turbine }
 
-pub type Ledger { pub readonly turbines: Map<Text, Turbine> }
+pub type Ledger {
+  pub readonly cap: Size,
+  pub readonly turbines: Map<Text, Turbine>,
+  pub readonly slots: Set<Text>,  // the turbines that are out
+}
 
-pub fn Ledger.new(take turbines: Map<Text, Turbine>) -> Ledger { Ledger { turbines } }
+// A maneuver that's under way. It can't be dropped: whoever holds one has to hand it back to
+// `finish`, or to `leave_unconfirmed`, which keeps it on record.
+pub unique type Maneuver { name: Text, pub readonly order: Order } must finish
+
+// A maneuver that an earlier run left under way keeps its slot, even if the cap is lower now.
+pub fn Ledger.new(cap: Size, take turbines: Map<Text, Turbine>) -> Ledger {
+  var slots = Set<Text>()
+  for name, record in turbines {
+    if record.under_way is not none { slots.add(name) }
+  }
+
+  Ledger { cap, turbines, slots }
+}
+
+pub fn Ledger.record(self, name: Str) -> Turbine { @turbines[name] }
+
+pub fn Ledger.free_slots(self) -> Size { max(@cap - @slots.size, 0) }
+
+// Returns the farm's time. A simulated run gets ahead of the clock, and what comes next mustn't go
+// back over the time that it has used.
+pub fn Ledger.farm_time(self, now: Moment) -> Moment {
+  var time = now
+  for _, record in @turbines {
+    if record.last_reading is some(reading) { time = max(time, reading.time) }
+    if record.history.last() is some(entry) { time = max(time, entry.order.period.end) }
+    if record.under_way is some(order) { time = max(time, order.period.end) }
+  }
+
+  time
+}
 
 // Counts a turbine's new readings. If it has no record yet, it gets one with `starting_twist`.
 pub fn Ledger.follow_log(edit self, name: Str, starting_twist: Degrees, readings: [Reading]) {
   @turbines.get_or_insert(name, Turbine.new(starting_twist)).follow_log(readings)
 }
+
+// Returns false if every slot is taken, or this turbine has one already.
+pub fn Ledger.claim_slot(edit self, name: Str) -> Bool { @free_slots() > 0 and @slots.add(name) }
+
+pub fn Ledger.start(edit self, name: Str, degrees: Arc, period: Period) -> Maneuver {
+  require @slots.has(name)
+
+  Maneuver { name, order: @turbines[name].start(name, degrees, period) }
+}
+
+// Takes over the maneuver that an earlier run left under way, if there is one.
+pub fn Ledger.resume(self, name: Str) -> Maneuver? {
+  Maneuver { name, order: try @turbines[name].under_way }
+}
+
+// Records how a maneuver ended, and frees its slot.
+pub fn Ledger.finish(edit self, take under_way: Maneuver, stop: Stop) -> Entry {
+  Maneuver { name, .. } = take under_way
+  entry = @turbines[name].finish(stop)
+  @slots.swap_remove(name)
+  entry
+}
+
+// For when the controller won't say where it stopped. The maneuver stays on record as under way,
+// and keeps its slot, until a later run resumes it.
+pub fn Maneuver.leave_unconfirmed(take self) { Maneuver { .. } = take self }

@@ -22,7 +22,7 @@ type Command =
 Options is cli.Cli { folder as "FARM", now as "--now TIME", command as "COMMAND" }
 
 fn load_ledger(folder: Path, farm: Farm, now: Moment) -> Ledger {
-  var ledger = Ledger.new(Map())
+  var ledger = Ledger.new(farm.outage_cap, Map())
   for listing in farm.turbines {
     readings = inputs.read_yaw_log(folder, listing.name, now)
     ledger.follow_log(listing.name, listing.starting_twist, readings)
@@ -36,7 +36,7 @@ fn make_plan(farm: Farm, wind: Forecast, ledger: Ledger, now: Moment) -> Plan {
     Candidate { turbine: listing.name, twist: ledger.turbines[listing.name].twist }
   })
 
-  planner.plan(farm, wind, candidates, farm.outage_cap, now.round_up(1m))
+  planner.plan(farm, wind, candidates, ledger.free_slots(), now.round_up(1m))
 }
 
 fn execute(folder: Path, command: Command, now: Moment) -> u8 {

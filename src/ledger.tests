@@ -1,0 +1,51 @@
+const period = Period { start: Moment.epoch(), end: Moment.epoch() + 24m }
+const fault = Stop { turned: 300, time: Moment.epoch() + 10m, cause: :fault }
+
+fn three_turbines(cap: Size) -> Ledger {
+  Ledger.new(cap, Map.of(["A", "B", "C"], name => (name, Turbine.new(800))))
+}
+
+fn Ledger.claim_and_start(edit self, name: Str) -> Maneuver {
+  expect @claim_slot(name)
+  @start(name, 720, period)
+}
+
+test "a slot is taken until its maneuver ends" {
+  var ledger = three_turbines(2)
+  first = ledger.claim_and_start("A")
+  expect not ledger.claim_slot("A")
+  second = ledger.claim_and_start("B")
+  expect not ledger.claim_slot("C")
+
+  expect ledger.finish(take first, fault).twist_left == 500
+  expect ledger.claim_slot("C")
+  second.leave_unconfirmed()
+  expect ledger.free_slots() == 0
+}
+
+test "an unconfirmed maneuver keeps its slot in the next run, which can end it" {
+  var earlier = three_turbines(1)
+  earlier.claim_and_start("A").leave_unconfirmed()
+
+  cap: Size = each(0, 1)
+  var ledger = Ledger.new(cap, earlier.turbines)
+  expect ledger.slots.keys() == ["A"] and not ledger.claim_slot("B")
+  resumed = ledger.resume("A") else panic("A is under way")
+  expect ledger.finish(take resumed, fault).outcome == :abandoned(:fault)
+  expect ledger.free_slots() == cap
+}
+
+test "the farm's time never goes back over a maneuver or a reading" {
+  var ledger = three_turbines(1)
+  now = period.start - 1h
+  expect ledger.farm_time(now) == now
+
+  ledger.follow_log("B", 0, [Reading { time: now + 5m, heading: 0 }])
+  expect ledger.farm_time(now) == now + 5m
+
+  started = ledger.claim_and_start("A")
+  expect ledger.farm_time(now) == period.end
+  _ = ledger.finish(take started, fault)
+  expect ledger.farm_time(now) == period.end
+  expect ledger.farm_time(now + 9h) == now + 9h
+}
