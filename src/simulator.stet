@@ -1,0 +1,93 @@
+// Simulated yaw controllers. Each keeps its state in a file, because a real one would still know
+// how far it had turned after the tool was killed.
+import io
+import json { Json }
+import ./controllers { Controllers }
+import ./farm { Farm, WindSpeed }
+import ./maneuver { Arc, Cause, Order, Stop }
+
+// What really happens on the farm, whatever the forecast said.
+pub data Conditions { winds: List<Wind> = [], faults: List<Fault> = [] }
+pub Conditions is Json
+
+pub data Wind { start: Moment, end: Moment, speed: WindSpeed }
+  where start < end, "end must be after start"
+
+pub data Fault { start: Moment, end: Moment, turbine: Text }
+  where start < end, "end must be after start"
+
+pub data Simulator { farm: Farm, conditions: Conditions, folder: Path }
+
+// One controller's progress with the latest order that it has heard of.
+data Progress { number: Size, time: Moment, turned: Arc = 0, halt: Cause? = none }
+Progress is Json { is_saved = true }
+
+// The order is older than one that the controller has had since.
+data Superseded {}
+
+Superseded is Shown {
+  fn text(self) -> LogLine { "it has had a later order" }
+}
+
+pub Simulator is Controllers {
+  fn turn(self, order: Order, until: Moment) -> Controllers.turn {
+    progress = try_update(@folder, order, progress => @advance(edit progress, order, until))
+      else return :down
+    if progress.is_turning(order) { :turning } else { :halted }
+  }
+
+  fn stop(self, order: Order) -> Controllers.stop {
+    progress =
+      try_update(@folder, order, progress => progress.halt = progress.cause()) else return :down
+    :stopped(Stop { turned: progress.turned, time: progress.time, cause: progress.cause() })
+  }
+}
+
+fn Progress.is_turning(self, order: Order) -> Bool { @halt is none and @turned < order.degrees }
+
+fn Progress.cause(self) -> Cause { @halt else :interrupted }
+
+fn Simulator.advance(self, edit progress: Progress, order: Order, until: Moment) {
+  while progress.is_turning(order) and progress.time < until {
+    progress.halt = @trouble(order.turbine, progress.time)
+    if progress.halt is none {
+      progress.turned = min(progress.turned + @farm.yaw_rate, order.degrees)
+      progress.time += 1m
+    }
+  }
+}
+
+// Returns what would stop this turbine in the minute that begins at `time`.
+fn Simulator.trouble(self, turbine: Str, time: Moment) -> Cause? {
+  for fault in @conditions.faults {
+    if fault.turbine == turbine and fault.start < time + 1m and time < fault.end { return :fault }
+  }
+
+  for wind in @conditions.winds {
+    is_high = wind.speed > @farm.wind_threshold
+    if is_high and wind.start < time + 1m and time < wind.end { return :high_wind }
+  }
+
+  none
+}
+
+// A controller that can't keep its state is down, and the log says why.
+fn try_update(folder: Path, order: Order, change: fn(edit Progress)) -> Progress? {
+  update("{folder}/{order.turbine}.json", order, change) catch e {
+    Log.line("untwist: the simulated controller of {order.turbine} is down: {e}")
+    none
+  }
+}
+
+fn update(path: Path, order: Order, change: fn(edit Progress)) -> Progress {
+  var progress = Progress { number: order.number, time: order.period.start }
+  if io.exists(path) {
+    saved = json.decode_saved<Progress>(io.read(path))
+    if saved.number > order.number { fail Superseded {} }
+    if saved.number == order.number { progress = saved }
+  }
+
+  change(edit progress)
+  io.save(path, json.encode(progress))
+  progress
+}
