@@ -1,4 +1,5 @@
 // What's on record for one turbine: how twisted its cables are, and how that came about.
+import json { Json }
 import ./maneuver { Arc, Degrees, Direction, Entry, Order, Period, Stop }
 
 // A compass bearing, in whole degrees.
@@ -12,6 +13,8 @@ pub type Turbine {
   pub readonly under_way: Order? = none,
   pub readonly history: List<Entry> = [],
 }
+
+pub Turbine is Json { is_saved = true }
 
 pub fn Turbine.new(twist: Degrees) -> Turbine { Turbine { twist } }
 
