@@ -3,7 +3,7 @@ import time
 import unicode
 import ./farm { Farm }
 import ./ledger { Ledger }
-import ./maneuver { Direction }
+import ./maneuver { Direction, Entry, Order, Outcome, Period }
 import ./planner { Candidate, Plan }
 
 pub fn status(farm: Farm, ledger: Ledger) -> Text {
@@ -49,6 +49,32 @@ fn waiting(candidates: [Candidate]) -> Text {
   }
 
   text
+}
+
+pub fn started(order: Order) -> Text {
+  event(order.period.start, order.turbine, "started: {order.degrees}° {order.direction.name}")
+}
+
+pub fn skipped(name: Str, period: Period) -> Text {
+  event(period.start, name, "skipped: no outage slot is free")
+}
+
+pub fn unconfirmed(order: Order) -> Text {
+  event(order.period.end, order.turbine, "unconfirmed: no answer, so it keeps its outage slot")
+}
+
+pub fn ended(entry: Entry) -> Text {
+  result = "turned {entry.turned}°, twist is now {entry.twist_left}°"
+  event(entry.stopped_at, entry.order.turbine, "{describe(entry.outcome)}: {result}")
+}
+
+fn event(moment: Moment, name: Str, text: Str) -> Text { "{timestamp(moment)}  {name}  {text}" }
+
+fn describe(outcome: Outcome) -> Text {
+  match outcome {
+    :completed => "completed"
+    :abandoned(cause) => "abandoned ({cause.text})"
+  }
 }
 
 // Unlike a Moment's own text, this has no fraction on a whole second.

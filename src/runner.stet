@@ -1,0 +1,117 @@
+// Carries out maneuvers, several at once, each in a task of its own.
+import backoff
+import tasks
+import ./controllers { Controllers }
+import ./ledger { Ledger, Maneuver }
+import ./maneuver { Arc, Entry, Order, Period, Stop }
+import ./planner { Wave }
+import ./records
+import ./report
+
+pub shared port Books = Ledger { claim_slot, start, resume, finish, record, turbines_out }
+
+pub data Runner {
+  folder: Path,    // where the records are saved
+  pace: Duration,  // the real time that a minute of turning takes
+}
+
+// Ctrl-C or another task's failure mustn't keep a maneuver's end from being recorded, so that work
+// ignores a cancel. It has this long.
+pub const time_to_finish = 3m
+
+data NoAnswer {}
+
+// Runs the waves one after another, and returns whether every maneuver was completed. Fails if a
+// record can't be saved, once the other maneuvers have been stopped.
+pub fn Runner.run(self, waves: [Wave], degrees: Arc) -> Bool {
+  var all_completed = true
+  for wave in waves {
+    completed = tasks.map(wave.turbines, due => @untwist(due.turbine, degrees, wave.period))
+    if completed.has(false) { all_completed = false }
+  }
+
+  all_completed
+}
+
+// Ends the maneuvers that earlier runs left under way, and returns whether all had been completed.
+pub fn Runner.settle(self) -> Bool {
+  completed = tasks.map(Books.turbines_out(), name => {
+    left = Books.resume(name) else panic("between runs, only a maneuver holds a slot")
+    @conclude(take left, is_answering: true)
+  })
+
+  not completed.has(false)
+}
+
+// Runs one maneuver, and returns whether it was completed.
+fn Runner.untwist(self, name: Str, degrees: Arc, period: Period) -> Bool {
+  if tasks.is_canceled() { return false }
+
+  // The plan leaves room for everyone, but an unconfirmed maneuver may have kept its slot since.
+  started = claim_slot_and_start(name, degrees, period) else {
+    Console.print(report.skipped(name, period))
+    return false
+  }
+
+  // The start is saved before the nacelle moves, so that no crash can lose the maneuver.
+  @save(name) catch e {
+    started.leave_unconfirmed()
+    fail e
+  }
+
+  Console.print(report.started(started.order))
+  is_answering = @drive(started.order)
+  @conclude(take started, is_answering)
+}
+
+// These are one step, so that a slot is never held without a maneuver whose end will free it.
+fn claim_slot_and_start(name: Str, degrees: Arc, period: Period) -> Maneuver? {
+  atomic Books {
+    if Books.claim_slot(name) { Books.start(name, degrees, period) } else { none }
+  }
+}
+
+// Turns the nacelle a minute at a time, until it halts or the task is canceled. Returns false if
+// the controller stopped answering.
+fn Runner.drive(self, order: Order) -> Bool {
+  var time = order.period.start
+  while time < order.period.end and tasks.sleep(@pace) is :woke {
+    time += 1m
+    match Controllers.turn(order, time) {
+      :turning => {}
+      :halted => break
+      :down | :timed_out | :canceled | :malformed | :cut_short(_) => return tasks.is_canceled()
+    }
+  }
+
+  true
+}
+
+// Stops a maneuver, records how far it got, and returns whether it was completed. Only the answer
+// to `stop` is trusted for that, since a `turn` may have taken effect without an answer.
+fn Runner.conclude(self, take under_way: Maneuver, is_answering: Bool) -> Bool {
+  order = copy under_way.order
+  var stop = tasks.uncanceled(time_to_finish, () => confirm_stop(order)) catch NoAnswer(_) {
+    under_way.leave_unconfirmed()
+    Console.print(report.unconfirmed(order))
+    return false
+  }
+
+  // The controller only knows that it was told to stop, and not why.
+  if stop.cause is :interrupted and not is_answering { stop.cause = :no_answer }
+  entry = Books.finish(take under_way, stop)
+  @save(order.turbine)
+  Console.print(report.ended(entry))
+  entry.outcome is :completed
+}
+
+fn confirm_stop(order: Order) -> Stop {
+  backoff.retry_any_failure(() => {
+    :stopped(stop) = Controllers.stop(order) else fail NoAnswer {}
+    stop
+  })
+}
+
+fn Runner.save(self, name: Str) {
+  tasks.uncanceled(time_to_finish, () => records.save(@folder, name, Books.record(name)))
+}
