@@ -3,6 +3,7 @@ import io
 import json
 import ./farm { Farm }
 import ./forecast { Forecast }
+import ./simulator { Conditions }
 import ./turbine { Reading }
 import ./yaw_log
 
@@ -18,6 +19,26 @@ pub fn read_forecast(folder: Path) -> Forecast {
   path: Path = "{folder}/forecast.csv"
   text = io.read_text(path)
   forecast.parse(text) catch e { fail BadFile { path: "{path}", problem: "{e}" } }
+}
+
+// With no simulation.json, nothing goes wrong.
+pub fn read_conditions(folder: Path, farm: Farm) -> Conditions {
+  path: Path = "{folder}/simulation.json"
+  text = io.read_text(path) catch io.Error { reason: :missing, .. } { return Conditions {} }
+  conditions = json.decode_strict<Conditions>(text) catch e {
+    fail BadFile { path: "{path}", problem: "{e}" }
+  }
+
+  for fault in conditions.faults {
+    if not farm.turbines.any(listing => listing.name == fault.turbine) {
+      fail BadFile {
+        path: "{path}",
+        problem: "the farm has no turbine {json.quote(fault.turbine)}",
+      }
+    }
+  }
+
+  conditions
 }
 
 // Returns a turbine's readings up to `now`.

@@ -145,3 +145,99 @@ test "a damaged forecast is named" with scenarios {
       == refusal("farm/forecast.csv: wind: must be a number from 0 up, on line 3")
   })
 }
+
+const rising_wind =
+  `{"winds": [{"start": "2027-01-07T09:10:00Z", "end": "2027-01-07T09:20:00Z", "speed": 9}]}`
+
+// Maneuvers that run at once may report in any order.
+fn sorted_lines(outcome: CommandResult) -> List<Str> { outcome.stdout.lines().sorted() }
+
+test "run carries out the plan, and then nothing is due" with scenarios {
+  with_farm(() => {
+    outcome = untwist("run")
+    expect outcome.exit_code == 0 and outcome.stderr == ""
+    expect sorted_lines(outcome) == [
+      "2027-01-07T09:00:00Z  A  started: 720° counterclockwise",
+      "2027-01-07T09:00:00Z  B  started: 720° clockwise",
+      "2027-01-07T09:24:00Z  A  completed: turned 720°, twist is now 80°",
+      "2027-01-07T09:24:00Z  B  completed: turned 720°, twist is now -180°",
+      "2027-01-07T09:24:00Z  C  started: 720° counterclockwise",
+      "2027-01-07T09:48:00Z  C  completed: turned 720°, twist is now 30°",
+    ]
+    expect status_of("A") == "A 80° 2027-01-07T07:50:00Z ok"
+    expect untwist("run") == CommandResult { stdout: "no maneuvers are planned\n" }
+  })
+}
+
+test "rising wind abandons maneuvers, and the next plan starts from what remains" with scenarios {
+  with_farm(() => {
+    replace_in("farm/farm.json", "-900", "-1100")
+    write_file("farm/simulation.json", rising_wind)
+    outcome = untwist("run")
+    expect outcome.exit_code == 1
+    expect sorted_lines(outcome)[2..4] == [
+      "2027-01-07T09:10:00Z  A  abandoned (the wind rose): turned 300°, twist is now 500°",
+      "2027-01-07T09:10:00Z  B  abandoned (the wind rose): turned 300°, twist is now -800°",
+    ]
+    expect untwist("plan").stdout.lines()[1..]
+      == ["2027-01-07T09:48:00Z  2027-01-07T10:12:00Z  B        -800°  720° clockwise"]
+    expect untwist("run").exit_code == 0
+    expect status_of("B") == "B -80° 2027-01-07T07:00:00Z ok"
+  })
+}
+
+test "a fault stops only its own turbine, which has to be on the farm" with scenarios {
+  with_farm(() => {
+    period = `"start": "2027-01-07T09:01:00Z", "end": "2027-01-08T00:00:00Z"`
+    write_file("farm/simulation.json", "\{\"faults\": [\{\"turbine\": \"Z\", {period}}]}")
+    expect untwist("run") == refusal(`farm/simulation.json: the farm has no turbine "Z"`)
+
+    replace_in("farm/simulation.json", `"Z",`, `"A",`)
+    expect untwist("run").stdout.contains("A  abandoned (a yaw fault): turned 30°")
+    expect status_of("A") == "A 770° 2027-01-07T07:50:00Z due"
+    expect status_of("B") == "B -180° 2027-01-07T07:00:00Z ok"
+  })
+}
+
+test "a log can be started afresh once a run has counted it" with scenarios {
+  with_farm(() => {
+    expect untwist("run").exit_code == 0
+
+    // The first reading is from before the maneuver, and the second from the middle of it.
+    write_file(
+      "farm/yaw/A.csv",
+      """
+        time,heading
+        2027-01-07T08:50:00Z,120
+        2027-01-07T09:10:00Z,180
+        2027-01-07T09:30:00Z,125
+
+        """,
+    )
+    expect status_of("A", "12:00") == "A 115° 2027-01-07T09:30:00Z ok"
+  })
+}
+
+test "a controller that's down keeps its turbine out of the plan, and its slot" with scenarios {
+  with_farm(() => {
+    expect untwist("run", "11:00").exit_code == 1  // It's too late for any maneuver.
+    write_file("farm/state/controllers/B.json", "damaged")
+    outcome = untwist("run")
+    expect outcome.exit_code == 1 and outcome.stdout.contains("B  unconfirmed")
+    expect outcome.stderr.contains("the simulated controller of B is down")
+    expect status_of("B") == "B -900° 2027-01-07T07:00:00Z unconfirmed"
+
+    replace_in("farm/farm.json", `"outage_cap": 2`, `"outage_cap": 1`)
+    replace_in("farm/farm.json", `{"name": "D"}`, `{"name": "E", "starting_twist": 999}`)
+    write_file("farm/yaw/E.csv", still_log)
+    expect untwist("plan").stdout.lines() == [
+      "no maneuvers are planned",
+      "E is due at 999°, but the forecast has no calm time with a free outage slot",
+      "B has an unconfirmed maneuver, which keeps its outage slot until a run ends it",
+    ]
+
+    remove_file("farm/state/controllers/B.json")
+    expect untwist("run").stdout.contains("B  abandoned (the run was interrupted): turned 0°")
+    expect status_of("B") == "B -180° 2027-01-07T07:00:00Z ok"
+  })
+}

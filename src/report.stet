@@ -11,14 +11,21 @@ pub fn status(farm: Farm, ledger: Ledger) -> Text {
   for listing in farm.turbines {
     record = ledger.turbines[listing.name]
     logged_until = if record.last_reading is some(last) { timestamp(last.time) } else { "never" }
-    state = if farm.is_due(record.twist) { "due" } else { "ok" }
+    state = if record.under_way is not none {
+      "unconfirmed"
+    } else if farm.is_due(record.twist) {
+      "due"
+    } else {
+      "ok"
+    }
+
     rows.push([listing.name, "{record.twist}°", logged_until, state])
   }
 
   unicode.format_table(rows, [:left, :right])
 }
 
-pub fn plan(farm: Farm, planned: Plan) -> Text {
+pub fn plan(farm: Farm, planned: Plan, unconfirmed_turbines: [Text]) -> Text {
   var rows: List<List<Text>> = [["start", "end", "turbine", "twist", "turn"]]
   for wave in planned.waves {
     for candidate in wave.turbines {
@@ -32,18 +39,25 @@ pub fn plan(farm: Farm, planned: Plan) -> Text {
     }
   }
 
-  maneuvers = if planned.waves.is_empty() {
-    "no maneuvers are planned\n"
+  var text = if planned.waves.is_empty() {
+    ""
   } else {
     unicode.format_table(rows, [:left, :left, :left, :right])
   }
 
-  maneuvers + waiting(planned.waiting)
+  text.add(left_out(planned))
+  for name in unconfirmed_turbines {
+    text.add(
+      "{name} has an unconfirmed maneuver, which keeps its outage slot until a run ends it\n"
+    )
+  }
+
+  text
 }
 
-fn waiting(candidates: [Candidate]) -> Text {
-  var text = ""
-  for candidate in candidates {
+pub fn left_out(planned: Plan) -> Text {
+  var text = if planned.waves.is_empty() { "no maneuvers are planned\n" } else { "" }
+  for candidate in planned.waiting {
     text.add("{candidate.turbine} is due at {candidate.twist}°, ")
     text.add("but the forecast has no calm time with a free outage slot\n")
   }

@@ -1,0 +1,88 @@
+// What each command does with a farm's folder. Only `run` changes anything, and only in state/.
+import io
+import tasks
+import ./controllers { Controllers }
+import ./farm { Farm }
+import ./inputs
+import ./ledger { Ledger }
+import ./planner { Candidate, Plan }
+import ./records
+import ./report
+import ./runner { Books, Runner }
+import ./simulator { Simulator }
+
+pub fn status(folder: Path, now: Moment) {
+  farm = inputs.read_farm(folder)
+  var ledger = load_between_runs(folder, farm)
+  follow_logs(folder, farm, edit ledger, now)
+  io.write_stdout(report.status(farm, ledger))
+}
+
+// Returns whether every turbine that needs a maneuver has one.
+pub fn plan(folder: Path, now: Moment) -> Bool {
+  farm = inputs.read_farm(folder)
+  var ledger = load_between_runs(folder, farm)
+  follow_logs(folder, farm, edit ledger, now)
+  planned = make_plan(folder, farm, ledger, now)
+  io.write_stdout(report.plan(farm, planned, ledger.turbines_out()))
+  planned.waiting.is_empty() and ledger.slots.is_empty()
+}
+
+// Returns whether every turbine that needed a maneuver completed it.
+pub fn run(folder: Path, now: Moment, pace: Duration) -> Bool {
+  farm = inputs.read_farm(folder)
+  conditions = inputs.read_conditions(folder, farm)
+  simulator = Simulator { farm, conditions, folder: "{folder}/state/controllers" }
+  runner = Runner { folder: records_folder(folder), pace }
+  io.make_folders(simulator.folder)
+  io.make_folders(runner.folder)
+
+  // Two runs at once could each fill the cap.
+  _lock = io.lock("{folder}/state/")
+  with Controllers = simulator {
+    // This comes first, so that the plan starts from the true positions.
+    is_settled = with Books = load(folder, farm) { runner.settle() }
+
+    var ledger = load(folder, farm)
+    follow_logs(folder, farm, edit ledger, now)
+    planned = make_plan(folder, farm, ledger, now)
+    tasks.map(farm.turbines, max_tasks: 16, listing => {
+      records.save(runner.folder, listing.name, ledger.record(listing.name))
+    })
+
+    is_completed = with Books = ledger { runner.run(planned.waves, farm.turn_back) }
+    io.write_stdout(report.left_out(planned))
+    is_settled and is_completed and planned.waiting.is_empty()
+  }
+}
+
+fn records_folder(folder: Path) -> Path { "{folder}/state/turbines" }
+
+fn load(folder: Path, farm: Farm) -> Ledger {
+  Ledger.new(farm.outage_cap, records.load_all(records_folder(folder)))
+}
+
+// Waits for any run to end, so a maneuver that's under way in the result is an unconfirmed one.
+fn load_between_runs(folder: Path, farm: Farm) -> Ledger {
+  _lock = io.lock("{folder}/state/", shared: true) catch io.Error { reason: :missing, .. } {
+    return Ledger.new(farm.outage_cap, Map())
+  }
+
+  load(folder, farm)
+}
+
+fn follow_logs(folder: Path, farm: Farm, edit ledger: Ledger, now: Moment) {
+  until = ledger.farm_time(now)
+  for listing in farm.turbines {
+    readings = inputs.read_yaw_log(folder, listing.name, until)
+    ledger.follow_log(listing.name, listing.starting_twist, readings)
+  }
+}
+
+fn make_plan(folder: Path, farm: Farm, ledger: Ledger, now: Moment) -> Plan {
+  candidates = farm.turbines
+    .filter(listing => not ledger.slots.has(listing.name))
+    .map(listing => Candidate { turbine: listing.name, twist: ledger.turbines[listing.name].twist })
+  earliest = ledger.farm_time(now).round_up(1m)
+  planner.plan(farm, inputs.read_forecast(folder), candidates, ledger.free_slots(), earliest)
+}
