@@ -56,6 +56,10 @@ pub fn run(folder: Path, now: Moment, pace: Duration) -> Bool {
   }
 }
 
+pub fn history(folder: Path) {
+  io.write_stdout(report.history(load_between_runs(folder, inputs.read_farm(folder))))
+}
+
 fn records_folder(folder: Path) -> Path { "{folder}/state/turbines" }
 
 fn load(folder: Path, farm: Farm) -> Ledger {

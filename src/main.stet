@@ -15,6 +15,7 @@ type Command =
   | status           // show each turbine's twist
   | plan             // show the maneuvers that are due, and when they'd run
   | run(RunOptions)  // carry out the plan on simulated controllers
+  | history          // list every maneuver, and how it ended
 
 data RunOptions {
   pace: Duration = 10ms,  // the real time that a minute of turning takes
@@ -29,6 +30,7 @@ fn execute(folder: Path, command: Command, now: Moment) -> Bool {
     :status => commands.status(folder, now)
     :plan => return commands.plan(folder, now)
     :run(run) => return commands.run(folder, now, run.pace)
+    :history => commands.history(folder)
   }
 
   true

@@ -226,6 +226,7 @@ test "a controller that's down keeps its turbine out of the plan, and its slot" 
     expect outcome.exit_code == 1 and outcome.stdout.contains("B  unconfirmed")
     expect outcome.stderr.contains("the simulated controller of B is down")
     expect status_of("B") == "B -900° 2027-01-07T07:00:00Z unconfirmed"
+    expect untwist("history").stdout.contains("B         -900°       ?      ?  unconfirmed")
 
     replace_in("farm/farm.json", `"outage_cap": 2`, `"outage_cap": 1`)
     replace_in("farm/farm.json", `{"name": "D"}`, `{"name": "E", "starting_twist": 999}`)
@@ -239,5 +240,22 @@ test "a controller that's down keeps its turbine out of the plan, and its slot" 
     remove_file("farm/state/controllers/B.json")
     expect untwist("run").stdout.contains("B  abandoned (the run was interrupted): turned 0°")
     expect status_of("B") == "B -180° 2027-01-07T07:00:00Z ok"
+  })
+}
+
+test "history lists every maneuver, even of a turbine that has left the farm" with scenarios {
+  with_farm(() => {
+    write_file("farm/simulation.json", rising_wind)
+    _ = untwist("run")
+    replace_in("farm/farm.json", `"name": "A"`, `"name": "E"`)
+    expect untwist("history") == CommandResult {
+      stdout: """
+        start                 turbine  before  turned  after  outcome
+        2027-01-07T09:00:00Z  A          800°    300°   500°  abandoned (the wind rose)
+        2027-01-07T09:00:00Z  B         -900°    300°  -600°  abandoned (the wind rose)
+        2027-01-07T09:24:00Z  C          750°    720°    30°  completed
+
+        """,
+    }
   })
 }

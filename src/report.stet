@@ -65,6 +65,36 @@ pub fn left_out(planned: Plan) -> Text {
   text
 }
 
+// Lists every maneuver on record, in the order that they started.
+pub fn history(ledger: Ledger) -> Text {
+  var maneuvers = List<(Moment, List<Text>)>()
+  for name, record in ledger.turbines {
+    for entry in record.history {
+      maneuvers.push(
+        (
+          entry.order.period.start,
+          [
+            name,
+            "{entry.twist_before}°",
+            "{entry.turned}°",
+            "{entry.twist_left}°",
+            describe(entry.outcome),
+          ],
+        )
+      )
+    }
+
+    if record.under_way is some(order) {
+      maneuvers.push((order.period.start, [name, "{record.twist}°", "?", "?", "unconfirmed"]))
+    }
+  }
+
+  maneuvers.sort_by(((start, _)) => start)
+  var rows: List<List<Text>> = [["start", "turbine", "before", "turned", "after", "outcome"]]
+  for (start, cells) in maneuvers { rows.push([timestamp(start)] + cells) }
+  unicode.format_table(rows, [:left, :left, :right, :right, :right])
+}
+
 pub fn started(order: Order) -> Text {
   event(order.period.start, order.turbine, "started: {order.degrees}° {order.direction.name}")
 }
