@@ -51,7 +51,7 @@ pub fn run(folder: Path, now: Moment, pace: Duration) -> Bool {
     })
 
     is_completed = with Books = ledger { runner.run(planned.waves, farm.turn_back) }
-    io.write_stdout(report.left_out(planned))
+    for line in report.left_out(planned).lines() { Console.print(line) }
     is_settled and is_completed and planned.waiting.is_empty()
   }
 }

@@ -1,8 +1,10 @@
 import cli
 import io
+import sockets
 import system
 import ./commands
 import ./inputs { BadFile }
+import ./runner
 
 // Tracks the cable twist of a wind farm's turbines, and untwists them when the wind is low.
 data Options {
@@ -24,12 +26,22 @@ data RunOptions {
 Options is cli.Cli { folder as "FARM", now as "--now TIME", command as "COMMAND" }
 RunOptions is cli.Cli
 
+// A signal cancels the run, which then stops its maneuvers and records where they got to.
+fn run_until_signal(folder: Path, now: Moment, pace: Duration) -> Bool {
+  (is_all_well, received) = sockets.until_signal([:int, :term, :hup], runner.time_to_finish, () => {
+    commands.run(folder, now, pace)
+  })
+
+  if received is some(signal) { Signals.exit_with_signal(signal) }
+  is_all_well
+}
+
 // Returns false if a turbine needs attention.
 fn execute(folder: Path, command: Command, now: Moment) -> Bool {
   match command {
     :status => commands.status(folder, now)
     :plan => return commands.plan(folder, now)
-    :run(run) => return commands.run(folder, now, run.pace)
+    :run(run) => return run_until_signal(folder, now, run.pace)
     :history => commands.history(folder)
   }
 

@@ -1,5 +1,10 @@
 // These tests run the real main on a simulated machine.
-import server/scenarios { CommandResult, read_file, remove_file, run_command, write_file }
+import json
+import tasks
+import server/scenarios {
+  CommandResult, HostProcess, check_concurrent, read_file, remove_file, run_command, start_command,
+  wait, write_file,
+}
 
 const farm_json = """
   \{
@@ -257,5 +262,102 @@ test "history lists every maneuver, even of a turbine that has left the farm" wi
 
         """,
     }
+  })
+}
+
+// Starts a run, and returns once A and B have turned for five minutes.
+fn start_slow_run() -> HostProcess {
+  process = start_command("farm run --now 2027-01-07T08:00:00Z --pace 1m")
+  wait(330s)
+  process
+}
+
+test "a signal abandons the maneuvers under way, and starts no more" with scenarios {
+  with_farm(() => {
+    process = start_slow_run()
+    process.signal(:int)
+    expect process.wait_for_exit(5s) == 130 and process.stderr() == ""
+    expect untwist("history").stdout.lines()[1..] == [
+      "2027-01-07T09:00:00Z  A          800°    150°   650°  abandoned (the run was interrupted)",
+      "2027-01-07T09:00:00Z  B         -900°    150°  -750°  abandoned (the run was interrupted)",
+    ]
+  })
+}
+
+test "a reader that goes away leaves no maneuver unconfirmed" with scenarios {
+  with_farm(() => {
+    process = start_slow_run()
+    process.close_output()
+    expect process.wait_for_exit(1h) == 141
+    expect not untwist("history").stdout.contains("unconfirmed")
+  })
+}
+
+test "after a kill, the next run finds out where the nacelles stopped" with scenarios {
+  with_farm(() => {
+    start_slow_run().signal(:kill)
+    expect status_of("B") == "B -900° 2027-01-07T07:00:00Z unconfirmed"
+
+    expect untwist("run").exit_code == 1
+    expect untwist("history").stdout.lines()[1..] == [
+      "2027-01-07T09:00:00Z  A          800°    150°   650°  abandoned (the run was interrupted)",
+      "2027-01-07T09:00:00Z  B         -900°    150°  -750°  abandoned (the run was interrupted)",
+      "2027-01-07T09:24:00Z  B         -750°    720°   -30°  completed",
+      "2027-01-07T09:24:00Z  C          750°    720°    30°  completed",
+    ]
+  })
+}
+
+// Each maneuver then takes two minutes, which leaves a simulation fewer steps to try.
+fn turn_quickly() {
+  replace_in("farm/farm.json", `"yaw_rate": 30`, `"yaw_rate": 360`)
+}
+
+fn saved(path: Str) -> json.Doc? {
+  json.parse(try read_file("farm/state/{path}.json")) catch _ { panic("a saved file is whole") }
+}
+
+// Returns how far each of this turbine's maneuvers turned, according to its saved record.
+fn recorded_turns(name: Str) -> List<Int> {
+  record = saved("turbines/{name}") else return []
+  record.at("history").items().map(entry => entry.at("turned").int())
+}
+
+test "whatever fails, the next run records all that the controllers did" with scenarios {
+  with_farm(() => {
+    turn_quickly()
+    _ = simulate(() => untwist("run"))
+
+    // With no forecast, this run starts nothing, and each controller still has its only maneuver.
+    write_file("farm/forecast.csv", "hour,wind\n")
+    _ = untwist("run")
+    expect not untwist("history").stdout.contains("unconfirmed")
+    for (name, twist) in [("A", 800), ("B", -900), ("C", 750)] {
+      turns: List<Int> = if saved("controllers/{name}") is some(controller) {
+        [controller.at("turned").int()]
+      } else {
+        []
+      }
+
+      expect recorded_turns(name) == turns
+      expect status_of(name).starts_with("{name} {twist - twist.sign() * turns.sum()}° ")
+    }
+  })
+}
+
+test "runs that start together untwist each turbine once" with scenarios {
+  with_farm(() => {
+    turn_quickly()
+    outcomes = simulate(only: [], () => tasks.map_index(3, _ => untwist("run")))
+    expect outcomes.all(outcome => outcome.exit_code == 0)
+    expect ["A", "B", "C"].all(name => recorded_turns(name) == [720])
+  })
+}
+
+test "a command that reads never sees a run half done" with scenarios {
+  with_farm(() => {
+    turn_quickly()
+    reader = "farm {each("status", "plan", "history")} --now 2027-01-07T08:00:00Z"
+    check_concurrent(reader, "farm run --now 2027-01-07T08:00:00Z", reads: ["farm history"])
   })
 }
