@@ -7,6 +7,16 @@ pub type Ledger {
   pub readonly turbines: Map<Text, Turbine>,
   pub readonly slots: Set<Text>,  // the turbines that are out
 }
+  // No maneuver is under way without a slot, and no slot is given out beyond the cap.
+  claim every name, record in @turbines { record.under_way is none or @slots.has(name) }
+  claim every method {
+    @cap == old @cap and @slots.size <= max(@cap, (old @slots).size)
+  }
+  claim every method {
+    every name, record in old @turbines {
+      @turbines.get(name) is some(now) and turbine.loses_no_maneuver(record, now)
+    }
+  }
 
 // A maneuver that's under way. It can't be dropped: whoever holds one has to hand it back to
 // `finish`, or to `leave_unconfirmed`, which keeps it on record.
@@ -14,6 +24,11 @@ pub unique type Maneuver { name: Text, pub readonly order: Order } must finish
 
 // A maneuver that an earlier run left under way keeps its slot, even if the cap is lower now.
 pub fn Ledger.new(cap: Size, take turbines: Map<Text, Turbine>) -> Ledger {
+  claim result.cap == cap and result.turbines == old turbines
+  claim every name in result.slots {
+    result.turbines.get(name) is some(record) and record.under_way is not none
+  }
+
   var slots = Set<Text>()
   for name, record in turbines {
     if record.under_way is not none { slots.add(name) }
@@ -47,7 +62,11 @@ pub fn Ledger.follow_log(edit self, name: Str, starting_twist: Degrees, readings
 }
 
 // Returns false if every slot is taken, or this turbine has one already.
-pub fn Ledger.claim_slot(edit self, name: Str) -> Bool { @free_slots() > 0 and @slots.add(name) }
+pub fn Ledger.claim_slot(edit self, name: Str) -> Bool {
+  claim result == ((old @slots).size < @cap and not (old @slots).has(name))
+
+  @free_slots() > 0 and @slots.add(name)
+}
 
 pub fn Ledger.start(edit self, name: Str, degrees: Arc, period: Period) -> Maneuver {
   require @slots.has(name)

@@ -1,6 +1,6 @@
 // Decides which turbines untwist, and when.
 import ./farm { Farm, WindSpeed }
-import ./forecast { Forecast }
+import ./forecast { Forecast, later_hours_start_later }
 import ./maneuver { Period }
 
 pub data Candidate { turbine: Text, twist: Int }
@@ -21,19 +21,38 @@ pub fn plan(
   free_slots: Size,
   earliest: Moment,
 ) -> Plan {
+  // No maneuver touches an hour whose wind is at the threshold or above it.
+  claim every wave in result.waves { avoids_wind(wave.period, forecast, farm.wind_threshold) }
+
+  // No wave needs more slots than are free, and each is over before any later one begins.
+  claim every wave in result.waves { wave.turbines.size <= free_slots }
+  claim every later in 0..result.waves.size {
+    every earlier in 0..later {
+      result.waves[earlier].period.end <= result.waves[later].period.start
+    }
+  }
+
   var due = candidates.filter(candidate => farm.is_due(candidate.twist))
   due.sort_by(candidate => -candidate.twist.abs())
 
   wanted = if free_slots == 0 { 0 } else { due.size.ceil_div(free_slots) }
   periods = calm_periods(forecast, farm.wind_threshold, earliest, farm.maneuver_time(), wanted)
   var waves = List<Wave>(), placed = 0
-  for period in periods {
+  for i, period in periods {
+    invariant waves.size == i and every j in 0..i { waves[j].period == periods[j] }
+
     next = min(placed + free_slots, due.size)
     waves.push(Wave { period, turbines: due[placed..next] })
     placed = next
   }
 
   Plan { waves, waiting: due[placed..] }
+}
+
+spec fn avoids_wind(period: Period, forecast: Forecast, threshold: F64) -> Bool {
+  every hour in forecast.hours {
+    hour.wind < threshold or hour.start + 1h <= period.start or period.end <= hour.start
+  }
 }
 
 // Returns the first periods of this length that lie wholly in calm hours, up to `wanted` of them.
@@ -45,8 +64,20 @@ fn calm_periods(
   length: Duration,
   wanted: Int,
 ) -> List<Period> {
+  require length > 0s
+  claim every period in result { avoids_wind(period, forecast, threshold) }
+  claim every later in 0..result.size {
+    every earlier in 0..later { result[earlier].end <= result[later].start }
+  }
+
   var periods = List<Period>(), start = earliest
   for i, hour in forecast.hours {
+    invariant every past in forecast.hours[..i] { past.wind < threshold or past.end() <= start }
+    invariant every period in periods {
+      period.end <= start and avoids_wind(period, forecast, threshold)
+    }
+
+    proof later_hours_start_later(forecast, i)
     follows_gap = i == 0 or forecast.hours[i - 1].end() < hour.start
     if follows_gap { start = max(start, hour.start) }
     if hour.wind >= threshold {
@@ -55,6 +86,11 @@ fn calm_periods(
     }
 
     while periods.size < wanted and length <= hour.end() - start {
+      invariant every past in forecast.hours[..i] { past.wind < threshold or past.end() <= start }
+      invariant every period in periods {
+        period.end <= start and avoids_wind(period, forecast, threshold)
+      }
+
       periods.push(Period { start, end: start + length })
       start += length
     }

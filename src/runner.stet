@@ -45,6 +45,9 @@ pub fn Runner.settle(self) -> Bool {
 
 // Runs one maneuver, and returns whether it was completed.
 fn Runner.untwist(self, name: Str, degrees: Arc, period: Period) -> Bool {
+  // The start is saved before the nacelle moves, so that no crash can lose the maneuver.
+  claim before Controllers.turn(_, _) { records.save(name: name) returned _ }
+
   if tasks.is_canceled() { return false }
 
   // The plan leaves room for everyone, but an unconfirmed maneuver may have kept its slot since.
@@ -53,7 +56,6 @@ fn Runner.untwist(self, name: Str, degrees: Arc, period: Period) -> Bool {
     return false
   }
 
-  // The start is saved before the nacelle moves, so that no crash can lose the maneuver.
   @save(name) catch e {
     started.leave_unconfirmed()
     fail e

@@ -13,6 +13,24 @@ pub type Turbine {
   pub readonly under_way: Order? = none,
   pub readonly history: List<Entry> = [],
 }
+  // A maneuver that's under way leads toward center, and doesn't pass it.
+  claim if @under_way is some(order) {
+    if order.direction is :clockwise { @twist <= -order.degrees } else { @twist >= order.degrees }
+  }
+  claim every method { loses_no_maneuver(old self, self) }
+
+// The history is only added to. A maneuver that was under way either still is, with the twist that
+// it started from, or has gone into the history with the twist that remains.
+pub spec fn loses_no_maneuver(before: Turbine, after: Turbine) -> Bool {
+  ended = before.history.size
+  if after.history.size < ended or after.history[..ended] != before.history { return false }
+  order = before.under_way else return true
+  if after.history.size == ended {
+    return after.under_way == order and after.twist == before.twist
+  }
+
+  after.history[ended].order == order and after.history[ended].twist_left == after.twist
+}
 
 pub Turbine is Json { is_saved = true }
 
@@ -21,6 +39,8 @@ pub fn Turbine.new(twist: Degrees) -> Turbine { Turbine { twist } }
 // Puts a maneuver on record as under way, and returns the order for the controller.
 pub fn Turbine.start(edit self, name: Str, degrees: Arc, period: Period) -> Order {
   require @under_way is none, degrees <= @twist.abs()
+  claim @under_way == result and @twist == old @twist
+  claim result.degrees == degrees and result.period == period
 
   direction = Direction.toward_center(@twist)
   order = Order { turbine: name, number: @history.size + 1, direction, degrees, period }
@@ -31,6 +51,18 @@ pub fn Turbine.start(edit self, name: Str, degrees: Arc, period: Period) -> Orde
 // Ends the maneuver that's under way.
 pub fn Turbine.finish(edit self, stop: Stop) -> Entry {
   require @under_way is not none
+  claim @under_way is none and @history == old @history + [result]
+  claim result.order == old @under_way and result.turned == stop.turned
+  claim result.twist_before == old @twist and result.twist_left == @twist
+  claim (result.outcome is :completed) == (stop.turned >= result.order.degrees)
+  claim @twist == match result.order.direction {
+    :clockwise => old @twist + stop.turned
+    :counterclockwise => old @twist - stop.turned
+  }
+
+  // Unless the controller turned further than it was told to, the cables are that much less
+  // twisted.
+  claim if stop.turned <= result.order.degrees { @twist.abs() == (old @twist).abs() - stop.turned }
 
   order = @under_way.take() else panic("a maneuver is under way")
   twist_before = @twist
@@ -52,6 +84,8 @@ pub fn Turbine.finish(edit self, stop: Stop) -> Entry {
 // already. The readings have to be in order of time, and those that were counted before are
 // skipped.
 pub fn Turbine.follow_log(edit self, readings: [Reading]) {
+  claim @under_way == old @under_way and @history == old @history
+
   // Until a maneuver has ended, there's no telling which part of the movement was its own.
   if @under_way is not none { return }
 
