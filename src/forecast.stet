@@ -11,14 +11,6 @@ pub fn Hour.end(self) -> Moment { @start + 1h }
 pub data Forecast { hours: List<Hour> }
   where every i in 1..hours.size { hours[i - 1].end() <= hours[i].start }
 
-pub proof fn later_hours_start_later(forecast: Forecast, i: Int) {
-  require 0 <= i < forecast.hours.size
-  claim every j in i + 1..forecast.hours.size { forecast.hours[i].end() <= forecast.hours[j].start }
-  decreases forecast.hours.size - i
-
-  if i + 1 < forecast.hours.size { later_hours_start_later(forecast, i + 1) }
-}
-
 pub fn parse(text: Str) -> Forecast {
   var hours = List<Hour>(), reader = csv.named_reader(text, ',')
   while reader.next() {

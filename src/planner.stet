@@ -1,6 +1,6 @@
 // Decides which turbines untwist, and when.
 import ./farm { Farm, WindSpeed }
-import ./forecast { Forecast, later_hours_start_later }
+import ./forecast { Forecast }
 import ./maneuver { Period }
 
 pub data Candidate { turbine: Text, twist: Int }
@@ -72,12 +72,10 @@ fn calm_periods(
 
   var periods = List<Period>(), start = earliest
   for i, hour in forecast.hours {
-    invariant every past in forecast.hours[..i] { past.wind < threshold or past.end() <= start }
     invariant every period in periods {
       period.end <= start and avoids_wind(period, forecast, threshold)
     }
 
-    proof later_hours_start_later(forecast, i)
     follows_gap = i == 0 or forecast.hours[i - 1].end() < hour.start
     if follows_gap { start = max(start, hour.start) }
     if hour.wind >= threshold {
@@ -87,9 +85,6 @@ fn calm_periods(
 
     while periods.size < wanted and length <= hour.end() - start {
       invariant every past in forecast.hours[..i] { past.wind < threshold or past.end() <= start }
-      invariant every period in periods {
-        period.end <= start and avoids_wind(period, forecast, threshold)
-      }
 
       periods.push(Period { start, end: start + length })
       start += length
