@@ -10,6 +10,7 @@ import ./records
 import ./report
 import ./runner { Books, Runner }
 import ./simulator { Simulator }
+import ./state_files { Saves }
 
 pub fn status(folder: Path, now: Moment) {
   farm = inputs.read_farm(folder)
@@ -39,14 +40,14 @@ pub fn run(folder: Path, now: Moment, pace: Duration) -> Bool {
 
   // Two runs at once could each fill the cap.
   _lock = io.lock("{folder}/state/")
-  with Controllers = simulator {
+  with Saves = state_files.new_limit(), Controllers = simulator {
     // This comes first, so that the plan starts from the true positions.
     is_settled = with Books = load(folder, farm) { runner.settle() }
 
     var ledger = load(folder, farm)
     follow_logs(folder, farm, edit ledger, now)
     planned = make_plan(folder, farm, ledger, now)
-    tasks.map(farm.turbines, max_tasks: 16, listing => {
+    tasks.map(farm.turbines, listing => {
       records.save(runner.folder, listing.name, ledger.record(listing.name))
     })
 

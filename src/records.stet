@@ -3,6 +3,7 @@
 import io
 import json
 import ./inputs { BadFile }
+import ./state_files
 import ./turbine { Turbine }
 
 // Returns every record in the folder, even that of a turbine which the farm no longer lists.
@@ -23,5 +24,5 @@ pub fn load_all(folder: Path) -> Map<Text, Turbine> {
 }
 
 pub fn save(folder: Path, name: Str, record: Turbine) {
-  io.save("{folder}/{name}.json", json.encode(record))
+  state_files.save("{folder}/{name}.json", json.encode(record))
 }

@@ -1,8 +1,9 @@
 import system { FakeDisk }
 import ./maneuver { Period, Stop }
+import ./state_files { Saves }
 import ./turbine { Reading }
 
-with Fs, Disk, FileInfo, FileControl = FakeDisk.new()
+with Fs, Disk, FileInfo, FileControl = FakeDisk.new(), Saves = state_files.new_limit()
 
 test "a record reads back as it was saved" {
   start = Moment.epoch() + 1h

@@ -4,6 +4,7 @@ import sim
 import system { FakeDisk }
 import ./maneuver { Outcome }
 import ./planner { Candidate }
+import ./state_files { Saves }
 import ./turbine { Turbine }
 
 const cap = 2
@@ -49,7 +50,9 @@ FakeFarm is Controllers {
   }
 }
 
-with Controllers = FakeFarm {}, Fs, Disk, FileInfo, FileControl = FakeDisk.new()
+with Controllers = FakeFarm {},
+  Fs, Disk, FileInfo, FileControl = FakeDisk.new(),
+  Saves = state_files.new_limit()
 
 fn runner() -> Runner { Runner { folder: "turbines", pace: 10ms } }
 

@@ -5,6 +5,7 @@ import json { Json }
 import ./controllers { Controllers }
 import ./farm { Farm, WindSpeed }
 import ./maneuver { Arc, Cause, Order, Stop }
+import ./state_files
 
 // What really happens on the farm, whatever the forecast said.
 pub data Conditions { winds: List<Wind> = [], faults: List<Fault> = [] }
@@ -88,6 +89,6 @@ fn update(path: Path, order: Order, change: fn(edit Progress)) -> Progress {
   }
 
   change(edit progress)
-  io.save(path, json.encode(progress))
+  state_files.save(path, json.encode(progress))
   progress
 }

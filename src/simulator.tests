@@ -1,7 +1,8 @@
 import system { FakeDisk }
 import ./maneuver { Period }
+import ./state_files { Saves }
 
-with Fs, Disk, FileInfo, FileControl = FakeDisk.new()
+with Fs, Disk, FileInfo, FileControl = FakeDisk.new(), Saves = state_files.new_limit()
 
 fn at(minute: Int) -> Moment { Moment.epoch() + 1m * minute }
 
