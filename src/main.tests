@@ -361,3 +361,19 @@ test "a command that reads never sees a run half done" with scenarios {
     check_concurrent(reader, "farm run --now 2027-01-07T08:00:00Z", reads: ["farm history"])
   })
 }
+
+type Delay = Int where 0 <= it <= 400
+
+test "a signal in the middle of a save isn't taken for a controller's failure" (delay: Delay)
+    with scenarios {
+  with_farm(() => {
+    turn_quickly()
+    process = start_command("farm run --now 2027-01-07T08:00:00Z --pace 0s")
+    wait(1ms * delay)
+    process.signal(:term)
+    expect process.wait_for_exit(5s) is not none
+    expect not process.stderr().contains("is down")
+    history = untwist("history").stdout
+    expect not history.contains("unconfirmed") and not history.contains("stopped answering")
+  })
+}

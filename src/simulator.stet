@@ -2,6 +2,7 @@
 // how far it had turned after the tool was killed.
 import io
 import json { Json }
+import tasks
 import ./controllers { Controllers }
 import ./farm { Farm, WindSpeed }
 import ./maneuver { Arc, Cause, Order, Stop }
@@ -75,7 +76,10 @@ fn Simulator.trouble(self, turbine: Str, time: Moment) -> Cause? {
 // A controller that can't keep its state is down, and the log says why.
 fn try_update(folder: Path, order: Order, change: fn(edit Progress)) -> Progress? {
   update("{folder}/{order.turbine}.json", order, change) catch e {
-    Log.line("untwist: the simulated controller of {order.turbine} is down: {e}")
+    if tasks.cancel_reason() is none | :timed_out {
+      Log.line("untwist: the simulated controller of {order.turbine} is down: {e}")
+    }
+
     none
   }
 }
