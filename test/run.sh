@@ -18,14 +18,51 @@ expect_text() {
   grep -qF -- "$2" "$1" || { echo "expected '$2' in $1, but got: $(cat "$1")"; exit 1; }
 }
 
-mkdir -p farm/yaw
-cat > farm/farm.json <<'END'
-{"outage_cap": 1, "wind_threshold": 6, "twist_limit": 720, "turn_back": 720, "yaw_rate": 30,
- "turbines": [{"name": "A", "starting_twist": 700}]}
+example=$(dirname "$0")/../example
+now=2027-01-07T08:00:00Z
+
+# The README's example.
+cp -R "$example" farm
+expect_exit 0 "$PROGRAM" farm plan --now $now
+expect_exit 1 "$PROGRAM" farm run --now $now
+expect_exit 0 "$PROGRAM" farm run --now $now
+expect_exit 0 "$PROGRAM" farm history
+diff - out <<'END'
+start                 turbine  before  turned  after  outcome
+2027-01-07T09:00:00Z  T01        806°    720°    86°  completed
+2027-01-07T09:00:00Z  T02      -1120°    150°  -970°  abandoned (a yaw fault)
+2027-01-07T09:24:00Z  T03        750°    330°   420°  abandoned (the wind rose)
+2027-01-07T11:00:00Z  T02       -970°    720°  -250°  completed
 END
-printf 'time,heading\n2020-01-01T00:00:00Z,350\n2020-01-01T00:10:00Z,90\n' > farm/yaw/A.csv
-expect_exit 0 "$PROGRAM" farm status
-expect_text out '800°'
+
+# Sends a signal to a slow run, once T01 has begun to turn.
+interrupt_run() {
+  rm -r farm/state
+  "$PROGRAM" farm run --now $now --pace 1s > out &
+  tries=0
+  until [ -e farm/state/controllers/T01.json ]; do
+    tries=$((tries + 1))
+    [ $tries -le 600 ] || { echo "T01 never began to turn"; exit 1; }
+    sleep 0.1
+  done
+  kill -"$1" $!
+  wait $! || true
+}
+
+expect_abandoned() {
+  turned=$(sed 's/.*"turned":\([0-9]*\).*/\1/' farm/state/controllers/T01.json)
+  expect_text out "T01  abandoned (the run was interrupted): turned $turned°"
+  expect_text out "twist is now $((806 - turned))°"
+}
+
+interrupt_run TERM
+expect_abandoned
+
+interrupt_run KILL
+expect_exit 0 "$PROGRAM" farm history
+expect_text out unconfirmed
+expect_exit 1 "$PROGRAM" farm run --now 2027-01-08T00:00:00Z  # The forecast is over by then.
+expect_abandoned
 
 expect_exit 2 "$PROGRAM" missing status
 expect_text err 'no such file or folder'
