@@ -12,3 +12,19 @@
 4. No maneuver is scheduled into an hour whose forecast wind exceeds the threshold.
 5. A maneuver never twists a cable further, and never turns it past center.
 6. No movement of a nacelle is counted twice, however often its yaw log is read, and whether or not the log shows its maneuvers.
+
+## Other rules
+- The most twisted turbines go first, and a tie goes to the one that's listed first.
+- Maneuvers run in waves that start together, on a whole minute. A slot that's freed early isn't used until the next wave.
+- A maneuver may span several hours if all are calm. An hour that the forecast leaves out isn't calm.
+- A maneuver is skipped if an unconfirmed one has kept the slot that it needed. An abandoned or skipped turbine that's still due waits for the next run.
+- The farm's time never goes back. If the records are ahead of the clock or `--now`, as they are after a simulated run, commands go by the end of the last wave or the last counted reading.
+- Headings are rounded to whole degrees. A step of exactly 180° is counted the way that leaves more twist.
+- A reading isn't counted until the farm's time reaches it and its row has a line ending. One that's older than a counted reading is ignored.
+- Readings from during a maneuver are ignored, and the next one is measured from where the maneuver left the nacelle. So if it shows the old heading, the nacelle is taken to have turned back to it the short way. A turbine's log isn't counted while it has an unconfirmed maneuver.
+- `starting_twist` has no effect once a run has saved the turbine's record.
+- A damaged or missing log stops `status`, `plan` and `run` for the whole farm, though `run` first ends any unconfirmed maneuvers.
+- One unanswered order to turn abandons a maneuver. The order to stop is tried four times before it's left unconfirmed.
+- A turbine that's taken out of farm.json keeps its history, and any unconfirmed maneuver is still ended.
+- Other commands wait while a run is going on in the same folder.
+- Angles in farm.json are whole degrees, up to a million. A turbine's name has letters, digits, `-` and `_`, and two can't differ only in case.
