@@ -81,6 +81,10 @@ pub fn Ledger.resume(self, name: Str) -> Maneuver? {
 
 // Records how a maneuver ended, and frees its slot.
 pub fn Ledger.finish(edit self, take under_way: Maneuver, stop: Stop) -> Entry {
+  claim result.turned == stop.turned
+  claim result.twist_before == (old @turbines)[old under_way.name].twist
+  claim result.twist_left == @turbines[old under_way.name].twist
+
   Maneuver { name, .. } = take under_way
   entry = @turbines[name].finish(stop)
   @slots.swap_remove(name)

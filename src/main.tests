@@ -204,6 +204,16 @@ test "a fault stops only its own turbine, which has to be on the farm" with scen
   })
 }
 
+test "a run starts nothing if simulation.json makes no sense" with scenarios {
+  with_farm(() => {
+    write_file("farm/simulation.json", rising_wind.replace("09:20", "09:10"))
+    outcome = untwist("run")
+    expect outcome.exit_code == 2 and outcome.stdout == ""
+    expect outcome.stderr.contains("farm/simulation.json")
+      and outcome.stderr.contains("after start")
+  })
+}
+
 test "a log can be started afresh once a run has counted it" with scenarios {
   with_farm(() => {
     expect untwist("run").exit_code == 0

@@ -21,6 +21,10 @@ pub fn plan(
   free_slots: Size,
   earliest: Moment,
 ) -> Plan {
+  claim every wave in result.waves {
+    earliest <= wave.period.start and wave.period.end - wave.period.start == farm.maneuver_time()
+  }
+
   // No maneuver touches an hour whose wind is at the threshold or above it.
   claim every wave in result.waves { avoids_wind(wave.period, forecast, farm.wind_threshold) }
 
@@ -65,6 +69,10 @@ fn calm_periods(
   wanted: Int,
 ) -> List<Period> {
   require length > 0s
+  claim every period in result {
+    earliest <= period.start and period.end - period.start == length
+  }
+
   claim every period in result { avoids_wind(period, forecast, threshold) }
   claim every later in 0..result.size {
     every earlier in 0..later { result[earlier].end <= result[later].start }
