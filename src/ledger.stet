@@ -20,7 +20,7 @@ pub type Ledger {
 
 // A maneuver that's under way. It can't be dropped: whoever holds one has to hand it back to
 // `finish`, or to `leave_unconfirmed`, which keeps it on record.
-pub unique type Maneuver { name: Text, pub readonly order: Order } must finish
+pub unique type Maneuver { pub readonly name: Text, pub readonly order: Order } must finish
 
 // A maneuver that an earlier run left under way keeps its slot, even if the cap is lower now.
 pub fn Ledger.new(cap: Size, take turbines: Map<Text, Turbine>) -> Ledger {

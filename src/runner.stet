@@ -92,6 +92,7 @@ fn Runner.drive(self, order: Order) -> Bool {
 // Stops a maneuver, records how far it got, and returns whether it was completed. Only the answer
 // to `stop` is trusted for that, since a `turn` may have taken effect without an answer.
 fn Runner.conclude(self, take under_way: Maneuver, is_answering: Bool) -> Bool {
+  name = copy under_way.name
   order = copy under_way.order
   var stop = tasks.uncanceled(time_to_finish, () => confirm_stop(order)) catch NoAnswer(_) {
     under_way.leave_unconfirmed()
@@ -102,7 +103,7 @@ fn Runner.conclude(self, take under_way: Maneuver, is_answering: Bool) -> Bool {
   // The controller only knows that it was told to stop, and not why.
   if stop.cause is :interrupted and not is_answering { stop.cause = :no_answer }
   entry = Books.finish(take under_way, stop)
-  @save(order.turbine)
+  @save(name)
   Console.print(report.ended(entry))
   entry.outcome is :completed
 }

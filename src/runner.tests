@@ -129,6 +129,17 @@ test "a controller that goes silent keeps its slot, until a later run hears from
   expect_true_records()
 }
 
+test "a record that was renamed while unconfirmed is ended under its new name" {
+  save_new_records()
+  Controllers.silent.add("A")
+  _ = run_waves(["A"])
+  io.rename("turbines/A.json", "turbines/E.json")
+
+  Controllers.silent.clear()
+  _ = settle()
+  expect saved_ledger().record("E").twist == 70 and not io.exists("turbines/A.json")
+}
+
 test "a turn that gets no answer abandons the maneuver" {
   save_new_records()
   Controllers.turn.answer_next(each(:down, :timed_out, :malformed))
