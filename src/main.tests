@@ -387,3 +387,116 @@ test "a signal in the middle of a save isn't taken for a controller's failure" (
     expect not history.contains("unconfirmed") and not history.contains("stopped answering")
   })
 }
+
+// The tests from here on replay recorded logs, whose readings go on past the time of the run.
+
+fn at(time: Str) -> Text { "2027-01-07T{time}:00Z" }
+
+// Each of `readings` is a time of day and a heading.
+fn log_of(readings: [(Text, Int)]) -> Text {
+  "time,heading\n" + readings.map(((time, heading)) => "{at(time)},{heading}\n").join("")
+}
+
+// Makes a farm with one outage slot, whose only calm hour is 03:00. Each of `turbines` is a name,
+// a starting twist and a log.
+fn with_replay(turbines: [(Str, Int, Text)], scene: fn()) {
+  scenarios.run(main, autostart: false, () => {
+    settings = `"outage_cap": 1, "wind_threshold": 6, "twist_limit": 720, "turn_back": 720`
+    listings =
+      turbines.map(((name, twist, _)) => { "\{\"name\": \"{name}\", \"starting_twist\": {twist}}" })
+
+    write_file(
+      "farm/farm.json",
+      "\{{settings}, \"yaw_rate\": 30, \"turbines\": [{listings.join(", ")}]}",
+    )
+    write_file(
+      "farm/forecast.csv",
+      "hour,wind\n{at("00:00")},9\n{at("01:00")},9\n{at("02:00")},9\n{at("03:00")},2\n",
+    )
+    for (name, _, log) in turbines { write_file("farm/yaw/{name}.csv", log) }
+    scene()
+  })
+}
+
+// Returns the rows that `history` or `plan` prints, with one space between their columns.
+fn rows_of(command: Str) -> List<Text> {
+  untwist(command, "00:00").stdout.lines()[1..].map(row => row.words().list().join(" "))
+}
+
+test "a turbine that has unwound by its maneuver's start is skipped" with scenarios {
+  with_replay([("A", 730, log_of([("00:00", 0), ("01:00", 200), ("02:00", 40)]))], () => {
+    expect untwist("plan", "00:00") == CommandResult {
+      stdout: """
+        start                 end                   turbine  twist  turn
+        2027-01-07T03:00:00Z  2027-01-07T03:24:00Z  A         730°  720° counterclockwise
+
+        """,
+    }
+
+    expect untwist("run", "00:00")
+      == CommandResult { stdout: "2027-01-07T03:00:00Z  A  skipped: no longer due at 410°\n" }
+    expect status_of("A", "00:00") == "A 410° 2027-01-07T02:00:00Z ok"
+    expect rows_of("history").is_empty()
+  })
+}
+
+test "a maneuver starts from the readings up to and including its start" with scenarios {
+  log = log_of([("00:00", 0), ("02:00", 100), ("03:00", 130), ("04:00", 150)])
+  with_replay([("A", 730, log)], () => {
+    expect untwist("run", "00:00") == CommandResult {
+      stdout: """
+        2027-01-07T03:00:00Z  A  started: 720° counterclockwise
+        2027-01-07T03:24:00Z  A  completed: turned 720°, twist is now 140°
+
+        """,
+    }
+
+    expect rows_of("history") == ["2027-01-07T03:00:00Z A 860° 720° 140° completed"]
+    expect status_of("A", "04:00") == "A 160° 2027-01-07T04:00:00Z ok"
+  })
+}
+
+test "a skip moves no other maneuver, and a turbine that has become due waits" with scenarios {
+  turbines: List<(Str, Int, Text)> = [
+    ("A", 900, log_of([("00:00", 0), ("01:00", 270), ("02:00", 179)])),
+    ("B", -800, log_of([("00:00", 10), ("03:20", 90)])),
+    ("C", 700, log_of([("00:00", 0), ("02:00", 100)])),
+  ]
+  with_replay(turbines, () => {
+    expect untwist("run", "00:00") == CommandResult {
+      stdout: """
+        2027-01-07T03:00:00Z  A  skipped: no longer due at 719°
+        2027-01-07T03:24:00Z  B  started: 720° clockwise
+        2027-01-07T03:48:00Z  B  completed: turned 720°, twist is now 0°
+
+        """,
+    }
+
+    expect status_of("C", "00:00") == "C 800° 2027-01-07T02:00:00Z due"
+  })
+}
+
+test "an abandoned maneuver's remaining twist is from the twist at its start" with scenarios {
+  with_replay([("A", -730, log_of([("00:00", 100), ("02:30", 30)]))], () => {
+    write_file(
+      "farm/simulation.json",
+      `{"faults": [{"start": "2027-01-07T03:05:00Z", "end": "2027-01-07T03:30:00Z", "turbine": "A"}]}`,
+    )
+    expect untwist("run", "00:00") == CommandResult {
+      exit_code: 1,
+      stdout: """
+        2027-01-07T03:00:00Z  A  started: 720° clockwise
+        2027-01-07T03:05:00Z  A  abandoned (a yaw fault): turned 150°, twist is now -650°
+
+        """,
+    }
+  })
+}
+
+test "a turbine that has wound up the other way turns toward center from there" with scenarios {
+  log = log_of(List.filled_by(10, i => ("00:0{i}", (-170 * i).floor_mod(360))))
+  with_replay([("A", 730, log)], () => {
+    expect untwist("run", "00:00").stdout.contains("A  started: 720° clockwise")
+    expect rows_of("history") == ["2027-01-07T03:00:00Z A -800° 720° -80° completed"]
+  })
+}
