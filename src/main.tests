@@ -500,3 +500,85 @@ test "a turbine that has wound up the other way turns toward center from there" 
     expect rows_of("history") == ["2027-01-07T03:00:00Z A -800° 720° -80° completed"]
   })
 }
+
+type Twist = Int where -1600 <= it <= 1600
+type Swing = Int where -180 < it < 180
+
+// A nacelle that follows the wind, and is logged after each swing.
+data Nacelle { starting_twist: Twist, swings: [Swing; 12] }
+
+// Readings are as far apart as a maneuver is long, so one falls on each maneuver's start and end.
+fn reading_time(number: Int) -> Text {
+  minutes = 12 + 24 * number
+  "{(minutes / 60).zero_pad(2)}:{(minutes % 60).zero_pad(2)}"
+}
+
+fn Nacelle.log(self) -> Text {
+  log_of(
+    List.filled_by(@swings.size + 1, i => (reading_time(i), @swings[..i].sum().floor_mod(360)))
+  )
+}
+
+// The twist that the nacelle would really have by then, if it had made no maneuver.
+fn Nacelle.twist_at(self, time: Str) -> Int {
+  var twist: Int = @starting_twist
+  for i, swing in @swings {
+    if at(reading_time(i + 1)) <= time { twist += swing }
+  }
+
+  twist
+}
+
+type Cap = Int where 1 <= it <= 3
+type ReadingNumber = Int where 0 <= it <= 8
+
+// Returns the lines that begin with a time, which are a plan's maneuvers or a run's events.
+fn timed_lines(outcome: CommandResult) -> List<Text> {
+  sorted_lines(outcome).filter(line => line.starts_with("2027")).map(line => "{line}")
+}
+
+test "in any replay, each maneuver goes by the cable's true twist at its start" (
+  nacelles: [Nacelle; 3],
+  cap: Cap,
+  first_run: ReadingNumber,
+) with scenarios {
+  farm = Map<Text, Nacelle>.of_pairs([("A", nacelles[0]), ("B", nacelles[1]), ("C", nacelles[2])])
+  turbines = farm.map((name, nacelle) => (name[..], Int(nacelle.starting_twist), nacelle.log()))
+  with_replay(turbines, () => {
+    replace_in("farm/farm.json", `"outage_cap": 1`, "\"outage_cap\": {cap}")
+    write_file("farm/forecast.csv", "hour,wind\n{at("03:00")},2\n{at("04:00")},2\n")
+    now = reading_time(first_run)
+    var turned = Map<Text, Int>.of(farm.keys(), name => (name, 0)), history = List<Text>()
+    for _ in 0..2 {
+      planned = untwist("plan", now)
+      var events = List<Text>()
+      for row in timed_lines(planned) {
+        [start, end, name, ..] = row.words().list() else panic("a row of the plan")
+        before = farm[name].twist_at(start) + turned[name]
+        if before.abs() < 720 {
+          events.push("{start}  {name}  skipped: no longer due at {before}°")
+          continue
+        }
+
+        after = before.sign() * (before.abs() - 720)
+        turned[name] += after - before
+        direction = if after > before { "clockwise" } else { "counterclockwise" }
+        events.push("{start}  {name}  started: 720° {direction}")
+        events.push("{end}  {name}  completed: turned 720°, twist is now {after}°")
+        history.push("{start} {name} {before}° 720° {after}° completed")
+      }
+
+      outcome = untwist("run", now)
+      expect timed_lines(outcome) == events.sorted()
+      expect outcome.exit_code == planned.exit_code
+    }
+
+    expect rows_of("history").sorted() == history.sorted()
+
+    // In the end, each movement has been counted once.
+    for name, nacelle in farm {
+      twist = nacelle.twist_at(at("23:00")) + turned[name]
+      expect status_of(name, "23:00").starts_with("{name} {twist}° ")
+    }
+  })
+}
