@@ -11,11 +11,12 @@ import ./report
 import ./runner { Books, Runner }
 import ./simulator { Simulator }
 import ./state_files { Saves }
+import ./turbine { Reading }
 
 pub fn status(folder: Path, now: Moment) {
   farm = inputs.read_farm(folder)
   var ledger = load_between_runs(folder, farm)
-  follow_logs(folder, farm, edit ledger, now)
+  follow_logs(folder, farm, edit ledger, now, (_, _) => {})
   io.write_stdout(report.status(farm, ledger))
 }
 
@@ -23,7 +24,7 @@ pub fn status(folder: Path, now: Moment) {
 pub fn plan(folder: Path, now: Moment) -> Bool {
   farm = inputs.read_farm(folder)
   var ledger = load_between_runs(folder, farm)
-  follow_logs(folder, farm, edit ledger, now)
+  follow_logs(folder, farm, edit ledger, now, (_, _) => {})
   planned = make_plan(folder, farm, ledger, now)
   io.write_stdout(report.plan(farm, planned, ledger.turbines_out()))
   planned.waiting.is_empty() and ledger.slots.is_empty()
@@ -44,14 +45,14 @@ pub fn run(folder: Path, now: Moment, pace: Duration) -> Bool {
     // This comes first, so that the plan starts from the true positions.
     is_settled = with Books = load(folder, farm) { runner.settle() }
 
-    var ledger = load(folder, farm)
-    follow_logs(folder, farm, edit ledger, now)
+    var ledger = load(folder, farm), logs = Map<Text, List<Reading>>()
+    follow_logs(folder, farm, edit ledger, now, (name, later) => logs[name] = later)
     planned = make_plan(folder, farm, ledger, now)
     tasks.map(farm.turbines, listing => {
       records.save(runner.folder, listing.name, ledger.record(listing.name))
     })
 
-    is_completed = with Books = ledger { runner.run(planned.waves, farm.turn_back) }
+    is_completed = with Books = ledger { runner.run(farm, planned.waves, logs) }
     for line in report.left_out(planned).lines() { Console.print(line) }
     is_settled and is_completed and planned.waiting.is_empty()
   }
@@ -76,11 +77,23 @@ fn load_between_runs(folder: Path, farm: Farm) -> Ledger {
   load(folder, farm)
 }
 
-fn follow_logs(folder: Path, farm: Farm, edit ledger: Ledger, now: Moment) {
+// Counts the logs up to the farm's time. For each turbine that's then due, `on_due` gets its name
+// and its later readings.
+fn follow_logs(
+  folder: Path,
+  farm: Farm,
+  edit ledger: Ledger,
+  now: Moment,
+  on_due: fn(Str, [Reading]),
+) {
   until = ledger.farm_time(now)
   for listing in farm.turbines {
-    readings = inputs.read_yaw_log(folder, listing.name, until)
-    ledger.follow_log(listing.name, listing.starting_twist, readings)
+    log = inputs.read_yaw_log(folder, listing.name)
+    ledger.add_if_new(listing.name, listing.starting_twist)
+    twist = ledger.follow_log(listing.name, log, until)
+    if farm.is_due(twist) {
+      on_due(listing.name, log.filter(reading => reading.time > until))
+    }
   }
 }
 

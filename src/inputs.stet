@@ -41,8 +41,7 @@ pub fn read_conditions(folder: Path, farm: Farm) -> Conditions {
   conditions
 }
 
-// Returns a turbine's readings up to `now`.
-pub fn read_yaw_log(folder: Path, name: Str, now: Moment) -> List<Reading> {
+pub fn read_yaw_log(folder: Path, name: Str) -> List<Reading> {
   path: Path = "{folder}/yaw/{name}.csv"
   var text = io.read_text(path)
 
@@ -52,6 +51,5 @@ pub fn read_yaw_log(folder: Path, name: Str, now: Moment) -> List<Reading> {
     text.truncate(end + 1)
   }
 
-  readings = yaw_log.parse(text) catch e { fail BadFile { path: "{path}", problem: "{e}" } }
-  readings.filter(reading => reading.time <= now)
+  yaw_log.parse(text) catch e { fail BadFile { path: "{path}", problem: "{e}" } }
 }

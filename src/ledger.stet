@@ -56,9 +56,14 @@ pub fn Ledger.farm_time(self, now: Moment) -> Moment {
   time
 }
 
-// Counts a turbine's new readings. If it has no record yet, it gets one with `starting_twist`.
-pub fn Ledger.follow_log(edit self, name: Str, starting_twist: Degrees, readings: [Reading]) {
-  @turbines.get_or_insert(name, Turbine.new(starting_twist)).follow_log(readings)
+pub fn Ledger.add_if_new(edit self, name: Str, starting_twist: Degrees) {
+  if not @turbines.has(name) { @turbines[name] = Turbine.new(starting_twist) }
+}
+
+// Counts a turbine's new readings up to and including `until`, and returns its twist.
+pub fn Ledger.follow_log(edit self, name: Str, log: [Reading], until: Moment) -> Degrees {
+  @turbines[name].follow_log(log.filter(reading => reading.time <= until))
+  @turbines[name].twist
 }
 
 // Returns false if every slot is taken, or this turbine has one already.

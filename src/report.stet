@@ -99,7 +99,11 @@ pub fn started(order: Order) -> Text {
   event(order.period.start, order.turbine, "started: {order.degrees}° {order.direction.name}")
 }
 
-pub fn skipped(name: Str, period: Period) -> Text {
+pub fn no_longer_due(name: Str, period: Period, twist: Int) -> Text {
+  event(period.start, name, "skipped: no longer due at {twist}°")
+}
+
+pub fn no_slot(name: Str, period: Period) -> Text {
   event(period.start, name, "skipped: no outage slot is free")
 }
 

@@ -2,13 +2,23 @@
 import backoff
 import tasks
 import ./controllers { Controllers }
+import ./farm { Farm }
 import ./ledger { Ledger, Maneuver }
 import ./maneuver { Arc, Entry, Order, Period, Stop }
 import ./planner { Wave }
 import ./records
 import ./report
+import ./turbine { Reading }
 
-pub shared port Books = Ledger { claim_slot, start, resume, finish, record, turbines_out }
+pub shared port Books = Ledger {
+  follow_log,
+  claim_slot,
+  start,
+  resume,
+  finish,
+  record,
+  turbines_out,
+}
 
 pub data Runner {
   folder: Path,    // where the records are saved
@@ -21,12 +31,16 @@ pub const time_to_finish = 3m
 
 data NoAnswer {}
 
-// Runs the waves one after another, and returns whether every maneuver was completed. Fails if a
-// record can't be saved, once the other maneuvers have been stopped.
-pub fn Runner.run(self, waves: [Wave], degrees: Arc) -> Bool {
+// Runs the waves one after another, and returns whether every maneuver that was still needed was
+// completed. `logs` has each planned turbine's readings that aren't counted yet. Fails if a record
+// can't be saved, once the other maneuvers have been stopped.
+pub fn Runner.run(self, farm: Farm, waves: [Wave], logs: Map<Text, List<Reading>>) -> Bool {
   var all_completed = true
   for wave in waves {
-    completed = tasks.map(wave.turbines, due => @untwist(due.turbine, degrees, wave.period))
+    completed = tasks.map(wave.turbines, due => {
+      @untwist(farm, due.turbine, logs[due.turbine], wave.period)
+    })
+
     if completed.has(false) { all_completed = false }
   }
 
@@ -43,16 +57,26 @@ pub fn Runner.settle(self) -> Bool {
   not completed.has(false)
 }
 
-// Runs one maneuver, and returns whether it was completed.
-fn Runner.untwist(self, name: Str, degrees: Arc, period: Period) -> Bool {
+// Runs one maneuver if its turbine is still due, and returns whether it was completed or not
+// needed.
+fn Runner.untwist(self, farm: Farm, name: Str, log: [Reading], period: Period) -> Bool {
   // The start is saved before the nacelle moves, so that no crash can lose the maneuver.
   claim before Controllers.turn(_, _) { records.save(name: name) returned _ }
 
   if tasks.is_canceled() { return false }
 
+  // The nacelle has gone on following the wind since the plan was made.
+  twist = Books.follow_log(name, log, period.start)
+  if not farm.is_due(twist) {
+    @save(name)
+    Console.print(report.no_longer_due(name, period, twist))
+    return true
+  }
+
   // The plan leaves room for everyone, but an unconfirmed maneuver may have kept its slot since.
-  started = claim_slot_and_start(name, degrees, period) else {
-    Console.print(report.skipped(name, period))
+  started = claim_slot_and_start(name, farm.turn_back, period) else {
+    @save(name)
+    Console.print(report.no_slot(name, period))
     return false
   }
 

@@ -11,6 +11,15 @@ const cap = 2
 const starting_twists = Map<Text, Int>.of_pairs([("A", 100), ("B", -200), ("C", 300), ("D", -90)])
 const degrees = 90
 
+const settings = Farm {
+  outage_cap: cap,
+  wind_threshold: 6.0,
+  twist_limit: degrees,
+  turn_back: degrees,
+  yaw_rate: 30,
+  turbines: [],
+}
+
 // Each nacelle turns 30 degrees a minute, and the wind stops B after its first minute.
 shared type FakeFarm {
   twists: Map<Text, Int> = starting_twists,
@@ -75,8 +84,10 @@ fn waves_of(groups: [Str]) -> List<Wave> {
   })
 }
 
-fn run_waves(groups: [Str]) -> Bool {
-  with Books = saved_ledger() { runner().run(waves_of(groups), degrees) }
+fn empty_logs() -> Map<Text, List<Reading>> { Map.of(starting_twists.keys(), name => (name, [])) }
+
+fn run_waves(groups: [Str], logs: Map<Text, List<Reading>> = empty_logs()) -> Bool {
+  with Books = saved_ledger() { runner().run(settings, waves_of(groups), logs) }
 }
 
 fn settle() -> Bool {
@@ -129,6 +140,21 @@ test "a controller that goes silent keeps its slot, until a later run hears from
   expect_true_records()
 }
 
+test "with no slot free, readings are still counted, and only a due turbine is a failure" {
+  save_new_records()
+  Controllers.silent.extend(["A", "B"])
+  _ = run_waves(["AB"])
+
+  (heading, twist, is_due) = each((340, 280, true), (120, 60, false))
+  var logs = empty_logs()
+  logs["C"] = List.filled_by(3, i => {
+    Reading { time: Moment.epoch() + 1m * (i - 2), heading: [0, 240, heading][i] }
+  })
+
+  expect run_waves(["C"], logs) == not is_due
+  expect saved_ledger().record("C").twist == twist and outcomes("C").is_empty()
+}
+
 test "a record that was renamed while unconfirmed is ended under its new name" {
   save_new_records()
   Controllers.silent.add("A")
@@ -159,7 +185,10 @@ type Delay = Int where 0 <= it <= 300
 test "a cancel at any time leaves every maneuver ended and saved" (delay: Delay) {
   save_new_records()
   with Books = saved_ledger() {
-    _ = tasks.limit_waits(1ms * delay, () => runner().run(waves_of(["AB", "CD"]), degrees))
+    _ = tasks.limit_waits(
+      1ms * delay,
+      () => runner().run(settings, waves_of(["AB", "CD"]), empty_logs()),
+    )
   }
 
   expect_true_records()
