@@ -501,6 +501,51 @@ test "a turbine that has wound up the other way turns toward center from there" 
   })
 }
 
+test "a row that reaches the log during a run is counted later, and once" with scenarios {
+  with_replay([("A", 900, log_of([("00:00", 0)])), ("B", 800, log_of([("00:00", 0)]))], () => {
+    process = start_command("farm run --now {at("00:00")} --pace 1m")
+    wait(5m)
+    write_file("farm/yaw/B.csv", log_of([("00:00", 0), ("02:00", 30), ("04:00", 40)]))
+    expect process.wait_for_exit(1h) == 0
+    expect rows_of("history")[1] == "2027-01-07T03:24:00Z B 800° 720° 80° completed"
+    expect status_of("B", "04:00") == "B 120° 2027-01-07T04:00:00Z ok"
+  })
+}
+
+// By 03:00, A has unwound to 700°, and B has wound up to -860°. B moves by 10° afterward.
+fn with_drifting_farm(scene: fn()) {
+  turbines: List<(Str, Int, Text)> = [
+    ("A", 800, log_of([("00:00", 100), ("02:00", 0)])),
+    ("B", -730, log_of([("00:00", 130), ("03:00", 0), ("04:00", 10)])),
+  ]
+  with_replay(turbines, () => {
+    turn_quickly()
+    scene()
+  })
+}
+
+test "whatever fails in a replay, each reading is counted once" with scenarios {
+  with_drifting_farm(() => {
+    _ = simulate(() => untwist("run", "00:00"))
+
+    write_file("farm/forecast.csv", "hour,wind\n")
+    _ = untwist("run", "00:00")
+    expect rows_of("history").all(row => row.starts_with("2027-01-07T03:02:00Z B -860° "))
+    expect status_of("A", "04:00").starts_with("A 700° ")
+    expect status_of("B", "04:00").starts_with("B {-850 + recorded_turns("B").sum()}° ")
+  })
+}
+
+test "replays that start together skip one turbine once, and untwist the other once"
+    with scenarios {
+  with_drifting_farm(() => {
+    outcomes = simulate(only: [], () => tasks.map_index(3, _ => untwist("run", "00:00")))
+    expect outcomes.all(outcome => outcome.exit_code == 0)
+    expect outcomes.count(outcome => outcome.stdout.contains("no longer due at 700°")) == 1
+    expect rows_of("history") == ["2027-01-07T03:02:00Z B -860° 720° -140° completed"]
+  })
+}
+
 type Twist = Int where -1600 <= it <= 1600
 type Swing = Int where -180 < it < 180
 
