@@ -62,6 +62,17 @@ pub fn Ledger.add_if_new(edit self, name: Str, starting_twist: Degrees) {
 
 // Counts a turbine's new readings up to and including `until`, and returns its twist.
 pub fn Ledger.follow_log(edit self, name: Str, log: [Reading], until: Moment) -> Degrees {
+  claim result == @turbines[name].twist
+
+  // It goes no further than `until`, and no less far unless a maneuver is under way.
+  claim @turbines[name].last_reading == (old @turbines)[name].last_reading
+    or (@turbines[name].last_reading is some(last) and last.time <= until)
+  claim if @turbines[name].under_way is none {
+    every reading in log {
+      reading.time > until or turbine.accounts_for(@turbines[name], reading)
+    }
+  }
+
   @turbines[name].follow_log(log.filter(reading => reading.time <= until))
   @turbines[name].twist
 }

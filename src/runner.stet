@@ -63,6 +63,14 @@ fn Runner.untwist(self, farm: Farm, name: Str, log: [Reading], period: Period) -
   // The start is saved before the nacelle moves, so that no crash can lose the maneuver.
   claim before Controllers.turn(_, _) { records.save(name: name) returned _ }
 
+  // It only starts once the log has been followed to its start, and has left the turbine due.
+  claim before Books.start(starting, _, planned) {
+    last Books.follow_log(followed, _, until) returned found
+      and followed == starting
+      and until == planned.start
+      and found.abs() >= farm.twist_limit
+  }
+
   if tasks.is_canceled() { return false }
 
   // The nacelle has gone on following the wind since the plan was made.

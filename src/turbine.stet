@@ -32,6 +32,12 @@ pub spec fn loses_no_maneuver(before: Turbine, after: Turbine) -> Bool {
   after.history[ended].order == order and after.history[ended].twist_left == after.twist
 }
 
+// The log is counted as far as this reading, or else it was taken during a maneuver.
+pub spec fn accounts_for(record: Turbine, reading: Reading) -> Bool {
+  (record.last_reading is some(last) and reading.time <= last.time)
+    or any entry in record.history { entry.order.period.start < reading.time < entry.stopped_at }
+}
+
 pub Turbine is Json { is_saved = true }
 
 pub fn Turbine.new(twist: Degrees) -> Turbine { Turbine { twist } }
@@ -85,6 +91,9 @@ pub fn Turbine.finish(edit self, stop: Stop) -> Entry {
 // skipped.
 pub fn Turbine.follow_log(edit self, readings: [Reading]) {
   claim @under_way == old @under_way and @history == old @history
+  claim if @under_way is none {
+    every reading in readings { accounts_for(self, reading) }
+  }
 
   // Until a maneuver has ended, there's no telling which part of the movement was its own.
   if @under_way is not none { return }
