@@ -1,30 +1,30 @@
 # Notes
 
 ## Open questions about the spec
-- **Wind exactly at the threshold.** The spec places maneuvers in hours "below" the threshold, and forbids those that "exceed" it. An hour exactly at it isn't used, which meets both.
-- **"A set number of degrees".** It's taken to be one setting for the farm, `turn_back`. A plan has at most one maneuver for each turbine, and one that's still due afterward is in the next plan.
-- **A controller that doesn't answer.** Nobody knows how far its nacelle turned, so no twist is guessed. The maneuver stays on record as unconfirmed and keeps its outage slot, and a later run ends it when the controller answers.
+None.
 
 ## Rules that must always hold
 1. No maneuver is lost. Each one that starts ends as completed or abandoned, with its remaining twist recorded, even if the tool is killed partway.
 2. No more turbines are out for untwisting at once than the farm's cap.
 3. After a maneuver, a turbine's recorded twist is its twist before, less the degrees that it really turned in the planned direction.
 4. No maneuver is scheduled into an hour whose forecast wind exceeds the threshold.
-5. A maneuver never twists a cable further, and never turns it past center.
-6. No movement of a nacelle is counted twice, however often its yaw log is read, and whether or not the log shows its maneuvers.
+5. A maneuver's "before" is the twist that the turbine's log, as the run read it, gives at the maneuver's start.
+6. A maneuver never twists a cable further, and never turns it past center from that twist.
+7. No movement of a nacelle is counted twice, however often its yaw log is read, and whether or not the log shows its maneuvers.
 
 ## Other rules
+- A plan has at most one maneuver for each turbine, and one that's still due afterward is in the next plan.
 - The most twisted turbines go first, and a tie goes to the one that's listed first.
 - Maneuvers run in waves that start together, on a whole minute. A slot that's freed early isn't used until the next wave.
 - A maneuver may span several hours if all are calm. An hour that the forecast leaves out isn't calm.
-- A maneuver is skipped if an unconfirmed one has kept the slot that it needed. An abandoned or skipped turbine that's still due waits for the next run.
-- The farm's time never goes back. If the records are ahead of the clock or `--now`, as they are after a simulated run, commands go by the end of the last wave or the last counted reading.
+- A maneuver is skipped if an unconfirmed one has kept the slot that it needed. Its turbine's readings are still counted up to its start, and if it's no longer due, that's the reason given. An abandoned or skipped turbine that's still due waits for the next run.
+- The farm's time never goes back. If the records are ahead of the clock or `--now`, as they are after a simulated run, commands go by the planned end of the last maneuver that started, or the last counted reading if that's later. A skipped maneuver's time isn't used up.
 - Headings are rounded to whole degrees. A step of exactly 180° is counted the way that leaves more twist.
 - A reading isn't counted until the farm's time reaches it and its row has a line ending. One that's older than a counted reading is ignored.
 - Readings from during a maneuver are ignored, and the next one is measured from where the maneuver left the nacelle. So if it shows the old heading, the nacelle is taken to have turned back to it the short way. A turbine's log isn't counted while it has an unconfirmed maneuver.
 - `starting_twist` has no effect once a run has saved the turbine's record.
 - A damaged or missing log stops `status`, `plan` and `run` for the whole farm, though `run` first ends any unconfirmed maneuvers.
-- One unanswered order to turn abandons a maneuver. The order to stop is tried four times before it's left unconfirmed.
+- One unanswered order to turn abandons a maneuver. The order to stop is tried four times before it's left unconfirmed. Then no twist is guessed, and it keeps its outage slot until a later run hears from the controller and ends it.
 - A turbine that's taken out of farm.json keeps its history, and any unconfirmed maneuver is still ended.
 - Other commands wait while a run is going on in the same folder.
 - Angles in farm.json are whole degrees, up to a million. A turbine's name has letters, digits, `-` and `_`, and two can't differ only in case.
