@@ -65,8 +65,9 @@ fn Runner.untwist(self, farm: Farm, name: Str, log: [Reading], period: Period) -
 
   // It only starts once the log has been followed to its start, and has left the turbine due.
   claim before Books.start(starting, _, planned) {
-    last Books.follow_log(followed, _, until) returned found
+    last Books.follow_log(followed, readings, until) returned found
       and followed == starting
+      and readings == log
       and until == planned.start
       and found.abs() >= farm.twist_limit
   }
