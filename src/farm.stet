@@ -43,4 +43,10 @@ fn has_distinct_names(turbines: [Listing]) -> Bool {
 pub fn Farm.is_due(self, twist: Int) -> Bool { twist.abs() >= @twist_limit }
 
 // How long a turbine is out for a maneuver, in whole minutes.
-pub fn Farm.maneuver_time(self) -> Duration { 1m * @turn_back.ceil_div(@yaw_rate) }
+pub fn Farm.maneuver_time(self) -> Duration {
+  // It's long enough to turn the whole way, and a minute less wouldn't be.
+  claim result % 1m == 0s
+  claim (result / 1m - 1) * @yaw_rate < @turn_back <= (result / 1m) * @yaw_rate
+
+  1m * @turn_back.ceil_div(@yaw_rate)
+}

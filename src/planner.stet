@@ -25,8 +25,10 @@ pub fn plan(
     earliest <= wave.period.start and wave.period.end - wave.period.start == farm.maneuver_time()
   }
 
-  // No maneuver touches an hour whose wind is at the threshold or above it.
+  // No maneuver touches an hour whose wind is at the threshold or above it, or one that the
+  // forecast leaves out.
   claim every wave in result.waves { avoids_wind(wave.period, forecast, farm.wind_threshold) }
+  claim every wave in result.waves { is_calm(wave.period, forecast, farm.wind_threshold) }
 
   // No wave needs more slots than are free, and each is over before any later one begins.
   claim every wave in result.waves { wave.turbines.size <= free_slots }
@@ -59,6 +61,17 @@ spec fn avoids_wind(period: Period, forecast: Forecast, threshold: F64) -> Bool 
   }
 }
 
+// Each moment of the period is in an hour that's forecast to be calm.
+pub spec fn is_calm(period: Period, forecast: Forecast, threshold: F64) -> Bool {
+  every time: Moment {
+    if period.start <= time < period.end {
+      any hour in forecast.hours {
+        hour.start <= time < hour.start + 1h and hour.wind < threshold
+      }
+    }
+  }
+}
+
 // Returns the first periods of this length that lie wholly in calm hours, up to `wanted` of them.
 // An hour that the forecast leaves out isn't known to be calm.
 fn calm_periods(
@@ -74,6 +87,7 @@ fn calm_periods(
   }
 
   claim every period in result { avoids_wind(period, forecast, threshold) }
+  claim every period in result { is_calm(period, forecast, threshold) }
   claim every later in 0..result.size {
     every earlier in 0..later { result[earlier].end <= result[later].start }
   }
@@ -84,6 +98,10 @@ fn calm_periods(
       period.end <= start and avoids_wind(period, forecast, threshold)
     }
 
+    invariant every period in periods { is_calm(period, forecast, threshold) }
+    invariant i == 0
+      or is_calm(Period { start, end: forecast.hours[i - 1].end() }, forecast, threshold)
+
     follows_gap = i == 0 or forecast.hours[i - 1].end() < hour.start
     if follows_gap { start = max(start, hour.start) }
     if hour.wind >= threshold {
@@ -93,6 +111,8 @@ fn calm_periods(
 
     while periods.size < wanted and length <= hour.end() - start {
       invariant every past in forecast.hours[..i] { past.wind < threshold or past.end() <= start }
+      invariant every period in periods { is_calm(period, forecast, threshold) }
+      invariant is_calm(Period { start, end: hour.end() }, forecast, threshold)
 
       periods.push(Period { start, end: start + length })
       start += length
