@@ -101,6 +101,6 @@ fn make_plan(folder: Path, farm: Farm, ledger: Ledger, now: Moment) -> Plan {
   candidates = farm.turbines
     .filter(listing => not ledger.slots.has(listing.name))
     .map(listing => Candidate { turbine: listing.name, twist: ledger.turbines[listing.name].twist })
-  earliest = ledger.farm_time(now).round_up(1m)
+  earliest = ledger.farm_time(now)
   planner.plan(farm, inputs.read_forecast(folder), candidates, ledger.free_slots(), earliest)
 }

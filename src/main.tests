@@ -143,6 +143,13 @@ test "plan names a due turbine that it can't place, and exits with 1" with scena
   })
 }
 
+test "a plan that's made partway through a minute starts on the next" with scenarios {
+  with_farm(() => {
+    outcome = run_command("farm plan --now 2027-01-07T09:00:01Z")
+    expect outcome.stdout.lines()[1].starts_with("2027-01-07T09:01:00Z  2027-01-07T09:25:00Z  B")
+  })
+}
+
 test "a damaged forecast is named" with scenarios {
   with_farm(() => {
     replace_in("farm/forecast.csv", "4.5", "-4.5")

@@ -25,6 +25,8 @@ pub fn plan(
     earliest <= wave.period.start and wave.period.end - wave.period.start == farm.maneuver_time()
   }
 
+  claim every wave in result.waves { is_whole_minute(wave.period.start) }
+
   // No maneuver touches an hour whose wind is at the threshold or above it, or one that the
   // forecast leaves out.
   claim every wave in result.waves { avoids_wind(wave.period, forecast, farm.wind_threshold) }
@@ -55,6 +57,8 @@ pub fn plan(
   Plan { waves, waiting: due[placed..] }
 }
 
+spec fn is_whole_minute(time: Moment) -> Bool { (time - Moment.epoch()) % 1m == 0s }
+
 spec fn avoids_wind(period: Period, forecast: Forecast, threshold: F64) -> Bool {
   every hour in forecast.hours {
     hour.wind < threshold or hour.start + 1h <= period.start or period.end <= hour.start
@@ -81,7 +85,8 @@ fn calm_periods(
   length: Duration,
   wanted: Int,
 ) -> List<Period> {
-  require length > 0s
+  require length > 0s, length % 1m == 0s
+  claim every period in result { is_whole_minute(period.start) }
   claim every period in result {
     earliest <= period.start and period.end - period.start == length
   }
@@ -109,6 +114,7 @@ fn calm_periods(
       continue
     }
 
+    start = start.round_up(1m)
     while periods.size < wanted and length <= hour.end() - start {
       invariant every past in forecast.hours[..i] { past.wind < threshold or past.end() <= start }
       invariant every period in periods { is_calm(period, forecast, threshold) }

@@ -19,10 +19,9 @@ fn forecast_of(weather: [Weather]) -> Forecast {
   Forecast { hours }
 }
 
-// Returns a plan for turbines that are named by their positions, on a farm where they're due
-// at 720.
-fn plan_for(twists: [Int], weather: [Weather], slots: Size, minutes: Int, from: Int) -> Plan {
-  farm = Farm {
+// Returns a farm whose turbines are due at 720, and whose maneuvers take this many minutes.
+fn farm_with(slots: Size, minutes: Int) -> Farm {
+  Farm {
     outage_cap: slots,
     wind_threshold: 6.0,
     twist_limit: 720,
@@ -30,9 +29,12 @@ fn plan_for(twists: [Int], weather: [Weather], slots: Size, minutes: Int, from: 
     yaw_rate: 2,
     turbines: [],
   }
+}
 
+// Returns a plan for turbines that are named by their positions.
+fn plan_for(twists: [Int], weather: [Weather], slots: Size, minutes: Int, from: Int) -> Plan {
   candidates = List.filled_by(twists.size, i => Candidate { turbine: "{i}", twist: twists[i] })
-  plan(farm, forecast_of(weather), candidates, slots, at(from))
+  plan(farm_with(slots, minutes), forecast_of(weather), candidates, slots, at(from))
 }
 
 // Returns each turbine's name and the minute at which it starts, in order.
@@ -61,6 +63,17 @@ test "everyone waits if there's no slot, no forecast, or only an old one" {
   expect outline(plan_for([800], [], 1, 24, 0)) == ["0 waits"]
   expect outline(plan_for([800], [:calm], 1, 24, 37)) == ["0 waits"]
   expect outline(plan_for([800], [:calm], 1, 24, 36)) == ["0 at 36"]
+}
+
+test "a wave starts on a whole minute, even if the forecast's hours don't" {
+  hours = List.filled_by(3, i => Hour { start: at(60 * i) + 30s, wind: [5.0, 7.0, 5.0][i] })
+  candidates: List<Candidate> = [
+    Candidate { turbine: "A", twist: 900 },
+    Candidate { turbine: "B", twist: 800 },
+  ]
+  expect outline(plan(farm_with(1, 59), Forecast { hours }, candidates, 1, at(0)))
+    == ["A at 1", "B at 121"]
+  expect plan(farm_with(1, 60), Forecast { hours }, candidates, 1, at(0)).waves.is_empty()
 }
 
 type Twist = Int where -1500 <= it <= 1500
