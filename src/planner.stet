@@ -40,6 +40,24 @@ pub fn plan(
     }
   }
 
+  // Each candidate that's due is in exactly one wave or is waiting, and no other is in the plan.
+  claim is_permutation(
+    queue(result),
+    candidates.filter(each => each.twist.abs() >= farm.twist_limit),
+  )
+  claim every later in 0..queue(result).size {
+    every earlier in 0..later {
+      queue(result)[earlier].twist.abs() >= queue(result)[later].twist.abs()
+    }
+  }
+
+  // No wave is empty, and a slot is only left unused if nobody is left to use it.
+  claim every i, wave in result.waves {
+    wave.turbines.size > 0
+      and (wave.turbines.size == free_slots
+        or (i == result.waves.size - 1 and result.waiting.is_empty()))
+  }
+
   var due = candidates.filter(candidate => farm.is_due(candidate.twist))
   due.sort_by(candidate => -candidate.twist.abs())
 
@@ -48,6 +66,12 @@ pub fn plan(
   var waves = List<Wave>(), placed = 0
   for i, period in periods {
     invariant waves.size == i and every j in 0..i { waves[j].period == periods[j] }
+    invariant placed == min(i * free_slots, due.size)
+    invariant waves.flat_map(wave => wave.turbines) == due[..placed]
+    invariant every j, wave in waves {
+      wave.turbines.size > 0
+        and (wave.turbines.size == free_slots or (j == i - 1 and placed == due.size))
+    }
 
     next = min(placed + free_slots, due.size)
     waves.push(Wave { period, turbines: due[placed..next] })
@@ -55,6 +79,11 @@ pub fn plan(
   }
 
   Plan { waves, waiting: due[placed..] }
+}
+
+// Everyone in the plan, in the order that they go.
+pub spec fn queue(planned: Plan) -> [Candidate] {
+  planned.waves.flat_map(wave => wave.turbines) + planned.waiting
 }
 
 spec fn is_whole_minute(time: Moment) -> Bool { (time - Moment.epoch()) % 1m == 0s }
@@ -86,6 +115,7 @@ fn calm_periods(
   wanted: Int,
 ) -> List<Period> {
   require length > 0s, length % 1m == 0s
+  claim result.size <= max(wanted, 0)
   claim every period in result { is_whole_minute(period.start) }
   claim every period in result {
     earliest <= period.start and period.end - period.start == length
