@@ -58,6 +58,17 @@ pub fn plan(
         or (i == result.waves.size - 1 and result.waiting.is_empty()))
   }
 
+  // No calm time is passed over. If a maneuver could start at some time, then either a wave is
+  // under way by then, or everyone has already had a turn.
+  claim every time: Moment {
+    if free_slots > 0
+        and time >= earliest
+        and could_start(time, farm.maneuver_time(), forecast, farm.wind_threshold) {
+      (any wave in result.waves { wave.period.start <= time < wave.period.end })
+        or (result.waiting.is_empty() and every wave in result.waves { wave.period.end <= time })
+    }
+  }
+
   var due = candidates.filter(candidate => farm.is_due(candidate.twist))
   due.sort_by(candidate => -candidate.twist.abs())
 
@@ -105,6 +116,18 @@ pub spec fn is_calm(period: Period, forecast: Forecast, threshold: F64) -> Bool 
   }
 }
 
+// It's a whole minute, and the forecast is calm for `length` from then on.
+spec fn could_start(time: Moment, length: Duration, forecast: Forecast, threshold: F64) -> Bool {
+  period = Period { start: time, end: time + length }
+  is_whole_minute(time) and period.end - time == length and is_calm(period, forecast, threshold)
+}
+
+// One of the periods has this time in it, or all that were wanted are over by then.
+spec fn is_used_or_spare(time: Moment, periods: [Period], wanted: Int) -> Bool {
+  (any period in periods { period.start <= time < period.end })
+    or (periods.size >= wanted and every period in periods { period.end <= time })
+}
+
 // Returns the first periods of this length that lie wholly in calm hours, up to `wanted` of them.
 // An hour that the forecast leaves out isn't known to be calm.
 fn calm_periods(
@@ -127,6 +150,12 @@ fn calm_periods(
     every earlier in 0..later { result[earlier].end <= result[later].start }
   }
 
+  claim every time: Moment {
+    if time >= earliest and could_start(time, length, forecast, threshold) {
+      is_used_or_spare(time, result, wanted)
+    }
+  }
+
   var periods = List<Period>(), start = earliest
   for i, hour in forecast.hours {
     invariant every period in periods {
@@ -137,9 +166,40 @@ fn calm_periods(
     invariant i == 0
       or is_calm(Period { start, end: forecast.hours[i - 1].end() }, forecast, threshold)
 
+    invariant every time: Moment {
+      if earliest <= time < start and could_start(time, length, forecast, threshold) {
+        is_used_or_spare(time, periods, wanted)
+      }
+    }
+
+    invariant i == 0 or periods.size >= wanted or length > forecast.hours[i - 1].end() - start
+
     follows_gap = i == 0 or forecast.hours[i - 1].end() < hour.start
-    if follows_gap { start = max(start, hour.start) }
+    if follows_gap {
+      prove every time: Moment {
+        if start <= time < hour.start and periods.size < wanted {
+          not could_start(time, length, forecast, threshold)
+        }
+      } by {
+        spec missed = if i == 0 { time } else { max(time, forecast.hours[i - 1].end()) }
+        prove not any other in forecast.hours { other.start <= missed < other.start + 1h }
+      }
+
+      start = max(start, hour.start)
+    }
+
     if hour.wind >= threshold {
+      prove every time: Moment {
+        if start <= time < hour.end() and periods.size < wanted {
+          not could_start(time, length, forecast, threshold)
+        }
+      } by {
+        spec windy = max(time, hour.start)
+        prove not any other in forecast.hours {
+          other.start <= windy < other.start + 1h and other.wind < threshold
+        }
+      }
+
       start = max(start, hour.end())
       continue
     }
@@ -149,10 +209,24 @@ fn calm_periods(
       invariant every past in forecast.hours[..i] { past.wind < threshold or past.end() <= start }
       invariant every period in periods { is_calm(period, forecast, threshold) }
       invariant is_calm(Period { start, end: hour.end() }, forecast, threshold)
+      invariant every time: Moment {
+        if earliest <= time < start and could_start(time, length, forecast, threshold) {
+          is_used_or_spare(time, periods, wanted)
+        }
+      }
 
       periods.push(Period { start, end: start + length })
       start += length
     }
+  }
+
+  prove every time: Moment {
+    if start <= time and periods.size < wanted {
+      not could_start(time, length, forecast, threshold)
+    }
+  } by {
+    spec missed = if forecast.hours.last() is some(hour) { max(time, hour.end()) } else { time }
+    prove not any other in forecast.hours { other.start <= missed < other.start + 1h }
   }
 
   periods
