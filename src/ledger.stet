@@ -1,6 +1,7 @@
 // The records of all of a farm's turbines, and the outage slots that they hold.
+import ./counting { counted }
 import ./maneuver { Arc, Degrees, Entry, Order, Period, Stop }
-import ./turbine { Reading, Turbine }
+import ./turbine { Reading, Turbine, count_of }
 
 pub type Ledger {
   pub readonly cap: Size,
@@ -17,6 +18,15 @@ pub type Ledger {
       @turbines.get(name) is some(now) and turbine.loses_no_maneuver(record, now)
     }
   }
+
+// Every other turbine has the record that it had, and has a slot just if it had one.
+spec fn changes_only(name: Str, before: Ledger, after: Ledger) -> Bool {
+  every other: Text {
+    other == name
+      or (after.turbines.get(other) == before.turbines.get(other)
+        and after.slots.has(other) == before.slots.has(other))
+  }
+}
 
 // A maneuver that's under way. It can't be dropped: whoever holds one has to hand it back to
 // `finish`, or to `leave_unconfirmed`, which keeps it on record.
@@ -72,6 +82,18 @@ pub fn Ledger.follow_log(edit self, name: Str, log: [Reading], until: Moment) ->
       reading.time > until or turbine.accounts_for(@turbines[name], reading)
     }
   }
+
+  // The twist is just what those readings make it, and nothing else changes.
+  spec before = (old @turbines)[name]
+  claim count_of(@turbines[name])
+    == if before.under_way is none {
+      counted(count_of(before), before.history, log.filter(reading => reading.time <= until))
+    } else {
+      count_of(before)
+    }
+
+  claim @turbines[name].under_way == before.under_way and @turbines[name].history == before.history
+  claim changes_only(name, old self, self) and identical(@slots, old @slots)
 
   @turbines[name].follow_log(log.filter(reading => reading.time <= until))
   @turbines[name].twist

@@ -1,5 +1,6 @@
 // What's on record for one turbine: how twisted its cables are, and how that came about.
 import json { Json }
+import ./counting { Count, counted, short_way, turned_between }
 import ./maneuver { Arc, Degrees, Direction, Entry, Order, Period, Stop }
 
 // A compass bearing, in whole degrees.
@@ -36,6 +37,10 @@ pub spec fn loses_no_maneuver(before: Turbine, after: Turbine) -> Bool {
 pub spec fn accounts_for(record: Turbine, reading: Reading) -> Bool {
   (record.last_reading is some(last) and reading.time <= last.time)
     or any entry in record.history { entry.order.period.start < reading.time < entry.stopped_at }
+}
+
+pub spec fn count_of(record: Turbine) -> Count {
+  Count { twist: record.twist, last: record.last_reading }
 }
 
 pub Turbine is Json { is_saved = true }
@@ -95,6 +100,13 @@ pub fn Turbine.follow_log(edit self, readings: [Reading]) {
     every reading in readings { accounts_for(self, reading) }
   }
 
+  claim count_of(self)
+    == if @under_way is none {
+      counted(count_of(old self), @history, readings)
+    } else {
+      count_of(old self)
+    }
+
   // Until a maneuver has ended, there's no telling which part of the movement was its own.
   if @under_way is not none { return }
 
@@ -102,7 +114,13 @@ pub fn Turbine.follow_log(edit self, readings: [Reading]) {
     if @last_reading is some(last) { entry.stopped_at > last.time } else { true }
   })
 
-  for reading in readings {
+  spec start = count_of(self)
+  for i, reading in readings {
+    invariant count_of(self) == counted(start, @history, readings[..i])
+    invariant if start.last is some(first) {
+      @last_reading is some(last) and first.time <= last.time
+    }
+
     if unlogged.any(entry => entry.was_turning_at(reading.time)) { continue }
     if @last_reading is some(last) {
       if reading.time <= last.time { continue }
@@ -110,6 +128,7 @@ pub fn Turbine.follow_log(edit self, readings: [Reading]) {
         if last.time < entry.stopped_at <= reading.time { entry.movement() } else { 0 }
       })
 
+      prove maneuvered == turned_between(@history, last.time, reading.time)
       @twist += shortest_turn((last.heading + maneuvered).floor_mod(360), reading.heading, @twist)
     }
 
@@ -121,6 +140,7 @@ pub fn Turbine.follow_log(edit self, readings: [Reading]) {
 // could have gone either way, and it's safer to overstate the twist than to understate it.
 fn shortest_turn(from: Heading, to: Heading, twist: Degrees) -> Int {
   claim -180 <= result <= 180 and (from + result).floor_mod(360) == to
+  claim result == short_way(to - from, twist)
 
   clockwise = (to - from).floor_mod(360)
   if clockwise < 180 or (clockwise == 180 and twist >= 0) { clockwise } else { clockwise - 360 }
