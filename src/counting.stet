@@ -38,3 +38,161 @@ pub spec fn short_way(step: Int, twist: Int) -> Int {
   turn = (step + 180).floor_mod(360) - 180
   if turn == -180 and twist >= 0 { 180 } else { turn }
 }
+
+// Counting a log in two pieces is the same as counting it at once.
+pub proof fn pieces_add_up(start: Count, history: [Entry], first: [Reading], rest: [Reading]) {
+  claim counted(counted(start, history, first), history, rest)
+    == counted(start, history, first + rest)
+}
+
+// A run counts a log up to the farm's time, and the later rows up to a maneuver's start. That's the
+// same as counting the whole log up to that start.
+pub proof fn two_passes_miss_nothing(
+  start: Count,
+  history: [Entry],
+  log: [Reading],
+  now: Moment,
+  then: Moment,
+) {
+  require is_in_order(log), now <= then
+
+  spec first_pass = counted(start, history, up_to(log, now))
+  claim counted(first_pass, history, up_to(later_than(log, now), then))
+    == counted(start, history, up_to(log, then))
+
+  splits_in_two(log, now, then)
+  pieces_add_up(start, history, up_to(log, now), up_to(later_than(log, now), then))
+}
+
+pub spec fn is_in_order(log: [Reading]) -> Bool {
+  every later in 0..log.size {
+    every earlier in 0..later { log[earlier].time < log[later].time }
+  }
+}
+
+pub spec fn up_to(log: [Reading], time: Moment) -> [Reading] {
+  log.filter(reading => reading.time <= time)
+}
+
+pub spec fn later_than(log: [Reading], time: Moment) -> [Reading] {
+  log.filter(reading => reading.time > time)
+}
+
+proof fn splits_in_two(log: [Reading], now: Moment, then: Moment) {
+  require is_in_order(log), now <= then
+  claim up_to(log, now) + up_to(later_than(log, now), then) == up_to(log, then)
+
+  reading = log.last() else return
+  earlier = log[..log.size - 1]
+  splits_in_two(earlier, now, then)
+  prove log == earlier + [reading]
+  prove if reading.time <= now { later_than(earlier, now).is_empty() }
+}
+
+// Rows that have been read once change nothing when they're read again, in any order, and whatever
+// has been counted or turned since. `later` is any count that has got at least as far.
+pub proof fn rereading_changes_nothing(
+  start: Count,
+  history: [Entry],
+  log: [Reading],
+  later: Count,
+  new_maneuvers: [Entry],
+  again: [Reading],
+) {
+  require is_as_far(later, counted(start, history, log))
+  require every reading in again { log.has(reading) }
+  claim counted(later, history + new_maneuvers, again) == later
+
+  all_are_ignored_after(start, history, log)
+  ignored_change_nothing(later, history + new_maneuvers, again)
+}
+
+pub spec fn is_as_far(later: Count, earlier: Count) -> Bool {
+  reached = earlier.last else return true
+  later.last is some(last) and last.time >= reached.time
+}
+
+proof fn all_are_ignored_after(start: Count, history: [Entry], log: [Reading]) {
+  claim every reading in log { is_ignored(counted(start, history, log), history, reading) }
+}
+
+proof fn ignored_change_nothing(start: Count, history: [Entry], log: [Reading]) {
+  require every reading in log { is_ignored(start, history, reading) }
+  claim counted(start, history, log) == start
+}
+
+// Say that `cable` is the true twist at each time, and that the nacelle faces `center` when that's
+// 0. If the log is true and frequent enough, then counting it adds just what the cable really
+// moved, less the maneuvers, whose movement was recorded as they ended.
+pub proof fn count_is_true(
+  start: Count,
+  history: [Entry],
+  log: [Reading],
+  cable: fn(Moment) -> Int,
+  center: Int,
+) {
+  require is_true_log(used_readings(start, history, log), history, cable, center)
+
+  spec used = used_readings(start, history, log)
+  spec end = counted(start, history, log)
+  claim end.last == used.last()
+  claim if used.first() is some(first) and used.last() is some(last) {
+    end.twist - start.twist
+      == cable(last.time) - cable(first.time) - turned_between(history, first.time, last.time)
+  } else {
+    end.twist == start.twist
+  }
+
+  reading = log.last() else return
+  earlier = log[..log.size - 1]
+  spec before = used_readings(start, history, earlier)
+  prove log == earlier + [reading]
+  prove used == if is_ignored(start, history, reading) { before } else { before + [reading] }
+  prove is_true_log(before, history, cable, center)
+  count_is_true(start, history, earlier, cable, center)
+  if not is_ignored(start, history, reading)
+      and before.first() is some(first)
+      and before.last() is some(last) {
+    prove used[before.size - 1] == last and used[before.size] == reading
+    prove last.time < reading.time
+    prove first.time <= last.time
+    turns_add_up(history, first.time, last.time, reading.time)
+    spec drift =
+      cable(reading.time) - cable(last.time) - turned_between(history, last.time, reading.time)
+    prove -180 < drift < 180
+    prove short_way(
+      reading.heading - last.heading - turned_between(history, last.time, reading.time),
+      counted(start, history, earlier).twist,
+    ) == drift
+  }
+}
+
+// The last reading that was counted, and then the newer ones that weren't taken during a maneuver.
+pub spec fn used_readings(start: Count, history: [Entry], log: [Reading]) -> [Reading] {
+  fresh = log.filter(reading => not is_ignored(start, history, reading))
+  if start.last is some(last) { [last] + fresh } else { fresh }
+}
+
+// The readings are in order and show where the nacelle really faced. Maneuvers aside, it turned
+// less than 180° between one and the next.
+pub spec fn is_true_log(
+  log: [Reading],
+  history: [Entry],
+  cable: fn(Moment) -> Int,
+  center: Int,
+) -> Bool {
+  (every reading in log {
+    reading.heading == (center + cable(reading.time)).floor_mod(360)
+  })
+    and every i in 1..log.size {
+      from = log[i - 1].time
+      to = log[i].time
+      from < to and (cable(to) - cable(from) - turned_between(history, from, to)).abs() < 180
+    }
+}
+
+proof fn turns_add_up(history: [Entry], a: Moment, b: Moment, c: Moment) {
+  require a <= b <= c
+  claim turned_between(history, a, b) + turned_between(history, b, c)
+    == turned_between(history, a, c)
+}

@@ -1,5 +1,5 @@
 // The records of all of a farm's turbines, and the outage slots that they hold.
-import ./counting { counted }
+import ./counting { counted, up_to }
 import ./maneuver { Arc, Degrees, Entry, Order, Period, Stop }
 import ./turbine { Reading, Turbine, count_of }
 
@@ -87,7 +87,7 @@ pub fn Ledger.follow_log(edit self, name: Str, log: [Reading], until: Moment) ->
   spec before = (old @turbines)[name]
   claim count_of(@turbines[name])
     == if before.under_way is none {
-      counted(count_of(before), before.history, log.filter(reading => reading.time <= until))
+      counted(count_of(before), before.history, up_to(log, until))
     } else {
       count_of(before)
     }

@@ -1,6 +1,6 @@
 // What's on record for one turbine: how twisted its cables are, and how that came about.
 import json { Json }
-import ./counting { Count, counted, short_way, turned_between }
+import ./counting { Count, counted, is_as_far, short_way, turned_between }
 import ./maneuver { Arc, Degrees, Direction, Entry, Order, Period, Stop }
 
 // A compass bearing, in whole degrees.
@@ -19,6 +19,13 @@ pub type Turbine {
     if order.direction is :clockwise { @twist <= -order.degrees } else { @twist >= order.degrees }
   }
   claim every method { loses_no_maneuver(old self, self) }
+  // The count never goes back, and only a newer reading or a maneuver's end changes the twist.
+  claim every method { is_as_far(count_of(self), count_of(old self)) }
+  claim every method {
+    @twist == old @twist
+      or not is_as_far(count_of(old self), count_of(self))
+      or @history.size > (old @history).size
+  }
 
 // The history is only added to. A maneuver that was under way either still is, with the twist that
 // it started from, or has gone into the history with the twist that remains.
@@ -100,6 +107,7 @@ pub fn Turbine.follow_log(edit self, readings: [Reading]) {
     every reading in readings { accounts_for(self, reading) }
   }
 
+  claim @last_reading == old @last_reading or (@last_reading is some(last) and readings.has(last))
   claim count_of(self)
     == if @under_way is none {
       counted(count_of(old self), @history, readings)

@@ -1,5 +1,6 @@
 // Reads a turbine's yaw log, which is CSV with the columns `time` and `heading`.
 import csv
+import ./counting { is_in_order }
 import ./turbine { Reading }
 
 type Bearing = F64 where 0.0 <= it <= 360.0, "must be 0 to 360"
@@ -10,6 +11,8 @@ Row is csv.Csv
 // Returns the readings, in order of time. It's the bearings that are rounded and not the steps
 // between them, so the error doesn't build up.
 pub fn parse(text: Str) -> List<Reading> {
+  claim if succeeds { is_in_order(result) }
+
   var readings = List<Reading>(), reader = csv.named_reader(text, ',')
   while reader.next() {
     row = reader.decode<Row>(csv.RecordOptions { trim_cells: true })
