@@ -1,5 +1,5 @@
 // The records of all of a farm's turbines, and the outage slots that they hold.
-import ./counting { counted, up_to }
+import ./counting { counted, turned_clockwise, up_to }
 import ./maneuver { Arc, Degrees, Entry, Order, Period, Stop }
 import ./turbine { Reading, Turbine, count_of }
 
@@ -56,6 +56,11 @@ pub fn Ledger.free_slots(self) -> Size { max(@cap - @slots.size, 0) }
 // Returns the farm's time. A simulated run gets ahead of the clock, and what comes next mustn't go
 // back over the time that it has used.
 pub fn Ledger.farm_time(self, now: Moment) -> Moment {
+  claim result >= now and every _, record in @turbines { is_over_by(record, result) }
+  claim every time: Moment {
+    if time >= now and every _, record in @turbines { is_over_by(record, time) } { result <= time }
+  }
+
   var time = now
   for _, record in @turbines {
     if record.last_reading is some(reading) { time = max(time, reading.time) }
@@ -66,7 +71,17 @@ pub fn Ledger.farm_time(self, now: Moment) -> Moment {
   time
 }
 
+// No reading that this turbine has counted is later, and nor is its last maneuver's planned end.
+pub spec fn is_over_by(record: Turbine, time: Moment) -> Bool {
+  (if record.last_reading is some(reading) { reading.time <= time })
+    and (if record.history.last() is some(entry) { entry.order.period.end <= time })
+    and (if record.under_way is some(order) { order.period.end <= time })
+}
+
 pub fn Ledger.add_if_new(edit self, name: Str, starting_twist: Degrees) {
+  claim @turbines.get(name) == ((old @turbines).get(name) else Turbine.new(starting_twist))
+  claim changes_only(name, old self, self) and identical(@slots, old @slots)
+
   if not @turbines.has(name) { @turbines[name] = Turbine.new(starting_twist) }
 }
 
@@ -102,18 +117,28 @@ pub fn Ledger.follow_log(edit self, name: Str, log: [Reading], until: Moment) ->
 // Returns false if every slot is taken, or this turbine has one already.
 pub fn Ledger.claim_slot(edit self, name: Str) -> Bool {
   claim result == ((old @slots).size < @cap and not (old @slots).has(name))
+  claim @slots.has(name) == (result or (old @slots).has(name))
+  claim changes_only(name, old self, self) and identical(@turbines, old @turbines)
 
   @free_slots() > 0 and @slots.add(name)
 }
 
 pub fn Ledger.start(edit self, name: Str, degrees: Arc, period: Period) -> Maneuver {
   require @slots.has(name)
+  claim result.name == name and result.order.turbine == name
+  claim result.order.degrees == degrees and result.order.period == period
+  claim @turbines[name].under_way == result.order
+  claim count_of(@turbines[name]) == count_of((old @turbines)[name])
+  claim changes_only(name, old self, self) and identical(@slots, old @slots)
 
   Maneuver { name, order: @turbines[name].start(name, degrees, period) }
 }
 
 // Takes over the maneuver that an earlier run left under way, if there is one.
 pub fn Ledger.resume(self, name: Str) -> Maneuver? {
+  claim result?.order == @turbines[name].under_way
+  claim if result is some(resumed) { resumed.name == name }
+
   Maneuver { name, order: try @turbines[name].under_way }
 }
 
@@ -122,6 +147,14 @@ pub fn Ledger.finish(edit self, take under_way: Maneuver, stop: Stop) -> Entry {
   claim result.turned == stop.turned
   claim result.twist_before == (old @turbines)[old under_way.name].twist
   claim result.twist_left == @turbines[old under_way.name].twist
+  claim result.twist_left == result.twist_before + turned_clockwise(result)
+
+  // The maneuver goes into its turbine's history, and that's the only slot that's freed.
+  spec before = (old @turbines)[old under_way.name]
+  claim result.order == before.under_way and result.stopped_at == stop.time
+  claim @turbines[old under_way.name].history == before.history + [result]
+  claim @turbines[old under_way.name].last_reading == before.last_reading
+  claim not @slots.has(old under_way.name) and changes_only(old under_way.name, old self, self)
 
   Maneuver { name, .. } = take under_way
   entry = @turbines[name].finish(stop)

@@ -58,6 +58,7 @@ pub fn Turbine.new(twist: Degrees) -> Turbine { Turbine { twist } }
 pub fn Turbine.start(edit self, name: Str, degrees: Arc, period: Period) -> Order {
   require @under_way is none, degrees <= @twist.abs()
   claim @under_way == result and @twist == old @twist
+  claim result.turbine == name and result.number == @history.size + 1
   claim result.degrees == degrees and result.period == period
 
   direction = Direction.toward_center(@twist)
@@ -71,6 +72,7 @@ pub fn Turbine.finish(edit self, stop: Stop) -> Entry {
   require @under_way is not none
   claim @under_way is none and @history == old @history + [result]
   claim result.order == old @under_way and result.turned == stop.turned
+  claim result.stopped_at == stop.time and @last_reading == old @last_reading
   claim result.twist_before == old @twist and result.twist_left == @twist
   claim (result.outcome is :completed) == (stop.turned >= result.order.degrees)
   claim @twist == match result.order.direction {
