@@ -3,8 +3,15 @@ import io
 import sockets
 import system
 import ./commands
+import ./controllers { Controllers }
 import ./inputs { BadFile }
-import ./runner
+import ./ledger { Ledger }
+import ./runner { Runner }
+
+// The runner's claims cover every maneuver, since there's no other way to start, drive or end one.
+claim never uses Ledger.start except [Runner.untwist]
+claim never uses Controllers.turn except [Runner.untwist]
+claim never uses Ledger.finish except [Runner.conclude]
 
 // Tracks the cable twist of a wind farm's turbines, and untwists them when the wind is low.
 data Options {

@@ -35,6 +35,20 @@ data NoAnswer {}
 // completed. `logs` has each planned turbine's readings that aren't counted yet. Fails if a record
 // can't be saved, once the other maneuvers have been stopped.
 pub fn Runner.run(self, farm: Farm, waves: [Wave], logs: Map<Text, List<Reading>>) -> Bool {
+  // A maneuver only starts for a turbine in a wave, in that wave's period, and from its own log.
+  claim before Runner.untwist(_, settings, name, log, period) {
+    identical(settings, farm) and logs.get(name) == log and is_planned(name, period, waves)
+  }
+
+  // No planned turbine is left out.
+  claim if succeeds {
+    every wave in waves {
+      every due in wave.turbines {
+        Runner.untwist(name: due.turbine, period: wave.period) returned _
+      }
+    }
+  }
+
   var all_completed = true
   for wave in waves {
     completed = tasks.map(wave.turbines, due => {
@@ -45,6 +59,12 @@ pub fn Runner.run(self, farm: Farm, waves: [Wave], logs: Map<Text, List<Reading>
   }
 
   all_completed
+}
+
+pub spec fn is_planned(name: Str, period: Period, waves: [Wave]) -> Bool {
+  any wave in waves {
+    wave.period == period and any due in wave.turbines { due.turbine == name }
+  }
 }
 
 // Ends the maneuvers that earlier runs left under way, and returns whether all had been completed.
@@ -70,6 +90,26 @@ fn Runner.untwist(self, farm: Farm, name: Str, log: [Reading], period: Period) -
       and readings == log
       and until == planned.start
       and found.abs() >= farm.twist_limit
+  }
+
+  // It puts one maneuver on record, of this turbine, in this period and by `turn_back`. The order
+  // that `Ledger.start` makes from those is the only one that's sent, and only once it's saved.
+  claim Books.start.calls.size <= 1
+  claim before Books.start(starting, degrees, planned) {
+    starting == name and degrees == farm.turn_back and planned == period
+  }
+
+  claim before Controllers.turn(order, _) {
+    any Books.start(_, _, _) returned started { started.order == order }
+  }
+
+  claim before Controllers.turn(_, _) {
+    after Books.start(_, _, _) returned _ { records.save(name: name) returned _ }
+  }
+
+  // The readings that it counts are saved, even if it then skips the maneuver.
+  claim if succeeds {
+    after Books.follow_log(_, _, _) returned _ { records.save(name: name) returned _ }
   }
 
   if tasks.is_canceled() { return false }
@@ -109,9 +149,13 @@ fn claim_slot_and_start(name: Str, degrees: Arc, period: Period) -> Maneuver? {
 // Turns the nacelle a minute at a time, until it halts or the task is canceled. Returns false if
 // the controller stopped answering.
 fn Runner.drive(self, order: Order) -> Bool {
+  claim before Controllers.turn(ordered, until) {
+    ordered == order and order.period.start < until <= order.period.end
+  }
+
   var time = order.period.start
   while time < order.period.end and tasks.sleep(@pace) is :woke {
-    time += 1m
+    time = min(time + 1m, order.period.end)
     match Controllers.turn(order, time) {
       :turning => {}
       :halted => break
@@ -125,6 +169,21 @@ fn Runner.drive(self, order: Order) -> Bool {
 // Stops a maneuver, records how far it got, and returns whether it was completed. Only the answer
 // to `stop` is trusted for that, since a `turn` may have taken effect without an answer.
 fn Runner.conclude(self, take under_way: Maneuver, is_answering: Bool) -> Bool {
+  // What goes on record is the controller's own answer, and a slot isn't freed without one.
+  claim before Books.finish(_, stop) {
+    any Controllers.stop(stopping) returned :stopped(answer) {
+      stopping == old under_way.order and answer.turned == stop.turned and answer.time == stop.time
+    }
+  }
+
+  claim if succeeds {
+    after Controllers.stop(_) returned :stopped(_) { Books.finish called }
+  }
+
+  claim if succeeds {
+    after Books.finish(_, _) returned _ { records.save(name: old under_way.name) returned _ }
+  }
+
   name = copy under_way.name
   order = copy under_way.order
   var stop = tasks.uncanceled(time_to_finish, () => confirm_stop(order)) catch NoAnswer(_) {
@@ -149,5 +208,9 @@ fn confirm_stop(order: Order) -> Stop {
 }
 
 fn Runner.save(self, name: Str) {
+  claim before records.save(_, saving, record) {
+    saving == name and last Books.record(name) returned current and current == record
+  }
+
   tasks.uncanceled(time_to_finish, () => records.save(@folder, name, Books.record(name)))
 }
