@@ -3,9 +3,11 @@ import io
 import tasks
 import ./controllers { Controllers }
 import ./farm { Farm }
+import ./forecast { Forecast }
 import ./inputs
-import ./ledger { Ledger }
-import ./planner { Candidate, Plan }
+import ./ledger { Ledger, is_over_by }
+import ./maneuver { Period }
+import ./planner { Candidate, Plan, are_one_at_a_time, is_calm, queue }
 import ./records
 import ./report
 import ./runner { Books, Runner }
@@ -32,6 +34,16 @@ pub fn plan(folder: Path, now: Moment) -> Bool {
 
 // Returns whether every turbine that needed a maneuver completed it.
 pub fn run(folder: Path, now: Moment, pace: Duration) -> Bool {
+  // The runner is given the farm's own settings, and waves that keep within its cap.
+  claim before Runner.run(_, settings, waves, _) {
+    (any inputs.read_farm(_) returned farm { identical(farm, settings) })
+      and (any make_plan(_, _, _, _) returned planned { planned.waves == waves })
+      and are_one_at_a_time(waves)
+      and every wave in waves { wave.turbines.size <= settings.outage_cap }
+  }
+
+  claim if succeeds { Runner.run.calls.size == 1 }
+
   farm = inputs.read_farm(folder)
   conditions = inputs.read_conditions(folder, farm)
   simulator = Simulator { farm, conditions, folder: "{folder}/state/controllers" }
@@ -65,6 +77,8 @@ pub fn history(folder: Path) {
 fn records_folder(folder: Path) -> Path { "{folder}/state/turbines" }
 
 fn load(folder: Path, farm: Farm) -> Ledger {
+  claim if succeeds { result.cap == farm.outage_cap }
+
   Ledger.new(farm.outage_cap, records.load_all(records_folder(folder)))
 }
 
@@ -98,9 +112,71 @@ fn follow_logs(
 }
 
 fn make_plan(folder: Path, farm: Farm, ledger: Ledger, now: Moment) -> Plan {
+  claim if succeeds {
+    any inputs.read_forecast(_) returned forecast {
+      every wave in result.waves { is_safe(wave.period, farm, forecast) }
+    }
+  }
+
+  // The waves only use the slots that unconfirmed maneuvers have left, one wave at a time.
+  claim if succeeds {
+    every wave in result.waves { wave.turbines.size + ledger.slots.size <= ledger.cap }
+  }
+
+  claim if succeeds { are_one_at_a_time(result.waves) }
+  claim before planner.plan(_, _, _, free_slots, _) {
+    free_slots == max(ledger.cap - ledger.slots.size, 0)
+  }
+
+  // No wave goes back over the time that the clock or a record has passed.
+  claim if succeeds {
+    every wave in result.waves {
+      now <= wave.period.start
+        and every _, record in ledger.turbines { is_over_by(record, wave.period.start) }
+    }
+  }
+
+  // A turbine is in the plan once if it's on the farm, is due and isn't out already. Else it isn't.
+  claim if succeeds {
+    every name: Text {
+      queue(result).count(each => each.turbine == name)
+        == if needs_maneuver(name, farm, ledger) { 1 } else { 0 }
+    }
+  }
+
   candidates = farm.turbines
     .filter(listing => not ledger.slots.has(listing.name))
     .map(listing => Candidate { turbine: listing.name, twist: ledger.turbines[listing.name].twist })
   earliest = ledger.farm_time(now)
-  planner.plan(farm, inputs.read_forecast(folder), candidates, ledger.free_slots(), earliest)
+  planned =
+    planner.plan(farm, inputs.read_forecast(folder), candidates, ledger.free_slots(), earliest)
+  prove every name: Text {
+    queue(planned).count(each => each.turbine == name)
+      == if needs_maneuver(name, farm, ledger) { 1 } else { 0 }
+  } by {
+    spec due = candidates.filter(each => each.twist.abs() >= farm.twist_limit)
+    prove queue(planned).count(each => each.turbine == name)
+      == due.count(each => each.turbine == name)
+    prove every j in 0..candidates.size {
+      every i in 0..j { candidates[i].turbine != candidates[j].turbine }
+    }
+
+    prove due.count(each => each.turbine == name) <= 1
+    prove due.any(each => each.turbine == name) == needs_maneuver(name, farm, ledger)
+  }
+
+  planned
+}
+
+// The period is as long as a maneuver takes, and all of it is forecast to be calm.
+pub spec fn is_safe(period: Period, farm: Farm, forecast: Forecast) -> Bool {
+  period.end - period.start == farm.maneuver_time()
+    and is_calm(period, forecast, farm.wind_threshold)
+}
+
+spec fn needs_maneuver(name: Str, farm: Farm, ledger: Ledger) -> Bool {
+  record = ledger.turbines.get(name) else return false
+  farm.turbines.any(listing => listing.name == name)
+    and record.twist.abs() >= farm.twist_limit
+    and not ledger.slots.has(name)
 }

@@ -37,6 +37,12 @@ pub Farm is Json
 
 // Case is ignored, as it is by some file systems.
 fn has_distinct_names(turbines: [Listing]) -> Bool {
+  claim if result {
+    every later in 0..turbines.size {
+      every earlier in 0..later { turbines[earlier].name != turbines[later].name }
+    }
+  }
+
   Set.of(turbines.map(listing => listing.name.lower_ascii())).size == turbines.size
 }
 

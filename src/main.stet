@@ -8,6 +8,14 @@ import ./inputs { BadFile }
 import ./ledger { Ledger }
 import ./runner { Runner }
 
+// Every maneuver takes its settings from farm.json, and its period is calm in forecast.csv.
+claim before Runner.untwist(_, settings, _, _, period) {
+  (any inputs.read_farm(_) returned farm { identical(farm, settings) })
+    and any inputs.read_forecast(_) returned forecast {
+      commands.is_safe(period, settings, forecast)
+    }
+}
+
 // The runner's claims cover every maneuver, since there's no other way to start, drive or end one.
 claim never uses Ledger.start except [Runner.untwist]
 claim never uses Controllers.turn except [Runner.untwist]

@@ -34,11 +34,7 @@ pub fn plan(
 
   // No wave needs more slots than are free, and each is over before any later one begins.
   claim every wave in result.waves { wave.turbines.size <= free_slots }
-  claim every later in 0..result.waves.size {
-    every earlier in 0..later {
-      result.waves[earlier].period.end <= result.waves[later].period.start
-    }
-  }
+  claim are_one_at_a_time(result.waves)
 
   // Each candidate that's due is in exactly one wave or is waiting, and no other is in the plan.
   claim is_permutation(
@@ -90,6 +86,12 @@ pub fn plan(
   }
 
   Plan { waves, waiting: due[placed..] }
+}
+
+pub spec fn are_one_at_a_time(waves: [Wave]) -> Bool {
+  every later in 0..waves.size {
+    every earlier in 0..later { waves[earlier].period.end <= waves[later].period.start }
+  }
 }
 
 // Everyone in the plan, in the order that they go.
