@@ -2,6 +2,7 @@
 import io
 import tasks
 import ./controllers { Controllers }
+import ./counting { later_than }
 import ./farm { Farm }
 import ./forecast { Forecast }
 import ./inputs
@@ -43,6 +44,15 @@ pub fn run(folder: Path, now: Moment, pace: Duration) -> Bool {
   }
 
   claim if succeeds { Runner.run.calls.size == 1 }
+
+  // Its readings for a turbine are just those of that turbine's log which were too new to count.
+  claim before Runner.run(_, _, _, logs) {
+    every name, later in logs {
+      any Ledger.follow_log(_, followed, log, until) returned _ {
+        followed == name and later == later_than(log, until)
+      }
+    }
+  }
 
   farm = inputs.read_farm(folder)
   conditions = inputs.read_conditions(folder, farm)
@@ -100,6 +110,18 @@ fn follow_logs(
   now: Moment,
   on_due: fn(Str, [Reading]),
 ) {
+  // Each turbine is counted from its own log, and none is left out.
+  claim before Ledger.follow_log(_, name, log, until) {
+    until == (old ledger).farm_time(now)
+      and last inputs.read_yaw_log(_, logged) returned rows
+      and logged == name
+      and rows == log
+  }
+
+  claim if succeeds {
+    every listing in farm.turbines { Ledger.follow_log(name: listing.name) returned _ }
+  }
+
   until = ledger.farm_time(now)
   for listing in farm.turbines {
     log = inputs.read_yaw_log(folder, listing.name)

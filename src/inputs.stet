@@ -1,6 +1,7 @@
 // Reads the files that the operator keeps in a farm's folder.
 import io
 import json
+import ./counting { is_in_order }
 import ./farm { Farm }
 import ./forecast { Forecast }
 import ./simulator { Conditions }
@@ -42,6 +43,8 @@ pub fn read_conditions(folder: Path, farm: Farm) -> Conditions {
 }
 
 pub fn read_yaw_log(folder: Path, name: Str) -> List<Reading> {
+  claim if succeeds { is_in_order(result) }
+
   path: Path = "{folder}/yaw/{name}.csv"
   var text = io.read_text(path)
 
