@@ -27,4 +27,4 @@ None.
 - One unanswered order to turn abandons a maneuver. The order to stop is tried four times before it's left unconfirmed. Then no twist is guessed, and it keeps its outage slot until a later run hears from the controller and ends it.
 - A turbine that's taken out of farm.json keeps its history, and any unconfirmed maneuver is still ended.
 - Other commands wait while a run is going on in the same folder.
-- Angles in farm.json are whole degrees, up to a million. A turbine's name has letters, digits, `-` and `_`, and two can't differ only in case.
+- Angles in farm.json are whole degrees, up to a million. A turbine's name has letters, digits, `-` and `_`, and two can't differ only in case. Nor can a new name differ only in case from one on record: that stops `status`, `plan` and `run`, as a damaged log does.

@@ -5,7 +5,7 @@ import ./controllers { Controllers }
 import ./counting { later_than }
 import ./farm { Farm }
 import ./forecast { Forecast }
-import ./inputs
+import ./inputs { BadFile }
 import ./ledger { Ledger, is_over_by }
 import ./maneuver { Period }
 import ./planner { Candidate, Plan, are_one_at_a_time, is_calm, queue }
@@ -122,6 +122,7 @@ fn follow_logs(
     every listing in farm.turbines { Ledger.follow_log(name: listing.name) returned _ }
   }
 
+  check_names(folder, farm, ledger)
   until = ledger.farm_time(now)
   for listing in farm.turbines {
     log = inputs.read_yaw_log(folder, listing.name)
@@ -129,6 +130,19 @@ fn follow_logs(
     twist = ledger.follow_log(listing.name, log, until)
     if farm.is_due(twist) {
       on_due(listing.name, log.filter(reading => reading.time > until))
+    }
+  }
+}
+
+// Some file systems ignore case, and there a new turbine's record could replace an old one's.
+fn check_names(folder: Path, farm: Farm, ledger: Ledger) {
+  recorded = Map.of(ledger.turbines.keys(), name => (name.lower_ascii(), name))
+  for listing in farm.turbines {
+    if ledger.turbines.has(listing.name) { continue }
+    other = recorded.get(listing.name.lower_ascii()) else continue
+    fail BadFile {
+      path: "{folder}/farm.json",
+      problem: "{listing.name} is on record as {other}, and two names can't differ only in case",
     }
   }
 }

@@ -2,8 +2,8 @@
 import json
 import tasks
 import server/scenarios {
-  CommandResult, HostProcess, check_concurrent, read_file, remove_file, run_command, start_command,
-  wait, write_file,
+  CommandResult, HostProcess, check_concurrent, main_host, read_file, remove_file, run_command,
+  start_command, wait, write_file,
 }
 
 const farm_json = """
@@ -279,6 +279,20 @@ test "history lists every maneuver, even of a turbine that has left the farm" wi
 
         """,
     }
+  })
+}
+
+test "changing only the case of a name doesn't overwrite that turbine's history" with scenarios {
+  with_farm(() => {
+    main_host().edit_disk(disk => disk.ignores_case = true)
+    expect untwist("run").exit_code == 0
+    history = untwist("history")
+
+    replace_in("farm/farm.json", `"name": "B"`, `"name": "b"`)
+    outcome = untwist(each("run", "plan", "status"))
+    expect untwist("history") == history
+    expect outcome
+      == refusal("farm/farm.json: b is on record as B, and two names can't differ only in case")
   })
 }
 
