@@ -240,6 +240,20 @@ test "a log can be started afresh once a run has counted it" with scenarios {
   })
 }
 
+test "a run saves what it has counted for every turbine, even one that it doesn't turn"
+    with scenarios {
+  with_farm(() => {
+    for name in ["A", "B", "C", "D"] { write_file("farm/yaw/{name}.csv", turning_log) }
+    expect untwist("run", "11:00").exit_code == 1  // It's too late for any maneuver.
+    counted = untwist("status")
+    expect status_of("D") == "D 100° 2027-01-07T07:50:00Z ok"
+
+    for name in ["A", "B", "C", "D"] { write_file("farm/yaw/{name}.csv", "time,heading\n") }
+    replace_in("farm/farm.json", "750", "0")
+    expect untwist("status") == counted
+  })
+}
+
 test "a controller that's down keeps its turbine out of the plan, and its slot" with scenarios {
   with_farm(() => {
     expect untwist("run", "11:00").exit_code == 1  // It's too late for any maneuver.
@@ -249,6 +263,14 @@ test "a controller that's down keeps its turbine out of the plan, and its slot" 
     expect outcome.stderr.contains("the simulated controller of B is down")
     expect status_of("B") == "B -900° 2027-01-07T07:00:00Z unconfirmed"
     expect untwist("history").stdout.contains("B         -900°       ?      ?  unconfirmed")
+    expect untwist("plan") == CommandResult {
+      exit_code: 1,
+      stdout: """
+        no maneuvers are planned
+        B has an unconfirmed maneuver, which keeps its outage slot until a run ends it
+
+        """,
+    }
 
     replace_in("farm/farm.json", `"outage_cap": 2`, `"outage_cap": 1`)
     replace_in("farm/farm.json", `{"name": "D"}`, `{"name": "E", "starting_twist": 999}`)

@@ -40,6 +40,19 @@ test "high wind or a fault stops the nacelle where it is" {
     == Stop { turned: 0, time: at(10), cause: :fault }
 }
 
+test "trouble stops the nacelle at the start of the first minute that it touches" {
+  // The order runs from minute 10 to minute 14.
+  (start, end, turned) = each(
+    (at(9), at(10), 100),
+    (at(9), at(10) + 1s, 0),
+    (at(12) + 20s, at(12) + 40s, 60),
+    (at(14) - 1s, at(15), 90),
+    (at(14), at(15), 100),
+  )
+  expect stop_under(Conditions { winds: [Wind { start, end, speed: 9.0 }] }).turned == turned
+  expect stop_under(Conditions { faults: [Fault { start, end, turbine: "A" }] }).turned == turned
+}
+
 test "nothing else does, and it turns no further than it was told to" {
   stop = stop_under(Conditions {
     winds: [
