@@ -19,7 +19,7 @@ import ./turbine { Reading }
 pub fn status(folder: Path, now: Moment) {
   farm = inputs.read_farm(folder)
   var ledger = load_between_runs(folder, farm)
-  follow_logs(folder, farm, edit ledger, now, (_, _) => {})
+  _ = follow_logs(folder, farm, edit ledger, now, keeps_later: false)
   io.write_stdout(report.status(farm, ledger))
 }
 
@@ -27,7 +27,7 @@ pub fn status(folder: Path, now: Moment) {
 pub fn plan(folder: Path, now: Moment) -> Bool {
   farm = inputs.read_farm(folder)
   var ledger = load_between_runs(folder, farm)
-  follow_logs(folder, farm, edit ledger, now, (_, _) => {})
+  _ = follow_logs(folder, farm, edit ledger, now, keeps_later: false)
   planned = make_plan(folder, farm, ledger, now)
   io.write_stdout(report.plan(farm, planned, ledger.turbines_out()))
   planned.waiting.is_empty() and ledger.slots.is_empty()
@@ -47,11 +47,7 @@ pub fn run(folder: Path, now: Moment, pace: Duration) -> Bool {
 
   // Its readings for a turbine are just those of that turbine's log which were too new to count.
   claim before Runner.run(_, _, _, logs) {
-    every name, later in logs {
-      any Ledger.follow_log(_, followed, log, until) returned _ {
-        followed == name and later == later_than(log, until)
-      }
-    }
+    every name, later in logs { is_rest_of_log(name, later) }
   }
 
   farm = inputs.read_farm(folder)
@@ -67,8 +63,8 @@ pub fn run(folder: Path, now: Moment, pace: Duration) -> Bool {
     // This comes first, so that the plan starts from the true positions.
     is_settled = with Books = load(folder, farm) { runner.settle() }
 
-    var ledger = load(folder, farm), logs = Map<Text, List<Reading>>()
-    follow_logs(folder, farm, edit ledger, now, (name, later) => logs[name] = later)
+    var ledger = load(folder, farm)
+    logs = follow_logs(folder, farm, edit ledger, now, keeps_later: true)
     planned = make_plan(folder, farm, ledger, now)
     tasks.map(farm.turbines, listing => {
       records.save(runner.folder, listing.name, ledger.record(listing.name))
@@ -77,6 +73,12 @@ pub fn run(folder: Path, now: Moment, pace: Duration) -> Bool {
     is_completed = with Books = ledger { runner.run(farm, planned.waves, logs) }
     for line in report.left_out(planned).lines() { Console.print(line) }
     is_settled and is_completed and planned.waiting.is_empty()
+  }
+}
+
+spec fn is_rest_of_log(name: Str, later: [Reading]) -> Bool {
+  any Ledger.follow_log(_, followed, log, until) returned _ {
+    followed == name and later == later_than(log, until)
   }
 }
 
@@ -101,15 +103,15 @@ fn load_between_runs(folder: Path, farm: Farm) -> Ledger {
   load(folder, farm)
 }
 
-// Counts the logs up to the farm's time. For each turbine that's then due, `on_due` gets its name
-// and its later readings.
+// Counts the logs up to the farm's time. With `keeps_later`, returns the later readings of each
+// turbine that's then due.
 fn follow_logs(
   folder: Path,
   farm: Farm,
   edit ledger: Ledger,
   now: Moment,
-  on_due: fn(Str, [Reading]),
-) {
+  keeps_later: Bool,
+) -> Map<Text, List<Reading>> {
   // Each turbine is counted from its own log, and none is left out.
   claim before Ledger.follow_log(_, name, log, until) {
     until == (old ledger).farm_time(now)
@@ -122,16 +124,25 @@ fn follow_logs(
     every listing in farm.turbines { Ledger.follow_log(name: listing.name) returned _ }
   }
 
+  claim if succeeds {
+    every name, later in result { is_rest_of_log(name, later) }
+  }
+
   check_names(folder, farm, ledger)
   until = ledger.farm_time(now)
+  var logs = Map<Text, List<Reading>>()
   for listing in farm.turbines {
+    invariant every name, later in logs { is_rest_of_log(name, later) }
+
     log = inputs.read_yaw_log(folder, listing.name)
     ledger.add_if_new(listing.name, listing.starting_twist)
     twist = ledger.follow_log(listing.name, log, until)
-    if farm.is_due(twist) {
-      on_due(listing.name, log.filter(reading => reading.time > until))
+    if keeps_later and farm.is_due(twist) {
+      logs[listing.name] = log.filter(reading => reading.time > until)
     }
   }
+
+  logs
 }
 
 // Some file systems ignore case, and there a new turbine's record could replace an old one's.
@@ -186,6 +197,8 @@ fn make_plan(folder: Path, farm: Farm, ledger: Ledger, now: Moment) -> Plan {
   earliest = ledger.farm_time(now)
   planned =
     planner.plan(farm, inputs.read_forecast(folder), candidates, ledger.free_slots(), earliest)
+
+  // The plan has the candidates that are due, and no two candidates have the same name.
   prove every name: Text {
     queue(planned).count(each => each.turbine == name)
       == if needs_maneuver(name, farm, ledger) { 1 } else { 0 }

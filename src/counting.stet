@@ -104,7 +104,6 @@ pub proof fn rereading_changes_nothing(
   claim counted(later, history + new_maneuvers, again) == later
 
   all_are_ignored_after(start, history, log)
-  ignored_change_nothing(later, history + new_maneuvers, again)
 }
 
 pub spec fn is_as_far(later: Count, earlier: Count) -> Bool {
@@ -114,11 +113,6 @@ pub spec fn is_as_far(later: Count, earlier: Count) -> Bool {
 
 proof fn all_are_ignored_after(start: Count, history: [Entry], log: [Reading]) {
   claim every reading in log { is_ignored(counted(start, history, log), history, reading) }
-}
-
-proof fn ignored_change_nothing(start: Count, history: [Entry], log: [Reading]) {
-  require every reading in log { is_ignored(start, history, reading) }
-  claim counted(start, history, log) == start
 }
 
 // Say that `cable` is the true twist at each time, and that the nacelle faces `center` when that's
@@ -146,16 +140,13 @@ pub proof fn count_is_true(
   reading = log.last() else return
   earlier = log[..log.size - 1]
   spec before = used_readings(start, history, earlier)
-  prove log == earlier + [reading]
   prove used == if is_ignored(start, history, reading) { before } else { before + [reading] }
-  prove is_true_log(before, history, cable, center)
   count_is_true(start, history, earlier, cable, center)
   if not is_ignored(start, history, reading)
       and before.first() is some(first)
       and before.last() is some(last) {
     prove used[before.size - 1] == last and used[before.size] == reading
     prove last.time < reading.time
-    prove first.time <= last.time
     turns_add_up(history, first.time, last.time, reading.time)
     spec drift =
       cable(reading.time) - cable(last.time) - turned_between(history, last.time, reading.time)

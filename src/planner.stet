@@ -164,7 +164,6 @@ fn calm_periods(
       period.end <= start and avoids_wind(period, forecast, threshold)
     }
 
-    invariant every period in periods { is_calm(period, forecast, threshold) }
     invariant i == 0
       or is_calm(Period { start, end: forecast.hours[i - 1].end() }, forecast, threshold)
 
@@ -178,6 +177,7 @@ fn calm_periods(
 
     follows_gap = i == 0 or forecast.hours[i - 1].end() < hour.start
     if follows_gap {
+      // Any period that this passes over would run into the gap.
       prove every time: Moment {
         if start <= time < hour.start and periods.size < wanted {
           not could_start(time, length, forecast, threshold)
@@ -191,6 +191,7 @@ fn calm_periods(
     }
 
     if hour.wind >= threshold {
+      // Any period that this passes over would run into this hour.
       prove every time: Moment {
         if start <= time < hour.end() and periods.size < wanted {
           not could_start(time, length, forecast, threshold)
@@ -210,18 +211,13 @@ fn calm_periods(
     while periods.size < wanted and length <= hour.end() - start {
       invariant every past in forecast.hours[..i] { past.wind < threshold or past.end() <= start }
       invariant every period in periods { is_calm(period, forecast, threshold) }
-      invariant is_calm(Period { start, end: hour.end() }, forecast, threshold)
-      invariant every time: Moment {
-        if earliest <= time < start and could_start(time, length, forecast, threshold) {
-          is_used_or_spare(time, periods, wanted)
-        }
-      }
 
       periods.push(Period { start, end: start + length })
       start += length
     }
   }
 
+  // Any later period would run past the end of the forecast.
   prove every time: Moment {
     if start <= time and periods.size < wanted {
       not could_start(time, length, forecast, threshold)
