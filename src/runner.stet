@@ -107,12 +107,22 @@ fn Runner.untwist(self, farm: Farm, name: Str, log: [Reading], period: Period) -
     after Books.start(_, _, _) returned _ { records.save(name: name) returned _ }
   }
 
+  // It does start, unless the run is canceled, the turbine is no longer due or it gets no slot.
+  claim if succeeds { is_interrupted returned true or Books.follow_log called }
+  claim if succeeds {
+    after Books.follow_log(_, _, _) returned found {
+      found.abs() < farm.twist_limit or Books.claim_slot(name) called
+    }
+  }
+
+  claim after Books.claim_slot(_) returned true { Books.start called }
+
   // The readings that it counts are saved, even if it then skips the maneuver.
   claim if succeeds {
     after Books.follow_log(_, _, _) returned _ { records.save(name: name) returned _ }
   }
 
-  if tasks.is_canceled() { return false }
+  if is_interrupted() { return false }
 
   // The nacelle has gone on following the wind since the plan was made.
   twist = Books.follow_log(name, log, period.start)
@@ -138,6 +148,9 @@ fn Runner.untwist(self, farm: Farm, name: Str, log: [Reading], period: Period) -
   is_answering = @drive(started.order)
   @conclude(take started, is_answering)
 }
+
+// A claim can name this, and can't name `tasks.is_canceled`.
+fn is_interrupted() -> Bool { tasks.is_canceled() }
 
 // These are one step, so that a slot is never held without a maneuver whose end will free it.
 fn claim_slot_and_start(name: Str, degrees: Arc, period: Period) -> Maneuver? {
@@ -169,6 +182,8 @@ fn Runner.drive(self, order: Order) -> Bool {
 // Stops a maneuver, records how far it got, and returns whether it was completed. Only the answer
 // to `stop` is trusted for that, since a `turn` may have taken effect without an answer.
 fn Runner.conclude(self, take under_way: Maneuver, is_answering: Bool) -> Bool {
+  claim if succeeds { confirm_stop called }
+
   // What goes on record is the controller's own answer, and a slot isn't freed without one.
   claim before Books.finish(_, stop) {
     any Controllers.stop(stopping) returned :stopped(answer) {

@@ -52,7 +52,12 @@ pub spec fn count_of(record: Turbine) -> Count {
 
 pub Turbine is Json { is_saved = true }
 
-pub fn Turbine.new(twist: Degrees) -> Turbine { Turbine { twist } }
+pub fn Turbine.new(twist: Degrees) -> Turbine {
+  claim result.twist == twist and result.last_reading is none
+  claim result.under_way is none and result.history.is_empty()
+
+  Turbine { twist }
+}
 
 // Puts a maneuver on record as under way, and returns the order for the controller.
 pub fn Turbine.start(edit self, name: Str, degrees: Arc, period: Period) -> Order {
