@@ -138,7 +138,9 @@ fn follow_logs(
     ledger.add_if_new(listing.name, listing.starting_twist)
     twist = ledger.follow_log(listing.name, log, until)
     if keeps_later and farm.is_due(twist) {
-      logs[listing.name] = log.filter(reading => reading.time > until)
+      var later = log.filter(reading => reading.time > until)
+      later.shrink_to_fit()  // It's held for the whole run.
+      logs[listing.name] = later
     }
   }
 
