@@ -35,7 +35,7 @@ It exits with 2 if an option or a file is wrong, or can't be read or saved. `pla
 | `yaw/NAME.csv` | A turbine's log: `time` (RFC 3339) and `heading` (0 to 360), in order of time. The nacelle has to turn less than 180° between rows. Rows that a run has counted may be deleted. |
 | `forecast.csv` | A row for each hour, in order: `hour` (when it starts) and `wind`. |
 | `simulation.json` | Optional. The `winds` and `faults` that the controllers really meet, as in the example. A fault, or wind above the threshold, stops a maneuver. |
-| `state/` | The records and the simulated controllers' state, which `run` writes. |
+| `state/` | The records and the simulated controllers' state, which `run` writes. Restore or delete it only as a whole, since a controller knows an order by its number in the record. |
 
 | Setting | Meaning |
 |-|-|
@@ -47,18 +47,34 @@ It exits with 2 if an option or a file is wrong, or can't be read or saved. `pla
 | `turbines` | Each one's `name`, and its `starting_twist` when its log begins, which is 0 if it's left out. |
 
 ## What's proved, and what's tested
-Proved:
-- No planned maneuver touches a forecast hour whose wind is at or above the threshold. The plan's waves of maneuvers don't overlap, and none has more turbines than the free slots that the planner is given.
-- No maneuver is on record as under way without an outage slot, and no slot is given out beyond the cap.
-- A task doesn't start a maneuver until it has followed the readings that it was given up to and including the start, and no further, and has found the turbine still due.
-- When a maneuver ends, the recorded twist is the twist before, less the degrees reported as turned in the planned direction. It's recorded as completed only if that was the whole way, and else as abandoned. If it was no more than was ordered, the cable is exactly that much nearer center.
+The proofs start from the settings, logs, forecast and records as they were read, and end at the calls to the controllers and to save a record.
+
+Proved of a plan:
+- Every moment of a maneuver is in a forecast hour whose wind is below the threshold, so never in one that the forecast leaves out. It starts on a whole minute, no earlier than the farm's time, and has just enough minutes to turn `turn_back`.
+- Waves of maneuvers don't overlap, and a wave's turbines and the unconfirmed ones together are within the cap.
+- Each turbine that's due, and has no unconfirmed maneuver, is in exactly one wave or is waiting. No other is in the plan, and the most twisted go first.
+- No calm time is passed over, and no wave leaves a slot empty while someone waits. A turbine only waits if no slot is free, or no calm time is long enough after the last wave.
+
+Proved of counting a log:
+- Following a log gives exactly the twist of the plain model in src/counting.stet, and changes no other turbine. Only a newer reading or a maneuver's end changes a twist.
+- That count adds just what the cable really moved, less its maneuvers, which were recorded as they ended. This supposes that the rounded headings are true, that the controllers reported truly, and that, maneuvers aside, the nacelle turned less than 180° between the rows that are counted.
+- Rows that have been counted change nothing when they're read again, even after more maneuvers.
+- A run counts each turbine's own log up to the farm's time, and keeps just the later rows for its maneuver. Counting those up to the start is the same as counting the whole log up to then.
+
+Proved of a run:
+- A maneuver only starts for a turbine in the plan, in its wave's period, by `turn_back` degrees. That period is calm in the forecast that the run read. Unless the run fails, each planned maneuver is started, or else the run was interrupted, the turbine is no longer due or it got no slot.
+- It doesn't start until the turbine's readings are counted up to and including the start, and no further, and leave it still due. Unless the run fails, the record is then saved, even after a skip.
+- No maneuver is on record as under way without an outage slot, and no slot is given out beyond the cap. A maneuver under way leads toward center.
+- A controller is only told to turn by the order that was put on record, after that record is saved, and never past the period's end.
+- A maneuver only ends, and frees its slot, by its controller's answer to the order to stop. The recorded twist is then the twist before, less the degrees reported as turned in the planned direction. It's completed only if that was the whole way, and else abandoned. If it was no more than was ordered, the cable is exactly that much nearer center. Unless the run fails, the record is then saved.
 - No change to the records in memory drops a maneuver. One that's under way stays so, or goes into the history with its remaining twist.
-- A task doesn't tell a controller to turn until it has saved its turbine's record.
 
-The compiler also refuses code that drops a started maneuver without ending it or leaving it on record as unconfirmed. That a maneuver is no longer than the twist on record, and so doesn't pass center from it, is checked as each one starts.
+The compiler also refuses code that drops a started maneuver without ending it or leaving it on record as unconfirmed, or that starts, drives or ends one by another route. That a maneuver is no longer than the twist on record, and so doesn't pass center from it, is checked as each one starts.
 
-Only tested:
+The tasks share the records through the `Books` port. What a task asks of that port is proved, and so is what the ledger does for each call. That these fit together is only tested: that the plan and the tasks use the ledger that the logs were counted into, and that nothing else changes a record between a task's calls.
+
+Also only tested:
 - That the records match what the controllers really did, and that the turbines really out stay within the cap, through lost and late answers, signals, crashes, power cuts, a failing disk and runs at the same time.
-- That each due turbine gets the first calm time there is, and never an hour that the forecast leaves out.
-- That a maneuver's "before" is the cable's true twist at its start, that no movement is counted twice, and that a skipped turbine's readings are saved.
-- Working out twist from a yaw log, reading and saving the files, the simulated controllers, and what's printed.
+- That a maneuver's "before" is the cable's true twist over whole commands, with records that are saved and read back in between.
+- That a tie goes to the turbine that's listed first.
+- Parsing the files, apart from a log's rows being in order. Saving them, the simulated controllers, the exit codes and what's printed.
