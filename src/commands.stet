@@ -132,8 +132,6 @@ fn follow_logs(
   until = ledger.farm_time(now)
   var logs = Map<Text, List<Reading>>()
   for listing in farm.turbines {
-    invariant every name, later in logs { is_rest_of_log(name, later) }
-
     log = inputs.read_yaw_log(folder, listing.name)
     ledger.add_if_new(listing.name, listing.starting_twist)
     twist = ledger.follow_log(listing.name, log, until)

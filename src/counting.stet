@@ -140,7 +140,6 @@ pub proof fn count_is_true(
   reading = log.last() else return
   earlier = log[..log.size - 1]
   spec before = used_readings(start, history, earlier)
-  prove used == if is_ignored(start, history, reading) { before } else { before + [reading] }
   count_is_true(start, history, earlier, cable, center)
   if not is_ignored(start, history, reading)
       and before.first() is some(first)

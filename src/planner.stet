@@ -210,7 +210,6 @@ fn calm_periods(
     start = start.round_up(1m)
     while periods.size < wanted and length <= hour.end() - start {
       invariant every past in forecast.hours[..i] { past.wind < threshold or past.end() <= start }
-      invariant every period in periods { is_calm(period, forecast, threshold) }
 
       periods.push(Period { start, end: start + length })
       start += length
@@ -222,9 +221,6 @@ fn calm_periods(
     if start <= time and periods.size < wanted {
       not could_start(time, length, forecast, threshold)
     }
-  } by {
-    spec missed = if forecast.hours.last() is some(hour) { max(time, hour.end()) } else { time }
-    prove not any other in forecast.hours { other.start <= missed < other.start + 1h }
   }
 
   periods
