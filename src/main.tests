@@ -318,6 +318,21 @@ test "changing only the case of a name doesn't overwrite that turbine's history"
   })
 }
 
+test "a lost record doesn't make an old maneuver pass for a new one" with scenarios {
+  with_farm(() => {
+    expect untwist("run").exit_code == 0
+    remove_file("farm/state/turbines/A.json")
+    problem = "it's missing or out of date, since A's controller has had maneuver 1"
+    advice = "Restore it, or delete farm/state/controllers/A.json to go on without that maneuver"
+    expect untwist(each("run", "plan", "status"))
+      == refusal("farm/state/turbines/A.json: {problem}. {advice}")
+    expect not untwist("history").stdout.contains(" A ")
+
+    remove_file("farm/state/controllers/A.json")
+    expect status_of("A") == "A 800° 2027-01-07T07:50:00Z due"
+  })
+}
+
 // Starts a run, and returns once A and B have turned for five minutes.
 fn start_slow_run() -> HostProcess {
   process = start_command("farm run --now 2027-01-07T08:00:00Z --pace 1m")
