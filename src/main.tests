@@ -685,3 +685,46 @@ test "in any replay, each maneuver goes by the cable's true twist at its start" 
     }
   })
 }
+
+// What may happen to a turbine's record over time.
+type RecordEvent = run | killed_run | back_up | restore | delete
+
+test "whatever becomes of a record, a twist that's shown is the true one" (events: [RecordEvent; 8])
+    with scenarios {
+  with_replay([("A", 9000, log_of([("00:00", 0)]))], () => {
+    turn_quickly()
+    path = "farm/state/turbines/A.json"
+    var backup: Text? = none, latest: Text? = none, truth = 9000
+    for event in events {
+      match event {
+        :run | :killed_run => {
+          before = read_file(path)
+          controller_before = read_file("farm/state/controllers/A.json")
+          process = start_command("farm run --now {at("00:00")} --pace 1m")
+          if process.wait_for_exit(if event is :run { 1h } else { 90s }) is none {
+            process.signal(:kill)
+          }
+
+          if process.stdout().contains("started") {
+            expect read_file("farm/state/controllers/A.json") != controller_before
+            truth -= (saved("controllers/A") else panic("it has turned")).at("turned").int()
+            latest = read_file(path)
+          } else {
+            expect before != latest
+          }
+        }
+        :back_up => backup = read_file(path)
+        :restore => if backup is some(text) { write_file(path, text) }
+        :delete => if read_file(path) is not none { remove_file(path) }
+      }
+
+      // Only a record that isn't the latest may be refused.
+      if untwist("status").exit_code == 2 {
+        expect read_file(path) != latest
+      } else {
+        row = status_of("A")
+        expect row.starts_with("A {truth}° ") or row.ends_with(" unconfirmed")
+      }
+    }
+  })
+}
