@@ -18,7 +18,7 @@ import ./turbine { Reading }
 
 pub fn status(folder: Path, now: Moment) {
   farm = inputs.read_farm(folder)
-  var ledger = load_between_runs(folder, farm)
+  var ledger = between_runs(folder, farm, () => load_checked(folder, farm))
   _ = follow_logs(folder, farm, edit ledger, now, keeps_later: false)
   io.write_stdout(report.status(farm, ledger))
 }
@@ -26,7 +26,7 @@ pub fn status(folder: Path, now: Moment) {
 // Returns whether every turbine that needs a maneuver has one.
 pub fn plan(folder: Path, now: Moment) -> Bool {
   farm = inputs.read_farm(folder)
-  var ledger = load_between_runs(folder, farm)
+  var ledger = between_runs(folder, farm, () => load_checked(folder, farm))
   _ = follow_logs(folder, farm, edit ledger, now, keeps_later: false)
   planned = make_plan(folder, farm, ledger, now)
   io.write_stdout(report.plan(farm, planned, ledger.turbines_out()))
@@ -52,7 +52,7 @@ pub fn run(folder: Path, now: Moment, pace: Duration) -> Bool {
 
   farm = inputs.read_farm(folder)
   conditions = inputs.read_conditions(folder, farm)
-  simulator = Simulator { farm, conditions, folder: "{folder}/state/controllers" }
+  simulator = Simulator { farm, conditions, folder: controllers_folder(folder) }
   runner = Runner { folder: records_folder(folder), pace }
   io.make_folders(simulator.folder)
   io.make_folders(runner.folder)
@@ -63,7 +63,7 @@ pub fn run(folder: Path, now: Moment, pace: Duration) -> Bool {
     // This comes first, so that the plan starts from the true positions.
     is_settled = with Books = load(folder, farm) { runner.settle() }
 
-    var ledger = load(folder, farm)
+    var ledger = load_checked(folder, farm)
     logs = follow_logs(folder, farm, edit ledger, now, keeps_later: true)
     planned = make_plan(folder, farm, ledger, now)
     tasks.map(farm.turbines, listing => {
@@ -83,10 +83,13 @@ spec fn is_rest_of_log(name: Str, later: [Reading]) -> Bool {
 }
 
 pub fn history(folder: Path) {
-  io.write_stdout(report.history(load_between_runs(folder, inputs.read_farm(folder))))
+  farm = inputs.read_farm(folder)
+  io.write_stdout(report.history(between_runs(folder, farm, () => load(folder, farm))))
 }
 
 fn records_folder(folder: Path) -> Path { "{folder}/state/turbines" }
+
+fn controllers_folder(folder: Path) -> Path { "{folder}/state/controllers" }
 
 fn load(folder: Path, farm: Farm) -> Ledger {
   claim if succeeds { result.cap == farm.outage_cap }
@@ -94,13 +97,23 @@ fn load(folder: Path, farm: Farm) -> Ledger {
   Ledger.new(farm.outage_cap, records.load_all(records_folder(folder)))
 }
 
+// Returns the records, if they're safe to count and plan from.
+fn load_checked(folder: Path, farm: Farm) -> Ledger {
+  claim if succeeds { result.cap == farm.outage_cap }
+
+  ledger = load(folder, farm)
+  check_names(folder, farm, ledger)
+  check_up_to_date(folder, farm, ledger)
+  ledger
+}
+
 // Waits for any run to end, so a maneuver that's under way in the result is an unconfirmed one.
-fn load_between_runs(folder: Path, farm: Farm) -> Ledger {
+fn between_runs<E>(folder: Path, farm: Farm, read_records: fn() -> Ledger fails E) -> Ledger {
   _lock = io.lock("{folder}/state/", shared: true) catch io.Error { reason: :missing, .. } {
     return Ledger.new(farm.outage_cap, Map())
   }
 
-  load(folder, farm)
+  read_records()
 }
 
 // Counts the logs up to the farm's time. With `keeps_later`, returns the later readings of each
@@ -128,7 +141,6 @@ fn follow_logs(
     every name, later in result { is_rest_of_log(name, later) }
   }
 
-  check_names(folder, farm, ledger)
   until = ledger.farm_time(now)
   var logs = Map<Text, List<Reading>>()
   for listing in farm.turbines {
@@ -155,6 +167,22 @@ fn check_names(folder: Path, farm: Farm, ledger: Ledger) {
       path: "{folder}/farm.json",
       problem: "{listing.name} is on record as {other}, and two names can't differ only in case",
     }
+  }
+}
+
+// A record that lacks a maneuver has the wrong twist. Its next order would also have a number that
+// the controller has had, and the answer would be the old order's.
+fn check_up_to_date(folder: Path, farm: Farm, ledger: Ledger) {
+  for listing in farm.turbines {
+    name = listing.name
+    latest = simulator.latest_order(controllers_folder(folder), name) else continue
+    if ledger.turbines.get(name) is some(record) and record.maneuvers_started() >= latest {
+      continue
+    }
+
+    problem = "it's missing or out of date, since {name}'s controller has had maneuver {latest}"
+    advice = "Restore it, or delete {controllers_folder(folder)}/{name}.json to go on without that maneuver"
+    fail BadFile { path: "{records_folder(folder)}/{name}.json", problem: "{problem}. {advice}" }
   }
 }
 

@@ -73,6 +73,14 @@ fn Simulator.trouble(self, turbine: Str, time: Moment) -> Cause? {
   none
 }
 
+// Returns the number of the latest order that a turbine's controller has had, if it has had one. A
+// controller whose state is damaged can't say, but nor does it answer any order.
+pub fn latest_order(folder: Path, name: Str) -> Size? {
+  saved = io.read("{folder}/{name}.json") catch io.Error { reason: :missing, .. } { return none }
+  progress = json.decode_saved<Progress>(saved) catch _ { return none }
+  progress.number
+}
+
 // A controller that can't keep its state is down, and the log says why.
 fn try_update(folder: Path, order: Order, change: fn(edit Progress)) -> Progress? {
   update("{folder}/{order.turbine}.json", order, change) catch e {

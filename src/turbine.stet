@@ -59,6 +59,10 @@ pub fn Turbine.new(twist: Degrees) -> Turbine {
   Turbine { twist }
 }
 
+pub fn Turbine.maneuvers_started(self) -> Int {
+  @history.size + (if @under_way is none { 0 } else { 1 })
+}
+
 // Puts a maneuver on record as under way, and returns the order for the controller.
 pub fn Turbine.start(edit self, name: Str, degrees: Arc, period: Period) -> Order {
   require @under_way is none, degrees <= @twist.abs()
