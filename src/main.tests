@@ -120,6 +120,14 @@ test "a yaw log that's damaged or missing is named" with scenarios {
   })
 }
 
+test "a log that's been overwritten isn't taken for one with no rows" with scenarios {
+  with_farm(() => {
+    damaged: Text = each("\0".repeat(80), "<h1>502 Bad Gateway</h1>\n", "2027-01-07T07:50:00Z,0\n")
+    write_file("farm/yaw/C.csv", damaged)
+    expect untwist("run") == refusal("farm/yaw/C.csv: time: is missing from the header, on line 1")
+  })
+}
+
 test "plan puts the due turbines in the first calm hour, two at a time" with scenarios {
   with_farm(() => {
     expect untwist("plan") == CommandResult {
