@@ -23,6 +23,7 @@ None.
 - A reading isn't counted until the farm's time reaches it and its row has a line ending. One that's older than a counted reading is ignored.
 - Readings from during a maneuver are ignored, and the next one is measured from where the maneuver left the nacelle. So if it shows the old heading, the nacelle is taken to have turned back to it the short way. A turbine's log isn't counted while it has an unconfirmed maneuver.
 - `starting_twist` has no effect once a run has saved the turbine's record.
+- A log or a forecast is damaged if its first line doesn't name its columns. A blank one has no rows.
 - A damaged or missing log stops `status`, `plan` and `run` for the whole farm, though `run` first ends any unconfirmed maneuvers. So does a listed turbine's record that's behind its controller, until the record is restored or the controller's file is deleted.
 - One unanswered order to turn abandons a maneuver. The order to stop is tried four times before it's left unconfirmed. Then no twist is guessed, and it keeps its outage slot until a later run hears from the controller and ends it.
 - A turbine that's taken out of farm.json keeps its history, and any unconfirmed maneuver is still ended.

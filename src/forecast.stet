@@ -1,5 +1,6 @@
 // The wind forecast, which is CSV with the columns `hour` and `wind`.
 import csv
+import ./csv_files
 import ./farm { WindSpeed }
 
 pub data Hour { start: Moment, wind: WindSpeed }
@@ -12,7 +13,7 @@ pub data Forecast { hours: List<Hour> }
   where every i in 1..hours.size { hours[i - 1].end() <= hours[i].start }
 
 pub fn parse(text: Str) -> Forecast {
-  var hours = List<Hour>(), reader = csv.named_reader(text, ',')
+  var hours = List<Hour>(), reader = csv_files.reader<Hour>(text)
   while reader.next() {
     hour = reader.decode<Hour>(csv.RecordOptions { trim_cells: true })
     if hours.last() is some(previous) and hour.start < previous.end() {

@@ -1,6 +1,7 @@
 // Reads a turbine's yaw log, which is CSV with the columns `time` and `heading`.
 import csv
 import ./counting { is_in_order }
+import ./csv_files
 import ./turbine { Reading }
 
 type Bearing = F64 where 0.0 <= it <= 360.0, "must be 0 to 360"
@@ -13,7 +14,7 @@ Row is csv.Csv
 pub fn parse(text: Str) -> List<Reading> {
   claim if succeeds { is_in_order(result) }
 
-  var readings = List<Reading>(), reader = csv.named_reader(text, ',')
+  var readings = List<Reading>(), reader = csv_files.reader<Row>(text)
   while reader.next() {
     row = reader.decode<Row>(csv.RecordOptions { trim_cells: true })
     if readings.last() is some(previous) and row.time <= previous.time {
