@@ -91,6 +91,15 @@ test "a reading isn't counted before its time, or while it's half written" with 
   })
 }
 
+test "a log's last row may be cut off in the middle of a character" with scenarios {
+  with_farm(() => {
+    log = "time,heading,unit\n2027-01-07T07:00:00Z,350,°\n2027-01-07T07:50:00Z,90,°"
+    write_file("farm/yaw/A.csv", log.bytes[..log.size - 1])
+    expect untwist("status").exit_code == 0
+    expect status_of("A") == "A 700° 2027-01-07T07:00:00Z ok"
+  })
+}
+
 test "settings that make no sense are refused" with scenarios {
   (before, after, problem) = each(
     (`"turn_back": 720`, `"turn_back": 721`, "turn_back is above twist_limit"),
@@ -155,6 +164,15 @@ test "a plan that's made partway through a minute starts on the next" with scena
   with_farm(() => {
     outcome = run_command("farm plan --now 2027-01-07T09:00:01Z")
     expect outcome.stdout.lines()[1].starts_with("2027-01-07T09:01:00Z  2027-01-07T09:25:00Z  B")
+  })
+}
+
+test "a forecast that's cut short doesn't turn a wind of 25 into a wind of 2" with scenarios {
+  with_farm(() => {
+    write_file("farm/forecast.csv", "hour,wind\n2027-01-07T08:00:00Z,11\n2027-01-07T09:00:00Z,2")
+    outcome = untwist("run")
+    expect outcome.exit_code == 1 and outcome.stdout.starts_with("no maneuvers are planned\n")
+    expect outcome.stderr.contains("farm/forecast.csv: the last row has no line ending")
   })
 }
 
