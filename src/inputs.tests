@@ -38,3 +38,19 @@ test "a file of one line is read just if that line names the columns" (columns: 
   is_header = columns.has(:time) and columns.has(:number) and Set.of(names).size == names.size
   expect (sheet.numbers_in("{names.join(",")}\n") == []) == (is_header or columns.is_empty())
 }
+
+type Number = Int where 0 <= it < 360
+type Numbers = List<Number> where it.size <= 3
+
+test "wherever a file's rows are cut off, just those that have ended are read" (numbers: Numbers) {
+  sheet = each(Sheet.all)
+  line_ending = each("\n", "\r\n")
+  header = "{sheet.time_column},sky,{sheet.number_column}{line_ending}"
+  rows = List.filled_by(numbers.size, i => "{Moment.epoch() + 1h * i},☂,{numbers[i]}{line_ending}")
+  text = header + rows.join("")
+  for size in header.size..=text.size {
+    written = text.bytes[..size]
+    ended = written.count(byte => byte == '\n') - 1
+    expect sheet.numbers_in(written) == numbers[..ended].map(number => F64(number))
+  }
+}
