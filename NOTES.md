@@ -20,7 +20,7 @@ None.
 - A maneuver is skipped if an unconfirmed one has kept the slot that it needed. Its turbine's readings are still counted up to its start, and if it's no longer due, that's the reason given. An abandoned or skipped turbine that's still due waits for the next run.
 - The farm's time never goes back. If the records are ahead of the clock or `--now`, as they are after a simulated run, commands go by the planned end of the last maneuver that started, or the last counted reading if that's later. A skipped maneuver's time isn't used up.
 - Headings are rounded to whole degrees. A step of exactly 180° is counted the way that leaves more twist.
-- A reading isn't counted until the farm's time reaches it and its row has a line ending. One that's older than a counted reading is ignored.
+- A reading isn't counted until the farm's time reaches it. One that's older than a counted reading is ignored.
 - Readings from during a maneuver are ignored, and the next one is measured from where the maneuver left the nacelle. So if it shows the old heading, the nacelle is taken to have turned back to it the short way. A turbine's log isn't counted while it has an unconfirmed maneuver.
 - `starting_twist` has no effect once a run has saved the turbine's record.
 - A log or a forecast is damaged if its first line doesn't name its columns. A blank one has no rows.

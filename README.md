@@ -37,6 +37,8 @@ It exits with 2 if an option or a file is wrong, or can't be read or saved. `pla
 | `simulation.json` | Optional. The `winds` and `faults` that the controllers really meet, as in the example. A fault, or wind above the threshold, stops a maneuver. |
 | `state/` | The records and the simulated controllers' state, which `run` writes. Back it up and restore it as a whole. If a turbine's record lacks a maneuver that its controller has had, `status`, `plan` and `run` refuse it. With no record, a turbine starts again from `starting_twist`, and its maneuvers are forgotten. |
 
+End every row of a log or the forecast with a line ending. A last row that has none may be half written, so it's left out, with a warning.
+
 | Setting | Meaning |
 |-|-|
 | `outage_cap` | How many turbines may be out at once. |

@@ -18,7 +18,7 @@ pub fn read_farm(folder: Path) -> Farm {
 
 pub fn read_forecast(folder: Path) -> Forecast {
   path: Path = "{folder}/forecast.csv"
-  text = io.read_text(path)
+  text = read_whole_rows(path)
   forecast.parse(text) catch e { fail BadFile { path: "{path}", problem: "{e}" } }
 }
 
@@ -46,13 +46,18 @@ pub fn read_yaw_log(folder: Path, name: Str) -> List<Reading> {
   claim if succeeds { is_in_order(result) }
 
   path: Path = "{folder}/yaw/{name}.csv"
-  var text = io.read_text(path)
+  text = read_whole_rows(path)
+  yaw_log.parse(text) catch e { fail BadFile { path: "{path}", problem: "{e}" } }
+}
 
-  // The logger may be partway through its last row, and 27 in place of 271 could cost a whole turn.
-  if text.find_last('\n') is some(end) and end + 1 < text.size {
+// Whatever writes the file may be partway through its last row. A heading of 27 in place of 271
+// could cost a whole turn, and a wind of 2 in place of 25 would make a storm look calm.
+fn read_whole_rows(path: Path) -> Text {
+  var contents = io.read(path)
+  if contents.find_last('\n') is some(end) and end + 1 < contents.size {
     Log.line("untwist: {path}: the last row has no line ending, so it isn't counted yet")
-    text.truncate(end + 1)
+    contents.truncate(end + 1)
   }
 
-  yaw_log.parse(text) catch e { fail BadFile { path: "{path}", problem: "{e}" } }
+  contents.into_text() else fail io.error(path, :not_utf8)
 }
