@@ -8,6 +8,7 @@ import ./forecast { Forecast }
 import ./inputs { BadFile }
 import ./ledger { Ledger, is_over_by }
 import ./maneuver { Period }
+import ./output
 import ./planner { Candidate, Plan, are_one_at_a_time, is_calm, queue }
 import ./records
 import ./report
@@ -49,6 +50,9 @@ pub fn run(folder: Path, now: Moment, pace: Duration) -> Bool {
   claim before Runner.run(_, _, _, logs) {
     every name, later in logs { is_rest_of_log(name, later) }
   }
+
+  // No other way of printing may hold up the maneuvers.
+  claim never uses Console.print except [output.print]
 
   farm = inputs.read_farm(folder)
   conditions = inputs.read_conditions(folder, farm)
