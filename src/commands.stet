@@ -75,7 +75,7 @@ pub fn run(folder: Path, now: Moment, pace: Duration) -> Bool {
     })
 
     is_completed = with Books = ledger { runner.run(farm, planned.waves, logs) }
-    for line in report.left_out(planned).lines() { Console.print(line) }
+    output.print(report.left_out(planned))
     is_settled and is_completed and planned.waiting.is_empty()
   }
 }

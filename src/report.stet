@@ -116,7 +116,7 @@ pub fn ended(entry: Entry) -> Text {
   event(entry.stopped_at, entry.order.turbine, "{describe(entry.outcome)}: {result}")
 }
 
-fn event(moment: Moment, name: Str, text: Str) -> Text { "{timestamp(moment)}  {name}  {text}" }
+fn event(moment: Moment, name: Str, text: Str) -> Text { "{timestamp(moment)}  {name}  {text}\n" }
 
 fn describe(outcome: Outcome) -> Text {
   match outcome {

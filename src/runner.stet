@@ -5,6 +5,7 @@ import ./controllers { Controllers }
 import ./farm { Farm }
 import ./ledger { Ledger, Maneuver }
 import ./maneuver { Arc, Entry, Order, Period, Stop }
+import ./output
 import ./planner { Wave }
 import ./records
 import ./report
@@ -128,14 +129,14 @@ fn Runner.untwist(self, farm: Farm, name: Str, log: [Reading], period: Period) -
   twist = Books.follow_log(name, log, period.start)
   if not farm.is_due(twist) {
     @save(name)
-    Console.print(report.no_longer_due(name, period, twist))
+    output.print(report.no_longer_due(name, period, twist))
     return true
   }
 
   // The plan leaves room for everyone, but an unconfirmed maneuver may have kept its slot since.
   started = claim_slot_and_start(name, farm.turn_back, period) else {
     @save(name)
-    Console.print(report.no_slot(name, period))
+    output.print(report.no_slot(name, period))
     return false
   }
 
@@ -144,7 +145,7 @@ fn Runner.untwist(self, farm: Farm, name: Str, log: [Reading], period: Period) -
     fail e
   }
 
-  Console.print(report.started(started.order))
+  output.print(report.started(started.order))
   is_answering = @drive(started.order)
   @conclude(take started, is_answering)
 }
@@ -203,7 +204,7 @@ fn Runner.conclude(self, take under_way: Maneuver, is_answering: Bool) -> Bool {
   order = copy under_way.order
   var stop = tasks.uncanceled(time_to_finish, () => confirm_stop(order)) catch NoAnswer(_) {
     under_way.leave_unconfirmed()
-    Console.print(report.unconfirmed(order))
+    output.print(report.unconfirmed(order))
     return false
   }
 
@@ -211,7 +212,7 @@ fn Runner.conclude(self, take under_way: Maneuver, is_answering: Bool) -> Bool {
   if stop.cause is :interrupted and not is_answering { stop.cause = :no_answer }
   entry = Books.finish(take under_way, stop)
   @save(name)
-  Console.print(report.ended(entry))
+  output.print(report.ended(entry))
   entry.outcome is :completed
 }
 

@@ -1,7 +1,7 @@
 // These tests run whole waves against a fake farm, which knows where each nacelle really is.
 import io
 import sim
-import system { FakeDisk }
+import system { FakeDisk, FakeStdout }
 import ./maneuver { Outcome }
 import ./planner { Candidate }
 import ./state_files { Saves }
@@ -61,7 +61,8 @@ FakeFarm is Controllers {
 
 with Controllers = FakeFarm {},
   Fs, Disk, FileInfo, FileControl = FakeDisk.new(),
-  Saves = state_files.new_limit()
+  Saves = state_files.new_limit(),
+  Stdout, Console = FakeStdout.new()
 
 fn runner() -> Runner { Runner { folder: "turbines", pace: 10ms } }
 
