@@ -7,6 +7,7 @@ import ./controllers { Controllers }
 import ./inputs { BadFile }
 import ./ledger { Ledger }
 import ./runner { Runner }
+import ./turbine { Turbine }
 
 // Every maneuver takes its settings from farm.json, and its period is calm in forecast.csv.
 claim before Runner.untwist(_, settings, _, _, period) {
@@ -17,8 +18,11 @@ claim before Runner.untwist(_, settings, _, _, period) {
 }
 
 // The runner's claims cover every maneuver, since there's no other way to start, drive or end one.
+claim never uses Turbine.start except [Ledger.start]
 claim never uses Ledger.start except [Runner.untwist]
 claim never uses Controllers.turn except [Runner.untwist]
+claim never uses Controllers.stop except [Runner.conclude]
+claim never uses Turbine.finish except [Ledger.finish]
 claim never uses Ledger.finish except [Runner.conclude]
 
 // Tracks the cable twist of a wind farm's turbines, and untwists them when the wind is low.
