@@ -203,8 +203,18 @@ fn make_plan(folder: Path, farm: Farm, ledger: Ledger, now: Moment) -> Plan {
   }
 
   claim if succeeds { are_one_at_a_time(result.waves) }
-  claim before planner.plan(_, _, _, free_slots, _) {
-    free_slots == max(ledger.cap - ledger.slots.size, 0)
+
+  // It's the planner's own plan, from the free slots, the recorded twists and the farm's time.
+  claim if succeeds {
+    any planner.plan(_, _, _, _, _) returned made { identical(made, result) }
+  }
+
+  claim before planner.plan(settings, forecast, offered, free_slots, from) {
+    identical(settings, farm)
+      and (any inputs.read_forecast(_) returned given { identical(given, forecast) })
+      and (every each in offered { each.twist == ledger.turbines[each.turbine].twist })
+      and free_slots == max(ledger.cap - ledger.slots.size, 0)
+      and from == ledger.farm_time(now)
   }
 
   // No wave goes back over the time that the clock or a record has passed.
