@@ -208,10 +208,10 @@ test "whatever is lost, late or fails, the cap holds and no maneuver is lost" {
   expect_true_records()
 }
 
-test "the same holds if the tool crashes, and starts again" {
+fn expect_to_survive_restarts(faults: [sim.FaultKind]) {
   save_new_records()
   always(is_within_cap, () => {
-    simulate(() => sim.with_crashes(() => {
+    simulate(only: faults, () => sim.with_crashes(() => {
       {
         _ = settle()
         if saved_ledger().turbines.all((_, record) => record.history.is_empty()) {
@@ -225,3 +225,10 @@ test "the same holds if the tool crashes, and starts again" {
 
   expect_true_records()
 }
+
+test "the same holds if the tool crashes, and starts again" {
+  expect_to_survive_restarts(sim.FaultKind.all)
+}
+
+// The test above has too many faults for a thorough run to try each one.
+test "the same holds for a crash at every step" { expect_to_survive_restarts([:crash]) }
