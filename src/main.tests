@@ -313,6 +313,17 @@ test "a controller that's down keeps its turbine out of the plan, and its slot" 
   })
 }
 
+test "a controller that goes down during a run keeps later waves within the cap" with scenarios {
+  with_farm(() => {
+    cap = each(1, 2)
+    replace_in("farm/farm.json", `"outage_cap": 2`, "\"outage_cap\": {cap}")
+    for name in ["B", "A"][..cap] { write_file("farm/state/controllers/{name}.json", "damaged") }
+    outcome = untwist("run")
+    expect outcome.exit_code == 1 and outcome.stdout.count("  started: ") == cap
+    expect outcome.stdout.count("  skipped: no outage slot is free") == 3 - cap
+  })
+}
+
 test "history lists every maneuver, even of a turbine that has left the farm" with scenarios {
   with_farm(() => {
     write_file("farm/simulation.json", rising_wind)
