@@ -32,7 +32,7 @@ It exits with 2 if an option or a file is wrong, or can't be read or saved. `pla
 | File | What it has |
 |-|-|
 | `farm.json` | The settings below. |
-| `yaw/NAME.csv` | A turbine's log: `time` (RFC 3339) and `heading` (0 to 360), in order of time. The nacelle has to turn less than 180° between rows. Rows that a run has counted may be deleted. |
+| `yaw/NAME.csv` | A turbine's log: `time` (RFC 3339) and `heading` (0 to 360), in order of time. The nacelle may turn at most 179° between rows, or the twist can be out by a whole turn. Rows from during a maneuver are ignored, so that also goes for its other movement from the row before a maneuver to the row after. Rows that a run has counted may be deleted. |
 | `forecast.csv` | A row for each hour, in order: `hour` (when it starts) and `wind`. |
 | `simulation.json` | Optional. The `winds` and `faults` that the controllers really meet, as in the example. A fault, or wind above the threshold, stops a maneuver. |
 | `state/` | The records and the simulated controllers' state, which `run` writes. Back it up and restore it as a whole. If a turbine's record lacks a maneuver that its controller has had, `status`, `plan` and `run` refuse it. With no record, a turbine starts again from `starting_twist`, and its maneuvers are forgotten. |
