@@ -1,7 +1,9 @@
 # Notes
 
 ## Open questions about the spec
-None.
+1. Should a replay count the rows from during a simulated maneuver? Today they're ignored, as the maneuver's own movement. If the recorded nacelle swung 180° or more in that time, the twist is out by a whole turn, with no warning: a swing of -210° counts as +150°. The tool can't tell such a log from one that shows its maneuvers, so counting them would need a setting.
+2. Should a step of nearly 180° be refused, or warned of? Today it's counted without a word, though a swing of over 179° may be taken the wrong way. The twist is then out by a whole turn, and a maneuver could pass center.
+3. Should a completely blank log stop the farm, as a missing one does? Today it has no rows, which suits a log that was just emptied. But if uncounted rows were lost with it, the turbine is planned from its old twist.
 
 ## Rules that must always hold
 1. No maneuver is lost. Each one that starts ends as completed or abandoned, with its remaining twist recorded, even if the tool is killed partway.
@@ -27,5 +29,6 @@ None.
 - A damaged or missing log stops `status`, `plan` and `run` for the whole farm, though `run` first ends any unconfirmed maneuvers. So does a listed turbine's record that's behind its controller, until the record is restored or the controller's file is deleted.
 - One unanswered order to turn abandons a maneuver. The order to stop is tried four times before it's left unconfirmed. Then no twist is guessed, and it keeps its outage slot until a later run hears from the controller and ends it.
 - A turbine that's taken out of farm.json keeps its history, and any unconfirmed maneuver is still ended.
+- If nobody is reading a run's output, each maneuver waits at its next line, and none is abandoned for that. After a signal, a line that isn't read within 2 seconds is dropped. Messages on standard error still hold up the whole run until they're read.
 - Other commands wait while a run is going on in the same folder.
 - Angles in farm.json are whole degrees, up to a million. A turbine's name has letters, digits, `-` and `_`, and two can't differ only in case. Nor can a new name differ only in case from one on record: that stops `status`, `plan` and `run`, as a damaged log does.

@@ -78,5 +78,6 @@ The tasks share the records through the `Books` port. What a task asks of that p
 Also only tested:
 - That the records match what the controllers really did, and that the turbines really out stay within the cap, through lost and late answers, signals, crashes, power cuts, a failing disk and runs at the same time.
 - That a maneuver's "before" is the cable's true twist over whole commands, with records that are saved and read back in between.
+- That a damaged log or a record that's behind its controller is refused, and that a half-written row is left out.
 - That a tie goes to the turbine that's listed first.
 - Parsing the files, apart from a log's rows being in order. Saving them, the simulated controllers, the exit codes and what's printed.
