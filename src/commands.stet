@@ -81,7 +81,7 @@ pub fn run(folder: Path, now: Moment, pace: Duration) -> Bool {
 }
 
 spec fn is_rest_of_log(name: Str, later: [Reading]) -> Bool {
-  any Ledger.follow_log(_, followed, log, until) returned _ {
+  any Ledger.follow_log(_, followed, log, until, _) returned _ {
     followed == name and later == later_than(log, until)
   }
 }
@@ -130,8 +130,9 @@ fn follow_logs(
   keeps_later: Bool,
 ) -> Map<Text, List<Reading>> {
   // Each turbine is counted from its own log, and none is left out.
-  claim before Ledger.follow_log(_, name, log, until) {
+  claim before Ledger.follow_log(_, name, log, until, max_gap) {
     until == (old ledger).farm_time(now)
+      and max_gap == farm.gap_limit()
       and last inputs.read_yaw_log(_, logged) returned rows
       and logged == name
       and rows == log
@@ -150,7 +151,7 @@ fn follow_logs(
   for listing in farm.turbines {
     log = inputs.read_yaw_log(folder, listing.name)
     ledger.add_if_new(listing.name, listing.starting_twist)
-    twist = ledger.follow_log(listing.name, log, until)
+    twist = ledger.follow_log(listing.name, log, until, farm.gap_limit())
     if keeps_later and farm.is_due(twist) {
       var later = log.filter(reading => reading.time > until)
       later.shrink_to_fit()  // It's held for the whole run.

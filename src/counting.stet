@@ -6,9 +6,19 @@ import ./turbine { Reading }
 pub spec data Count { twist: Int, last: Reading? }
 
 // Where these readings leave a count, for a turbine that has made these maneuvers.
-pub spec fn counted(start: Count, history: [Entry], readings: [Reading]) -> Count {
+pub spec fn counted(
+  start: Count,
+  history: [Entry],
+  readings: [Reading],
+  max_gap: Duration?,
+) -> Count {
   reading = readings.last() else return start
-  count_one(counted(start, history, readings[..readings.size - 1]), history, reading)
+  count = counted(start, history, readings[..readings.size - 1], max_gap)
+  if is_gap(count, history, reading.time, max_gap) {
+    count
+  } else {
+    count_one(count, history, reading)
+  }
 }
 
 spec fn count_one(count: Count, history: [Entry], reading: Reading) -> Count {
@@ -22,6 +32,20 @@ spec fn count_one(count: Count, history: [Entry], reading: Reading) -> Count {
 pub spec fn is_ignored(count: Count, history: [Entry], reading: Reading) -> Bool {
   (count.last is some(last) and reading.time <= last.time)
     or any entry in history { entry.order.period.start < reading.time < entry.stopped_at }
+}
+
+// By this time, the turbine has been silent for longer than `max_gap`.
+pub spec fn is_gap(count: Count, history: [Entry], time: Moment, max_gap: Duration?) -> Bool {
+  max_gap is some(limit)
+    and count.last is some(last)
+    and silent_between(history, last.time, time) > limit
+}
+
+// The time from `from` to `to` that's after the last maneuver, and so on for the time before it.
+pub spec fn silent_between(history: [Entry], from: Moment, to: Moment) -> Duration {
+  entry = history.last() else return max(to - from, 0s)
+  max(to - max(from, entry.stopped_at), 0s)
+    + silent_between(history[..history.size - 1], from, min(to, entry.order.period.start))
 }
 
 // The clockwise movement of the maneuvers that ended after `from`, and by `to`.
@@ -40,9 +64,15 @@ pub spec fn short_way(step: Int, twist: Int) -> Int {
 }
 
 // Counting a log in two pieces is the same as counting it at once.
-pub proof fn pieces_add_up(start: Count, history: [Entry], first: [Reading], rest: [Reading]) {
-  claim counted(counted(start, history, first), history, rest)
-    == counted(start, history, first + rest)
+pub proof fn pieces_add_up(
+  start: Count,
+  history: [Entry],
+  first: [Reading],
+  rest: [Reading],
+  max_gap: Duration?,
+) {
+  claim counted(counted(start, history, first, max_gap), history, rest, max_gap)
+    == counted(start, history, first + rest, max_gap)
 }
 
 // A run counts a log up to the farm's time, and the later rows up to a maneuver's start. That's the
@@ -53,15 +83,16 @@ pub proof fn two_passes_miss_nothing(
   log: [Reading],
   now: Moment,
   then: Moment,
+  max_gap: Duration?,
 ) {
   require is_in_order(log), now <= then
 
-  spec first_pass = counted(start, history, up_to(log, now))
-  claim counted(first_pass, history, up_to(later_than(log, now), then))
-    == counted(start, history, up_to(log, then))
+  spec first_pass = counted(start, history, up_to(log, now), max_gap)
+  claim counted(first_pass, history, up_to(later_than(log, now), then), max_gap)
+    == counted(start, history, up_to(log, then), max_gap)
 
   splits_in_two(log, now, then)
-  pieces_add_up(start, history, up_to(log, now), up_to(later_than(log, now), then))
+  pieces_add_up(start, history, up_to(log, now), up_to(later_than(log, now), then), max_gap)
 }
 
 pub spec fn is_in_order(log: [Reading]) -> Bool {
@@ -98,10 +129,11 @@ pub proof fn rereading_changes_nothing(
   later: Count,
   new_maneuvers: [Entry],
   again: [Reading],
+  max_gap: Duration?,
 ) {
-  require is_as_far(later, counted(start, history, log))
+  require is_as_far(later, counted(start, history, log, none))
   require every reading in again { log.has(reading) }
-  claim counted(later, history + new_maneuvers, again) == later
+  claim counted(later, history + new_maneuvers, again, max_gap) == later
 
   all_are_ignored_after(start, history, log)
 }
@@ -112,7 +144,9 @@ pub spec fn is_as_far(later: Count, earlier: Count) -> Bool {
 }
 
 proof fn all_are_ignored_after(start: Count, history: [Entry], log: [Reading]) {
-  claim every reading in log { is_ignored(counted(start, history, log), history, reading) }
+  claim every reading in log {
+    is_ignored(counted(start, history, log, none), history, reading)
+  }
 }
 
 // Say that `cable` is the true twist at each time, and that the nacelle faces `center` when that's
@@ -128,7 +162,7 @@ pub proof fn count_is_true(
   require is_true_log(used_readings(start, history, log), history, cable, center)
 
   spec used = used_readings(start, history, log)
-  spec end = counted(start, history, log)
+  spec end = counted(start, history, log, none)
   claim end.last == used.last()
   claim if used.first() is some(first) and used.last() is some(last) {
     end.twist - start.twist
@@ -152,7 +186,7 @@ pub proof fn count_is_true(
     prove -180 < drift < 180
     prove short_way(
       reading.heading - last.heading - turned_between(history, last.time, reading.time),
-      counted(start, history, earlier).twist,
+      counted(start, history, earlier, none).twist,
     ) == drift
   }
 }

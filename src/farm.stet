@@ -17,6 +17,8 @@ pub type WindSpeed = F64 where 0.0 <= it <= F64.max_value(), "must be a number f
 pub type Angle = Int where 1 <= it <= 1_000_000
 type StartingTwist = Int where -1_000_000 <= it <= 1_000_000
 
+type Minutes = Int where 1 <= it <= 1_000_000
+
 pub data Listing {
   name: Name,
   starting_twist: StartingTwist = 0,  // the twist when its yaw log begins
@@ -25,9 +27,10 @@ pub data Listing {
 pub data Farm {
   outage_cap: Size,  // how many turbines may be out at once
   wind_threshold: WindSpeed,
-  twist_limit: Angle,  // a turbine is due at this much twist, either way
-  turn_back: Angle,    // how far a maneuver turns
-  yaw_rate: Angle,     // degrees a minute
+  twist_limit: Angle,        // a turbine is due at this much twist, either way
+  turn_back: Angle,          // how far a maneuver turns
+  yaw_rate: Angle,           // degrees a minute
+  max_gap: Minutes? = none,  // the longest that a log may be silent
   turbines: List<Listing>,
 }
   where turn_back <= twist_limit, "turn_back is above twist_limit, so it could turn past center",
@@ -47,6 +50,8 @@ fn has_distinct_names(turbines: [Listing]) -> Bool {
 }
 
 pub fn Farm.is_due(self, twist: Int) -> Bool { twist.abs() >= @twist_limit }
+
+pub fn Farm.gap_limit(self) -> Duration? { 1m * (try @max_gap) }
 
 // How long a turbine is out for a maneuver, in whole minutes.
 pub fn Farm.maneuver_time(self) -> Duration {

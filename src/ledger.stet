@@ -86,13 +86,20 @@ pub fn Ledger.add_if_new(edit self, name: Str, starting_twist: Degrees) {
 }
 
 // Counts a turbine's new readings up to and including `until`, and returns its twist.
-pub fn Ledger.follow_log(edit self, name: Str, log: [Reading], until: Moment) -> Degrees {
+pub fn Ledger.follow_log(
+  edit self,
+  name: Str,
+  log: [Reading],
+  until: Moment,
+  max_gap: Duration?,
+) -> Degrees {
   claim result == @turbines[name].twist
 
-  // It goes no further than `until`, and no less far unless a maneuver is under way.
+  // It goes no further than `until`, and no less far unless a maneuver is under way or there
+  // may be a gap.
   claim @turbines[name].last_reading == (old @turbines)[name].last_reading
     or (@turbines[name].last_reading is some(last) and last.time <= until)
-  claim if @turbines[name].under_way is none {
+  claim if @turbines[name].under_way is none and max_gap is none {
     every reading in log {
       reading.time > until or turbine.accounts_for(@turbines[name], reading)
     }
@@ -102,7 +109,7 @@ pub fn Ledger.follow_log(edit self, name: Str, log: [Reading], until: Moment) ->
   spec before = (old @turbines)[name]
   claim count_of(@turbines[name])
     == if before.under_way is none {
-      counted(count_of(before), before.history, up_to(log, until))
+      counted(count_of(before), before.history, up_to(log, until), max_gap)
     } else {
       count_of(before)
     }
@@ -110,7 +117,7 @@ pub fn Ledger.follow_log(edit self, name: Str, log: [Reading], until: Moment) ->
   claim @turbines[name].under_way == before.under_way and @turbines[name].history == before.history
   claim changes_only(name, old self, self) and identical(@slots, old @slots)
 
-  @turbines[name].follow_log(log.filter(reading => reading.time <= until))
+  @turbines[name].follow_log(log.filter(reading => reading.time <= until), max_gap)
   @turbines[name].twist
 }
 

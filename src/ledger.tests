@@ -40,7 +40,7 @@ test "the farm's time never goes back over a maneuver or a reading" {
   now = period.start - 1h
   expect ledger.farm_time(now) == now
 
-  _ = ledger.follow_log("B", [Reading { time: now + 5m, heading: 0 }], now + 5m)
+  _ = ledger.follow_log("B", [Reading { time: now + 5m, heading: 0 }], now + 5m, none)
   expect ledger.farm_time(now) == now + 5m
 
   started = ledger.claim_and_start("A")

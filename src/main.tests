@@ -104,6 +104,9 @@ test "settings that make no sense are refused" with scenarios {
   (before, after, problem) = each(
     (`"turn_back": 720`, `"turn_back": 721`, "turn_back is above twist_limit"),
     (`"yaw_rate": 30`, `"yaw_rate": 0`, "must be 1 to 1000000"),
+    (`"yaw_rate"`, `"max_gap": 0, "yaw_rate"`, "must be 1 to 1000000"),
+    (`"yaw_rate"`, `"max_gap": 1000001, "yaw_rate"`, "must be 1 to 1000000"),
+    (`"yaw_rate"`, `"max_gap": 1.5, "yaw_rate"`, "max_gap"),
     (`"outage_cap": 2`, `"outage_cap": -1`, "outage_cap"),
     (`"wind_threshold": 6`, `"wind_threshold": -6`, "must be a number from 0 up"),
     (`"name": "B"`, `"name": "a"`, "two turbines have the same name"),
@@ -764,4 +767,33 @@ test "whatever becomes of a record, a twist that's shown is the true one" (event
       }
     }
   })
+}
+
+// The tests from here on are of gaps in the logs.
+
+fn set_max_gap(minutes: Int) {
+  replace_in("farm/farm.json", `"yaw_rate"`, "\"max_gap\": {minutes}, \"yaw_rate\"")
+}
+
+test "counting stops at a gap, until rows fill it or max_gap is raised" with scenarios {
+  with_replay(
+    [("A", 0, log_of([("00:00", 0), ("01:00", 10), ("03:00", 100), ("04:00", 90)]))],
+    () => {
+      set_max_gap(60)
+      _ = untwist("run", "04:00")
+      expect status_of("A", "04:00").starts_with("A 10° 2027-01-07T01:00:00Z ")
+
+      write_file("farm/yaw/A.csv", log_of([("02:00", 220), ("03:00", 100), ("04:00", 90)]))
+      expect status_of("A", "04:00") == "A -270° 2027-01-07T04:00:00Z ok"
+
+      write_file("farm/yaw/A.csv", log_of([("03:00", 100), ("04:00", 90)]))
+      replace_in("farm/farm.json", `"max_gap": 60`, `"max_gap": 120`)
+      expect status_of("A", "04:00") == "A 90° 2027-01-07T04:00:00Z ok"
+
+      // What's saved as counted stays counted.
+      _ = untwist("run", "04:00")
+      replace_in("farm/farm.json", `"max_gap": 120`, `"max_gap": 1`)
+      expect status_of("A", "04:00") == "A 90° 2027-01-07T04:00:00Z ok"
+    },
+  )
 }

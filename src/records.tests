@@ -8,7 +8,7 @@ with Fs, Disk, FileInfo, FileControl = FakeDisk.new(), Saves = state_files.new_l
 test "a record reads back as it was saved" {
   start = Moment.epoch() + 1h
   var record = Turbine.new(-1500)
-  record.follow_log([Reading { time: start - 1500us, heading: 12 }])
+  record.follow_log([Reading { time: start - 1500us, heading: 12 }], none)
   _ = record.start("A", 720, Period { start, end: start + 24m })
   _ = record.finish(Stop { turned: 30, time: start + 1m, cause: :fault })
   _ = record.start("A", 720, Period { start: start + 24m, end: start + 48m })

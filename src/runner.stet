@@ -86,10 +86,11 @@ fn Runner.untwist(self, farm: Farm, name: Str, log: [Reading], period: Period) -
 
   // It only starts once the log has been followed to its start, and has left the turbine due.
   claim before Books.start(starting, _, planned) {
-    last Books.follow_log(followed, readings, until) returned found
+    last Books.follow_log(followed, readings, until, max_gap) returned found
       and followed == starting
       and readings == log
       and until == planned.start
+      and max_gap == farm.gap_limit()
       and found.abs() >= farm.twist_limit
   }
 
@@ -111,7 +112,7 @@ fn Runner.untwist(self, farm: Farm, name: Str, log: [Reading], period: Period) -
   // It does start, unless the run is canceled, the turbine is no longer due or it gets no slot.
   claim if succeeds { is_interrupted returned true or Books.follow_log called }
   claim if succeeds {
-    after Books.follow_log(_, _, _) returned found {
+    after Books.follow_log(_, _, _, _) returned found {
       found.abs() < farm.twist_limit or Books.claim_slot(name) called
     }
   }
@@ -120,13 +121,13 @@ fn Runner.untwist(self, farm: Farm, name: Str, log: [Reading], period: Period) -
 
   // The readings that it counts are saved, even if it then skips the maneuver.
   claim if succeeds {
-    after Books.follow_log(_, _, _) returned _ { records.save(name: name) returned _ }
+    after Books.follow_log(_, _, _, _) returned _ { records.save(name: name) returned _ }
   }
 
   if is_interrupted() { return false }
 
   // The nacelle has gone on following the wind since the plan was made.
-  twist = Books.follow_log(name, log, period.start)
+  twist = Books.follow_log(name, log, period.start, farm.gap_limit())
   if not farm.is_due(twist) {
     @save(name)
     output.print(report.no_longer_due(name, period, twist))

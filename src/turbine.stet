@@ -1,6 +1,6 @@
 // What's on record for one turbine: how twisted its cables are, and how that came about.
 import json { Json }
-import ./counting { Count, counted, is_as_far, short_way, turned_between }
+import ./counting { Count, counted, is_as_far, short_way, silent_between, turned_between }
 import ./maneuver { Arc, Degrees, Direction, Entry, Order, Period, Stop }
 
 // A compass bearing, in whole degrees.
@@ -111,17 +111,17 @@ pub fn Turbine.finish(edit self, stop: Stop) -> Entry {
 
 // Adds the nacelle's movement to its twist, apart from its maneuvers, which are in the twist
 // already. The readings have to be in order of time, and those that were counted before are
-// skipped.
-pub fn Turbine.follow_log(edit self, readings: [Reading]) {
+// skipped. It stops at a silence that's longer than `max_gap`.
+pub fn Turbine.follow_log(edit self, readings: [Reading], max_gap: Duration?) {
   claim @under_way == old @under_way and @history == old @history
-  claim if @under_way is none {
+  claim if @under_way is none and max_gap is none {
     every reading in readings { accounts_for(self, reading) }
   }
 
   claim @last_reading == old @last_reading or (@last_reading is some(last) and readings.has(last))
   claim count_of(self)
     == if @under_way is none {
-      counted(count_of(old self), @history, readings)
+      counted(count_of(old self), @history, readings, max_gap)
     } else {
       count_of(old self)
     }
@@ -135,12 +135,15 @@ pub fn Turbine.follow_log(edit self, readings: [Reading]) {
 
   spec start = count_of(self)
   for i, reading in readings {
-    invariant count_of(self) == counted(start, @history, readings[..i])
+    invariant count_of(self) == counted(start, @history, readings[..i], max_gap)
     invariant if start.last is some(first) {
       @last_reading is some(last) and first.time <= last.time
     }
 
     if unlogged.any(entry => entry.was_turning_at(reading.time)) { continue }
+
+    // A silence only grows, so the readings after this one aren't counted either.
+    if max_gap is some(limit) and @is_silent_too_long(reading.time, limit) { continue }
     if @last_reading is some(last) {
       if reading.time <= last.time { continue }
       maneuvered = unlogged.sum(entry => {
@@ -153,6 +156,25 @@ pub fn Turbine.follow_log(edit self, readings: [Reading]) {
 
     @last_reading = reading
   }
+}
+
+fn Turbine.is_silent_too_long(self, until: Moment, max_gap: Duration) -> Bool {
+  @last_reading is some(last) and silence(@history, last.time, until) > max_gap
+}
+
+// Returns the time from `since` to `until`, less any that was spent in these maneuvers.
+fn silence(history: [Entry], since: Moment, until: Moment) -> Duration {
+  claim result == silent_between(history, since, until)
+
+  // This goes from the latest maneuver back, so that it needn't look at the older ones.
+  var silent = 0s, end = until
+  for entry in reverse history {
+    if end <= since { break }
+    silent += max(end - max(since, entry.stopped_at), 0s)
+    end = min(end, entry.order.period.start)
+  }
+
+  silent + max(end - since, 0s)
 }
 
 // A log has only bearings, so the nacelle is taken to have gone the short way around. Half a turn

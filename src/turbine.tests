@@ -8,7 +8,7 @@ fn every_ten_minutes(headings: [Heading]) -> List<Reading> {
 
 fn twist_after(twist: Degrees, headings: [Heading]) -> Int {
   var turbine = Turbine.new(twist)
-  turbine.follow_log(every_ten_minutes(headings))
+  turbine.follow_log(every_ten_minutes(headings), none)
   turbine.twist
 }
 
@@ -41,9 +41,9 @@ test "the twist is the nacelle's net movement, however the log is split, repeate
   log = every_ten_minutes(headings)
   read_first = Int(split) % (log.size + 1)
   var turbine = Turbine.new(0)
-  turbine.follow_log(log[..read_first])
-  turbine.follow_log(log[Int(trim) % (read_first + 1)..])
-  turbine.follow_log(log)
+  turbine.follow_log(log[..read_first], none)
+  turbine.follow_log(log[Int(trim) % (read_first + 1)..], none)
+  turbine.follow_log(log, none)
   expect turbine.twist == swings.sum()
 }
 
@@ -70,14 +70,44 @@ test ending {
 test "the log waits until a maneuver has ended" {
   log = every_ten_minutes([0, 100, 0, 260, 270])
   var turbine = Turbine.new(800)
-  turbine.follow_log(log[..1])
+  turbine.follow_log(log[..1], none)
   _ = turbine.start_at(10, 720)
-  turbine.follow_log(log)
+  turbine.follow_log(log, none)
   expect turbine.twist == 800
 
   _ = turbine.finish(Stop { turned: 200, time: at(30), cause: :fault })
-  turbine.follow_log(log)
+  turbine.follow_log(log, none)
   expect turbine.twist == 800 + 100 - 200 + 10
+}
+
+// Each reading is 10° past the one before. Returns the minute that an hour's gap stops the count
+// at.
+fn counted_until(minutes: [Int], maneuvers: [(Int, Int)]) -> Int {
+  var turbine = Turbine.new(800)
+  for (start, stop) in maneuvers {
+    _ = turbine.start_at(start, 720)
+    _ = turbine.finish(Stop { turned: 0, time: at(stop), cause: :fault })
+  }
+
+  turbine.follow_log(
+    List.filled_by(minutes.size, i => Reading { time: at(minutes[i]), heading: 10 * i }),
+    1h,
+  )
+  last = turbine.last_reading else panic("the first reading always counts")
+  expect turbine.twist == 800 + last.heading
+  (last.time - at(0)) / 1m
+}
+
+test counted_until {
+  [500, 560, 620], []            => 620
+  [0, 60, 121, 122], []          => 60
+  [0, 84], [(30, 54)]            => 84
+  [0, 85], [(30, 54)]            => 0
+  [0, 71], [(30, 40)]            => 0  // The rest of an abandoned maneuver's period is silence.
+  [0, 100], [(10, 30), (40, 60)] => 100
+  [0, 101], [(10, 30), (40, 60)] => 0
+  [0, 60, 91], [(50, 80)]        => 0  // A row from during a maneuver doesn't end a silence.
+  [30, 91], [(0, 30), (91, 120)] => 30
 }
 
 type Step =
@@ -113,12 +143,12 @@ test "the recorded twist is the true one, through any mix of readings and maneuv
         }
       }
       :read_log => {
-        turbine.follow_log(log)
+        turbine.follow_log(log, none)
         expect turbine.twist == truth
       }
     }
   }
 
-  turbine.follow_log(log)
+  turbine.follow_log(log, none)
   expect turbine.twist == truth
 }

@@ -37,6 +37,6 @@ test "rounding never puts the twist out by a degree" (first: u16, swings: List<S
   }
 
   var turbine = Turbine.new(0)
-  turbine.follow_log(parse(rows))
+  turbine.follow_log(parse(rows), none)
   expect (10 * turbine.twist - swings.sum()).abs() < 10
 }
