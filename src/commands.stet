@@ -16,30 +16,31 @@ import ./runner { Books, Runner }
 import ./simulator { Simulator }
 import ./state_files { Saves }
 import ./turbine { Reading }
+import ./yaw_log
 
 pub fn status(folder: Path, now: Moment) {
   farm = inputs.read_farm(folder)
   var ledger = between_runs(folder, farm, () => load_checked(folder, farm))
-  _ = follow_logs(folder, farm, edit ledger, now, keeps_later: false)
-  io.write_stdout(report.status(farm, ledger))
+  logs = follow_logs(folder, farm, edit ledger, now, keeps_later: false)
+  io.write_stdout(report.status(farm, ledger, logs.unsure))
 }
 
-// Returns whether every turbine that needs a maneuver has one.
+// Returns whether every turbine that needs a maneuver has one, and none is unsure.
 pub fn plan(folder: Path, now: Moment) -> Bool {
   farm = inputs.read_farm(folder)
   var ledger = between_runs(folder, farm, () => load_checked(folder, farm))
-  _ = follow_logs(folder, farm, edit ledger, now, keeps_later: false)
-  planned = make_plan(folder, farm, ledger, now)
-  io.write_stdout(report.plan(farm, planned, ledger.turbines_out()))
-  planned.waiting.is_empty() and ledger.slots.is_empty()
+  logs = follow_logs(folder, farm, edit ledger, now, keeps_later: false)
+  planned = make_plan(folder, farm, ledger, logs.unsure, now)
+  io.write_stdout(report.plan(farm, planned, ledger.turbines_out()) + report.unsure(logs.unsure))
+  planned.waiting.is_empty() and ledger.slots.is_empty() and logs.unsure.is_empty()
 }
 
-// Returns whether every turbine that needed a maneuver completed it.
+// Returns whether every turbine that needed a maneuver completed it, and none was unsure.
 pub fn run(folder: Path, now: Moment, pace: Duration) -> Bool {
   // The runner is given the farm's own settings, and waves that keep within its cap.
   claim before Runner.run(_, settings, waves, _) {
     (any inputs.read_farm(_) returned farm { identical(farm, settings) })
-      and (any make_plan(_, _, _, _) returned planned { planned.waves == waves })
+      and (any make_plan(_, _, _, _, _) returned planned { planned.waves == waves })
       and are_one_at_a_time(waves)
       and every wave in waves { wave.turbines.size <= settings.outage_cap }
   }
@@ -69,14 +70,14 @@ pub fn run(folder: Path, now: Moment, pace: Duration) -> Bool {
 
     var ledger = load_checked(folder, farm)
     logs = follow_logs(folder, farm, edit ledger, now, keeps_later: true)
-    planned = make_plan(folder, farm, ledger, now)
+    planned = make_plan(folder, farm, ledger, logs.unsure, now)
     tasks.map(farm.turbines, listing => {
       records.save(runner.folder, listing.name, ledger.record(listing.name))
     })
 
-    is_completed = with Books = ledger { runner.run(farm, planned.waves, logs) }
-    output.print(report.left_out(planned))
-    is_settled and is_completed and planned.waiting.is_empty()
+    is_completed = with Books = ledger { runner.run(farm, planned.waves, logs.later) }
+    output.print(report.left_out(planned) + report.unsure(logs.unsure))
+    is_settled and is_completed and planned.waiting.is_empty() and logs.unsure.is_empty()
   }
 }
 
@@ -120,15 +121,21 @@ fn between_runs<E>(folder: Path, farm: Farm, read_records: fn() -> Ledger fails 
   read_records()
 }
 
+// What the logs show at the farm's time, beyond the twists.
+data Followed {
+  unsure: Set<Text>,  // in the farm's order
+  later: Map<Text, List<Reading>>,
+}
+
 // Counts the logs up to the farm's time. With `keeps_later`, returns the later readings of each
-// turbine that's then due.
+// turbine that then needs a maneuver.
 fn follow_logs(
   folder: Path,
   farm: Farm,
   edit ledger: Ledger,
   now: Moment,
   keeps_later: Bool,
-) -> Map<Text, List<Reading>> {
+) -> Followed {
   // Each turbine is counted from its own log, and none is left out.
   claim before Ledger.follow_log(_, name, log, until, max_gap) {
     until == (old ledger).farm_time(now)
@@ -143,19 +150,22 @@ fn follow_logs(
   }
 
   claim if succeeds {
-    every name, later in result { is_rest_of_log(name, later) }
+    every name, later in result.later { is_rest_of_log(name, later) }
   }
 
   until = ledger.farm_time(now)
-  var logs = Map<Text, List<Reading>>()
+  var logs = Followed { unsure: Set(), later: Map() }
   for listing in farm.turbines {
     log = inputs.read_yaw_log(folder, listing.name)
     ledger.add_if_new(listing.name, listing.starting_twist)
     twist = ledger.follow_log(listing.name, log, until, farm.gap_limit())
-    if keeps_later and farm.is_due(twist) {
+    happened_until = yaw_log.happened_until(log, now)
+    if ledger.is_unsure(listing.name, min(until, happened_until), farm.gap_limit()) {
+      logs.unsure.add(listing.name)
+    } else if keeps_later and farm.is_due(twist) {
       var later = log.filter(reading => reading.time > until)
       later.shrink_to_fit()  // It's held for the whole run.
-      logs[listing.name] = later
+      logs.later[listing.name] = later
     }
   }
 
@@ -191,7 +201,7 @@ fn check_up_to_date(folder: Path, farm: Farm, ledger: Ledger) {
   }
 }
 
-fn make_plan(folder: Path, farm: Farm, ledger: Ledger, now: Moment) -> Plan {
+fn make_plan(folder: Path, farm: Farm, ledger: Ledger, unsure: Set<Text>, now: Moment) -> Plan {
   claim if succeeds {
     any inputs.read_forecast(_) returned forecast {
       every wave in result.waves { is_safe(wave.period, farm, forecast) }
@@ -226,16 +236,17 @@ fn make_plan(folder: Path, farm: Farm, ledger: Ledger, now: Moment) -> Plan {
     }
   }
 
-  // A turbine is in the plan once if it's on the farm, is due and isn't out already. Else it isn't.
+  // A turbine is in the plan once if it's on the farm, is due, and isn't unsure or out already.
+  // Else it isn't.
   claim if succeeds {
     every name: Text {
       queue(result).count(each => each.turbine == name)
-        == if needs_maneuver(name, farm, ledger) { 1 } else { 0 }
+        == if needs_maneuver(name, farm, ledger, unsure) { 1 } else { 0 }
     }
   }
 
   candidates = farm.turbines
-    .filter(listing => not ledger.slots.has(listing.name))
+    .filter(listing => not ledger.slots.has(listing.name) and not unsure.has(listing.name))
     .map(listing => Candidate { turbine: listing.name, twist: ledger.turbines[listing.name].twist })
   earliest = ledger.farm_time(now)
   planned =
@@ -244,7 +255,7 @@ fn make_plan(folder: Path, farm: Farm, ledger: Ledger, now: Moment) -> Plan {
   // The plan has the candidates that are due, and no two candidates have the same name.
   prove every name: Text {
     queue(planned).count(each => each.turbine == name)
-      == if needs_maneuver(name, farm, ledger) { 1 } else { 0 }
+      == if needs_maneuver(name, farm, ledger, unsure) { 1 } else { 0 }
   } by {
     spec due = candidates.filter(each => each.twist.abs() >= farm.twist_limit)
     prove queue(planned).count(each => each.turbine == name)
@@ -254,7 +265,7 @@ fn make_plan(folder: Path, farm: Farm, ledger: Ledger, now: Moment) -> Plan {
     }
 
     prove due.count(each => each.turbine == name) <= 1
-    prove due.any(each => each.turbine == name) == needs_maneuver(name, farm, ledger)
+    prove due.any(each => each.turbine == name) == needs_maneuver(name, farm, ledger, unsure)
   }
 
   planned
@@ -266,9 +277,10 @@ pub spec fn is_safe(period: Period, farm: Farm, forecast: Forecast) -> Bool {
     and is_calm(period, forecast, farm.wind_threshold)
 }
 
-spec fn needs_maneuver(name: Str, farm: Farm, ledger: Ledger) -> Bool {
+spec fn needs_maneuver(name: Str, farm: Farm, ledger: Ledger, unsure: Set<Text>) -> Bool {
   record = ledger.turbines.get(name) else return false
   farm.turbines.any(listing => listing.name == name)
     and record.twist.abs() >= farm.twist_limit
     and not ledger.slots.has(name)
+    and not unsure.has(name)
 }

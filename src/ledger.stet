@@ -121,6 +121,10 @@ pub fn Ledger.follow_log(
   @turbines[name].twist
 }
 
+pub fn Ledger.is_unsure(self, name: Str, time: Moment, max_gap: Duration?) -> Bool {
+  @turbines[name].is_unsure(time, max_gap)
+}
+
 // Returns false if every slot is taken, or this turbine has one already.
 pub fn Ledger.claim_slot(edit self, name: Str) -> Bool {
   claim result == ((old @slots).size < @cap and not (old @slots).has(name))

@@ -797,3 +797,87 @@ test "counting stops at a gap, until rows fill it or max_gap is raised" with sce
     },
   )
 }
+
+// At 04:00, A's log has a gap, B's has been silent for just `max_gap`, C's for a minute longer, and
+// D's has no rows. The only calm hour is 05:00.
+fn with_gappy_farm(scene: fn()) {
+  turbines: List<(Str, Int, Text)> = [
+    (
+      "A",
+      -800,
+      log_of([("00:00", 0), ("01:00", 340), ("02:01", 60), ("03:00", 20), ("04:00", 50)]),
+    ),
+    ("B", 750, log_of([("01:00", 0), ("02:00", 10), ("03:00", 20)])),
+    ("C", 0, log_of([("02:00", 10), ("02:59", 30)])),
+    ("D", 900, log_of([])),
+  ]
+  with_replay(turbines, () => {
+    set_max_gap(60)
+    write_file("farm/forecast.csv", "hour,wind\n{at("04:00")},9\n{at("05:00")},2\n")
+    scene()
+  })
+}
+
+fn unsure_lines(names: [Str]) -> Text {
+  names.map(name => "{name} is unsure, and needs its log or an inspection\n").join("")
+}
+
+test "status shows an unsure turbine's twist as far as it's counted" with scenarios {
+  with_gappy_farm(() => {
+    expect untwist("status", "04:00") == CommandResult {
+      stdout: """
+        turbine  twist  logged until          state
+        A        -820°  2027-01-07T01:00:00Z  unsure
+        B         770°  2027-01-07T03:00:00Z  due
+        C          20°  2027-01-07T02:59:00Z  unsure
+        D         900°  never                 unsure
+
+        """,
+    }
+  })
+}
+
+test "plan and run leave out the unsure turbines, and name them last" with scenarios {
+  with_gappy_farm(() => {
+    expect untwist("plan", "04:00") == CommandResult {
+      exit_code: 1,
+      stdout: """
+        start                 end                   turbine  twist  turn
+        2027-01-07T05:00:00Z  2027-01-07T05:24:00Z  B         770°  720° counterclockwise
+        {unsure_lines(["A", "C", "D"])}
+        """,
+    }
+
+    expect untwist("run", "04:00") == CommandResult {
+      exit_code: 1,
+      stdout: """
+        2027-01-07T05:00:00Z  B  started: 720° counterclockwise
+        2027-01-07T05:24:00Z  B  completed: turned 720°, twist is now 50°
+        {unsure_lines(["A", "C", "D"])}
+        """,
+    }
+
+    // The farm's time is now 05:24, but the time since 04:00 hasn't happened.
+    expect status_of("B", "04:00") == "B 50° 2027-01-07T03:00:00Z ok"
+    expect status_of("B", "04:01") == "B 50° 2027-01-07T03:00:00Z unsure"
+  })
+}
+
+test "an unconfirmed turbine is only unconfirmed, however long it's silent" with scenarios {
+  with_gappy_farm(() => {
+    write_file("farm/state/controllers/B.json", "damaged")
+    _ = untwist("run", "04:00")
+    expect status_of("B", "09:00") == "B 770° 2027-01-07T03:00:00Z unconfirmed"
+    expect untwist("plan", "09:00").stdout == """
+      no maneuvers are planned
+      B has an unconfirmed maneuver, which keeps its outage slot until a run ends it
+      {unsure_lines(["A", "C", "D"])}
+      """
+
+    expect untwist("run", "09:00").stdout.ends_with("planned\n" + unsure_lines(["A", "C", "D"]))
+
+    // Once its maneuver has ended, it's judged like the others.
+    remove_file("farm/state/controllers/B.json")
+    expect untwist("run", "09:00").stdout.ends_with(unsure_lines(["A", "B", "C", "D"]))
+  })
+}

@@ -6,13 +6,15 @@ import ./ledger { Ledger }
 import ./maneuver { Direction, Entry, Order, Outcome, Period }
 import ./planner { Candidate, Plan }
 
-pub fn status(farm: Farm, ledger: Ledger) -> Text {
+pub fn status(farm: Farm, ledger: Ledger, unsure_turbines: Set<Text>) -> Text {
   var rows: List<List<Text>> = [["turbine", "twist", "logged until", "state"]]
   for listing in farm.turbines {
     record = ledger.turbines[listing.name]
     logged_until = if record.last_reading is some(last) { timestamp(last.time) } else { "never" }
     state = if record.under_way is not none {
       "unconfirmed"
+    } else if unsure_turbines.has(listing.name) {
+      "unsure"
     } else if farm.is_due(record.twist) {
       "due"
     } else {
@@ -63,6 +65,10 @@ pub fn left_out(planned: Plan) -> Text {
   }
 
   text
+}
+
+pub fn unsure(names: Set<Text>) -> Text {
+  names.map(name => "{name} is unsure, and needs its log or an inspection\n").join("")
 }
 
 // Lists every maneuver on record, in the order that they started.

@@ -158,6 +158,13 @@ pub fn Turbine.follow_log(edit self, readings: [Reading], max_gap: Duration?) {
   }
 }
 
+// Returns whether the twist can't be trusted at this time, which has to be one that has happened.
+// A turbine with a maneuver under way is only unconfirmed.
+pub fn Turbine.is_unsure(self, time: Moment, max_gap: Duration?) -> Bool {
+  limit = max_gap else return false
+  @under_way is none and (@last_reading is none or @is_silent_too_long(time, limit))
+}
+
 fn Turbine.is_silent_too_long(self, until: Moment, max_gap: Duration) -> Bool {
   @last_reading is some(last) and silence(@history, last.time, until) > max_gap
 }

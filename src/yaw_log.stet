@@ -31,3 +31,8 @@ pub fn parse(text: Str) -> List<Reading> {
 
   readings
 }
+
+// Time past both `now` and a log's last row hasn't happened yet, so the log isn't silent in it.
+pub fn happened_until(log: [Reading], now: Moment) -> Moment {
+  if log.last() is some(last) { max(last.time, now) } else { now }
+}
