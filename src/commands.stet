@@ -12,10 +12,9 @@ import ./output
 import ./planner { Candidate, Plan, are_one_at_a_time, is_calm, queue }
 import ./records
 import ./report
-import ./runner { Books, Runner }
+import ./runner { Books, RestOfLog, Runner }
 import ./simulator { Simulator }
 import ./state_files { Saves }
-import ./turbine { Reading }
 import ./yaw_log
 
 pub fn status(folder: Path, now: Moment) {
@@ -49,7 +48,7 @@ pub fn run(folder: Path, now: Moment, pace: Duration) -> Bool {
 
   // Its readings for a turbine are just those of that turbine's log which were too new to count.
   claim before Runner.run(_, _, _, logs) {
-    every name, later in logs { is_rest_of_log(name, later) }
+    every name, later in logs { is_rest_of_log(name, later, now) }
   }
 
   // No other way of printing may hold up the maneuvers.
@@ -81,9 +80,11 @@ pub fn run(folder: Path, now: Moment, pace: Duration) -> Bool {
   }
 }
 
-spec fn is_rest_of_log(name: Str, later: [Reading]) -> Bool {
+spec fn is_rest_of_log(name: Str, later: RestOfLog, now: Moment) -> Bool {
   any Ledger.follow_log(_, followed, log, until, _) returned _ {
-    followed == name and later == later_than(log, until)
+    followed == name
+      and later.readings == later_than(log, until)
+      and later.happened_until == yaw_log.happened_until(log, now)
   }
 }
 
@@ -124,7 +125,7 @@ fn between_runs<E>(folder: Path, farm: Farm, read_records: fn() -> Ledger fails 
 // What the logs show at the farm's time, beyond the twists.
 data Followed {
   unsure: Set<Text>,  // in the farm's order
-  later: Map<Text, List<Reading>>,
+  later: Map<Text, RestOfLog>,
 }
 
 // Counts the logs up to the farm's time. With `keeps_later`, returns the later readings of each
@@ -150,7 +151,7 @@ fn follow_logs(
   }
 
   claim if succeeds {
-    every name, later in result.later { is_rest_of_log(name, later) }
+    every name, later in result.later { is_rest_of_log(name, later, now) }
   }
 
   until = ledger.farm_time(now)
@@ -165,7 +166,7 @@ fn follow_logs(
     } else if keeps_later and farm.is_due(twist) {
       var later = log.filter(reading => reading.time > until)
       later.shrink_to_fit()  // It's held for the whole run.
-      logs.later[listing.name] = later
+      logs.later[listing.name] = RestOfLog { readings: later, happened_until }
     }
   }
 

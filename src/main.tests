@@ -881,3 +881,58 @@ test "an unconfirmed turbine is only unconfirmed, however long it's silent" with
     expect untwist("run", "09:00").stdout.ends_with(unsure_lines(["A", "B", "C", "D"]))
   })
 }
+
+test "a turbine that's unsure by its maneuver's start is skipped" with scenarios {
+  turbines: List<(Str, Int, Text)> = [
+    ("A", 900, log_of([("00:00", 0), ("01:00", 10), ("04:00", 100)])),
+    ("B", 800, log_of([("00:00", 0), ("01:00", 10), ("02:00", 20), ("03:00", 30), ("04:24", 70)])),
+  ]
+  with_replay(turbines, () => {
+    set_max_gap(60)
+    expect untwist("run", "00:00") == CommandResult {
+      exit_code: 1,
+      stdout: """
+        2027-01-07T03:00:00Z  A  skipped: twist is unsure
+        2027-01-07T03:24:00Z  B  started: 720° counterclockwise
+        2027-01-07T03:48:00Z  B  completed: turned 720°, twist is now 110°
+
+        """,
+    }
+
+    expect rows_of("history") == ["2027-01-07T03:24:00Z B 830° 720° 110° completed"]
+    write_file("farm/yaw/A.csv", log_of([]))
+    expect status_of("A", "00:00") == "A 910° 2027-01-07T01:00:00Z due"
+
+    // A's gap is filled, and B's 84 minutes between rows include its maneuver's 24.
+    write_file("farm/yaw/A.csv", log_of([
+      ("00:00", 0),
+      ("01:00", 10),
+      ("02:00", 160),
+      ("03:00", 310),
+      ("04:00", 100),
+    ]))
+    expect untwist("status", "04:24") == CommandResult {
+      stdout: """
+        turbine  twist  logged until          state
+        A        1360°  2027-01-07T04:00:00Z  due
+        B         150°  2027-01-07T04:24:00Z  ok
+
+        """,
+    }
+  })
+}
+
+test "being unsure comes before any other reason for a skip" with scenarios {
+  (heading, other_reason) = each((200, "no longer due at 640°"), (10, "no outage slot is free"))
+  turbines: List<(Str, Int, Text)> = [
+    ("A", 900, log_of([("00:00", 0)])),
+    ("B", 800, log_of([("00:00", 0), ("01:00", heading), ("09:00", 0)])),
+  ]
+  with_replay(turbines, () => {
+    // B has been silent for 144 minutes at its start, and A's maneuver has kept the only slot.
+    (max_gap, reason) = each((143, "twist is unsure"), (144, other_reason))
+    set_max_gap(max_gap)
+    write_file("farm/state/controllers/A.json", "damaged")
+    expect untwist("run", "00:00").stdout.ends_with("2027-01-07T03:24:00Z  B  skipped: {reason}\n")
+  })
+}

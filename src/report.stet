@@ -105,6 +105,10 @@ pub fn started(order: Order) -> Text {
   event(order.period.start, order.turbine, "started: {order.degrees}° {order.direction.name}")
 }
 
+pub fn unsure_at_start(name: Str, period: Period) -> Text {
+  event(period.start, name, "skipped: twist is unsure")
+}
+
 pub fn no_longer_due(name: Str, period: Period, twist: Int) -> Text {
   event(period.start, name, "skipped: no longer due at {twist}°")
 }

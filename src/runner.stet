@@ -13,6 +13,7 @@ import ./turbine { Reading }
 
 pub shared port Books = Ledger {
   follow_log,
+  is_unsure,
   claim_slot,
   start,
   resume,
@@ -26,6 +27,12 @@ pub data Runner {
   pace: Duration,  // the real time that a minute of turning takes
 }
 
+// What a turbine's log has past the farm's time.
+pub data RestOfLog {
+  readings: List<Reading>,
+  happened_until: Moment,  // The log isn't silent in any later time.
+}
+
 // Ctrl-C or another task's failure mustn't keep a maneuver's end from being recorded, so that work
 // ignores a cancel. It has this long.
 pub const time_to_finish = 3m
@@ -35,7 +42,7 @@ data NoAnswer {}
 // Runs the waves one after another, and returns whether every maneuver that was still needed was
 // completed. `logs` has each planned turbine's readings that aren't counted yet. Fails if a record
 // can't be saved, once the other maneuvers have been stopped.
-pub fn Runner.run(self, farm: Farm, waves: [Wave], logs: Map<Text, List<Reading>>) -> Bool {
+pub fn Runner.run(self, farm: Farm, waves: [Wave], logs: Map<Text, RestOfLog>) -> Bool {
   // A maneuver only starts for a turbine in a wave, in that wave's period, and from its own log.
   claim before Runner.untwist(_, settings, name, log, period) {
     identical(settings, farm) and logs.get(name) == log and is_planned(name, period, waves)
@@ -78,9 +85,9 @@ pub fn Runner.settle(self) -> Bool {
   not completed.has(false)
 }
 
-// Runs one maneuver if its turbine is still due, and returns whether it was completed or not
-// needed.
-fn Runner.untwist(self, farm: Farm, name: Str, log: [Reading], period: Period) -> Bool {
+// Runs one maneuver if its turbine is still sure and due, and returns whether it was completed or
+// not needed.
+fn Runner.untwist(self, farm: Farm, name: Str, log: RestOfLog, period: Period) -> Bool {
   // The start is saved before the nacelle moves, so that no crash can lose the maneuver.
   claim before Controllers.turn(_, _) { records.save(name: name) returned _ }
 
@@ -88,11 +95,21 @@ fn Runner.untwist(self, farm: Farm, name: Str, log: [Reading], period: Period) -
   claim before Books.start(starting, _, planned) {
     last Books.follow_log(followed, readings, until, max_gap) returned found
       and followed == starting
-      and readings == log
+      and readings == log.readings
       and until == planned.start
       and max_gap == farm.gap_limit()
       and found.abs() >= farm.twist_limit
   }
+
+  // Nor does it start if the turbine is unsure at that time, with its log counted that far.
+  claim before Books.start(starting, _, planned) {
+    last Books.is_unsure(asked, time, max_gap) returned false
+      and asked == starting
+      and time == min(planned.start, log.happened_until)
+      and max_gap == farm.gap_limit()
+  }
+
+  claim before Books.is_unsure(_, _, _) { Books.follow_log(name: name) returned _ }
 
   // It puts one maneuver on record, of this turbine, in this period and by `turn_back`. The order
   // that `Ledger.start` makes from those is the only one that's sent, and only once it's saved.
@@ -109,11 +126,14 @@ fn Runner.untwist(self, farm: Farm, name: Str, log: [Reading], period: Period) -
     after Books.start(_, _, _) returned _ { records.save(name: name) returned _ }
   }
 
-  // It does start, unless the run is canceled, the turbine is no longer due or it gets no slot.
+  // It does start, unless the run is canceled, the turbine is unsure or no longer due, or it gets
+  // no slot.
   claim if succeeds { is_interrupted returned true or Books.follow_log called }
   claim if succeeds {
     after Books.follow_log(_, _, _, _) returned found {
-      found.abs() < farm.twist_limit or Books.claim_slot(name) called
+      Books.is_unsure(name: name) returned true
+        or found.abs() < farm.twist_limit
+        or Books.claim_slot(name) called
     }
   }
 
@@ -127,7 +147,13 @@ fn Runner.untwist(self, farm: Farm, name: Str, log: [Reading], period: Period) -
   if is_interrupted() { return false }
 
   // The nacelle has gone on following the wind since the plan was made.
-  twist = Books.follow_log(name, log, period.start, farm.gap_limit())
+  twist = Books.follow_log(name, log.readings, period.start, farm.gap_limit())
+  if Books.is_unsure(name, min(period.start, log.happened_until), farm.gap_limit()) {
+    @save(name)
+    output.print(report.unsure_at_start(name, period))
+    return false
+  }
+
   if not farm.is_due(twist) {
     @save(name)
     output.print(report.no_longer_due(name, period, twist))

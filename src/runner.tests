@@ -85,9 +85,14 @@ fn waves_of(groups: [Str]) -> List<Wave> {
   })
 }
 
-fn empty_logs() -> Map<Text, List<Reading>> { Map.of(starting_twists.keys(), name => (name, [])) }
+fn empty_logs() -> Map<Text, RestOfLog> {
+  Map.of(
+    starting_twists.keys(),
+    name => (name, RestOfLog { readings: [], happened_until: Moment.epoch() }),
+  )
+}
 
-fn run_waves(groups: [Str], logs: Map<Text, List<Reading>> = empty_logs()) -> Bool {
+fn run_waves(groups: [Str], logs: Map<Text, RestOfLog> = empty_logs()) -> Bool {
   with Books = saved_ledger() { runner().run(settings, waves_of(groups), logs) }
 }
 
@@ -148,7 +153,7 @@ test "with no slot free, readings are still counted, and only a due turbine is a
 
   (heading, twist, is_due) = each((340, 280, true), (120, 60, false))
   var logs = empty_logs()
-  logs["C"] = List.filled_by(3, i => {
+  logs["C"].readings = List.filled_by(3, i => {
     Reading { time: Moment.epoch() + 1m * (i - 2), heading: [0, 240, heading][i] }
   })
 
