@@ -6,7 +6,7 @@ import ./counting { later_than }
 import ./farm { Farm }
 import ./forecast { Forecast }
 import ./inputs { BadFile }
-import ./ledger { Ledger, is_over_by }
+import ./ledger { Ledger }
 import ./maneuver { Period }
 import ./output
 import ./planner { Candidate, Plan, are_one_at_a_time, is_calm, queue }
@@ -15,6 +15,7 @@ import ./report
 import ./runner { Books, RestOfLog, Runner }
 import ./simulator { Simulator }
 import ./state_files { Saves }
+import ./turbine { is_over_by }
 import ./yaw_log
 
 pub fn status(folder: Path, now: Moment) {

@@ -2,8 +2,8 @@
 import ./maneuver { Entry }
 import ./turbine { Reading }
 
-// A cable's twist, and the reading that it's counted up to.
-pub spec data Count { twist: Int, last: Reading? }
+// A cable's twist, the reading that it's counted up to, and when it was last inspected.
+pub spec data Count { twist: Int, last: Reading?, inspected: Moment? }
 
 // Where these readings leave a count, for a turbine that has made these maneuvers.
 pub spec fn counted(
@@ -23,22 +23,31 @@ pub spec fn counted(
 
 spec fn count_one(count: Count, history: [Entry], reading: Reading) -> Count {
   if is_ignored(count, history, reading) { return count }
-  last = count.last else return Count { twist: count.twist, last: reading }
+  last = measured_from(count) else return Count { ..count, last: reading }
   step = reading.heading - last.heading - turned_between(history, last.time, reading.time)
-  Count { twist: count.twist + short_way(step, count.twist), last: reading }
+  Count { ..count, twist: count.twist + short_way(step, count.twist), last: reading }
 }
 
-// The log is already counted as far as this reading, or else it was taken during a maneuver.
+// The reading that the next is measured from. After an inspection, there's none until a reading at
+// that time or later.
+pub spec fn measured_from(count: Count) -> Reading? {
+  last = count.last else return none
+  if count.inspected is some(time) and last.time < time { none } else { last }
+}
+
+// The log is already counted as far as this reading, or else it was taken before an inspection or
+// during a maneuver.
 pub spec fn is_ignored(count: Count, history: [Entry], reading: Reading) -> Bool {
   (count.last is some(last) and reading.time <= last.time)
+    or (count.inspected is some(time) and reading.time < time)
     or any entry in history { entry.order.period.start < reading.time < entry.stopped_at }
 }
 
 // By this time, the turbine has been silent for longer than `max_gap`.
 pub spec fn is_gap(count: Count, history: [Entry], time: Moment, max_gap: Duration?) -> Bool {
-  max_gap is some(limit)
-    and count.last is some(last)
-    and silent_between(history, last.time, time) > limit
+  limit = max_gap else return false
+  since = (measured_from(count)?.time else count.inspected) else return false
+  silent_between(history, since, time) > limit
 }
 
 // The time from `from` to `to` that's after the last maneuver, and so on for the time before it.
@@ -139,8 +148,8 @@ pub proof fn rereading_changes_nothing(
 }
 
 pub spec fn is_as_far(later: Count, earlier: Count) -> Bool {
-  reached = earlier.last else return true
-  later.last is some(last) and last.time >= reached.time
+  (if earlier.last is some(reached) { later.last is some(last) and last.time >= reached.time })
+    and if earlier.inspected is some(seen) { later.inspected is some(time) and time >= seen }
 }
 
 proof fn all_are_ignored_after(start: Count, history: [Entry], log: [Reading]) {
@@ -163,7 +172,7 @@ pub proof fn count_is_true(
 
   spec used = used_readings(start, history, log)
   spec end = counted(start, history, log, none)
-  claim end.last == used.last()
+  claim measured_from(end) == used.last()
   claim if used.first() is some(first) and used.last() is some(last) {
     end.twist - start.twist
       == cable(last.time) - cable(first.time) - turned_between(history, first.time, last.time)
@@ -191,10 +200,10 @@ pub proof fn count_is_true(
   }
 }
 
-// The last reading that was counted, and then the newer ones that weren't taken during a maneuver.
+// The reading that the count is measured from, and then those that aren't ignored.
 pub spec fn used_readings(start: Count, history: [Entry], log: [Reading]) -> [Reading] {
   fresh = log.filter(reading => not is_ignored(start, history, reading))
-  if start.last is some(last) { [last] + fresh } else { fresh }
+  if measured_from(start) is some(last) { [last] + fresh } else { fresh }
 }
 
 // The readings are in order and show where the nacelle really faced. Maneuvers aside, it turned

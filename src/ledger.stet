@@ -1,7 +1,7 @@
 // The records of all of a farm's turbines, and the outage slots that they hold.
 import ./counting { counted, turned_clockwise, up_to }
 import ./maneuver { Arc, Degrees, Entry, Order, Period, Stop }
-import ./turbine { Reading, Turbine, count_of }
+import ./turbine { Reading, Turbine, count_of, is_over_by }
 
 pub type Ledger {
   pub readonly cap: Size,
@@ -62,20 +62,8 @@ pub fn Ledger.farm_time(self, now: Moment) -> Moment {
   }
 
   var time = now
-  for _, record in @turbines {
-    if record.last_reading is some(reading) { time = max(time, reading.time) }
-    if record.history.last() is some(entry) { time = max(time, entry.order.period.end) }
-    if record.under_way is some(order) { time = max(time, order.period.end) }
-  }
-
+  for _, record in @turbines { time = record.own_time(time) }
   time
-}
-
-// No reading that this turbine has counted is later, and nor is its last maneuver's planned end.
-pub spec fn is_over_by(record: Turbine, time: Moment) -> Bool {
-  (if record.last_reading is some(reading) { reading.time <= time })
-    and (if record.history.last() is some(entry) { entry.order.period.end <= time })
-    and (if record.under_way is some(order) { order.period.end <= time })
 }
 
 pub fn Ledger.add_if_new(edit self, name: Str, starting_twist: Degrees) {

@@ -8,23 +8,30 @@ pub type Heading = Int where 0 <= it < 360
 
 pub data Reading { time: Moment, heading: Heading }
 
+// Someone saw how twisted the cable was, and that replaced the twist on record.
+pub data Inspection { time: Moment, twist_before: Degrees, twist_seen: Degrees }
+
 pub type Turbine {
   pub readonly twist: Degrees,
   pub readonly last_reading: Reading? = none,  // The log is counted up to here.
   pub readonly under_way: Order? = none,
   pub readonly history: List<Entry> = [],
+  pub readonly inspections: List<Inspection> = [],
 }
   // A maneuver that's under way leads toward center, and doesn't pass it.
   claim if @under_way is some(order) {
     if order.direction is :clockwise { @twist <= -order.degrees } else { @twist >= order.degrees }
   }
   claim every method { loses_no_maneuver(old self, self) }
-  // The count never goes back, and only a newer reading or a maneuver's end changes the twist.
+  claim every method { loses_no_inspection(old self, self) }
+  // The count never goes back. Only a newer reading, a maneuver's end or an inspection changes the
+  // twist.
   claim every method { is_as_far(count_of(self), count_of(old self)) }
   claim every method {
     @twist == old @twist
       or not is_as_far(count_of(old self), count_of(self))
       or @history.size > (old @history).size
+      or @inspections.size > (old @inspections).size
   }
 
 // The history is only added to. A maneuver that was under way either still is, with the twist that
@@ -40,27 +47,80 @@ pub spec fn loses_no_maneuver(before: Turbine, after: Turbine) -> Bool {
   after.history[ended].order == order and after.history[ended].twist_left == after.twist
 }
 
-// The log is counted as far as this reading, or else it was taken during a maneuver.
+spec fn loses_no_inspection(before: Turbine, after: Turbine) -> Bool {
+  made = before.inspections.size
+  after.inspections.size >= made and after.inspections[..made] == before.inspections
+}
+
+// No reading that this turbine has counted is later, and nor is its last inspection or its last
+// maneuver's planned end.
+pub spec fn is_over_by(record: Turbine, time: Moment) -> Bool {
+  (if record.last_reading is some(reading) { reading.time <= time })
+    and (if record.inspections.last() is some(inspection) { inspection.time <= time })
+    and (if record.history.last() is some(entry) { entry.order.period.end <= time })
+    and (if record.under_way is some(order) { order.period.end <= time })
+}
+
+// The log is counted as far as this reading, or else it was taken before an inspection or during a
+// maneuver.
 pub spec fn accounts_for(record: Turbine, reading: Reading) -> Bool {
   (record.last_reading is some(last) and reading.time <= last.time)
+    or (record.inspections.last() is some(inspection) and reading.time < inspection.time)
     or any entry in record.history { entry.order.period.start < reading.time < entry.stopped_at }
 }
 
 pub spec fn count_of(record: Turbine) -> Count {
-  Count { twist: record.twist, last: record.last_reading }
+  Count {
+    twist: record.twist,
+    last: record.last_reading,
+    inspected: record.inspections.last()?.time,
+  }
 }
 
 pub Turbine is Json { is_saved = true }
 
 pub fn Turbine.new(twist: Degrees) -> Turbine {
   claim result.twist == twist and result.last_reading is none
-  claim result.under_way is none and result.history.is_empty()
+  claim result.under_way is none and result.history.is_empty() and result.inspections.is_empty()
 
   Turbine { twist }
 }
 
 pub fn Turbine.maneuvers_started(self) -> Int {
   @history.size + (if @under_way is none { 0 } else { 1 })
+}
+
+// Returns `now`, or the latest time that this record has used if that's later.
+pub fn Turbine.own_time(self, now: Moment) -> Moment {
+  claim result >= now and is_over_by(self, result)
+  claim every time: Moment {
+    if time >= now and is_over_by(self, time) { result <= time }
+  }
+
+  var time = now
+  if @known_at() is some(known) { time = max(time, known) }
+  if @history.last() is some(entry) { time = max(time, entry.order.period.end) }
+  if @under_way is some(order) { time = max(time, order.period.end) }
+  time
+}
+
+// Returns the time of the last counted reading or inspection.
+fn Turbine.known_at(self) -> Moment? {
+  inspection = @inspections.last() else return @last_reading?.time
+  if @last_reading is some(last) { max(last.time, inspection.time) } else { inspection.time }
+}
+
+// Replaces the twist with the one that was seen on the cable at this time.
+pub fn Turbine.inspect(edit self, time: Moment, twist: Degrees) -> Inspection {
+  require @under_way is none, @own_time(time) == time
+  claim result == Inspection { time, twist_before: old @twist, twist_seen: twist }
+  claim @twist == twist and @inspections == old @inspections + [result]
+  claim @last_reading == old @last_reading and @history == old @history and @under_way is none
+
+  inspection = Inspection { time, twist_before: @twist, twist_seen: twist }
+  @inspections.push(inspection)
+  @twist = twist
+  inspection
 }
 
 // Puts a maneuver on record as under way, and returns the order for the controller.
@@ -114,6 +174,7 @@ pub fn Turbine.finish(edit self, stop: Stop) -> Entry {
 // skipped. It stops at a silence that's longer than `max_gap`.
 pub fn Turbine.follow_log(edit self, readings: [Reading], max_gap: Duration?) {
   claim @under_way == old @under_way and @history == old @history
+  claim @inspections == old @inspections
   claim if @under_way is none and max_gap is none {
     every reading in readings { accounts_for(self, reading) }
   }
@@ -140,11 +201,14 @@ pub fn Turbine.follow_log(edit self, readings: [Reading], max_gap: Duration?) {
       @last_reading is some(last) and first.time <= last.time
     }
 
+    if @is_inspected_after(reading) { continue }
     if unlogged.any(entry => entry.was_turning_at(reading.time)) { continue }
 
     // A silence only grows, so the readings after this one aren't counted either.
     if max_gap is some(limit) and @is_silent_too_long(reading.time, limit) { continue }
-    if @last_reading is some(last) {
+
+    // The first reading since an inspection only gives the heading to measure from.
+    if @last_reading is some(last) and not @is_inspected_after(last) {
       if reading.time <= last.time { continue }
       maneuvered = unlogged.sum(entry => {
         if last.time < entry.stopped_at <= reading.time { entry.movement() } else { 0 }
@@ -158,15 +222,19 @@ pub fn Turbine.follow_log(edit self, readings: [Reading], max_gap: Duration?) {
   }
 }
 
+fn Turbine.is_inspected_after(self, reading: Reading) -> Bool {
+  @inspections.last() is some(inspection) and reading.time < inspection.time
+}
+
 // Returns whether the twist can't be trusted at this time, which has to be one that has happened.
 // A turbine with a maneuver under way is only unconfirmed.
 pub fn Turbine.is_unsure(self, time: Moment, max_gap: Duration?) -> Bool {
   limit = max_gap else return false
-  @under_way is none and (@last_reading is none or @is_silent_too_long(time, limit))
+  @under_way is none and (@known_at() is none or @is_silent_too_long(time, limit))
 }
 
 fn Turbine.is_silent_too_long(self, until: Moment, max_gap: Duration) -> Bool {
-  @last_reading is some(last) and silence(@history, last.time, until) > max_gap
+  @known_at() is some(since) and silence(@history, since, until) > max_gap
 }
 
 // Returns the time from `since` to `until`, less any that was spent in these maneuvers.

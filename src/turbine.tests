@@ -110,6 +110,46 @@ test counted_until {
   [30, 91], [(0, 30), (91, 120)] => 30
 }
 
+// Counts the first two rows, takes an inspection of 500°, and then counts them all.
+fn twist_after_inspection(minute: Int) -> Int {
+  log = every_ten_minutes([0, 100, 130, 137])
+  var turbine = Turbine.new(0)
+  turbine.follow_log(log[..2], none)
+  expect turbine.inspect(at(minute), 500).twist_before == 100
+  turbine.follow_log(log, none)
+  turbine.twist
+}
+
+test twist_after_inspection {
+  10 => 537  // The row at that time has been counted, and is still the one to measure from.
+  11 => 507
+  20 => 507
+  21 => 500
+  31 => 500
+}
+
+test "the first reading since an inspection adds nothing, even after a maneuver" {
+  log = every_ten_minutes([0, 10, 20, 30, 40])
+  var turbine = Turbine.new(0)
+  turbine.follow_log(log[..1], none)
+  _ = turbine.inspect(at(5), 800)
+  _ = turbine.start_at(5, 720)
+  _ = turbine.finish(Stop { turned: 200, time: at(25), cause: :fault })
+  turbine.follow_log(log, none)
+  expect turbine.twist == 800 - 200 + 10
+}
+
+test "an inspection ends a silence, and starts the next" {
+  var turbine = Turbine.new(0)
+  expect turbine.is_unsure(at(0), 1h)
+  _ = turbine.inspect(at(100), 800)
+  expect not turbine.is_unsure(at(160), 1h) and turbine.is_unsure(at(161), 1h)
+
+  minute = each(160, 161)
+  turbine.follow_log([Reading { time: at(minute), heading: 0 }], 1h)
+  expect (turbine.last_reading is none) == (minute == 161)
+}
+
 type Step =
   | swing(Swing)  // The nacelle follows the wind, and that's logged.
   | untwist(turned: Turned, is_logged: Bool)
