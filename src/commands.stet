@@ -1,9 +1,10 @@
-// What each command does with a farm's folder. Only `run` changes anything, and only in state/.
+// What each command does with a farm's folder. Only `run` and `inspect` change anything, and only
+// in state/.
 import io
 import tasks
 import ./controllers { Controllers }
 import ./counting { later_than }
-import ./farm { Farm }
+import ./farm { Farm, Listing, GivenTwist }
 import ./forecast { Forecast }
 import ./inputs { BadFile }
 import ./ledger { Ledger }
@@ -15,7 +16,7 @@ import ./report
 import ./runner { Books, RestOfLog, Runner }
 import ./simulator { Simulator }
 import ./state_files { Saves }
-import ./turbine { is_over_by }
+import ./turbine { Inspection, Turbine, is_over_by }
 import ./yaw_log
 
 pub fn status(folder: Path, now: Moment) {
@@ -89,6 +90,42 @@ spec fn is_rest_of_log(name: Str, later: RestOfLog, now: Moment) -> Bool {
   }
 }
 
+pub data CannotInspect { name: Text, reason: Text }
+
+pub fn inspect(folder: Path, name: Str, twist: GivenTwist, now: Moment) {
+  inspection = record_inspection(folder, name, twist, now)
+
+  // It's saved by now, so losing this line mustn't look like a refusal.
+  output.print(report.inspected(name, inspection))
+}
+
+fn record_inspection(folder: Path, name: Str, twist: GivenTwist, now: Moment) -> Inspection {
+  farm = inputs.read_farm(folder)
+  listing = farm.turbines.first_where(each => each.name == name)
+    else fail CannotInspect { name, reason: "it isn't listed in {folder}/farm.json" }
+  io.make_folders(records_folder(folder))
+
+  // A run would save its own copy of the record over this one.
+  _lock = io.lock("{folder}/state/")
+  var record = load_one_checked(folder, listing)
+  if record.under_way is not none {
+    fail CannotInspect { name, reason: "it has an unconfirmed maneuver, which a run has to end" }
+  }
+
+  earliest = record.own_time(now)
+  if earliest > now {
+    reason =
+      "its record goes on past that time. The earliest allowed is {report.timestamp(earliest)}"
+    fail CannotInspect { name, reason }
+  }
+
+  log = inputs.read_yaw_log(folder, name)
+  record.follow_log(log.filter(reading => reading.time <= now), farm.gap_limit())
+  inspection = record.inspect(now, twist)
+  with Saves = state_files.new_limit() { records.save(records_folder(folder), name, record) }
+  inspection
+}
+
 pub fn history(folder: Path) {
   farm = inputs.read_farm(folder)
   io.write_stdout(report.history(between_runs(folder, farm, () => load(folder, farm))))
@@ -109,9 +146,18 @@ fn load_checked(folder: Path, farm: Farm) -> Ledger {
   claim if succeeds { result.cap == farm.outage_cap }
 
   ledger = load(folder, farm)
-  check_names(folder, farm, ledger)
-  check_up_to_date(folder, farm, ledger)
+  check_names(folder, farm.turbines, ledger.turbines)
+  check_up_to_date(folder, farm.turbines, ledger.turbines)
   ledger
+}
+
+// Returns one turbine's record, if it's safe to count from, whatever state the others are in.
+fn load_one_checked(folder: Path, listing: Listing) -> Turbine {
+  found =
+    records.load_where(records_folder(folder), name => name.equals_no_case_ascii(listing.name))
+  check_names(folder, [listing], found)
+  check_up_to_date(folder, [listing], found)
+  found.get(listing.name) else Turbine.new(listing.starting_twist)
 }
 
 // Waits for any run to end, so a maneuver that's under way in the result is an unconfirmed one.
@@ -175,10 +221,10 @@ fn follow_logs(
 }
 
 // Some file systems ignore case, and there a new turbine's record could replace an old one's.
-fn check_names(folder: Path, farm: Farm, ledger: Ledger) {
-  recorded = Map.of(ledger.turbines.keys(), name => (name.lower_ascii(), name))
-  for listing in farm.turbines {
-    if ledger.turbines.has(listing.name) { continue }
+fn check_names(folder: Path, listings: [Listing], turbines: Map<Text, Turbine>) {
+  recorded = Map.of(turbines.keys(), name => (name.lower_ascii(), name))
+  for listing in listings {
+    if turbines.has(listing.name) { continue }
     other = recorded.get(listing.name.lower_ascii()) else continue
     fail BadFile {
       path: "{folder}/farm.json",
@@ -189,13 +235,11 @@ fn check_names(folder: Path, farm: Farm, ledger: Ledger) {
 
 // A record that lacks a maneuver has the wrong twist. Its next order would also have a number that
 // the controller has had, and the answer would be the old order's.
-fn check_up_to_date(folder: Path, farm: Farm, ledger: Ledger) {
-  for listing in farm.turbines {
+fn check_up_to_date(folder: Path, listings: [Listing], turbines: Map<Text, Turbine>) {
+  for listing in listings {
     name = listing.name
     latest = simulator.latest_order(controllers_folder(folder), name) else continue
-    if ledger.turbines.get(name) is some(record) and record.maneuvers_started() >= latest {
-      continue
-    }
+    if turbines.get(name) is some(record) and record.maneuvers_started() >= latest { continue }
 
     problem = "it's missing or out of date, since {name}'s controller has had maneuver {latest}"
     advice = "Restore it, or delete {controllers_folder(folder)}/{name}.json to go on without that maneuver"

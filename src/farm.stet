@@ -15,13 +15,13 @@ pub type WindSpeed = F64 where 0.0 <= it <= F64.max_value(), "must be a number f
 
 // A million degrees is far more than any cable can take.
 pub type Angle = Int where 1 <= it <= 1_000_000
-type StartingTwist = Int where -1_000_000 <= it <= 1_000_000
+pub type GivenTwist = Int where -1_000_000 <= it <= 1_000_000
 
 type Minutes = Int where 1 <= it <= 1_000_000
 
 pub data Listing {
   name: Name,
-  starting_twist: StartingTwist = 0,  // the twist when its yaw log begins
+  starting_twist: GivenTwist = 0,  // the twist when its yaw log begins
 }
 
 pub data Farm {

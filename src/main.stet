@@ -2,8 +2,9 @@ import cli
 import io
 import sockets
 import system
-import ./commands
+import ./commands { CannotInspect }
 import ./controllers { Controllers }
+import ./farm { GivenTwist }
 import ./inputs { BadFile }
 import ./ledger { Ledger }
 import ./runner { Runner }
@@ -33,17 +34,23 @@ data Options {
 }
 
 type Command =
-  | status           // show each turbine's twist
-  | plan             // show the maneuvers that are due, and when they'd run
-  | run(RunOptions)  // carry out the plan on simulated controllers
-  | history          // list every maneuver, and how it ended
+  | status                               // show each turbine's twist
+  | plan                                 // show the maneuvers that are due, and when they'd run
+  | run(RunOptions)                      // carry out the plan on simulated controllers
+  | inspect(name: Text, InspectOptions)  // record the twist that was seen on a turbine's cable
+  | history                              // list every maneuver, and how it ended
 
 data RunOptions {
   pace: Duration = 10ms,  // the real time that a minute of turning takes
 } where pace >= 0s, "--pace can't be negative"
 
+data InspectOptions {
+  twist: GivenTwist,  // degrees from center, and clockwise is positive
+}
+
 Options is cli.Cli { folder as "FARM", now as "--now TIME", command as "COMMAND" }
 RunOptions is cli.Cli
+InspectOptions is cli.Cli { twist as "--twist DEGREES" }
 
 // A signal cancels the run, which then stops its maneuvers and records where they got to.
 fn run_until_signal(folder: Path, now: Moment, pace: Duration) -> Bool {
@@ -61,6 +68,7 @@ fn execute(folder: Path, command: Command, now: Moment) -> Bool {
     :status => commands.status(folder, now)
     :plan => return commands.plan(folder, now)
     :run(run) => return run_until_signal(folder, now, run.pace)
+    :inspect(name, seen) => commands.inspect(folder, name, seen.twist, now)
     :history => commands.history(folder)
   }
 
@@ -73,6 +81,7 @@ fn main() -> u8 {
   is_all_well = execute(options.folder.path(), options.command, now) catch failure {
     message = match failure {
       BadFile(file) => "{file.path}: {file.problem}"
+      CannotInspect(refused) => "can't inspect {refused.name}: {refused.reason}"
       io.Error(error) => "{error.unquoted()}"
     }
 

@@ -936,3 +936,115 @@ test "being unsure comes before any other reason for a skip" with scenarios {
     expect untwist("run", "00:00").stdout.ends_with("2027-01-07T03:24:00Z  B  skipped: {reason}\n")
   })
 }
+
+// The tests from here on are of inspections.
+
+test "an inspection replaces an unsure turbine's twist, and a run goes by it" with scenarios {
+  with_gappy_farm(() => {
+    _ = untwist("run", "04:00")
+    expect untwist("inspect A --twist -1130", "02:30") == CommandResult {
+      stdout: "2027-01-07T02:30:00Z  A  inspected: twist was -820°, and is now -1130°\n",
+    }
+
+    expect untwist("run", "04:00") == CommandResult {
+      exit_code: 1,
+      stdout: """
+        2027-01-07T05:24:00Z  A  started: 720° clockwise
+        2027-01-07T05:48:00Z  A  completed: turned 720°, twist is now -380°
+        {unsure_lines(["C", "D"])}
+        """,
+    }
+
+    expect untwist("inspect B --twist 0", "05:23") == too_early("B", "05:24")
+  })
+}
+
+fn too_early(name: Str, earliest: Str) -> CommandResult {
+  refusal(
+    "can't inspect {name}: its record goes on past that time. The earliest allowed is {at(earliest)}"
+  )
+}
+
+fn saved_records() -> List<Text?> {
+  ["A", "B", "C", "D"].map(name => read_file("farm/state/turbines/{name}.json"))
+}
+
+test "an inspection counts and saves just its own turbine, and moves the farm's time"
+    with scenarios {
+  with_farm(() => {
+    expect untwist("inspect A --twist 1000000", "09:30").stdout.contains("was 800°")
+    expect saved_records().map(record => record is not none) == [true, false, false, false]
+    expect status_of("A") == "A 1000000° 2027-01-07T07:50:00Z due"
+    expect untwist("plan").stdout.lines()[1].starts_with(at("09:30"))
+
+    // A row from before the inspection arrives late.
+    write_file("farm/yaw/A.csv", log_of([("09:29", 200), ("09:40", 300), ("09:50", 295)]))
+    expect status_of("A", "09:39") == "A 1000000° 2027-01-07T07:50:00Z due"
+    expect status_of("A", "09:50") == "A 999995° 2027-01-07T09:50:00Z due"
+  })
+}
+
+test "an inspection may be as early as its turbine's record has got, and no earlier"
+    with scenarios {
+  with_farm(() => {
+    write_file("farm/simulation.json", rising_wind)
+    write_file("farm/yaw/D.csv", turning_log)
+    _ = untwist("run")
+    expect untwist("inspect C --twist 5", "11:00").exit_code == 0
+
+    // These are an abandoned maneuver's planned end, an inspection and a reading.
+    (name, before, earliest) =
+      each(("A", "09:23", "09:24"), ("C", "10:59", "11:00"), ("D", "07:49", "07:50"))
+    kept = saved_records()
+    expect untwist("inspect {name} --twist 0", each(before, "00:00")) == too_early(name, earliest)
+    expect saved_records() == kept
+    expect untwist("inspect {name} --twist 0", earliest).exit_code == 0
+  })
+}
+
+test "an inspection needs a listed turbine, and whole degrees up to a million" with scenarios {
+  with_farm(() => {
+    expect untwist("inspect a --twist 0")
+      == refusal("can't inspect a: it isn't listed in farm/farm.json")
+    for operands in ["A", "--twist 0", "A --twist 1000001", "A --twist -1000001", "A --twist 1.5"] {
+      expect untwist("inspect {operands}").exit_code == 2
+    }
+
+    expect saved_records().all(record => record is none)
+    expect untwist("inspect A --twist -1000000").exit_code == 0
+  })
+}
+
+test "an unconfirmed turbine can't be inspected, but the others can" with scenarios {
+  with_farm(() => {
+    start_slow_run().signal(:kill)
+    kept = saved_records()
+    expect untwist("inspect A --twist 0", "12:00")
+      == refusal("can't inspect A: it has an unconfirmed maneuver, which a run has to end")
+    expect saved_records() == kept
+    expect untwist("inspect C --twist 0", "12:00").exit_code == 0
+    expect saved_records()[..2] == kept[..2]
+  })
+}
+
+type Damage = bad_log | no_log | bad_record | no_record | name_in_other_case
+
+test "what status refuses of a turbine stops its inspection, and no other's" with scenarios {
+  with_farm(() => {
+    _ = untwist("run")
+    damage = each(Damage.all)
+    match damage {
+      :bad_log => write_file("farm/yaw/A.csv", "damaged\n")
+      :no_log => remove_file("farm/yaw/A.csv")
+      :bad_record => write_file("farm/state/turbines/A.json", "damaged")
+      :no_record => remove_file("farm/state/turbines/A.json")
+      :name_in_other_case => replace_in("farm/farm.json", `"name": "A"`, `"name": "a"`)
+    }
+
+    name = if damage is :name_in_other_case { "a" } else { "A" }
+    kept = saved_records()
+    outcome = untwist("inspect {name} --twist 0", "12:00")
+    expect outcome.exit_code == 2 and outcome == untwist("status") and saved_records() == kept
+    expect untwist("inspect B --twist 0", "12:00").exit_code == 0
+  })
+}

@@ -5,6 +5,7 @@ import ./farm { Farm }
 import ./ledger { Ledger }
 import ./maneuver { Direction, Entry, Order, Outcome, Period }
 import ./planner { Candidate, Plan }
+import ./turbine { Inspection }
 
 pub fn status(farm: Farm, ledger: Ledger, unsure_turbines: Set<Text>) -> Text {
   var rows: List<List<Text>> = [["turbine", "twist", "logged until", "state"]]
@@ -126,6 +127,11 @@ pub fn ended(entry: Entry) -> Text {
   event(entry.stopped_at, entry.order.turbine, "{describe(entry.outcome)}: {result}")
 }
 
+pub fn inspected(name: Str, inspection: Inspection) -> Text {
+  change = "twist was {inspection.twist_before}°, and is now {inspection.twist_seen}°"
+  event(inspection.time, name, "inspected: {change}")
+}
+
 fn event(moment: Moment, name: Str, text: Str) -> Text { "{timestamp(moment)}  {name}  {text}\n" }
 
 fn describe(outcome: Outcome) -> Text {
@@ -136,4 +142,4 @@ fn describe(outcome: Outcome) -> Text {
 }
 
 // Unlike a Moment's own text, this has no fraction on a whole second.
-fn timestamp(moment: Moment) -> Text { "{time.Timestamp.of(moment)}" }
+pub fn timestamp(moment: Moment) -> Text { "{time.Timestamp.of(moment)}" }
