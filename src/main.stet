@@ -38,7 +38,7 @@ type Command =
   | plan                                 // show the maneuvers that are due, and when they'd run
   | run(RunOptions)                      // carry out the plan on simulated controllers
   | inspect(name: Text, InspectOptions)  // record the twist that was seen on a turbine's cable
-  | history                              // list every maneuver, and how it ended
+  | history                              // list every maneuver and inspection
 
 data RunOptions {
   pace: Duration = 10ms,  // the real time that a minute of turning takes

@@ -956,6 +956,15 @@ test "an inspection replaces an unsure turbine's twist, and a run goes by it" wi
     }
 
     expect untwist("inspect B --twist 0", "05:23") == too_early("B", "05:24")
+    expect untwist("history") == CommandResult {
+      stdout: """
+        start                 turbine  before  turned   after  outcome
+        2027-01-07T02:30:00Z  A         -820°       -  -1130°  inspected
+        2027-01-07T05:00:00Z  B          770°    720°     50°  completed
+        2027-01-07T05:24:00Z  A        -1100°    720°   -380°  completed
+
+        """,
+    }
   })
 }
 
@@ -1046,5 +1055,25 @@ test "what status refuses of a turbine stops its inspection, and no other's" wit
     outcome = untwist("inspect {name} --twist 0", "12:00")
     expect outcome.exit_code == 2 and outcome == untwist("status") and saved_records() == kept
     expect untwist("inspect B --twist 0", "12:00").exit_code == 0
+  })
+}
+
+test "history keeps a turbine's rows at the same time in the order they happened" with scenarios {
+  with_replay([("A", 0, log_of([]))], () => {
+    for command in ["inspect A --twist 900", "inspect A --twist -1500", "run"] {
+      expect untwist(command, "03:00").exit_code == 0
+    }
+
+    for command in ["inspect A --twist 730", "run"] {
+      expect untwist(command, "03:24").exit_code == 0
+    }
+
+    expect rows_of("history") == [
+      "2027-01-07T03:00:00Z A 0° - 900° inspected",
+      "2027-01-07T03:00:00Z A 900° - -1500° inspected",
+      "2027-01-07T03:00:00Z A -1500° 720° -780° completed",
+      "2027-01-07T03:24:00Z A -780° - 730° inspected",
+      "2027-01-07T03:24:00Z A 730° 720° 10° completed",
+    ]
   })
 }

@@ -72,12 +72,19 @@ pub fn unsure(names: Set<Text>) -> Text {
   names.map(name => "{name} is unsure, and needs its log or an inspection\n").join("")
 }
 
-// Lists every maneuver on record, in the order that they started.
+// Lists every maneuver and inspection on record, in the order that they started.
 pub fn history(ledger: Ledger) -> Text {
-  var maneuvers = List<(Moment, List<Text>)>()
+  var events = List<(Moment, List<Text>)>()
   for name, record in ledger.turbines {
+    // These go first, since an inspection at a maneuver's start can only have come before it.
+    for seen in record.inspections {
+      events.push(
+        (seen.time, [name, "{seen.twist_before}°", "-", "{seen.twist_seen}°", "inspected"])
+      )
+    }
+
     for entry in record.history {
-      maneuvers.push(
+      events.push(
         (
           entry.order.period.start,
           [
@@ -92,13 +99,13 @@ pub fn history(ledger: Ledger) -> Text {
     }
 
     if record.under_way is some(order) {
-      maneuvers.push((order.period.start, [name, "{record.twist}°", "?", "?", "unconfirmed"]))
+      events.push((order.period.start, [name, "{record.twist}°", "?", "?", "unconfirmed"]))
     }
   }
 
-  maneuvers.sort_by(((start, _)) => start)
+  events.sort_by(((start, _)) => start)
   var rows: List<List<Text>> = [["start", "turbine", "before", "turned", "after", "outcome"]]
-  for (start, cells) in maneuvers { rows.push([timestamp(start)] + cells) }
+  for (start, cells) in events { rows.push([timestamp(start)] + cells) }
   unicode.format_table(rows, [:left, :left, :right, :right, :right])
 }
 
