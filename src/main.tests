@@ -2,8 +2,8 @@
 import json
 import tasks
 import server/scenarios {
-  CommandResult, HostProcess, check_concurrent, main_host, read_file, remove_file, run_command,
-  start_command, wait, write_file,
+  CommandResult, HostProcess, check_all_or_nothing, check_concurrent, main_host, read_file,
+  remove_file, run_command, start_command, wait, write_file,
 }
 
 const farm_json = """
@@ -1075,5 +1075,36 @@ test "history keeps a turbine's rows at the same time in the order they happened
       "2027-01-07T03:24:00Z A -780° - 730° inspected",
       "2027-01-07T03:24:00Z A 730° 720° 10° completed",
     ]
+  })
+}
+
+const inspect_a = "farm inspect A --twist -1000 --now 2027-01-07T08:00:00Z"
+const state_reads: List<Text> = ["farm history", "farm status --now 2027-01-07T08:00:00Z"]
+
+test "whatever fails, an inspection is recorded wholly or not at all" with scenarios {
+  with_farm(() => {
+    has_record = each(false, true)
+    if has_record { _ = untwist("inspect A --twist 5", "07:00") }
+    check_all_or_nothing(inspect_a, reads: state_reads)
+  })
+}
+
+test "an inspection takes turns with a run, or with another inspection" with scenarios {
+  set_time_limit(120s)
+  with_farm(() => {
+    turn_quickly()
+    other = "farm {each("run", "inspect A --twist 5")} --now 2027-01-07T08:00:00Z"
+    (first, second) = each((inspect_a[..], other[..]), (other[..], inspect_a[..]))
+    check_concurrent(first, second, reads: state_reads)
+  })
+}
+
+test "an inspection waits for a run to end" with scenarios {
+  with_farm(() => {
+    process = start_slow_run()
+    inspection = start_command("farm inspect C --twist 0 --now {at("10:00")}")
+    expect inspection.wait_for_exit(30m) is none
+    expect process.wait_for_exit(1h) == 0 and inspection.wait_for_exit(5s) == 0
+    expect inspection.stdout().contains("twist was 30°")
   })
 }
