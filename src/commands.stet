@@ -310,11 +310,20 @@ fn make_plan(folder: Path, farm: Farm, ledger: Ledger, unsure: Set<Text>, now: M
       every i in 0..j { candidates[i].turbine != candidates[j].turbine }
     }
 
-    prove due.count(each => each.turbine == name) <= 1
+    is_named_once(candidates, name, farm.twist_limit)
     prove due.any(each => each.turbine == name) == needs_maneuver(name, farm, ledger, unsure)
   }
 
   planned
+}
+
+proof fn is_named_once(candidates: [Candidate], name: Str, limit: Int) {
+  require every j in 0..candidates.size {
+    every i in 0..j { candidates[i].turbine != candidates[j].turbine }
+  }
+
+  claim candidates.filter(each => each.twist.abs() >= limit).count(each => each.turbine == name)
+    <= 1
 }
 
 // The period is as long as a maneuver takes, and all of it is forecast to be calm.

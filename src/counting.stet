@@ -52,6 +52,8 @@ pub spec fn is_gap(count: Count, history: [Entry], time: Moment, max_gap: Durati
 
 // The time from `from` to `to` that's after the last maneuver, and so on for the time before it.
 pub spec fn silent_between(history: [Entry], from: Moment, to: Moment) -> Duration {
+  claim result >= 0s and if to <= from { result == 0s }
+
   entry = history.last() else return max(to - from, 0s)
   max(to - max(from, entry.stopped_at), 0s)
     + silent_between(history[..history.size - 1], from, min(to, entry.order.period.start))

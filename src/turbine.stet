@@ -243,7 +243,10 @@ fn silence(history: [Entry], since: Moment, until: Moment) -> Duration {
 
   // This goes from the latest maneuver back, so that it needn't look at the older ones.
   var silent = 0s, end = until
-  for entry in reverse history {
+  for i, entry in reverse history {
+    invariant silent >= 0s
+      and silent + silent_between(history[..i], since, end) == silent_between(history, since, until)
+
     if end <= since { break }
     silent += max(end - max(since, entry.stopped_at), 0s)
     end = min(end, entry.order.period.start)
