@@ -48,6 +48,11 @@ pub fn run(folder: Path, now: Moment, pace: Duration) -> Bool {
 
   claim if succeeds { Runner.run.calls.size == 1 }
 
+  // The plan leaves out just the turbines that were found to be unsure.
+  claim before make_plan(_, _, _, unsure, _) {
+    last follow_logs(_, _, _, _, _) returned logs and identical(logs.unsure, unsure)
+  }
+
   // Its readings for a turbine are just those of that turbine's log which were too new to count.
   claim before Runner.run(_, _, _, logs) {
     every name, later in logs { is_rest_of_log(name, later, now) }
@@ -199,6 +204,24 @@ fn follow_logs(
 
   claim if succeeds {
     every name, later in result.later { is_rest_of_log(name, later, now) }
+  }
+
+  // Each is judged once its log is counted, at the farm's time or as much of it as has happened.
+  claim before Ledger.is_unsure(_, name, time, max_gap) {
+    last Ledger.follow_log(_, followed, log, until, _) returned _
+      and followed == name
+      and time == min(until, yaw_log.happened_until(log, now))
+      and max_gap == farm.gap_limit()
+  }
+
+  claim if succeeds {
+    every listing in farm.turbines { Ledger.is_unsure(name: listing.name) returned _ }
+  }
+
+  claim if succeeds {
+    every name: Text {
+      result.unsure.has(name) == (Ledger.is_unsure(name: name) returned true)
+    }
   }
 
   until = ledger.farm_time(now)

@@ -50,6 +50,12 @@ pub spec fn is_gap(count: Count, history: [Entry], time: Moment, max_gap: Durati
   silent_between(history, since, time) > limit
 }
 
+// The farm has a `max_gap`, and by this time there's a gap or there's nothing to count from.
+pub spec fn is_in_doubt(count: Count, history: [Entry], time: Moment, max_gap: Duration?) -> Bool {
+  is_gap(count, history, time, max_gap)
+    or (max_gap is not none and count.last is none and count.inspected is none)
+}
+
 // The time from `from` to `to` that's after the last maneuver, and so on for the time before it.
 pub spec fn silent_between(history: [Entry], from: Moment, to: Moment) -> Duration {
   claim result >= 0s and if to <= from { result == 0s }

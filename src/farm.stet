@@ -51,7 +51,12 @@ fn has_distinct_names(turbines: [Listing]) -> Bool {
 
 pub fn Farm.is_due(self, twist: Int) -> Bool { twist.abs() >= @twist_limit }
 
-pub fn Farm.gap_limit(self) -> Duration? { 1m * (try @max_gap) }
+pub fn Farm.gap_limit(self) -> Duration? {
+  claim (result is none) == (@max_gap is none)
+  claim if result is some(limit) { limit % 1m == 0s and @max_gap == limit / 1m }
+
+  1m * (try @max_gap)
+}
 
 // How long a turbine is out for a maneuver, in whole minutes.
 pub fn Farm.maneuver_time(self) -> Duration {

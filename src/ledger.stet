@@ -1,5 +1,5 @@
 // The records of all of a farm's turbines, and the outage slots that they hold.
-import ./counting { counted, turned_clockwise, up_to }
+import ./counting { counted, is_in_doubt, turned_clockwise, up_to }
 import ./maneuver { Arc, Degrees, Entry, Order, Period, Stop }
 import ./turbine { Reading, Turbine, count_of, is_over_by }
 
@@ -110,6 +110,10 @@ pub fn Ledger.follow_log(
 }
 
 pub fn Ledger.is_unsure(self, name: Str, time: Moment, max_gap: Duration?) -> Bool {
+  spec record = @turbines[name]
+  claim result
+    == (record.under_way is none and is_in_doubt(count_of(record), record.history, time, max_gap))
+
   @turbines[name].is_unsure(time, max_gap)
 }
 

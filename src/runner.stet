@@ -110,6 +110,7 @@ fn Runner.untwist(self, farm: Farm, name: Str, log: RestOfLog, period: Period) -
   }
 
   claim before Books.is_unsure(_, _, _) { Books.follow_log(name: name) returned _ }
+  claim Books.follow_log.calls.size <= 1
 
   // It puts one maneuver on record, of this turbine, in this period and by `turn_back`. The order
   // that `Ledger.start` makes from those is the only one that's sent, and only once it's saved.

@@ -1,6 +1,8 @@
 // What's on record for one turbine: how twisted its cables are, and how that came about.
 import json { Json }
-import ./counting { Count, counted, is_as_far, short_way, silent_between, turned_between }
+import ./counting {
+  Count, counted, is_as_far, is_in_doubt, short_way, silent_between, turned_between,
+}
 import ./maneuver { Arc, Degrees, Direction, Entry, Order, Period, Stop }
 
 // A compass bearing, in whole degrees.
@@ -142,6 +144,7 @@ pub fn Turbine.finish(edit self, stop: Stop) -> Entry {
   claim @under_way is none and @history == old @history + [result]
   claim result.order == old @under_way and result.turned == stop.turned
   claim result.stopped_at == stop.time and @last_reading == old @last_reading
+  claim @inspections == old @inspections
   claim result.twist_before == old @twist and result.twist_left == @twist
   claim (result.outcome is :completed) == (stop.turned >= result.order.degrees)
   claim @twist == match result.order.direction {
@@ -229,6 +232,8 @@ fn Turbine.is_inspected_after(self, reading: Reading) -> Bool {
 // Returns whether the twist can't be trusted at this time, which has to be one that has happened.
 // A turbine with a maneuver under way is only unconfirmed.
 pub fn Turbine.is_unsure(self, time: Moment, max_gap: Duration?) -> Bool {
+  claim result == (@under_way is none and is_in_doubt(count_of(self), @history, time, max_gap))
+
   limit = max_gap else return false
   @under_way is none and (@known_at() is none or @is_silent_too_long(time, limit))
 }

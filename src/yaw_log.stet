@@ -34,5 +34,11 @@ pub fn parse(text: Str) -> List<Reading> {
 
 // Time past both `now` and a log's last row hasn't happened yet, so the log isn't silent in it.
 pub fn happened_until(log: [Reading], now: Moment) -> Moment {
+  claim result == now or any reading in log { reading.time == result }
+  claim result >= now
+    and if is_in_order(log) {
+      every reading in log { reading.time <= result }
+    }
+
   if log.last() is some(last) { max(last.time, now) } else { now }
 }
