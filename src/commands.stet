@@ -3,7 +3,7 @@
 import io
 import tasks
 import ./controllers { Controllers }
-import ./counting { later_than }
+import ./counting { Count, counted, later_than, up_to }
 import ./farm { Farm, Listing, GivenTwist }
 import ./forecast { Forecast }
 import ./inputs { BadFile }
@@ -16,7 +16,7 @@ import ./report
 import ./runner { Books, RestOfLog, Runner }
 import ./simulator { Simulator }
 import ./state_files { Saves }
-import ./turbine { Inspection, Turbine, is_over_by }
+import ./turbine { Inspection, Turbine, count_of, is_over_by }
 import ./yaw_log
 
 pub fn status(folder: Path, now: Moment) {
@@ -105,6 +105,43 @@ pub fn inspect(folder: Path, name: Str, twist: GivenTwist, now: Moment) {
 }
 
 fn record_inspection(folder: Path, name: Str, twist: GivenTwist, now: Moment) -> Inspection {
+  // It saves one record, which is this turbine's, and has the twist that was seen at this time.
+  claim records.save.calls.size <= 1 and if succeeds { records.save returned _ }
+  claim before records.save(_, saving, saved) {
+    saving == name
+      and saved.twist == twist
+      and saved.inspections.last() is some(last)
+      and last.time == now
+      and last.twist_seen == twist
+  }
+
+  // That's the record which was loaded, with no maneuver under way and nothing later than this
+  // time. Its log is counted up to this time, and it gains the one inspection.
+  claim before records.save(_, _, saved) {
+    any load_one_checked(_, listed) returned loaded {
+      listed.name == name
+        and loaded.under_way is none
+        and is_over_by(loaded, now)
+        and saved.history == loaded.history
+        and saved.inspections.size == loaded.inspections.size + 1
+        and saved.inspections[..loaded.inspections.size] == loaded.inspections
+    }
+  }
+
+  claim before records.save(_, _, saved) {
+    any load_one_checked(_, _) returned loaded {
+      any inputs.read_yaw_log(_, logged) returned rows {
+        any inputs.read_farm(_) returned settings {
+          logged == name
+            and is_counted_to_inspection(
+              saved,
+              counted(count_of(loaded), loaded.history, up_to(rows, now), settings.gap_limit()),
+            )
+        }
+      }
+    }
+  }
+
   farm = inputs.read_farm(folder)
   listing = farm.turbines.first_where(each => each.name == name)
     else fail CannotInspect { name, reason: "it isn't listed in {folder}/farm.json" }
@@ -129,6 +166,10 @@ fn record_inspection(folder: Path, name: Str, twist: GivenTwist, now: Moment) ->
   inspection = record.inspect(now, twist)
   with Saves = state_files.new_limit() { records.save(records_folder(folder), name, record) }
   inspection
+}
+
+spec fn is_counted_to_inspection(record: Turbine, count: Count) -> Bool {
+  record.last_reading == count.last and record.inspections.last()?.twist_before == count.twist
 }
 
 pub fn history(folder: Path) {

@@ -166,6 +166,36 @@ proof fn all_are_ignored_after(start: Count, history: [Entry], log: [Reading]) {
   }
 }
 
+// After an inspection, the twist is that of a new turbine which starts from the twist that was
+// seen, and has only the readings and maneuvers since. Of the old count, at most a reading from
+// that very moment is left.
+pub proof fn inspection_starts_afresh(
+  last: Reading?,
+  earlier: [Entry],
+  time: Moment,
+  seen: Int,
+  since: [Entry],
+  log: [Reading],
+) {
+  require every entry in earlier { entry.stopped_at <= time }
+
+  spec inspected = Count { twist: seen, last, inspected: time }
+  spec fresh = Count { twist: seen, last: measured_from(inspected), inspected: none }
+  spec end = counted(inspected, earlier + since, log, none)
+  spec fresh_end = counted(fresh, since, log.filter(reading => reading.time >= time), none)
+  claim end.twist == fresh_end.twist and measured_from(end) == fresh_end.last
+  claim end.inspected == time and fresh_end.inspected is none
+
+  reading = log.last() else return
+  before = log[..log.size - 1]
+  inspection_starts_afresh(last, earlier, time, seen, since, before)
+  if measured_from(counted(inspected, earlier + since, before, none)) is some(from) {
+    prove turned_between(earlier, from.time, reading.time) == 0
+    prove turned_between(earlier + since, from.time, reading.time)
+      == turned_between(since, from.time, reading.time)
+  }
+}
+
 // Say that `cable` is the true twist at each time, and that the nacelle faces `center` when that's
 // 0. If the log is true and frequent enough, then counting it adds just what the cable really
 // moved, less the maneuvers, whose movement was recorded as they ended.

@@ -157,6 +157,7 @@ pub fn Ledger.finish(edit self, take under_way: Maneuver, stop: Stop) -> Entry {
   claim result.order == before.under_way and result.stopped_at == stop.time
   claim @turbines[old under_way.name].history == before.history + [result]
   claim @turbines[old under_way.name].last_reading == before.last_reading
+  claim @turbines[old under_way.name].inspections == before.inspections
   claim not @slots.has(old under_way.name) and changes_only(old under_way.name, old self, self)
 
   Maneuver { name, .. } = take under_way

@@ -26,6 +26,9 @@ claim never uses Controllers.stop except [Runner.conclude]
 claim never uses Turbine.finish except [Ledger.finish]
 claim never uses Ledger.finish except [Runner.conclude]
 
+// No other command can replace a twist.
+claim never uses Turbine.inspect except [commands.inspect]
+
 // Tracks the cable twist of a wind farm's turbines, and untwists them when the wind is low.
 data Options {
   folder: cli.File,  // the farm's folder, which has farm.json
