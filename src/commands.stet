@@ -368,8 +368,6 @@ fn make_plan(folder: Path, farm: Farm, ledger: Ledger, unsure: Set<Text>, now: M
       == if needs_maneuver(name, farm, ledger, unsure) { 1 } else { 0 }
   } by {
     spec due = candidates.filter(each => each.twist.abs() >= farm.twist_limit)
-    prove queue(planned).count(each => each.turbine == name)
-      == due.count(each => each.turbine == name)
     prove every j in 0..candidates.size {
       every i in 0..j { candidates[i].turbine != candidates[j].turbine }
     }
