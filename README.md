@@ -26,7 +26,41 @@ A log may go on past the time of the run, as in a replay with `--now`. `status` 
 
 A run reads each log once, before it plans, so it can't know of rows that reach a log after that. A later command counts them, even those from before a maneuver's start. That maneuver's "before" leaves them out, so if they show the cable unwinding, it may have turned past center.
 
-It exits with 2 if an option or a file is wrong, or can't be read or saved. `plan` and `run` exit with 1 if a maneuver is abandoned or unconfirmed, or a turbine that's due gets none. A skip because a turbine is no longer due doesn't cause that, and nor does a turbine that became due after the plan was made.
+It exits with 2 if an option or a file is wrong, a file can't be read or saved, or an inspection is refused. `plan` and `run` exit with 1 if a maneuver is abandoned or unconfirmed, a turbine that's due gets none, or a turbine is unsure. A skip because a turbine is no longer due doesn't cause that, and nor does a turbine that became due after the plan was made.
+
+## Gaps in a log
+A log has only headings, so a nacelle can make a whole turn unseen while it's silent. Set `max_gap` in farm.json to have that noticed. Without it, the tool takes the short way around over any gap, and says nothing.
+
+A turbine's *silence* is the time since its last counted reading or inspection, less any that it spent in its own maneuvers, from start to stop. Time past both `--now` (or the clock) and its log's last row hasn't happened yet, so it isn't silence. A reading that ends a silence longer than `max_gap` isn't counted, nor is any after it.
+
+A turbine is *unsure* if its silence is longer than `max_gap`, or it has neither a counted reading nor an inspection. An unconfirmed one is only unconfirmed.
+- `status` shows an unsure turbine's twist as far as it's counted, with the state `unsure`.
+- It gets no maneuver, and the others go ahead. `plan` and `run` end with `A is unsure, and needs its log or an inspection`, and exit with 1.
+- If a planned turbine is unsure by its maneuver's start, `run` saves what it counted, prints `skipped: twist is unsure`, and exits with 1.
+
+To go on, fill the gap with rows, raise `max_gap`, or record an inspection.
+
+Limits:
+- `max_gap` only measures time. Choose one in which a nacelle can't turn more than 179°, or a shorter silence can still hide a turn.
+- What's saved as counted stays counted, so setting or lowering `max_gap` doesn't find a gap that a run has already counted over. An inspection corrects that.
+- A run plays its maneuvers ahead of the clock, so it can't notice a log that will fall silent before their planned hours.
+
+## Inspections
+When someone has seen how twisted a cable is, record it in whole degrees, up to a million either way:
+
+    $ out/untwist farm inspect T04 --twist -480 --now 2027-01-07T08:00:00Z
+    2027-01-07T08:00:00Z  T04  inspected: twist was -120°, and is now -480°
+
+This works with or without `max_gap`. Its time is `--now` or the clock, even if the farm's time is later. It counts that turbine's log up to then, and replaces the twist. The first reading at that time or later adds nothing, and only gives the heading to measure from. Earlier readings never count again, even if they arrive late. `history` lists it among the maneuvers, as `inspected`. It waits for a run, and a run for it. If it's killed, it's recorded wholly or not at all.
+
+It's refused, and changes no record, if the turbine isn't listed, has an unconfirmed maneuver, or has a log or record that `status` would refuse. It's also refused if its time is before that turbine's last saved reading, last inspection or last maneuver's planned end, and the message then gives the earliest time allowed.
+
+Limits:
+- Any movement between an inspection and the next counted reading is missed, apart from maneuvers. With `max_gap`, that reading has to come within `max_gap`, or the turbine is unsure again.
+- The twist is taken on trust, and isn't compared with the log's heading. To correct a wrong one, inspect again.
+- Its time can't be taken back, and the farm's time is never earlier from then on. So check `--now`: a date far ahead holds up the whole farm's plans.
+- Nothing notices if a record is restored from before an inspection, and loses it.
+- Older releases can't open a record that this one has saved.
 
 ## A farm's folder
 | File | What it has |
@@ -35,7 +69,7 @@ It exits with 2 if an option or a file is wrong, or can't be read or saved. `pla
 | `yaw/NAME.csv` | A turbine's log: `time` (RFC 3339) and `heading` (0 to 360), in order of time. The nacelle may turn at most 179° between rows, or the twist can be out by a whole turn. Rows from during a maneuver are ignored, so that also goes for its other movement from the row before a maneuver to the row after. Rows that a run has counted may be deleted. |
 | `forecast.csv` | A row for each hour, in order: `hour` (when it starts) and `wind`. |
 | `simulation.json` | Optional. The `winds` and `faults` that the controllers really meet, as in the example. A fault, or wind above the threshold, stops a maneuver. |
-| `state/` | The records and the simulated controllers' state, which `run` writes. Back it up and restore it as a whole. If a turbine's record lacks a maneuver that its controller has had, `status`, `plan` and `run` refuse it. With no record, a turbine starts again from `starting_twist`, and its maneuvers are forgotten. |
+| `state/` | The records and the simulated controllers' state, which `run` and `inspect` write. Back it up and restore it as a whole. If a turbine's record lacks a maneuver that its controller has had, `status`, `plan`, `run` and `inspect` refuse it. With no record, a turbine starts again from `starting_twist`, and its maneuvers and inspections are forgotten. |
 
 End every row of a log or the forecast with a line ending. A last row that has none may be half written, so it's left out, with a warning.
 
@@ -46,6 +80,7 @@ End every row of a log or the forecast with a line ending. A last row that has n
 | `twist_limit` | A turbine is due at this much twist, either way. |
 | `turn_back` | The degrees that every maneuver turns. It's at most `twist_limit`. |
 | `yaw_rate` | The degrees that a nacelle turns in a minute. |
+| `max_gap` | Optional. The longest silence that a log may have, in whole minutes from 1 to a million. |
 | `turbines` | Each one's `name`, and its `starting_twist` when its log begins, which is 0 if it's left out. |
 
 ## What's proved, and what's tested
@@ -54,18 +89,24 @@ The proofs start from the settings, logs, forecast and records as they were read
 Proved of a plan:
 - Every moment of a maneuver is in a forecast hour whose wind is below the threshold, so never in one that the forecast leaves out. It starts on a whole minute, no earlier than the farm's time, and has just enough minutes to turn `turn_back`.
 - Waves of maneuvers don't overlap, and a wave's turbines and the unconfirmed ones together are within the cap.
-- Each turbine that's due, and has no unconfirmed maneuver, is in exactly one wave or is waiting. No other is in the plan, and the most twisted go first.
+- Each turbine that's due, isn't unsure and has no unconfirmed maneuver is in exactly one wave or is waiting. No other is in the plan, and the most twisted go first.
 - No calm time is passed over, and no wave leaves a slot empty while someone waits. A turbine only waits if no slot is free, or no calm time is long enough after the last wave.
 
 Proved of counting a log:
-- Following a log gives exactly the twist of the plain model in src/counting.stet, and changes no other turbine. Only a newer reading or a maneuver's end changes a twist.
-- That count adds just what the cable really moved, less its maneuvers, which were recorded as they ended. This supposes that the rounded headings are true, that the controllers reported truly, and that, maneuvers aside, the nacelle turned less than 180° between the rows that are counted.
+- Following a log gives exactly the twist of the plain model in src/counting.stet, and changes no other turbine. Only a newer reading, a maneuver's end or an inspection changes a twist.
+- Up to any gap, that count adds just what the cable really moved from one counted row to another since the last inspection, less its maneuvers, which were recorded as they ended. This supposes that the rounded headings are true, that the controllers reported truly, and that, maneuvers aside, the nacelle turned less than 180° between the rows that are counted.
 - Rows that have been counted change nothing when they're read again, even after more maneuvers.
 - A run counts each turbine's own log up to the farm's time, and keeps just the later rows for its maneuver. Counting those up to the start is the same as counting the whole log up to then.
 
+Proved of gaps and inspections:
+- A turbine is found unsure just as it's defined above. That its silence leaves out exactly its maneuvers supposes that they don't overlap, and that none stopped before it started.
+- No reading is counted from a gap on. A turbine that's sure has no rows held back: its count is the one that it would have with no `max_gap`.
+- An inspection saves only its own turbine's record, with the twist that was seen. The twist that it replaces is the log's, counted up to its time. It's never saved over an unconfirmed maneuver, or with a time that the record has passed, and it drops no maneuver or earlier inspection.
+- From then on, the log is counted as a new turbine's would be, which started from that twist and had only the readings and maneuvers since.
+
 Proved of a run:
-- A maneuver only starts for a turbine in the plan, in its wave's period, by `turn_back` degrees. That period is calm in the forecast that the run read. Unless the run fails, each planned maneuver is started, or else the run was interrupted, the turbine is no longer due or it got no slot.
-- It doesn't start until the turbine's readings are counted up to and including the start, and no further, and leave it still due. Unless the run fails, the record is then saved, even after a skip.
+- A maneuver only starts for a turbine in the plan, in its wave's period, by `turn_back` degrees. That period is calm in the forecast that the run read. Unless the run fails, each planned maneuver is started, or else the run was interrupted, the turbine is unsure or no longer due, or it got no slot.
+- It doesn't start until the turbine's readings are counted up to and including the start, and no further, and leave it still due and not unsure. Unless the run fails, the record is then saved, even after a skip.
 - No maneuver is on record as under way without an outage slot, and no slot is given out beyond the cap. A maneuver under way leads toward center.
 - A controller is only told to turn by the order that was put on record, after that record is saved, and never past the period's end.
 - A maneuver only ends, and frees its slot, by its controller's answer to the order to stop. The recorded twist is then the twist before, less the degrees reported as turned in the planned direction. It's completed only if that was the whole way, and else abandoned. If it was no more than was ordered, the cable is exactly that much nearer center. Unless the run fails, the record is then saved.
@@ -79,5 +120,7 @@ Also only tested:
 - That the records match what the controllers really did, and that the turbines really out stay within the cap, through lost and late answers, signals, crashes, power cuts, a failing disk and runs at the same time.
 - That a maneuver's "before" is the cable's true twist over whole commands, with records that are saved and read back in between.
 - That a damaged log or a record that's behind its controller is refused, and that a half-written row is left out.
+- That an inspection is accepted unless there's a reason above to refuse it, takes turns with a run, and is recorded wholly or not at all.
+- That older records still open.
 - That a tie goes to the turbine that's listed first.
 - Parsing the files, apart from a log's rows being in order. Saving them, the simulated controllers, the exit codes and what's printed.
