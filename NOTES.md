@@ -1,7 +1,7 @@
 # Notes
 
 ## Open questions about the spec
-1. Should an inspection that's dated far ahead be refused? Today it's taken, as the ticket says, and the farm's time never goes back. So one mistyped year in `--now` leaves the whole farm with no calm time to plan in, until state/ is restored from a backup.
+1. What should happen if a turbine's own `twist_limit` is below `turn_back`, as 540 would be in the example farm? It could be due at 540°, and a turn of 720° would take it past center, against rule 6. Today those settings are refused, as they are for the farm's limit, so `turn_back` has to be lowered for the whole farm. The other way is a shorter maneuver for that turbine.
 
 ## Rules that must always hold
 1. No maneuver is lost. Each one that starts ends as completed or abandoned, with its remaining twist recorded, even if the tool is killed partway.
@@ -13,10 +13,12 @@
 7. No movement of a nacelle is counted twice, however often its yaw log is read, and whether or not the log shows its maneuvers.
 8. No maneuver starts on a turbine that's unsure.
 9. After an inspection, a turbine's twist is the inspected twist, changed only by its readings and maneuvers since.
+10. A turbine with its own limit is due by that limit alone, and every other by the farm's.
 
 ## Other rules
+- A turbine's own `twist_limit` is read from farm.json by each command, and isn't kept in its record. One that's below `turn_back` is refused, and `null` is the same as leaving it out.
 - A plan has at most one maneuver for each turbine, and one that's still due afterward is in the next plan.
-- The most twisted turbines go first, and a tie goes to the one that's listed first.
+- The most twisted turbines go first, in degrees and whatever their limits, and a tie goes to the one that's listed first.
 - Maneuvers run in waves that start together, on a whole minute. A slot that's freed early isn't used until the next wave.
 - A maneuver may span several hours if all are calm. An hour that the forecast leaves out isn't calm.
 - A maneuver is skipped if an unconfirmed one has kept the slot that it needed. Its turbine's readings are still counted up to its start, and if it's then unsure, or else no longer due, that's the reason given. An abandoned or skipped turbine that's still due waits for the next run.
@@ -28,6 +30,7 @@
 - With `max_gap`, a turbine is unsure if its silence is longer than that, or it has no counted reading or inspection, unless it's unconfirmed. `plan` and `run` name those that are unsure as the plan is made, due or not. One that's only unsure by its maneuver's start is skipped then.
 - An inspection counts its turbine's log up to and including its own time, and then replaces the twist. The first reading at that time or later adds nothing, even if a maneuver came between, and earlier ones never count again.
 - An inspection can't be earlier than its turbine's last saved reading, last inspection or last maneuver's planned end. Only that turbine's files can stop it: another's damaged log or record doesn't, and nor does the forecast.
+- An inspection is refused if it's more than 7 days after both the real clock and the last row that's now in its turbine's log, whether or not that row can be counted. The farm's time, the turbine's record and a half-written row make no difference. Any other reason to refuse it is given first.
 - `starting_twist` has no effect once a run or an inspection has saved the turbine's record.
 - A log or a forecast is damaged if its first line doesn't name its columns. A blank one has no rows.
 - A damaged or missing log stops `status`, `plan` and `run` for the whole farm, though `run` first ends any unconfirmed maneuvers. So does a listed turbine's record that's behind its controller, until the record is restored or the controller's file is deleted.
