@@ -4,7 +4,7 @@ import io
 import tasks
 import ./controllers { Controllers }
 import ./counting { Count, counted, later_than, up_to }
-import ./farm { Farm, Listing, GivenTwist }
+import ./farm { Farm, Listing, GivenTwist, is_due }
 import ./forecast { Forecast }
 import ./inputs { BadFile }
 import ./ledger { Ledger }
@@ -274,7 +274,7 @@ fn follow_logs(
     happened_until = yaw_log.happened_until(log, now)
     if ledger.is_unsure(listing.name, min(until, happened_until), farm.gap_limit()) {
       logs.unsure.add(listing.name)
-    } else if keeps_later and farm.is_due(twist) {
+    } else if keeps_later and is_due(twist, farm.limit_for(listing)) {
       var later = log.filter(reading => reading.time > until)
       later.shrink_to_fit()  // It's held for the whole run.
       logs.later[listing.name] = RestOfLog { readings: later, happened_until }
@@ -357,7 +357,12 @@ fn make_plan(folder: Path, farm: Farm, ledger: Ledger, unsure: Set<Text>, now: M
 
   candidates = farm.turbines
     .filter(listing => not ledger.slots.has(listing.name) and not unsure.has(listing.name))
-    .map(listing => Candidate { turbine: listing.name, twist: ledger.turbines[listing.name].twist })
+    .map(listing => Candidate {
+      turbine: listing.name,
+      twist: ledger.turbines[listing.name].twist,
+      limit: farm.limit_for(listing),
+    })
+
   earliest = ledger.farm_time(now)
   planned =
     planner.plan(farm, inputs.read_forecast(folder), candidates, ledger.free_slots(), earliest)
@@ -367,24 +372,26 @@ fn make_plan(folder: Path, farm: Farm, ledger: Ledger, unsure: Set<Text>, now: M
     queue(planned).count(each => each.turbine == name)
       == if needs_maneuver(name, farm, ledger, unsure) { 1 } else { 0 }
   } by {
-    spec due = candidates.filter(each => each.twist.abs() >= farm.twist_limit)
+    spec due = candidates.filter(each => each.twist.abs() >= each.limit)
     prove every j in 0..candidates.size {
       every i in 0..j { candidates[i].turbine != candidates[j].turbine }
     }
 
-    is_named_once(candidates, name, farm.twist_limit)
+    is_named_once(candidates, name)
     prove due.any(each => each.turbine == name) == needs_maneuver(name, farm, ledger, unsure)
   }
 
   planned
 }
 
-proof fn is_named_once(candidates: [Candidate], name: Str, limit: Int) {
+proof fn is_named_once(candidates: [Candidate], name: Str) {
   require every j in 0..candidates.size {
     every i in 0..j { candidates[i].turbine != candidates[j].turbine }
   }
 
-  claim candidates.filter(each => each.twist.abs() >= limit).count(each => each.turbine == name)
+  claim candidates
+      .filter(each => each.twist.abs() >= each.limit)
+      .count(each => each.turbine == name)
     <= 1
 }
 
@@ -396,8 +403,9 @@ pub spec fn is_safe(period: Period, farm: Farm, forecast: Forecast) -> Bool {
 
 spec fn needs_maneuver(name: Str, farm: Farm, ledger: Ledger, unsure: Set<Text>) -> Bool {
   record = ledger.turbines.get(name) else return false
-  farm.turbines.any(listing => listing.name == name)
-    and record.twist.abs() >= farm.twist_limit
+  farm.turbines.any(
+    listing => listing.name == name and record.twist.abs() >= farm.limit_for(listing)
+  )
     and not ledger.slots.has(name)
     and not unsure.has(name)
 }

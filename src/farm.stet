@@ -22,18 +22,21 @@ type Minutes = Int where 1 <= it <= 1_000_000
 pub data Listing {
   name: Name,
   starting_twist: GivenTwist = 0,  // the twist when its yaw log begins
+  twist_limit: Angle? = none,      // in place of the farm's
 }
 
 pub data Farm {
   outage_cap: Size,  // how many turbines may be out at once
   wind_threshold: WindSpeed,
-  twist_limit: Angle,        // a turbine is due at this much twist, either way
+  twist_limit: Angle,        // for each turbine that has none of its own
   turn_back: Angle,          // how far a maneuver turns
   yaw_rate: Angle,           // degrees a minute
   max_gap: Minutes? = none,  // the longest that a log may be silent
   turbines: List<Listing>,
 }
   where turn_back <= twist_limit, "turn_back is above twist_limit, so it could turn past center",
+    turbines.all(listing => turn_back <= (listing.twist_limit else twist_limit)),
+    "turn_back is above a turbine's own twist_limit, so it could turn past center",
     has_distinct_names(turbines), "two turbines have the same name"
 
 pub Farm is Json
@@ -49,7 +52,9 @@ fn has_distinct_names(turbines: [Listing]) -> Bool {
   Set.of(turbines.map(listing => listing.name.lower_ascii())).size == turbines.size
 }
 
-pub fn Farm.is_due(self, twist: Int) -> Bool { twist.abs() >= @twist_limit }
+pub fn Farm.limit_for(self, listing: Listing) -> Angle { listing.twist_limit else @twist_limit }
+
+pub fn is_due(twist: Int, limit: Angle) -> Bool { twist.abs() >= limit }
 
 pub fn Farm.gap_limit(self) -> Duration? {
   claim (result is none) == (@max_gap is none)

@@ -11,7 +11,7 @@ import ./runner { Runner }
 import ./turbine { Turbine }
 
 // Every maneuver takes its settings from farm.json, and its period is calm in forecast.csv.
-claim before Runner.untwist(_, settings, _, _, period) {
+claim before Runner.untwist(_, settings, _, _, _, period) {
   (any inputs.read_farm(_) returned farm { identical(farm, settings) })
     and any inputs.read_forecast(_) returned forecast {
       commands.is_safe(period, settings, forecast)

@@ -112,6 +112,11 @@ test "settings that make no sense are refused" with scenarios {
     (`"name": "B"`, `"name": "a"`, "two turbines have the same name"),
     (`"name": "B"`, `"name": "../B"`, "must be letters, digits, - and _"),
     (`"starting_twist": 700`, `"startingtwist": 700`, "startingtwist"),
+    (`"name": "B"`, `"name": "B", "twist_limit": 0`, "twist_limit"),
+    (`"name": "B"`, `"name": "B", "twist_limit": -900`, "twist_limit"),
+    (`"name": "B"`, `"name": "B", "twist_limit": 900.5`, "twist_limit"),
+    (`"name": "B"`, `"name": "B", "twist_limit": "900"`, "twist_limit"),
+    (`"name": "B"`, `"name": "B", "twist_limit": 1000001`, "twist_limit"),
   )
   with_farm(() => {
     replace_in("farm/farm.json", before, after)
@@ -1262,5 +1267,131 @@ test "any mix of gaps, late rows, inspections and runs matches the model" (
 
       expect_to_match(edit models, now, max_gap, runs: visit.action is :run)
     }
+  })
+}
+
+// The tests from here on are of turbines that have their own limits.
+
+// Gives a turbine that has no limit of its own this one.
+fn set_own_limit(name: Str, limit: Int) {
+  replace_in(
+    "farm/farm.json",
+    "\"name\": \"{name}\"",
+    "\"name\": \"{name}\", \"twist_limit\": {limit}",
+  )
+}
+
+// Makes a replay whose farm is due at 1080°, turns back 360°, and is only calm at 01:00.
+fn with_own_limits(turbines: [(Str, Int, Text)], limits: [(Str, Int)], scene: fn()) {
+  with_replay(turbines, () => {
+    replace_in("farm/farm.json", `720, "turn_back": 720`, `1080, "turn_back": 360`)
+    for (name, limit) in limits { set_own_limit(name, limit) }
+    write_file(
+      "farm/forecast.csv",
+      "hour,wind\n{at("00:00")},9\n{at("01:00")},2\n{at("02:00")},9\n",
+    )
+    scene()
+  })
+}
+
+test "status and plan go by a turbine's own limit, whether it's lower or higher" with scenarios {
+  still = log_of([("00:00", 0)])
+  turbines: List<(Str, Int, Text)> = [
+    ("A", 500, "time,heading\n2027-01-06T23:00:00Z,350\n{at("00:00")},30\n"),
+    ("B", -539, still),
+    ("C", 900, still),
+    ("D", -1200, still),
+    ("E", -1080, still),
+    ("F", 700, "time,heading\n2027-01-06T21:00:00Z,0\n"),
+    ("G", -600, still),
+  ]
+  with_own_limits(turbines, [("A", 540), ("B", 540), ("D", 1440), ("F", 540), ("G", 540)], () => {
+    replace_in("farm/farm.json", `"yaw_rate": 30`, `"yaw_rate": 12`)
+    set_max_gap(120)
+    expect untwist("status", "00:00") == CommandResult {
+      stdout: """
+        turbine   twist  logged until          state
+        A          540°  2027-01-07T00:00:00Z  due
+        B         -539°  2027-01-07T00:00:00Z  ok
+        C          900°  2027-01-07T00:00:00Z  ok
+        D        -1200°  2027-01-07T00:00:00Z  ok
+        E        -1080°  2027-01-07T00:00:00Z  due
+        F          700°  2027-01-06T21:00:00Z  unsure
+        G         -600°  2027-01-07T00:00:00Z  due
+
+        """,
+    }
+
+    expect untwist("plan", "00:00") == CommandResult {
+      exit_code: 1,
+      stdout: """
+        start                 end                   turbine   twist  turn
+        2027-01-07T01:00:00Z  2027-01-07T01:30:00Z  E        -1080°  360° clockwise
+        2027-01-07T01:30:00Z  2027-01-07T02:00:00Z  G         -600°  360° clockwise
+        A is due at 540°, but the forecast has no calm time with a free outage slot
+        F is unsure, and needs its log or an inspection
+
+        """,
+    }
+  })
+}
+
+test "a maneuver's start goes by its turbine's own limit, which can change after that"
+    with scenarios {
+  turbines: List<(Str, Int, Text)> = [
+    ("A", 560, log_of([("00:00", 100), ("00:30", 79)])),
+    ("B", -600, log_of([("00:00", 100), ("00:30", 160)])),
+    ("C", 1450, log_of([("00:00", 100), ("00:30", 50)])),
+    ("D", 900, log_of([("00:00", 100)])),
+  ]
+  with_own_limits(turbines, [("A", 540), ("B", 540), ("C", 1440)], () => {
+    expect untwist("run", "00:00") == CommandResult {
+      stdout: """
+        2027-01-07T01:00:00Z  C  skipped: no longer due at 1400°
+        2027-01-07T01:12:00Z  B  started: 360° clockwise
+        2027-01-07T01:24:00Z  B  completed: turned 360°, twist is now -180°
+        2027-01-07T01:24:00Z  A  skipped: no longer due at 539°
+
+        """,
+    }
+
+    replace_in("farm/farm.json", `"A", "twist_limit": 540`, `"A", "twist_limit": 500`)
+    replace_in("farm/farm.json", `, "twist_limit": 1440`, each("", `, "twist_limit": null`))
+    set_own_limit("D", 900)
+    expect untwist("status", "00:00") == CommandResult {
+      stdout: """
+        turbine  twist  logged until          state
+        A         539°  2027-01-07T00:30:00Z  due
+        B        -180°  2027-01-07T00:30:00Z  ok
+        C        1400°  2027-01-07T00:30:00Z  due
+        D         900°  2027-01-07T00:00:00Z  due
+
+        """,
+    }
+  })
+}
+
+test "a turbine's own limit may be from turn_back to a million, so no maneuver passes center"
+    with scenarios {
+  with_own_limits(
+    [("A", 360, log_of([])), ("B", 999_999, log_of([]))],
+    [("A", 359), ("B", 1_000_000)],
+    () => {
+      expect untwist(each("status", "plan", "run"), "00:00") == refusal(
+        "farm/farm.json: turn_back is above a turbine's own twist_limit, so it could turn past center"
+      )
+
+      replace_in("farm/farm.json", "359", "360")
+      expect untwist("run", "00:00").exit_code == 0
+      expect rows_of("history") == ["2027-01-07T01:00:00Z A 360° 360° 0° completed"]
+    },
+  )
+}
+
+test "the farm's limit is required, even if every turbine has its own" with scenarios {
+  with_own_limits([("A", 0, log_of([]))], [("A", 540)], () => {
+    replace_in("farm/farm.json", `"twist_limit": 1080, `, "")
+    outcome = untwist("status")
+    expect outcome.exit_code == 2 and outcome.stderr.contains("twist_limit")
   })
 }

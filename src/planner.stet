@@ -1,9 +1,9 @@
 // Decides which turbines untwist, and when.
-import ./farm { Farm, WindSpeed }
+import ./farm { Angle, Farm, WindSpeed, is_due }
 import ./forecast { Forecast }
 import ./maneuver { Period }
 
-pub data Candidate { turbine: Text, twist: Int }
+pub data Candidate { turbine: Text, twist: Int, limit: Angle }
 
 // Maneuvers that run at the same time. Each takes as long as any other.
 pub data Wave { period: Period, turbines: List<Candidate> }
@@ -37,10 +37,7 @@ pub fn plan(
   claim are_one_at_a_time(result.waves)
 
   // Each candidate that's due is in exactly one wave or is waiting, and no other is in the plan.
-  claim is_permutation(
-    queue(result),
-    candidates.filter(each => each.twist.abs() >= farm.twist_limit),
-  )
+  claim is_permutation(queue(result), candidates.filter(each => each.twist.abs() >= each.limit))
   claim every later in 0..queue(result).size {
     every earlier in 0..later {
       queue(result)[earlier].twist.abs() >= queue(result)[later].twist.abs()
@@ -65,7 +62,7 @@ pub fn plan(
     }
   }
 
-  var due = candidates.filter(candidate => farm.is_due(candidate.twist))
+  var due = candidates.filter(candidate => is_due(candidate.twist, candidate.limit))
   due.sort_by(candidate => -candidate.twist.abs())
 
   wanted = if free_slots == 0 { 0 } else { due.size.ceil_div(free_slots) }

@@ -31,9 +31,22 @@ fn farm_with(slots: Size, minutes: Int) -> Farm {
   }
 }
 
-// Returns a plan for turbines that are named by their positions.
-fn plan_for(twists: [Int], weather: [Weather], slots: Size, minutes: Int, from: Int) -> Plan {
-  candidates = List.filled_by(twists.size, i => Candidate { turbine: "{i}", twist: twists[i] })
+// Returns a plan for turbines that are named by their positions. Those past the end of `own_limits`
+// have the farm's.
+fn plan_for(
+  twists: [Int],
+  weather: [Weather],
+  slots: Size,
+  minutes: Int,
+  from: Int,
+  own_limits: [Angle] = [],
+) -> Plan {
+  candidates = List.filled_by(twists.size, i => Candidate {
+    turbine: "{i}",
+    twist: twists[i],
+    limit: own_limits.get(i) else 720,
+  })
+
   plan(farm_with(slots, minutes), forecast_of(weather), candidates, slots, at(from))
 }
 
@@ -53,6 +66,11 @@ test "the most twisted go first, and a tie goes to the one that's listed first" 
     == ["2 at 60", "3 at 60", "4 at 84", "0 at 84"]
 }
 
+test "the order goes by degrees, and not by how far each is past its limit" {
+  expect outline(plan_for([700, -1439, -1440, 700], [:calm], 2, 24, 0, [700, 1440, 1440, 100]))
+    == ["2 at 0", "0 at 0", "3 at 24"]
+}
+
 test "a long maneuver needs calm hours in a row" {
   weather: List<Weather> = [:calm, each(Weather.windy, :at_threshold, :left_out), :calm, :calm]
   expect outline(plan_for([800, 750], weather, 1, 61, 0)) == ["0 at 120", "1 waits"]
@@ -68,8 +86,8 @@ test "everyone waits if there's no slot, no forecast, or only an old one" {
 test "a wave starts on a whole minute, even if the forecast's hours don't" {
   hours = List.filled_by(3, i => Hour { start: at(60 * i) + 30s, wind: [5.0, 7.0, 5.0][i] })
   candidates: List<Candidate> = [
-    Candidate { turbine: "A", twist: 900 },
-    Candidate { turbine: "B", twist: 800 },
+    Candidate { turbine: "A", twist: 900, limit: 720 },
+    Candidate { turbine: "B", twist: 800, limit: 720 },
   ]
   expect outline(plan(farm_with(1, 59), Forecast { hours }, candidates, 1, at(0)))
     == ["A at 1", "B at 121"]
@@ -77,12 +95,14 @@ test "a wave starts on a whole minute, even if the forecast's hours don't" {
 }
 
 type Twist = Int where -1500 <= it <= 1500
+type Limit = Int where 300 <= it <= 1500
 type Slots = Int where 0 <= it <= 3
 type Minutes = Int where 1 <= it <= 150
 type Weathers = List<Weather> where it.size <= 12
 
 test "matches a model that tries every minute" (
   twists: List<Twist>,
+  own_limits: List<Limit>,
   weather: Weathers,
   slots: Slots,
   minutes: Minutes,
@@ -90,7 +110,8 @@ test "matches a model that tries every minute" (
 ) {
   var expected = List<Text>(), turbines_out = List.filled(60 * weather.size, 0)
   for i in List.filled_by(twists.size, i => i).sorted_by(i => -twists[i].abs()) {
-    if -720 < twists[i] < 720 { continue }
+    limit: Int = own_limits.get(i) else 720
+    if -limit < twists[i] < limit { continue }
     var line = "{i} waits"
     for start in from..=turbines_out.size - minutes {
       if every t in start..start + minutes {
@@ -105,6 +126,14 @@ test "matches a model that tries every minute" (
     expected.push(line)
   }
 
-  expect outline(plan_for(twists.map(twist => Int(twist)), weather, slots, minutes, from))
-    == expected
+  expect outline(
+    plan_for(
+      twists.map(twist => Int(twist)),
+      weather,
+      slots,
+      minutes,
+      from,
+      own_limits.map(limit => Angle(limit)),
+    )
+  ) == expected
 }

@@ -1,7 +1,7 @@
 // The text that the commands print.
 import time
 import unicode
-import ./farm { Farm }
+import ./farm { Farm, is_due }
 import ./ledger { Ledger }
 import ./maneuver { Direction, Entry, Order, Outcome, Period }
 import ./planner { Candidate, Plan }
@@ -16,7 +16,7 @@ pub fn status(farm: Farm, ledger: Ledger, unsure_turbines: Set<Text>) -> Text {
       "unconfirmed"
     } else if unsure_turbines.has(listing.name) {
       "unsure"
-    } else if farm.is_due(record.twist) {
+    } else if is_due(record.twist, farm.limit_for(listing)) {
       "due"
     } else {
       "ok"

@@ -2,7 +2,7 @@
 import backoff
 import tasks
 import ./controllers { Controllers }
-import ./farm { Farm }
+import ./farm { Angle, Farm, is_due }
 import ./ledger { Ledger, Maneuver }
 import ./maneuver { Arc, Entry, Order, Period, Stop }
 import ./output
@@ -43,9 +43,10 @@ data NoAnswer {}
 // completed. `logs` has each planned turbine's readings that aren't counted yet. Fails if a record
 // can't be saved, once the other maneuvers have been stopped.
 pub fn Runner.run(self, farm: Farm, waves: [Wave], logs: Map<Text, RestOfLog>) -> Bool {
-  // A maneuver only starts for a turbine in a wave, in that wave's period, and from its own log.
-  claim before Runner.untwist(_, settings, name, log, period) {
-    identical(settings, farm) and logs.get(name) == log and is_planned(name, period, waves)
+  // A maneuver only starts for a turbine in a wave, in that wave's period, and from its own limit
+  // and log.
+  claim before Runner.untwist(_, settings, name, limit, log, period) {
+    identical(settings, farm) and logs.get(name) == log and is_planned(name, limit, period, waves)
   }
 
   // No planned turbine is left out.
@@ -60,7 +61,7 @@ pub fn Runner.run(self, farm: Farm, waves: [Wave], logs: Map<Text, RestOfLog>) -
   var all_completed = true
   for wave in waves {
     completed = tasks.map(wave.turbines, due => {
-      @untwist(farm, due.turbine, logs[due.turbine], wave.period)
+      @untwist(farm, due.turbine, due.limit, logs[due.turbine], wave.period)
     })
 
     if completed.has(false) { all_completed = false }
@@ -69,9 +70,10 @@ pub fn Runner.run(self, farm: Farm, waves: [Wave], logs: Map<Text, RestOfLog>) -
   all_completed
 }
 
-pub spec fn is_planned(name: Str, period: Period, waves: [Wave]) -> Bool {
+pub spec fn is_planned(name: Str, limit: Angle, period: Period, waves: [Wave]) -> Bool {
   any wave in waves {
-    wave.period == period and any due in wave.turbines { due.turbine == name }
+    wave.period == period
+      and any due in wave.turbines { due.turbine == name and due.limit == limit }
   }
 }
 
@@ -87,7 +89,14 @@ pub fn Runner.settle(self) -> Bool {
 
 // Runs one maneuver if its turbine is still sure and due, and returns whether it was completed or
 // not needed.
-fn Runner.untwist(self, farm: Farm, name: Str, log: RestOfLog, period: Period) -> Bool {
+fn Runner.untwist(
+  self,
+  farm: Farm,
+  name: Str,
+  limit: Angle,
+  log: RestOfLog,
+  period: Period,
+) -> Bool {
   // The start is saved before the nacelle moves, so that no crash can lose the maneuver.
   claim before Controllers.turn(_, _) { records.save(name: name) returned _ }
 
@@ -98,7 +107,7 @@ fn Runner.untwist(self, farm: Farm, name: Str, log: RestOfLog, period: Period) -
       and readings == log.readings
       and until == planned.start
       and max_gap == farm.gap_limit()
-      and found.abs() >= farm.twist_limit
+      and found.abs() >= limit
   }
 
   // Nor does it start if the turbine is unsure at that time, with its log counted that far.
@@ -133,7 +142,7 @@ fn Runner.untwist(self, farm: Farm, name: Str, log: RestOfLog, period: Period) -
   claim if succeeds {
     after Books.follow_log(_, _, _, _) returned found {
       Books.is_unsure(name: name) returned true
-        or found.abs() < farm.twist_limit
+        or found.abs() < limit
         or Books.claim_slot(name) called
     }
   }
@@ -155,7 +164,7 @@ fn Runner.untwist(self, farm: Farm, name: Str, log: RestOfLog, period: Period) -
     return false
   }
 
-  if not farm.is_due(twist) {
+  if not is_due(twist, limit) {
     @save(name)
     output.print(report.no_longer_due(name, period, twist))
     return true

@@ -78,7 +78,7 @@ fn waves_of(groups: [Str]) -> List<Wave> {
   List.filled_by(groups.size, i => {
     start = Moment.epoch() + 3m * i
     turbines = groups[i].char_list().map(letter => {
-      Candidate { turbine: "{letter}", twist: starting_twists["{letter}"] }
+      Candidate { turbine: "{letter}", twist: starting_twists["{letter}"], limit: degrees }
     })
 
     Wave { period: Period { start, end: start + 3m }, turbines }
