@@ -1114,6 +1114,8 @@ test "an inspection waits for a run to end" with scenarios {
   })
 }
 
+const model_farm_limit = 800
+
 // A slow model of one turbine, which looks at every minute. Its times are minutes past midnight.
 type Model {
   twist: Int,
@@ -1122,6 +1124,7 @@ type Model {
   heading: Int? = none,  // the one to measure from
   maneuver_starts: List<Int> = [],
   log: List<(Int, Int)> = [],
+  own_limit: Int? = none,
 }
 
 fn time_of(minute: Int) -> Text { "{(minute / 60).zero_pad(2)}:{(minute % 60).zero_pad(2)}" }
@@ -1146,6 +1149,10 @@ fn Model.silence(self, time: Int, now: Int) -> Int {
 
 fn Model.is_unsure(self, time: Int, now: Int, max_gap: Int) -> Bool {
   @known_at() is none or @silence(time, now) > max_gap
+}
+
+fn Model.is_due(self) -> Bool {
+  if @own_limit is some(limit) { @twist.abs() >= limit } else { @twist.abs() >= model_farm_limit }
 }
 
 // Each maneuver is two whole turns, so it leaves the heading as it was.
@@ -1181,7 +1188,7 @@ fn Model.maneuver(edit self, name: Str, start: Int, now: Int, max_gap: Int) -> T
   @count(start, max_gap)
   prefix = "{at(time_of(start))}  {name}  "
   if @is_unsure(start, now, max_gap) { return "{prefix}skipped: twist is unsure\n" }
-  if @twist.abs() < 720 { return "{prefix}skipped: no longer due at {@twist}°\n" }
+  if not @is_due() { return "{prefix}skipped: no longer due at {@twist}°\n" }
 
   direction = if @twist < 0 { "clockwise" } else { "counterclockwise" }
   @twist -= 720 * @twist.sign()
@@ -1201,7 +1208,7 @@ fn expect_to_match(edit saved: Map<Text, Model>, now: Int, max_gap: Int, runs: B
     if model.is_unsure(farm_time, now, max_gap) {
       state = "unsure"
       unsure.push(name)
-    } else if model.twist.abs() >= 720 {
+    } else if model.is_due() {
       state = "due"
       due.push(name)
     }
@@ -1223,12 +1230,19 @@ fn expect_to_match(edit saved: Map<Text, Model>, now: Int, max_gap: Int, runs: B
 }
 
 type Ticks = Int where 0 <= it <= 4
+type OwnLimit = Int where 720 <= it <= 2200
 type Action = status | run | inspect_a(Twist) | inspect_b(Twist)
 
 // A command, and how things stand when it's given. A tick is 12 minutes.
-data Visit { action: Action, ticks_later: Ticks, gap_ticks: Ticks, has_rows: [[Bool; 13]; 2] }
+data Visit {
+  action: Action,
+  ticks_later: Ticks,
+  gap_ticks: Ticks,
+  has_rows: [[Bool; 13]; 2],
+  own_limits: [OwnLimit?; 2],
+}
 
-test "any mix of gaps, late rows, inspections and runs matches the model" (
+test "any mix of gaps, late rows, inspections, limits and runs matches the model" (
   nacelles: [Nacelle; 2],
   visits: [Visit; 6],
 ) with scenarios {
@@ -1238,6 +1252,7 @@ test "any mix of gaps, late rows, inspections and runs matches the model" (
       "farm/forecast.csv",
       "hour,wind\n" + List.filled_by(23, i => "{at(time_of(60 * (i + 1)))},2\n").join(""),
     )
+    replace_in("farm/farm.json", `"twist_limit": 720`, "\"twist_limit\": {model_farm_limit}")
     settings = read_file("farm/farm.json") else panic("the file is missing")
     var models = Map<Text, Model>.of(turbines, ((name, twist, _)) => (name, Model { twist }))
     var now = 0
@@ -1259,6 +1274,11 @@ test "any mix of gaps, late rows, inspections and runs matches the model" (
       max_gap = 12 * (visit.gap_ticks + 1)
       write_file("farm/farm.json", settings)
       set_max_gap(max_gap)
+      for i, (name, _, _) in turbines {
+        models[name].own_limit = visit.own_limits[i].map(limit => Int(limit))
+        if visit.own_limits[i] is some(limit) { set_own_limit(name, limit) }
+      }
+
       match visit.action {
         :inspect_a(twist) => models["A"].expect_inspection("A", twist, now, max_gap)
         :inspect_b(twist) => models["B"].expect_inspection("B", twist, now, max_gap)
