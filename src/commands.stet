@@ -95,6 +95,8 @@ spec fn is_rest_of_log(name: Str, later: RestOfLog, now: Moment) -> Bool {
   }
 }
 
+const max_days_ahead = 7
+
 pub data CannotInspect { name: Text, reason: Text }
 
 pub fn inspect(folder: Path, name: Str, twist: GivenTwist, now: Moment) {
@@ -162,6 +164,13 @@ fn record_inspection(folder: Path, name: Str, twist: GivenTwist, now: Moment) ->
   }
 
   log = inputs.read_yaw_log(folder, name)
+
+  // The farm's time never goes back, so a mistyped year would hold up every plan.
+  if now - yaw_log.happened_until(log, Clock.now()) > 24h * max_days_ahead {
+    reason = "{report.timestamp(now)} is too far ahead: more than {max_days_ahead} days after both the clock and its log"
+    fail CannotInspect { name, reason }
+  }
+
   record.follow_log(log.filter(reading => reading.time <= now), farm.gap_limit())
   inspection = record.inspect(now, twist)
   with Saves = state_files.new_limit() { records.save(records_folder(folder), name, record) }

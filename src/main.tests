@@ -2,8 +2,8 @@
 import json
 import tasks
 import server/scenarios {
-  CommandResult, HostProcess, check_all_or_nothing, check_concurrent, main_host, read_file,
-  remove_file, run_command, start_command, wait, write_file,
+  CommandResult, HostProcess, check_all_or_nothing, check_concurrent, main_host, move_clock,
+  read_file, remove_file, run_command, start_command, wait, write_file,
 }
 
 const farm_json = """
@@ -1060,6 +1060,71 @@ test "what status refuses of a turbine stops its inspection, and no other's" wit
     outcome = untwist("inspect {name} --twist 0", "12:00")
     expect outcome.exit_code == 2 and outcome == untwist("status") and saved_records() == kept
     expect untwist("inspect B --twist 0", "12:00").exit_code == 0
+  })
+}
+
+fn inspect_at(time: Str) -> CommandResult { run_command("farm inspect A --twist 590 --now {time}") }
+
+fn too_far_ahead(time: Str) -> CommandResult {
+  refusal(
+    "can't inspect A: {time} is too far ahead: more than 7 days after both the clock and its log"
+  )
+}
+
+const future_log = "time,heading\n2127-01-07T07:00:00Z,10\n2127-01-07T08:00:00Z,40\n"
+
+test "an inspection may be 7 days after its log's last row, and no more" with scenarios {
+  with_replay([("A", 200, future_log)], () => {
+    expect inspect_at("2127-01-14T08:00:01Z") == too_far_ahead("2127-01-14T08:00:01Z")
+    expect saved_records().all(record => record is none)
+    expect inspect_at("2127-01-14T08:00:00Z") == CommandResult {
+      stdout: "2127-01-14T08:00:00Z  A  inspected: twist was 230°, and is now 590°\n",
+    }
+
+    // One inspection doesn't make room for a later one.
+    kept = saved_records()
+    expect inspect_at("2127-01-14T08:00:01Z") == too_far_ahead("2127-01-14T08:00:01Z")
+    expect saved_records() == kept
+  })
+}
+
+test "an inspection may be 7 days after the clock, if its own log has no later row" with scenarios {
+  log: Text = each(log_of([]), still_log, log_of([]) + "2127-01-07T08:00:00Z,4")
+  with_replay([("A", 0, log), ("B", 0, future_log)], () => {
+    move_clock(Moment.from_seconds(1_893_456_000) - Clock.now())  // 2030-01-01
+
+    // This is a whole minute over, since the clock moves on while a command runs.
+    expect inspect_at("2030-01-08T00:01:00Z").stderr.contains("too far ahead")
+    expect inspect_at("2030-01-08T00:00:00Z").exit_code == 0
+  })
+}
+
+test "a row that's past a gap still makes room for an inspection, and a deleted one doesn't"
+    with scenarios {
+  with_replay([("A", 200, future_log)], () => {
+    set_max_gap(59)
+    expect inspect_at("2127-01-14T08:00:00Z").stdout.contains("twist was 200°")
+    write_file("farm/yaw/A.csv", log_of([]))
+    expect inspect_at("2127-01-14T08:00:00Z") == too_far_ahead("2127-01-14T08:00:00Z")
+  })
+}
+
+test "any other reason to refuse an inspection comes before being too far ahead" with scenarios {
+  with_farm(() => {
+    far = "2127-01-07T08:00:00Z"
+    expect run_command("farm inspect Z --twist 0 --now {far}").stderr.contains("isn't listed")
+
+    start_slow_run().signal(:kill)
+    expect inspect_at(far).stderr.contains("unconfirmed")
+
+    _ = untwist("run")
+    write_file("farm/yaw/A.csv", "damaged\n")
+    expect inspect_at(far) == untwist("status")
+
+    write_file("farm/yaw/A.csv", future_log)
+    expect inspect_at("2127-01-08T00:00:00Z").exit_code == 0
+    write_file("farm/yaw/A.csv", still_log)
+    expect inspect_at(far).stderr.contains("The earliest allowed is 2127-01-08T00:00:00Z")
   })
 }
 
