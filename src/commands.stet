@@ -4,7 +4,7 @@ import io
 import tasks
 import ./controllers { Controllers }
 import ./counting { Count, counted, later_than, up_to }
-import ./farm { Farm, Listing, GivenTwist, is_due }
+import ./farm { Farm, Listing, GivenTwist, is_due, is_limit_of }
 import ./forecast { Forecast }
 import ./inputs { BadFile }
 import ./ledger { Ledger }
@@ -334,6 +334,13 @@ fn make_plan(folder: Path, farm: Farm, ledger: Ledger, unsure: Set<Text>, now: M
 
   claim if succeeds { are_one_at_a_time(result.waves) }
 
+  // Each maneuver has its turbine's limit, to check at its start.
+  claim if succeeds {
+    every wave in result.waves {
+      every due in wave.turbines { is_limit_of(due.turbine, due.limit, farm) }
+    }
+  }
+
   // It's the planner's own plan, from the free slots, the recorded twists and the farm's time.
   claim if succeeds {
     any planner.plan(_, _, _, _, _) returned made { identical(made, result) }
@@ -375,6 +382,14 @@ fn make_plan(folder: Path, farm: Farm, ledger: Ledger, unsure: Set<Text>, now: M
   earliest = ledger.farm_time(now)
   planned =
     planner.plan(farm, inputs.read_forecast(folder), candidates, ledger.free_slots(), earliest)
+
+  prove every wave in planned.waves {
+    every due in wave.turbines { is_limit_of(due.turbine, due.limit, farm) }
+  } by {
+    prove every each in candidates { is_limit_of(each.turbine, each.limit, farm) }
+    prove every each in queue(planned) { candidates.has(each) }
+    prove queue(planned).has(due)
+  }
 
   // The plan has the candidates that are due, and no two candidates have the same name.
   prove every name: Text {

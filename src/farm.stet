@@ -52,7 +52,16 @@ fn has_distinct_names(turbines: [Listing]) -> Bool {
   Set.of(turbines.map(listing => listing.name.lower_ascii())).size == turbines.size
 }
 
-pub fn Farm.limit_for(self, listing: Listing) -> Angle { listing.twist_limit else @twist_limit }
+pub fn Farm.limit_for(self, listing: Listing) -> Angle {
+  claim if listing.twist_limit is some(own) { result == own } else { result == @twist_limit }
+
+  listing.twist_limit else @twist_limit
+}
+
+// The farm lists this turbine, and this is the twist at which it's due.
+pub spec fn is_limit_of(name: Str, limit: Angle, farm: Farm) -> Bool {
+  any listing in farm.turbines { listing.name == name and limit == farm.limit_for(listing) }
+}
 
 pub fn is_due(twist: Int, limit: Angle) -> Bool { twist.abs() >= limit }
 

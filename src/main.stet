@@ -4,7 +4,7 @@ import sockets
 import system
 import ./commands { CannotInspect }
 import ./controllers { Controllers }
-import ./farm { GivenTwist }
+import ./farm { GivenTwist, is_limit_of }
 import ./inputs { BadFile }
 import ./ledger { Ledger }
 import ./runner { Runner }
@@ -17,6 +17,12 @@ claim before Runner.untwist(_, settings, _, _, _, period) {
       commands.is_safe(period, settings, forecast)
     }
 }
+
+// Whether a turbine is still due goes by its own limit, or by the farm's if it has none.
+claim before Runner.untwist(_, settings, name, limit, _, _) { is_limit_of(name, limit, settings) }
+
+// Whatever its limit, a turbine that's due has at least as much twist as a maneuver takes out.
+claim before Runner.untwist(_, settings, _, limit, _, _) { settings.turn_back <= limit }
 
 // The runner's claims cover every maneuver, since there's no other way to start, drive or end one.
 claim never uses Turbine.start except [Ledger.start]
