@@ -144,6 +144,21 @@ fn record_inspection(folder: Path, name: Str, twist: GivenTwist, now: Moment) ->
     }
   }
 
+  // Its time is within 7 days of the real clock, or of a row in this turbine's log.
+  claim before records.save(_, _, _) {
+    (any Clock.now() returned clock { now - clock <= 7 * 24h })
+      or any inputs.read_yaw_log(_, logged) returned rows {
+        logged == name and any row in rows { now - row.time <= 7 * 24h }
+      }
+  }
+
+  // Once its log has been read, only being further ahead than that keeps it from being saved.
+  claim after inputs.read_yaw_log(_, _) returned rows {
+    records.save called
+      or ((any Clock.now() returned clock { now - clock > 7 * 24h })
+        and every row in rows { now - row.time > 7 * 24h })
+  }
+
   farm = inputs.read_farm(folder)
   listing = farm.turbines.first_where(each => each.name == name)
     else fail CannotInspect { name, reason: "it isn't listed in {folder}/farm.json" }
