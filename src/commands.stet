@@ -402,6 +402,8 @@ fn make_plan(folder: Path, farm: Farm, ledger: Ledger, unsure: Set<Text>, now: M
     every due in wave.turbines { is_limit_of(due.turbine, due.limit, farm) }
   } by {
     prove every each in candidates { is_limit_of(each.turbine, each.limit, farm) }
+
+    // The planner only reorders the candidates, so each keeps the limit that it came with.
     prove every each in queue(planned) { candidates.has(each) }
     prove queue(planned).has(due)
   }
