@@ -28,6 +28,17 @@ A run reads each log once, before it plans, so it can't know of rows that reach 
 
 It exits with 2 if an option or a file is wrong, a file can't be read or saved, or an inspection is refused. `plan` and `run` exit with 1 if a maneuver is abandoned or unconfirmed, a turbine that's due gets none, or a turbine is unsure. A skip because a turbine is no longer due doesn't cause that, and nor does a turbine that became due after the plan was made.
 
+## A turbine's own limit
+A worn cable takes less twist than the others, and a new one may take more. Give its entry in farm.json a `twist_limit`, in whole degrees from the farm's `turn_back` to a million:
+
+    {"name": "T07", "starting_twist": 200, "twist_limit": 540}
+
+That turbine is then due at this much twist or more, either way, in place of the farm's limit. That goes for `status`, the plan and the check at its maneuver's start. Adding, changing or removing it takes effect at the next command, even if the turbine has a record. The farm's limit is still required.
+
+Limits:
+- Every maneuver turns `turn_back`, so a limit below that could take a cable past center, and is refused with exit 2. To use 540 on the example farm, also lower `turn_back` from 720 to 540 or less.
+- Among those that are due, the most twisted in degrees go first. So a worn cable that's far past its limit can wait behind one that has only just reached a higher limit.
+
 ## Gaps in a log
 A log has only headings, so a nacelle can make a whole turn unseen while it's silent. Set `max_gap` in farm.json to have that noticed. Without it, the tool takes the short way around over any gap, and says nothing.
 
@@ -55,10 +66,13 @@ This works with or without `max_gap`. Its time is `--now` or the clock, even if 
 
 It's refused, and changes no record, if the turbine isn't listed, has an unconfirmed maneuver, or has a log or record that `status` would refuse. It's also refused if its time is before that turbine's last saved reading, last inspection or last maneuver's planned end, and the message then gives the earliest time allowed.
 
+If none of those applies, it's refused as `too far ahead` if its time is more than 7 days after both the real clock and the last row of its turbine's log. With no rows, only the clock counts. Exactly 7 days is fine.
+
 Limits:
 - Any movement between an inspection and the next counted reading is missed, apart from maneuvers. With `max_gap`, that reading has to come within `max_gap`, or the turbine is unsure again.
 - The twist is taken on trust, and isn't compared with the log's heading. To correct a wrong one, inspect again.
-- Its time can't be taken back, and the farm's time is never earlier from then on. So check `--now`: a date far ahead holds up the whole farm's plans.
+- Its time can't be taken back, and the farm's time is never earlier from then on. So check `--now`: a date that's a few days ahead is accepted, and holds up the whole farm's plans. So is one near a last row whose own date is mistyped.
+- If a run has played a turbine's maneuver more than 7 days past both the clock and its log, every time is too early or too far ahead, until one of them catches up.
 - Nothing notices if a record is restored from before an inspection, and loses it.
 - Older releases can't open a record that this one has saved.
 
@@ -77,16 +91,17 @@ End every row of a log or the forecast with a line ending. A last row that has n
 |-|-|
 | `outage_cap` | How many turbines may be out at once. |
 | `wind_threshold` | Maneuvers go in hours with less wind than this, in the forecast's unit. |
-| `twist_limit` | A turbine is due at this much twist, either way. |
-| `turn_back` | The degrees that every maneuver turns. It's at most `twist_limit`. |
+| `twist_limit` | A turbine is due at this much twist, either way, unless it has its own limit. |
+| `turn_back` | The degrees that every maneuver turns. It's at most `twist_limit`, and at most each turbine's own. |
 | `yaw_rate` | The degrees that a nacelle turns in a minute. |
 | `max_gap` | Optional. The longest silence that a log may have, in whole minutes from 1 to a million. |
-| `turbines` | Each one's `name`, and its `starting_twist` when its log begins, which is 0 if it's left out. |
+| `turbines` | Each one's `name`, its `starting_twist` when its log begins, which is 0 if it's left out, and optionally its own `twist_limit`. |
 
 ## What's proved, and what's tested
 The proofs start from the settings, logs, forecast and records as they were read, and end at the calls to the controllers and to save a record.
 
 Proved of a plan:
+- A turbine with its own limit is due by that limit alone, and every other by the farm's.
 - Every moment of a maneuver is in a forecast hour whose wind is below the threshold, so never in one that the forecast leaves out. It starts on a whole minute, no earlier than the farm's time, and has just enough minutes to turn `turn_back`.
 - Waves of maneuvers don't overlap, and a wave's turbines and the unconfirmed ones together are within the cap.
 - Each turbine that's due, isn't unsure and has no unconfirmed maneuver is in exactly one wave or is waiting. No other is in the plan, and the most twisted go first.
@@ -102,11 +117,12 @@ Proved of gaps and inspections:
 - A turbine is found unsure just as it's defined above. That its silence leaves out exactly its maneuvers supposes that they don't overlap, and that none stopped before it started.
 - No reading is counted from a gap on. A turbine that's sure has no rows held back: its count is the one that it would have with no `max_gap`.
 - An inspection saves only its own turbine's record, with the twist that was seen. The twist that it replaces is the log's, counted up to its time. It's never saved over an unconfirmed maneuver, or with a time that the record has passed, and it drops no maneuver or earlier inspection.
+- It's never saved if its time is more than 7 days after both the clock and every row of its turbine's log. Once that log has been read, nothing else keeps the tool from trying to save it.
 - From then on, the log is counted as a new turbine's would be, which started from that twist and had only the readings and maneuvers since.
 
 Proved of a run:
 - A maneuver only starts for a turbine in the plan, in its wave's period, by `turn_back` degrees. That period is calm in the forecast that the run read. Unless the run fails, each planned maneuver is started, or else the run was interrupted, the turbine is unsure or no longer due, or it got no slot.
-- It doesn't start until the turbine's readings are counted up to and including the start, and no further, and leave it still due and not unsure. Unless the run fails, the record is then saved, even after a skip.
+- It doesn't start until the turbine's readings are counted up to and including the start, and no further, and leave it still due and not unsure. That goes by its own limit if it has one, and no limit is less than `turn_back`. Unless the run fails, the record is then saved, even after a skip.
 - No maneuver is on record as under way without an outage slot, and no slot is given out beyond the cap. A maneuver under way leads toward center.
 - A controller is only told to turn by the order that was put on record, after that record is saved, and never past the period's end.
 - A maneuver only ends, and frees its slot, by its controller's answer to the order to stop. The recorded twist is then the twist before, less the degrees reported as turned in the planned direction. It's completed only if that was the whole way, and else abandoned. If it was no more than was ordered, the cable is exactly that much nearer center. Unless the run fails, the record is then saved.
@@ -120,7 +136,8 @@ Also only tested:
 - That the records match what the controllers really did, and that the turbines really out stay within the cap, through lost and late answers, signals, crashes, power cuts, a failing disk and runs at the same time.
 - That a maneuver's "before" is the cable's true twist over whole commands, with records that are saved and read back in between.
 - That a damaged log or a record that's behind its controller is refused, and that a half-written row is left out.
-- That an inspection is accepted unless there's a reason above to refuse it, takes turns with a run, and is recorded wholly or not at all.
+- That an inspection is accepted unless there's a reason above to refuse it, gives any other reason before `too far ahead`, takes turns with a run, and is recorded wholly or not at all.
+- That `status` shows a turbine as due by the right limit.
 - That older records still open.
 - That a tie goes to the turbine that's listed first.
 - Parsing the files, apart from a log's rows being in order. Saving them, the simulated controllers, the exit codes and what's printed.
