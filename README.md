@@ -98,46 +98,53 @@ End every row of a log or the forecast with a line ending. A last row that has n
 | `turbines` | Each one's `name`, its `starting_twist` when its log begins, which is 0 if it's left out, and optionally its own `twist_limit`. |
 
 ## What's proved, and what's tested
-The proofs start from the settings, logs, forecast and records as they were read, and end at the calls to the controllers and to save a record.
+The proofs start from the settings, logs, forecast and records as they were read, and end at the calls to the controllers and to save a record. They're about the twist on record, which is only the cable's true twist if the logs, inspections and controllers are right.
+
+Below, a *wave* is a group of maneuvers that start together, and a *slot* is one of the `outage_cap` places for a turbine that's out. The *farm's time* is `--now` or the clock, or the latest time in the records if that's later.
 
 Proved of a plan:
 - A turbine with its own limit is due by that limit alone, and every other by the farm's.
 - Every moment of a maneuver is in a forecast hour whose wind is below the threshold, so never in one that the forecast leaves out. It starts on a whole minute, no earlier than the farm's time, and has just enough minutes to turn `turn_back`.
-- Waves of maneuvers don't overlap, and a wave's turbines and the unconfirmed ones together are within the cap.
+- Waves don't overlap, and a wave's turbines and the unconfirmed ones together are within the cap.
 - Each turbine that's due, isn't unsure and has no unconfirmed maneuver is in exactly one wave or is waiting. No other is in the plan, and the most twisted go first.
 - No calm time is passed over, and no wave leaves a slot empty while someone waits. A turbine only waits if no slot is free, or no calm time is long enough after the last wave.
 
 Proved of counting a log:
-- Following a log gives exactly the twist of the plain model in src/counting.stet, and changes no other turbine. Only a newer reading, a maneuver's end or an inspection changes a twist.
-- Up to any gap, that count adds just what the cable really moved from one counted row to another since the last inspection, less its maneuvers, which were recorded as they ended. This supposes that the rounded headings are true, that the controllers reported truly, and that, maneuvers aside, the nacelle turned less than 180° between the rows that are counted.
+- Each counted row adds the short way around from the one before, leaving out any maneuver between them. src/counting.stet has the exact rule. Nothing is counted while a turbine has an unconfirmed maneuver.
+- Counting one turbine's log changes no other turbine. Only a newer reading, a maneuver's end or an inspection changes a twist.
+- Up to any gap, the count adds just what the cable really moved outside its maneuvers. This supposes that the rounded headings are true, and that, maneuvers aside, the nacelle turned less than 180° between counted rows.
 - Rows that have been counted change nothing when they're read again, even after more maneuvers.
-- A run counts each turbine's own log up to the farm's time, and keeps just the later rows for its maneuver. Counting those up to the start is the same as counting the whole log up to then.
+- A run counts each turbine's own log up to the farm's time, and then on to its maneuver's start. No row is missed or counted twice between those two steps.
 
 Proved of gaps and inspections:
-- A turbine is found unsure just as it's defined above. That its silence leaves out exactly its maneuvers supposes that they don't overlap, and that none stopped before it started.
-- No reading is counted from a gap on. A turbine that's sure has no rows held back: its count is the one that it would have with no `max_gap`.
-- An inspection saves only its own turbine's record, with the twist that was seen. The twist that it replaces is the log's, counted up to its time. It's never saved over an unconfirmed maneuver, or with a time that the record has passed, and it drops no maneuver or earlier inspection.
+- A turbine is found unsure just as "Gaps in a log" defines it. This supposes that its recorded maneuvers don't overlap, and that none stopped before it started.
+- No reading is counted from a gap on. A turbine that isn't unsure has the count that it would have with no `max_gap`.
+- An inspection saves only its own turbine's record, with the twist that was seen. The twist that it replaces is the log's, counted up to its time or an earlier gap. It drops no maneuver or earlier inspection.
+- It's never saved over an unconfirmed maneuver, or with a time that its turbine's record has passed.
 - It's never saved if its time is more than 7 days after both the clock and every row of its turbine's log. Once that log has been read, nothing else keeps the tool from trying to save it.
-- From then on, the log is counted as a new turbine's would be, which started from that twist and had only the readings and maneuvers since.
+- After an inspection and up to any gap, the twist is the one that was seen, changed only by the readings and maneuvers since. This supposes that no earlier maneuver ran past its planned end.
 
 Proved of a run:
-- A maneuver only starts for a turbine in the plan, in its wave's period, by `turn_back` degrees. That period is calm in the forecast that the run read. Unless the run fails, each planned maneuver is started, or else the run was interrupted, the turbine is unsure or no longer due, or it got no slot.
-- It doesn't start until the turbine's readings are counted up to and including the start, and no further, and leave it still due and not unsure. That goes by its own limit if it has one, and no limit is less than `turn_back`. Unless the run fails, the record is then saved, even after a skip.
-- No maneuver is on record as under way without an outage slot, and no slot is given out beyond the cap. A maneuver under way leads toward center.
-- A controller is only told to turn by the order that was put on record, after that record is saved, and never past the period's end.
-- A maneuver only ends, and frees its slot, by its controller's answer to the order to stop. The recorded twist is then the twist before, less the degrees reported as turned in the planned direction. It's completed only if that was the whole way, and else abandoned. If it was no more than was ordered, the cable is exactly that much nearer center. Unless the run fails, the record is then saved.
+- A maneuver only starts for a turbine in the plan, at its planned time, by `turn_back` degrees. That time is calm in the forecast that the run read.
+- Unless the run fails or is interrupted, each planned maneuver is put on record as started, or is skipped because its turbine is unsure, is no longer due or got no slot.
+- It only starts if the turbine's readings, counted up to and including the start and no further, leave it sure and still due by its limit. No limit is less than `turn_back`. Unless the run fails, those readings are saved as counted, even after a skip.
+- No maneuver is on record as under way without a slot, and no slot is given out beyond the cap. A maneuver under way leads toward center.
+- A controller is only told to turn once the maneuver is saved, only by the order that's on record, and never past the planned end.
+- A maneuver only ends, and frees its slot, when its controller answers the order to stop. It's completed if the controller reports the whole turn, and else abandoned.
+- The twist is then the twist before, less the degrees reported as turned in the planned direction. If that was no more than was ordered, the twist is exactly that much nearer center. Unless the run fails, the record is then saved.
 - No change to the records in memory drops a maneuver. One that's under way stays so, or goes into the history with its remaining twist.
 
 The compiler also refuses code that drops a started maneuver without ending it or leaving it on record as unconfirmed, or that starts, drives or ends one by another route. That a maneuver is no longer than the twist on record, and so doesn't pass center from it, is checked as each one starts.
 
-The tasks share the records through the `Books` port. What a task asks of that port is proved, and so is what the ledger does for each call. That these fit together is only tested: that the plan and the tasks use the ledger that the logs were counted into, and that nothing else changes a record between a task's calls.
-
-Also only tested:
+Only tested:
+- That a started maneuver is really driven to its end and stopped, and that the next run ends one that was left unconfirmed. The proofs limit what a controller is told, but would still hold if it were never told to turn.
+- That the proved steps fit together: counting, planning and the maneuvers all use the same records, and nothing else changes a record between a maneuver's steps.
+- That a new turbine starts from its `starting_twist`, and that a run saves what it counted for the turbines that it doesn't plan.
 - That the records match what the controllers really did, and that the turbines really out stay within the cap, through lost and late answers, signals, crashes, power cuts, a failing disk and runs at the same time.
 - That a maneuver's "before" is the cable's true twist over whole commands, with records that are saved and read back in between.
 - That a damaged log or a record that's behind its controller is refused, and that a half-written row is left out.
 - That an inspection is accepted unless there's a reason above to refuse it, gives any other reason before `too far ahead`, takes turns with a run, and is recorded wholly or not at all.
-- That `status` shows a turbine as due by the right limit.
+- That `status` and `plan` show what was counted and planned, including who is due by which limit and who is unsure.
 - That older records still open.
 - That a tie goes to the turbine that's listed first.
-- Parsing the files, apart from a log's rows being in order. Saving them, the simulated controllers, the exit codes and what's printed.
+- Reading the options and the files, apart from a log's rows being in order. Saving the files, the simulated controllers, the exit codes and what's printed.
