@@ -1480,3 +1480,63 @@ test "the farm's limit is required, even if every turbine has its own" with scen
     expect outcome.exit_code == 2 and outcome.stderr.contains("twist_limit")
   })
 }
+
+// The tests from here on are of controllers that have lost a maneuver.
+
+const controller_of_a = "farm/state/controllers/A.json"
+
+// A is at 800° and B at 750°, and the forecast is calm from 09:00 to 11:00.
+fn with_two_due(scene: fn()) {
+  still = log_of([("07:00", 0)])
+  with_replay([("A", 800, still), ("B", 750, still)], () => {
+    write_file("farm/forecast.csv", "hour,wind\n{at("09:00")},3\n{at("10:00")},3\n")
+    scene()
+  })
+}
+
+// Kills a run once A has turned 360°.
+fn kill_halfway() {
+  process = start_command("farm run --now {at("08:00")} --pace 1m")
+  wait(750s)
+  process.signal(:kill)
+}
+
+test "a maneuver that its controller has lost leaves the turbine unsure until it's inspected"
+    with scenarios {
+  with_two_due(() => {
+    if each(false, true) { set_max_gap(600) }
+    kill_halfway()
+    remove_file(controller_of_a)
+    expect untwist("run") == CommandResult {
+      exit_code: 1,
+      stdout: """
+        2027-01-07T09:00:00Z  A  abandoned (its controller lost it): twist is unsure
+        2027-01-07T09:24:00Z  B  started: 720° counterclockwise
+        2027-01-07T09:48:00Z  B  completed: turned 720°, twist is now 30°
+        A is unsure, and needs an inspection
+
+        """,
+    }
+
+    expect status_of("A") == "A 800° 2027-01-07T07:00:00Z unsure"
+    expect untwist("plan") == CommandResult {
+      exit_code: 1,
+      stdout: "no maneuvers are planned\nA is unsure, and needs an inspection\n",
+    }
+
+    expect untwist("inspect A --twist 440", "09:30") == CommandResult {
+      stdout: "2027-01-07T09:30:00Z  A  inspected: twist was 800°, and is now 440°\n",
+    }
+
+    expect status_of("A") == "A 440° 2027-01-07T07:00:00Z ok"
+    expect untwist("history") == CommandResult {
+      stdout: """
+        start                 turbine  before  turned  after  outcome
+        2027-01-07T09:00:00Z  A          800°       ?      ?  abandoned (its controller lost it)
+        2027-01-07T09:24:00Z  B          750°    720°    30°  completed
+        2027-01-07T09:30:00Z  A          800°       -   440°  inspected
+
+        """,
+    }
+  })
+}
