@@ -1540,3 +1540,90 @@ test "a maneuver that its controller has lost leaves the turbine unsure until it
     }
   })
 }
+
+// What may happen to a turbine's controller over time. A file that's lost during a run goes after
+// the first minute of turning.
+type ControllerEvent = run | killed_run | lose_file | lose_file_during_run | damage_file | inspect
+
+// Where a cable really is, which is known from looking at its controller after each step.
+type Cable { seen_turns: Map<Int, Int> = Map() }
+
+fn Cable.twist(self) -> Int { 9000 - @seen_turns.values().sum() }
+
+fn Cable.look(edit self) {
+  if read_file(controller_of_a) == "damaged" { return }
+  controller = saved("controllers/A") else return
+  edit turned = @seen_turns.get_or_insert(controller.at("number").int(), 0)
+  turned = max(turned, controller.at("turned").int())
+}
+
+fn is_a_under_way() -> Bool {
+  read_file("farm/state/turbines/A.json") is some(record) and record.contains("under_way")
+}
+
+test "whatever becomes of a controller, a twist is the true one or else waits for an inspection" (
+  events: [ControllerEvent; 10],
+  has_max_gap: Bool,
+) with scenarios {
+  with_replay([("A", 9000, log_of([("00:00", 0)]))], () => {
+    turn_quickly()
+    if has_max_gap { set_max_gap(600) }
+    var cable = Cable {}, is_lost = false
+    for i, event in events {
+      now = time_of(180 + 3 * i)
+      match event {
+        :run | :killed_run | :lose_file_during_run => {
+          process = start_command("farm run --now {at(now)} --pace 1m")
+          wait(90s)
+          cable.look()
+          if is_lost { expect not process.stdout().contains("started") }
+          if event is :killed_run { process.signal(:kill) }
+          if event is :lose_file_during_run and read_file(controller_of_a) is not none {
+            is_lost = is_lost or is_a_under_way()
+            remove_file(controller_of_a)
+          }
+
+          expect process.wait_for_exit(1h) is not none
+        }
+        :lose_file => if read_file(controller_of_a) is not none {
+          is_lost = is_lost or is_a_under_way()
+          remove_file(controller_of_a)
+        }
+        :damage_file => if read_file(controller_of_a) is not none {
+          write_file(controller_of_a, "damaged")
+        }
+        :inspect => if not is_a_under_way() {
+          expect untwist("inspect A --twist {cable.twist()}", now).exit_code == 0
+          is_lost = false
+        }
+      }
+
+      cable.look()
+      row = status_of("A", now)
+      if is_a_under_way() {
+        expect row.ends_with(" unconfirmed")
+      } else if is_lost {
+        expect row.ends_with(" unsure")
+      } else {
+        expect row == "A {cable.twist()}° {at("00:00")} due"
+      }
+    }
+  })
+}
+
+test "whatever fails, no turbine needs an inspection unless its controller's file was deleted"
+    with scenarios {
+  with_replay([("A", 9000, log_of([("00:00", 0)]))], () => {
+    turn_quickly()
+
+    // The maneuver is its first, or its first since the file was deleted.
+    if each(false, true) {
+      _ = untwist("run", "00:00")
+      remove_file(controller_of_a)
+    }
+
+    _ = simulate(() => untwist("run", "00:00"))
+    _ = untwist("run", "00:00")
+    expect status_of("A", "00:00").ends_with(" due")
+  })
+}
