@@ -4,9 +4,9 @@
 1. What should happen if a turbine's own `twist_limit` is below `turn_back`, as 540 would be in the example farm? It could be due at 540°, and a turn of 720° would take it past center, against rule 6. Today those settings are refused, as they are for the farm's limit, so `turn_back` has to be lowered for the whole farm. The other way is a shorter maneuver for that turbine.
 
 ## Rules that must always hold
-1. No maneuver is lost. Each one that starts ends as completed or abandoned, with its remaining twist recorded, even if the tool is killed partway.
+1. No maneuver is lost. Each one that starts ends as completed or abandoned, with its remaining twist recorded, even if the tool is killed partway. If its controller has lost it, rule 11 says how that twist is recorded.
 2. No more turbines are out for untwisting at once than the farm's cap.
-3. After a maneuver, a turbine's recorded twist is its twist before, less the degrees that it really turned in the planned direction.
+3. After a maneuver, a turbine's recorded twist is its twist before, less the degrees that it really turned in the planned direction, or else the turbine is unsure by rule 11.
 4. No maneuver is scheduled into an hour whose forecast wind exceeds the threshold.
 5. A maneuver's "before" is the twist that the turbine's last inspection, if any, and its log, as the run read it, give at the maneuver's start.
 6. A maneuver never twists a cable further, and never turns it past center from that twist.
@@ -14,6 +14,7 @@
 8. No maneuver starts on a turbine that's unsure.
 9. After an inspection, a turbine's twist is the inspected twist, changed only by its readings and maneuvers since.
 10. A turbine with its own limit is due by that limit alone, and every other by the farm's.
+11. Once its controller has lost a turn, a turbine isn't shown as sure, nor untwisted again, until an inspection records its remaining twist. A kill alone, at any moment, never calls for one.
 
 ## Other rules
 - A turbine's own `twist_limit` is read from farm.json by each command, and isn't kept in its record. One that's below `turn_back` is refused, and `null` is the same as leaving it out.
@@ -35,6 +36,8 @@
 - A log or a forecast is damaged if its first line doesn't name its columns. A blank one has no rows.
 - A damaged or missing log stops `status`, `plan` and `run` for the whole farm, though `run` first ends any unconfirmed maneuvers. So does a listed turbine's record that's behind its controller, until the record is restored or the controller's file is deleted.
 - One unanswered order to turn abandons a maneuver. The order to stop is tried four times before it's left unconfirmed. Then no twist is guessed, and it keeps its outage slot until a later run hears from the controller and ends it.
+- A controller's file that goes during a run loses that maneuver too. A lost maneuver counts as having stopped at its start, so rows from its planned period are counted, and that time can be silence. A turbine that has both a lost maneuver and a gap is said to need an inspection.
+- Before its first wave, a run gives each planned turbine's controller a file if it has none. If it can't, it exits with 2 and starts nothing.
 - A turbine that's taken out of farm.json keeps its history, and any unconfirmed maneuver is still ended.
 - If nobody is reading a run's output, each maneuver waits at its next line, and none is abandoned for that. After a signal, a line that isn't read within 2 seconds is dropped. Messages on standard error still hold up the whole run until they're read.
 - Other commands wait while a run or an inspection is going on in the same folder. Their time is still the clock's when they began.

@@ -56,6 +56,18 @@ Limits:
 - What's saved as counted stays counted, so setting or lowering `max_gap` doesn't find a gap that a run has already counted over. An inspection corrects that.
 - A run plays its maneuvers ahead of the clock, so it can't notice a log that will fall silent before their planned hours.
 
+## A controller that loses a maneuver
+Only a controller knows how far an unconfirmed maneuver turned. If its file in `state/controllers/` is damaged, the maneuver stays unconfirmed. If the file is gone, `run` ends the maneuver and frees its slot:
+
+    2027-01-07T09:00:00Z  A  abandoned (its controller lost it): twist is unsure
+
+That's dated at the maneuver's start, and `history` shows `?` for turned and after. The twist goes on from the maneuver's "before", but the turbine is unsure until it's inspected, with or without `max_gap`. It gets no maneuver, and `plan` and `run` end with `A is unsure, and needs an inspection` and exit with 1. A kill alone never calls for an inspection.
+
+Limits:
+- A controller's file that's swapped for an older one isn't noticed. The maneuver is recorded as far as that file had got, which is 0° if it's from before the start, and the turbine stays sure. If in doubt, delete the file, or inspect the turbine after the run.
+- Putting the file back after the run doesn't make the turbine sure.
+- If an older release was killed just as a turbine's first maneuver started, it may have left no controller's file. That maneuver counts as lost.
+
 ## Inspections
 When someone has seen how twisted a cable is, record it in whole degrees, up to a million either way:
 

@@ -32,7 +32,9 @@ pub fn plan(folder: Path, now: Moment) -> Bool {
   var ledger = between_runs(folder, farm, () => load_checked(folder, farm))
   logs = follow_logs(folder, farm, edit ledger, now, keeps_later: false)
   planned = make_plan(folder, farm, ledger, logs.unsure, now)
-  io.write_stdout(report.plan(farm, planned, ledger.turbines_out()) + report.unsure(logs.unsure))
+  io.write_stdout(
+    report.plan(farm, planned, ledger.turbines_out()) + report.unsure(ledger, logs.unsure)
+  )
   planned.waiting.is_empty() and ledger.slots.is_empty() and logs.unsure.is_empty()
 }
 
@@ -81,8 +83,13 @@ pub fn run(folder: Path, now: Moment, pace: Duration) -> Bool {
       records.save(runner.folder, listing.name, ledger.record(listing.name))
     })
 
+    for wave in planned.waves {
+      tasks.map(wave.turbines, due => simulator.set_up(due.turbine))
+    }
+
+    last_lines = report.left_out(planned) + report.unsure(ledger, logs.unsure)
     is_completed = with Books = ledger { runner.run(farm, planned.waves, logs.later) }
-    output.print(report.left_out(planned) + report.unsure(logs.unsure))
+    output.print(last_lines)
     is_settled and is_completed and planned.waiting.is_empty() and logs.unsure.is_empty()
   }
 }

@@ -7,6 +7,7 @@ pub port Controllers {
   turn(order: Order, until: Moment) keeps within 30s -> turning | halted | down
 
   // Ends an order for good, even one that never began, and returns the turbine to service. A `turn`
-  // that arrives after this does nothing, so the answer stays true.
+  // that arrives after this does nothing, so the answer stays true. A controller that can't tell
+  // how far it turned gives the cause `lost`.
   stop(order: Order) keeps within 30s -> stopped(Stop) | down
 }

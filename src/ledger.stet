@@ -18,6 +18,12 @@ pub type Ledger {
       @turbines.get(name) is some(now) and turbine.loses_no_maneuver(record, now)
     }
   }
+  // Nothing that a run does makes up for a lost maneuver.
+  claim every method {
+    every name, record in old @turbines {
+      if record.needs_inspection { @turbines.get(name) is some(now) and now.needs_inspection }
+    }
+  }
 
 // Every other turbine has the record that it had, and has a slot just if it had one.
 spec fn changes_only(name: Str, before: Ledger, after: Ledger) -> Bool {
@@ -112,7 +118,8 @@ pub fn Ledger.follow_log(
 pub fn Ledger.is_unsure(self, name: Str, time: Moment, max_gap: Duration?) -> Bool {
   spec record = @turbines[name]
   claim result
-    == (record.under_way is none and is_in_doubt(count_of(record), record.history, time, max_gap))
+    == (record.under_way is none
+      and (record.needs_inspection or is_in_doubt(count_of(record), record.history, time, max_gap)))
 
   @turbines[name].is_unsure(time, max_gap)
 }
@@ -158,6 +165,10 @@ pub fn Ledger.finish(edit self, take under_way: Maneuver, stop: Stop) -> Entry {
   claim @turbines[old under_way.name].history == before.history + [result]
   claim @turbines[old under_way.name].last_reading == before.last_reading
   claim @turbines[old under_way.name].inspections == before.inspections
+  claim if stop.cause is :lost and stop.turned < result.order.degrees {
+    @turbines[old under_way.name].needs_inspection
+  }
+
   claim not @slots.has(old under_way.name) and changes_only(old under_way.name, old self, self)
 
   Maneuver { name, .. } = take under_way

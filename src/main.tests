@@ -288,6 +288,9 @@ test "a run saves what it has counted for every turbine, even one that it doesn'
   })
 }
 
+// The file of a controller that has had no order.
+const idle_controller = `{"number":0,"time":"1970-01-01T00:00:00.000Z","turned":0}`
+
 test "a controller that's down keeps its turbine out of the plan, and its slot" with scenarios {
   with_farm(() => {
     expect untwist("run", "11:00").exit_code == 1  // It's too late for any maneuver.
@@ -315,7 +318,7 @@ test "a controller that's down keeps its turbine out of the plan, and its slot" 
       "B has an unconfirmed maneuver, which keeps its outage slot until a run ends it",
     ]
 
-    remove_file("farm/state/controllers/B.json")
+    write_file("farm/state/controllers/B.json", idle_controller)
     expect untwist("run").stdout.contains("B  abandoned (the run was interrupted): turned 0°")
     expect status_of("B") == "B -180° 2027-01-07T07:00:00Z ok"
   })
@@ -446,7 +449,8 @@ test "whatever fails, the next run records all that the controllers did" with sc
     _ = untwist("run")
     expect not untwist("history").stdout.contains("unconfirmed")
     for (name, twist) in [("A", 800), ("B", -900), ("C", 750)] {
-      turns: List<Int> = if saved("controllers/{name}") is some(controller) {
+      turns: List<Int> = if saved("controllers/{name}") is some(controller)
+          and controller.at("number").int() > 0 {
         [controller.at("turned").int()]
       } else {
         []
@@ -882,7 +886,7 @@ test "an unconfirmed turbine is only unconfirmed, however long it's silent" with
     expect untwist("run", "09:00").stdout.ends_with("planned\n" + unsure_lines(["A", "C", "D"]))
 
     // Once its maneuver has ended, it's judged like the others.
-    remove_file("farm/state/controllers/B.json")
+    write_file("farm/state/controllers/B.json", idle_controller)
     expect untwist("run", "09:00").stdout.ends_with(unsure_lines(["A", "B", "C", "D"]))
   })
 }
@@ -1625,5 +1629,21 @@ test "whatever fails, no turbine needs an inspection unless its controller's fil
     _ = simulate(() => untwist("run", "00:00"))
     _ = untwist("run", "00:00")
     expect status_of("A", "00:00").ends_with(" due")
+  })
+}
+
+test "a lost maneuver's twist goes on from its before, and no earlier inspection makes it sure"
+    with scenarios {
+  with_two_due(() => {
+    _ = untwist("inspect A --twist 900", "09:00")
+    kill_halfway()
+    remove_file(controller_of_a)
+    _ = untwist("run")
+    write_file("farm/yaw/A.csv", log_of([("09:00", 0), ("10:00", 30)]))
+    expect status_of("A", "10:00") == "A 930° 2027-01-07T10:00:00Z unsure"
+
+    // Nor does losing the record.
+    remove_file("farm/state/turbines/A.json")
+    expect untwist("status").stderr.contains("A's controller has had maneuver 1")
   })
 }

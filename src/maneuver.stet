@@ -31,9 +31,11 @@ pub table Cause | text: Str {
   fault         | "a yaw fault"
   no_answer     | "the controller stopped answering"
   interrupted   | "the run was interrupted"
+  lost          | "its controller lost it"
 }
 
-// Where a nacelle came to rest. `cause` only counts if that was short of the order.
+// Where a nacelle came to rest. `cause` only counts if that was short of the order. If it's
+// `lost`, nobody knows where, and this is just where the maneuver began.
 pub data Stop { turned: Arc, time: Moment, cause: Cause }
 
 pub type Outcome = completed | abandoned(Cause)
@@ -47,6 +49,9 @@ pub data Entry {
   turned: Arc,
   twist_left: Degrees,
 }
+
+// If so, `turned` and `twist_left` leave out whatever the nacelle turned.
+pub fn Entry.is_lost(self) -> Bool { @outcome is :abandoned(:lost) }
 
 // The change in the nacelle's heading.
 pub fn Entry.movement(self) -> Int { @order.direction.sign * @turned }

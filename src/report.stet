@@ -68,8 +68,14 @@ pub fn left_out(planned: Plan) -> Text {
   text
 }
 
-pub fn unsure(names: Set<Text>) -> Text {
-  names.map(name => "{name} is unsure, and needs its log or an inspection\n").join("")
+pub fn unsure(ledger: Ledger, names: Set<Text>) -> Text {
+  var text = ""
+  for name in names {
+    needs = if ledger.turbines[name].needs_inspection { "" } else { "its log or " }
+    text.add("{name} is unsure, and needs {needs}an inspection\n")
+  }
+
+  text
 }
 
 // Lists every maneuver and inspection on record, in the order that they started.
@@ -84,16 +90,12 @@ pub fn history(ledger: Ledger) -> Text {
     }
 
     for entry in record.history {
+      turned = if entry.is_lost() { "?" } else { "{entry.turned}°" }
+      after = if entry.is_lost() { "?" } else { "{entry.twist_left}°" }
       events.push(
         (
           entry.order.period.start,
-          [
-            name,
-            "{entry.twist_before}°",
-            "{entry.turned}°",
-            "{entry.twist_left}°",
-            describe(entry.outcome),
-          ],
+          [name, "{entry.twist_before}°", turned, after, describe(entry.outcome)],
         )
       )
     }
@@ -130,7 +132,12 @@ pub fn unconfirmed(order: Order) -> Text {
 }
 
 pub fn ended(entry: Entry) -> Text {
-  result = "turned {entry.turned}°, twist is now {entry.twist_left}°"
+  result = if entry.is_lost() {
+    "twist is unsure"
+  } else {
+    "turned {entry.turned}°, twist is now {entry.twist_left}°"
+  }
+
   event(entry.stopped_at, entry.order.turbine, "{describe(entry.outcome)}: {result}")
 }
 

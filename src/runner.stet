@@ -225,7 +225,10 @@ fn Runner.conclude(self, take under_way: Maneuver, is_answering: Bool) -> Bool {
   // What goes on record is the controller's own answer, and a slot isn't freed without one.
   claim before Books.finish(_, stop) {
     any Controllers.stop(stopping) returned :stopped(answer) {
-      stopping == old under_way.order and answer.turned == stop.turned and answer.time == stop.time
+      stopping == old under_way.order
+        and answer.turned == stop.turned
+        and answer.time == stop.time
+        and (answer.cause is :lost) == (stop.cause is :lost)
     }
   }
 

@@ -20,7 +20,8 @@ pub data Fault { start: Moment, end: Moment, turbine: Text }
 
 pub data Simulator { farm: Farm, conditions: Conditions, folder: Path }
 
-// One controller's progress with the latest order that it has heard of.
+// One controller's progress with the latest order that it has heard of. Before the first, the
+// number is 0.
 data Progress { number: Size, time: Moment, turned: Arc = 0, halt: Cause? = none }
 Progress is Json { is_saved = true }
 
@@ -78,7 +79,15 @@ fn Simulator.trouble(self, turbine: Str, time: Moment) -> Cause? {
 pub fn latest_order(folder: Path, name: Str) -> Size? {
   saved = io.read("{folder}/{name}.json") catch io.Error { reason: :missing, .. } { return none }
   progress = json.decode_saved<Progress>(saved) catch _ { return none }
-  progress.number
+  if progress.number == 0 { none } else { progress.number }
+}
+
+// Gives a controller its file, if it has none. This has to come before a maneuver is put on record,
+// so that a missing file always means a lost one. It mustn't be done while one is unconfirmed.
+pub fn Simulator.set_up(self, name: Str) {
+  path: Path = "{@folder}/{name}.json"
+  if io.exists(path) { return }
+  state_files.save(path, json.encode(Progress { number: 0, time: Moment.epoch() }))
 }
 
 // A controller that can't keep its state is down, and the log says why.
@@ -98,6 +107,8 @@ fn update(path: Path, order: Order, change: fn(edit Progress)) -> Progress {
     saved = json.decode_saved<Progress>(io.read(path))
     if saved.number > order.number { fail Superseded {} }
     if saved.number == order.number { progress = saved }
+  } else {
+    progress.halt = :lost
   }
 
   change(edit progress)

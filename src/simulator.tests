@@ -19,14 +19,20 @@ fn simulator_with(take conditions: Conditions) -> Simulator {
   Simulator { farm, conditions, folder: "." }
 }
 
+fn new_controller(take conditions: Conditions) -> Simulator {
+  io.remove("A.json")
+  simulator = simulator_with(conditions)
+  simulator.set_up("A")
+  simulator
+}
+
 fn order(number: Size) -> Order {
   period = Period { start: at(10), end: at(14) }
   Order { turbine: "A", number, direction: :clockwise, degrees: 100, period }
 }
 
 fn stop_under(take conditions: Conditions) -> Stop {
-  io.remove("A.json")  // Each call gets a new controller.
-  with Controllers = simulator_with(conditions) {
+  with Controllers = new_controller(conditions) {
     expect Controllers.turn(order(1), at(14)) == :halted
     :stopped(stop) = Controllers.stop(order(1)) else panic("the controller is down")
     stop
@@ -66,7 +72,7 @@ test "nothing else does, and it turns no further than it was told to" {
   expect stop.turned == 100 and stop.time == at(14)
 }
 
-test "a repeated or late call moves nothing" with Controllers = simulator_with(Conditions {}) {
+test "a repeated or late call moves nothing" with Controllers = new_controller(Conditions {}) {
   expect Controllers.turn(order(1), at(11)) == :turning
   expect Controllers.turn(order(1), at(11)) == :turning
   stopped = Controllers.stop(order(1))
@@ -83,4 +89,16 @@ test "a controller whose state is damaged is down, and doesn't guess"
     with Controllers = simulator_with(Conditions {}) {
   io.save("A.json", "\{")
   expect Controllers.stop(order(1)) == :down
+}
+
+test "a controller whose state is gone has lost the order, and doesn't begin it again"
+    with Controllers = new_controller(Conditions {}) {
+  expect Controllers.turn(order(1), at(11)) == :turning
+  io.remove("A.json")
+  if each(false, true) { expect Controllers.turn(order(1), at(12)) == :halted }
+  for _ in 0..2 {
+    expect Controllers.stop(order(1)) == :stopped(Stop { turned: 0, time: at(10), cause: :lost })
+  }
+
+  expect Controllers.turn(order(2), at(11)) == :turning
 }

@@ -19,6 +19,8 @@ pub type Turbine {
   pub readonly under_way: Order? = none,
   pub readonly history: List<Entry> = [],
   pub readonly inspections: List<Inspection> = [],
+  // Its controller has lost a maneuver, and nobody has seen the cable since.
+  pub readonly needs_inspection: Bool = false,
 }
   // A maneuver that's under way leads toward center, and doesn't pass it.
   claim if @under_way is some(order) {
@@ -26,6 +28,12 @@ pub type Turbine {
   }
   claim every method { loses_no_maneuver(old self, self) }
   claim every method { loses_no_inspection(old self, self) }
+  // Only an inspection makes up for a lost maneuver, and no other starts until then.
+  claim every method {
+    if old @needs_inspection and @inspections == old @inspections {
+      @needs_inspection and (@under_way is none or @under_way == old @under_way)
+    }
+  }
   // The count never goes back. Only a newer reading, a maneuver's end or an inspection changes the
   // twist.
   claim every method { is_as_far(count_of(self), count_of(old self)) }
@@ -84,6 +92,7 @@ pub Turbine is Json { is_saved = true }
 pub fn Turbine.new(twist: Degrees) -> Turbine {
   claim result.twist == twist and result.last_reading is none
   claim result.under_way is none and result.history.is_empty() and result.inspections.is_empty()
+  claim not result.needs_inspection
 
   Turbine { twist }
 }
@@ -118,16 +127,18 @@ pub fn Turbine.inspect(edit self, time: Moment, twist: Degrees) -> Inspection {
   claim result == Inspection { time, twist_before: old @twist, twist_seen: twist }
   claim @twist == twist and @inspections == old @inspections + [result]
   claim @last_reading == old @last_reading and @history == old @history and @under_way is none
+  claim not @needs_inspection
 
   inspection = Inspection { time, twist_before: @twist, twist_seen: twist }
   @inspections.push(inspection)
   @twist = twist
+  @needs_inspection = false
   inspection
 }
 
 // Puts a maneuver on record as under way, and returns the order for the controller.
 pub fn Turbine.start(edit self, name: Str, degrees: Arc, period: Period) -> Order {
-  require @under_way is none, degrees <= @twist.abs()
+  require @under_way is none, not @needs_inspection, degrees <= @twist.abs()
   claim @under_way == result and @twist == old @twist
   claim result.turbine == name and result.number == @history.size + 1
   claim result.degrees == degrees and result.period == period
@@ -147,6 +158,8 @@ pub fn Turbine.finish(edit self, stop: Stop) -> Entry {
   claim @inspections == old @inspections
   claim result.twist_before == old @twist and result.twist_left == @twist
   claim (result.outcome is :completed) == (stop.turned >= result.order.degrees)
+  claim @needs_inspection
+    == (old @needs_inspection or (stop.cause is :lost and stop.turned < result.order.degrees))
   claim @twist == match result.order.direction {
     :clockwise => old @twist + stop.turned
     :counterclockwise => old @twist - stop.turned
@@ -168,6 +181,7 @@ pub fn Turbine.finish(edit self, stop: Stop) -> Entry {
     twist_left: @twist,
   }
 
+  if entry.is_lost() { @needs_inspection = true }
   @history.push(entry)
   entry
 }
@@ -177,7 +191,7 @@ pub fn Turbine.finish(edit self, stop: Stop) -> Entry {
 // skipped. It stops at a silence that's longer than `max_gap`.
 pub fn Turbine.follow_log(edit self, readings: [Reading], max_gap: Duration?) {
   claim @under_way == old @under_way and @history == old @history
-  claim @inspections == old @inspections
+  claim @inspections == old @inspections and @needs_inspection == old @needs_inspection
   claim if @under_way is none and max_gap is none {
     every reading in readings { accounts_for(self, reading) }
   }
@@ -232,10 +246,14 @@ fn Turbine.is_inspected_after(self, reading: Reading) -> Bool {
 // Returns whether the twist can't be trusted at this time, which has to be one that has happened.
 // A turbine with a maneuver under way is only unconfirmed.
 pub fn Turbine.is_unsure(self, time: Moment, max_gap: Duration?) -> Bool {
-  claim result == (@under_way is none and is_in_doubt(count_of(self), @history, time, max_gap))
+  claim result
+    == (@under_way is none
+      and (@needs_inspection or is_in_doubt(count_of(self), @history, time, max_gap)))
 
+  if @under_way is not none { return false }
+  if @needs_inspection { return true }
   limit = max_gap else return false
-  @under_way is none and (@known_at() is none or @is_silent_too_long(time, limit))
+  @known_at() is none or @is_silent_too_long(time, limit)
 }
 
 fn Turbine.is_silent_too_long(self, until: Moment, max_gap: Duration) -> Bool {
