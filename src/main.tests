@@ -1647,3 +1647,54 @@ test "a lost maneuver's twist goes on from its before, and no earlier inspection
     expect untwist("status").stderr.contains("A's controller has had maneuver 1")
   })
 }
+
+// The tests from here on are of turbines that are renamed.
+
+fn move_file(from: Str, to: Str) {
+  contents = read_file(from) else return
+  write_file(to, contents)
+  remove_file(from)
+}
+
+fn rename_on_farm(from: Str, to: Str) {
+  replace_in("farm/farm.json", "\"name\": \"{from}\"", "\"name\": \"{to}\"")
+  move_file("farm/yaw/{from}.csv", "farm/yaw/{to}.csv")
+}
+
+fn rename_in_state(from: Str, to: Str) {
+  for folder in ["turbines", "controllers"] {
+    move_file("farm/state/{folder}/{from}.json", "farm/state/{folder}/{to}.json")
+  }
+}
+
+fn maybe_renamed(new: Str, unlisted: Str) -> CommandResult {
+  refusal(
+    "farm/farm.json: listed with no record: {new}. On record but not listed: {unlisted}. "
+      + "If a turbine was renamed, rename its record in farm/state/turbines and its controller's "
+      + "file in farm/state/controllers. Or else inspect each new one"
+  )
+}
+
+test "a renamed turbine is refused until its files are renamed too, or it's inspected"
+    with scenarios {
+  with_replay([("T01", 800, log_of([("00:00", 0)]))], () => {
+    expect untwist("run", "00:00").exit_code == 0
+    history = untwist("history")
+    rename_on_farm("T01", "N01")
+    for command in ["status", "plan", "run"] {
+      expect untwist(command, "00:00") == maybe_renamed("N01", "T01")
+    }
+
+    expect untwist("history") == history
+    if each(false, true) {
+      rename_in_state("T01", "N01")
+    } else {
+      expect untwist("inspect N01 --twist 80", "10:00") == CommandResult {
+        stdout: "2027-01-07T10:00:00Z  N01  inspected: twist was 800°, and is now 80°\n",
+      }
+    }
+
+    expect status_of("N01") == "N01 80° 2027-01-07T00:00:00Z ok"
+    expect untwist("run", "00:00") == CommandResult { stdout: "no maneuvers are planned\n" }
+  })
+}
