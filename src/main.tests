@@ -1698,3 +1698,63 @@ test "a renamed turbine is refused until its files are renamed too, or it's insp
     expect untwist("run", "00:00") == CommandResult { stdout: "no maneuvers are planned\n" }
   })
 }
+
+// A cable, which keeps its twist whatever it's called.
+type NamedCable { name: Text, twist: Int, record_name: Text? = none }
+
+type Which = Int where 0 <= it <= 1
+type NameEvent = run | rename(Which) | move_files(Which) | inspect(Which)
+
+test "however turbines are renamed, a twist that's shown is that of the same cable" (
+  events: [NameEvent; 10],
+) with scenarios {
+  still = log_of([("00:00", 0)])
+  with_replay([("A", 9000, still), ("B", -8000, still)], () => {
+    turn_quickly()
+    replace_in("farm/farm.json", `"outage_cap": 1`, `"outage_cap": 2`)
+    var cables = [NamedCable { name: "A", twist: 9000 }, NamedCable { name: "B", twist: -8000 }]
+    for i, event in events {
+      now = time_of(180 + 3 * i)
+      match event {
+        :run => {
+          process = start_command("farm run --now {at(now)} --pace 1m")
+          expect process.wait_for_exit(1h) is not none
+          for edit cable in cables {
+            if not process.stdout().contains("{cable.name}  started") { continue }
+            cable.twist -= cable.twist.sign() * 720
+            cable.record_name = cable.name
+          }
+        }
+        :rename(which) => {
+          rename_on_farm(cables[which].name, "N{i}")
+          cables[which].name = "N{i}"
+        }
+        :move_files(which) => {
+          edit cable = cables[which]
+          if cable.record_name is some(old_name) and old_name != cable.name {
+            rename_in_state(old_name, cable.name)
+            cable.record_name = cable.name
+          }
+        }
+        :inspect(which) => {
+          edit cable = cables[which]
+          expect untwist("inspect {cable.name} --twist {cable.twist}", now).exit_code == 0
+          cable.record_name = cable.name
+        }
+      }
+
+      // It may only refuse if a cable has no record under the name that it has now.
+      outcome = untwist("status", now)
+      if outcome.exit_code == 2 {
+        expect cables.any(cable => cable.record_name != cable.name)
+        for cable in cables {
+          if cable.record_name != cable.name { expect outcome.stderr.contains(cable.name) }
+        }
+      } else {
+        for cable in cables {
+          expect status_of(cable.name, now) == "{cable.name} {cable.twist}° {at("00:00")} due"
+        }
+      }
+    }
+  })
+}
