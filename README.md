@@ -88,6 +88,15 @@ Limits:
 - Nothing notices if a record is restored from before an inspection, and loses it.
 - Older releases can't open a record that this one has saved.
 
+## Renaming a turbine
+A record goes by its turbine's name. So if a listed turbine has no record while one on record isn't listed, `status`, `plan` and `run` refuse with exit 2, as for a damaged log, and name both. `inspect` and `history` still work. There are two ways on:
+- If it was renamed, also rename its record in `state/turbines/` and its controller's file in `state/controllers/`. It keeps its twist and its history.
+- If it's a new turbine, inspect it. That gives it a record, and the old one stays in `history`.
+
+Limits:
+- While a turbine that has left the farm is on record, every one that joins needs an inspection first.
+- Nothing notices if two turbines swap names, or one takes a name that's already on record. It gets that record's twist, so rename the files too.
+
 ## A farm's folder
 | File | What it has |
 |-|-|

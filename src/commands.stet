@@ -222,8 +222,17 @@ fn load(folder: Path, farm: Farm) -> Ledger {
 fn load_checked(folder: Path, farm: Farm) -> Ledger {
   claim if succeeds { result.cap == farm.outage_cap }
 
+  // No turbine starts afresh while there's a record that could be its own, under another name.
+  claim if succeeds {
+    (every listing in farm.turbines { result.turbines.has(listing.name) })
+      or every name, _ in result.turbines {
+        any listing in farm.turbines { listing.name == name }
+      }
+  }
+
   ledger = load(folder, farm)
   check_names(folder, farm.turbines, ledger.turbines)
+  check_not_renamed(folder, farm.turbines, ledger.turbines)
   check_up_to_date(folder, farm.turbines, ledger.turbines)
   ledger
 }
@@ -326,6 +335,21 @@ fn check_names(folder: Path, listings: [Listing], turbines: Map<Text, Turbine>) 
       problem: "{listing.name} is on record as {other}, and two names can't differ only in case",
     }
   }
+}
+
+// A renamed turbine would go back to its starting twist, and make its maneuvers again.
+fn check_not_renamed(folder: Path, listings: [Listing], turbines: Map<Text, Turbine>) {
+  names: List<Text> = listings.map(listing => listing.name)
+  listed = Set.of(names)
+  new = names.filter(name => not turbines.has(name))
+  unlisted = turbines.keys().filter(name => not listed.has(name))
+  if new.is_empty() or unlisted.is_empty() { return }
+
+  problem =
+    "listed with no record: {new.join(", ")}. On record but not listed: {unlisted.join(", ")}"
+  files = "its record in {records_folder(folder)} and its controller's file in {controllers_folder(folder)}"
+  advice = "If a turbine was renamed, rename {files}. Or else inspect each new one"
+  fail BadFile { path: "{folder}/farm.json", problem: "{problem}. {advice}" }
 }
 
 // A record that lacks a maneuver has the wrong twist. Its next order would also have a number that

@@ -310,7 +310,11 @@ test "a controller that's down keeps its turbine out of the plan, and its slot" 
     }
 
     replace_in("farm/farm.json", `"outage_cap": 2`, `"outage_cap": 1`)
-    replace_in("farm/farm.json", `{"name": "D"}`, `{"name": "E", "starting_twist": 999}`)
+    replace_in(
+      "farm/farm.json",
+      `{"name": "D"}`,
+      `{"name": "D"}, {"name": "E", "starting_twist": 999}`,
+    )
     write_file("farm/yaw/E.csv", still_log)
     expect untwist("plan").stdout.lines() == [
       "no maneuvers are planned",
@@ -1696,6 +1700,37 @@ test "a renamed turbine is refused until its files are renamed too, or it's insp
 
     expect status_of("N01") == "N01 80° 2027-01-07T00:00:00Z ok"
     expect untwist("run", "00:00") == CommandResult { stdout: "no maneuvers are planned\n" }
+  })
+}
+
+test "a turbine may join or leave, but each that joins after one has left needs an inspection"
+    with scenarios {
+  with_farm(() => {
+    _ = untwist("run")
+    replace_in("farm/farm.json", `{"name": "D"}`, `{"name": "D"}, {"name": "E"}`)
+    for name in ["E", "F", "G"] { write_file("farm/yaw/{name}.csv", still_log) }
+    expect untwist("run").exit_code == 0
+
+    replace_in("farm/farm.json", `{"name": "D"}, {"name": "E"}`, `{"name": "D"}`)
+    expect untwist("run").exit_code == 0
+
+    replace_in("farm/farm.json", `{"name": "D"}`, `{"name": "G"}, {"name": "F"}`)
+    expect untwist("run") == maybe_renamed("G, F", "D, E")
+    expect untwist("inspect G --twist 0").exit_code == 0
+    expect untwist("run") == maybe_renamed("F", "D, E")
+    expect untwist("inspect F --twist 0").exit_code == 0
+    expect untwist("run").exit_code == 0
+  })
+}
+
+test "a run ends the unconfirmed maneuvers before it refuses a renamed turbine" with scenarios {
+  with_two_due(() => {
+    kill_halfway()
+    rename_on_farm("A", "N")
+    expect untwist("run") == CommandResult {
+      ..maybe_renamed("N", "A"),
+      stdout: "2027-01-07T09:12:00Z  A  abandoned (the run was interrupted): turned 360°, twist is now 440°\n",
+    }
   })
 }
 
