@@ -39,6 +39,7 @@
 - A controller's file that goes during a run loses that maneuver too. A lost maneuver counts as having stopped at its start, so rows from its planned period are counted, and that time can be silence. A turbine that has both a lost maneuver and a gap is said to need an inspection.
 - Before its first wave, a run gives each planned turbine's controller a file if it has none. If it can't, it exits with 2 and starts nothing.
 - The refusal of a turbine that may have been renamed names every listed one that has no record, and every one on record that isn't listed. A name that differs only in case gets its own message first.
+- If a record is renamed while its maneuver is unconfirmed, a run ends that under the new name. The controller's file may have either name, unless another record has taken the old one.
 - A turbine that's taken out of farm.json keeps its history, and any unconfirmed maneuver is still ended.
 - If nobody is reading a run's output, each maneuver waits at its next line, and none is abandoned for that. After a signal, a line that isn't read within 2 seconds is dropped. Messages on standard error still hold up the whole run until they're read.
 - Other commands wait while a run or an inspection is going on in the same folder. Their time is still the clock's when they began.

@@ -55,6 +55,8 @@ pub fn Ledger.new(cap: Size, take turbines: Map<Text, Turbine>) -> Ledger {
 
 pub fn Ledger.record(self, name: Str) -> Turbine { @turbines[name] }
 
+pub fn Ledger.has_record(self, name: Str) -> Bool { @turbines.has(name) }
+
 pub fn Ledger.turbines_out(self) -> List<Text> { @slots.keys() }
 
 pub fn Ledger.free_slots(self) -> Size { max(@cap - @slots.size, 0) }

@@ -1565,8 +1565,8 @@ fn Cable.look(edit self) {
   turned = max(turned, controller.at("turned").int())
 }
 
-fn is_a_under_way() -> Bool {
-  read_file("farm/state/turbines/A.json") is some(record) and record.contains("under_way")
+fn is_under_way(name: Str) -> Bool {
+  read_file("farm/state/turbines/{name}.json") is some(record) and record.contains("under_way")
 }
 
 test "whatever becomes of a controller, a twist is the true one or else waits for an inspection" (
@@ -1587,20 +1587,20 @@ test "whatever becomes of a controller, a twist is the true one or else waits fo
           if is_lost { expect not process.stdout().contains("started") }
           if event is :killed_run { process.signal(:kill) }
           if event is :lose_file_during_run and read_file(controller_of_a) is not none {
-            is_lost = is_lost or is_a_under_way()
+            is_lost = is_lost or is_under_way("A")
             remove_file(controller_of_a)
           }
 
           expect process.wait_for_exit(1h) is not none
         }
         :lose_file => if read_file(controller_of_a) is not none {
-          is_lost = is_lost or is_a_under_way()
+          is_lost = is_lost or is_under_way("A")
           remove_file(controller_of_a)
         }
         :damage_file => if read_file(controller_of_a) is not none {
           write_file(controller_of_a, "damaged")
         }
-        :inspect => if not is_a_under_way() {
+        :inspect => if not is_under_way("A") {
           expect untwist("inspect A --twist {cable.twist()}", now).exit_code == 0
           is_lost = false
         }
@@ -1608,7 +1608,7 @@ test "whatever becomes of a controller, a twist is the true one or else waits fo
 
       cable.look()
       row = status_of("A", now)
-      if is_a_under_way() {
+      if is_under_way("A") {
         expect row.ends_with(" unconfirmed")
       } else if is_lost {
         expect row.ends_with(" unsure")
@@ -1734,11 +1734,39 @@ test "a run ends the unconfirmed maneuvers before it refuses a renamed turbine" 
   })
 }
 
+test "an unconfirmed maneuver is ended under its record's new name, from its own controller"
+    with scenarios {
+  with_two_due(() => {
+    kill_halfway()
+    rename_on_farm("A", "N")
+    move_file("farm/state/turbines/A.json", "farm/state/turbines/N.json")
+    if each(false, true) { move_file(controller_of_a, "farm/state/controllers/N.json") }
+    expect untwist("run").stdout.lines()[0]
+      == "2027-01-07T09:12:00Z  N  abandoned (the run was interrupted): turned 360°, twist is now 440°"
+    expect status_of("N") == "N 440° 2027-01-07T07:00:00Z ok"
+  })
+}
+
+test "a turbine that has taken another's old name doesn't answer for its lost maneuver"
+    with scenarios {
+  with_two_due(() => {
+    kill_halfway()
+    remove_file(controller_of_a)
+    for (from, to) in [("A", "N"), ("B", "A")] {
+      rename_on_farm(from, to)
+      rename_in_state(from, to)
+    }
+
+    expect untwist("run").stdout.contains("A  completed: turned 720°, twist is now 30°")
+    expect status_of("N") == "N 800° 2027-01-07T07:00:00Z unsure"
+  })
+}
+
 // A cable, which keeps its twist whatever it's called.
 type NamedCable { name: Text, twist: Int, record_name: Text? = none }
 
 type Which = Int where 0 <= it <= 1
-type NameEvent = run | rename(Which) | move_files(Which) | inspect(Which)
+type NameEvent = run | killed_run | rename(Which) | move_files(Which) | inspect(Which)
 
 test "however turbines are renamed, a twist that's shown is that of the same cable" (
   events: [NameEvent; 10],
@@ -1751,12 +1779,14 @@ test "however turbines are renamed, a twist that's shown is that of the same cab
     for i, event in events {
       now = time_of(180 + 3 * i)
       match event {
-        :run => {
+        :run | :killed_run => {
           process = start_command("farm run --now {at(now)} --pace 1m")
+          wait(90s)
+          if event is :killed_run { process.signal(:kill) }
           expect process.wait_for_exit(1h) is not none
           for edit cable in cables {
             if not process.stdout().contains("{cable.name}  started") { continue }
-            cable.twist -= cable.twist.sign() * 720
+            cable.twist -= cable.twist.sign() * (if event is :run { 720 } else { 360 })
             cable.record_name = cable.name
           }
         }
@@ -1773,8 +1803,10 @@ test "however turbines are renamed, a twist that's shown is that of the same cab
         }
         :inspect(which) => {
           edit cable = cables[which]
-          expect untwist("inspect {cable.name} --twist {cable.twist}", now).exit_code == 0
-          cable.record_name = cable.name
+          if not is_under_way(cable.name) {
+            expect untwist("inspect {cable.name} --twist {cable.twist}", now).exit_code == 0
+            cable.record_name = cable.name
+          }
         }
       }
 
@@ -1787,7 +1819,12 @@ test "however turbines are renamed, a twist that's shown is that of the same cab
         }
       } else {
         for cable in cables {
-          expect status_of(cable.name, now) == "{cable.name} {cable.twist}° {at("00:00")} due"
+          row = status_of(cable.name, now)
+          if is_under_way(cable.name) {
+            expect row.ends_with(" unconfirmed")
+          } else {
+            expect row == "{cable.name} {cable.twist}° {at("00:00")} due"
+          }
         }
       }
     }

@@ -127,18 +127,18 @@ pub fn no_slot(name: Str, period: Period) -> Text {
   event(period.start, name, "skipped: no outage slot is free")
 }
 
-pub fn unconfirmed(order: Order) -> Text {
-  event(order.period.end, order.turbine, "unconfirmed: no answer, so it keeps its outage slot")
+pub fn unconfirmed(name: Str, order: Order) -> Text {
+  event(order.period.end, name, "unconfirmed: no answer, so it keeps its outage slot")
 }
 
-pub fn ended(entry: Entry) -> Text {
+pub fn ended(name: Str, entry: Entry) -> Text {
   result = if entry.is_lost() {
     "twist is unsure"
   } else {
     "turned {entry.turned}°, twist is now {entry.twist_left}°"
   }
 
-  event(entry.stopped_at, entry.order.turbine, "{describe(entry.outcome)}: {result}")
+  event(entry.stopped_at, name, "{describe(entry.outcome)}: {result}")
 }
 
 pub fn inspected(name: Str, inspection: Inspection) -> Text {

@@ -19,6 +19,7 @@ pub shared port Books = Ledger {
   resume,
   finish,
   record,
+  has_record,
   turbines_out,
 }
 
@@ -225,15 +226,19 @@ fn Runner.conclude(self, take under_way: Maneuver, is_answering: Bool) -> Bool {
   // What goes on record is the controller's own answer, and a slot isn't freed without one.
   claim before Books.finish(_, stop) {
     any Controllers.stop(stopping) returned :stopped(answer) {
-      stopping == old under_way.order
+      (stopping == Order { ..old under_way.order, turbine: old under_way.name }
+          or stopping == old under_way.order)
         and answer.turned == stop.turned
         and answer.time == stop.time
         and (answer.cause is :lost) == (stop.cause is :lost)
     }
   }
 
+  // An answer ends the maneuver, unless it's just that a turbine's new name doesn't know the order.
   claim if succeeds {
-    after Controllers.stop(_) returned :stopped(_) { Books.finish called }
+    after Controllers.stop(stopping) returned :stopped(answer) {
+      Books.finish called or (answer.cause is :lost and stopping != old under_way.order)
+    }
   }
 
   claim if succeeds {
@@ -242,9 +247,9 @@ fn Runner.conclude(self, take under_way: Maneuver, is_answering: Bool) -> Bool {
 
   name = copy under_way.name
   order = copy under_way.order
-  var stop = tasks.uncanceled(time_to_finish, () => confirm_stop(order)) catch NoAnswer(_) {
+  var stop = tasks.uncanceled(time_to_finish, () => find_stop(name, order)) catch NoAnswer(_) {
     under_way.leave_unconfirmed()
-    output.print(report.unconfirmed(order))
+    output.print(report.unconfirmed(name, order))
     return false
   }
 
@@ -252,8 +257,17 @@ fn Runner.conclude(self, take under_way: Maneuver, is_answering: Bool) -> Bool {
   if stop.cause is :interrupted and not is_answering { stop.cause = :no_answer }
   entry = Books.finish(take under_way, stop)
   @save(name)
-  output.print(report.ended(entry))
+  output.print(report.ended(name, entry))
   entry.outcome is :completed
+}
+
+// An order has the name that its turbine had at its start. If the record has been renamed since,
+// the controller may have either name, unless another turbine has taken the old one.
+fn find_stop(name: Str, order: Order) -> Stop {
+  if name == order.turbine { return confirm_stop(order) }
+  stop = confirm_stop(Order { ..order, turbine: name })
+  if stop.cause is :lost and not Books.has_record(order.turbine) { return confirm_stop(order) }
+  stop
 }
 
 fn confirm_stop(order: Order) -> Stop {

@@ -47,6 +47,10 @@ FakeFarm is Controllers {
 
   fn stop(edit self, order: Order) -> Controllers.stop {
     if @silent.has(order.turbine) or sim.should_fail("stop") { return :down }
+    if not @twists.has(order.turbine) {
+      return :stopped(Stop { turned: 0, time: order.period.start, cause: :lost })
+    }
+
     key = (order.turbine, Int(order.number))
     if @stopped.add(key) { @out.swap_remove(order.turbine) }
     turned = @turned.get(key) else 0
