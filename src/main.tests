@@ -1830,3 +1830,64 @@ test "however turbines are renamed, a twist that's shown is that of the same cab
     }
   })
 }
+
+// The tests from here on are of how far ahead a plan goes.
+
+const no_calm_time = "but the forecast has no calm time with a free outage slot"
+
+test "a mistyped year in the forecast gets no maneuver, and planning goes on once it's corrected"
+    with scenarios {
+  with_two_due(() => {
+    write_file("farm/forecast.csv", "hour,wind\n{at("08:00")},9\n2072-01-07T09:00:00Z,3\n")
+    expect untwist(each("plan", "run")) == CommandResult {
+      exit_code: 1,
+      stdout: """
+        no maneuvers are planned
+        A is due at 800°, {no_calm_time} in the next 7 days
+        B is due at 750°, {no_calm_time} in the next 7 days
+
+        """,
+    }
+
+    replace_in("farm/forecast.csv", "2072", "2027")
+    expect untwist("run").exit_code == 0
+  })
+}
+
+test "a maneuver may end just 7 days ahead, whatever the farm's time, and can then be inspected"
+    with scenarios {
+  with_two_due(() => {
+    move_clock(Moment.from_seconds(1_799_313_840) - Clock.now())  // 2027-01-07T09:24:00Z
+    write_file(
+      "farm/forecast.csv",
+      "hour,wind\n{at("09:00")},9\n2027-01-14T09:00:00Z,3\n2072-01-14T10:00:00Z,3\n",
+    )
+    replace_in("farm/farm.json", "750", "-750")
+    expect run_command("farm plan --now 2027-01-07T09:23:59Z").stdout.starts_with("no maneuvers")
+
+    b_waits = "B is due at -750°, {no_calm_time} in the next 7 days\n"
+    expect untwist("run", "09:24") == CommandResult {
+      exit_code: 1,
+      stdout: """
+        2027-01-14T09:00:00Z  A  started: 720° counterclockwise
+        2027-01-14T09:24:00Z  A  completed: turned 720°, twist is now 80°
+        {b_waits}
+        """,
+    }
+
+    expect run_command("farm run").stdout == "no maneuvers are planned\n{b_waits}"
+    expect inspect_at("2027-01-14T09:24:00Z").exit_code == 0
+  })
+}
+
+test "the 7 days are mentioned just if the forecast goes on past them" with scenarios {
+  with_two_due(() => {
+    (hours, ending) = each(
+      ("", ""),
+      ("2027-01-14T07:00:00Z,9\n", ""),
+      ("2027-01-14T07:00:01Z,9\n", " in the next 7 days"),
+    )
+    write_file("farm/forecast.csv", "hour,wind\n{hours}")
+    expect untwist("plan").stdout.lines().last() == "B is due at 750°, {no_calm_time}{ending}"
+  })
+}
