@@ -50,6 +50,11 @@ pub fn run(folder: Path, now: Moment, pace: Duration) -> Bool {
 
   claim if succeeds { Runner.run.calls.size == 1 }
 
+  // It plays nothing that would take the farm's time more than 7 days ahead.
+  claim before Runner.run(_, _, waves, _) {
+    every wave in waves { wave.period.end - now <= 7 * 24h }
+  }
+
   // The plan leaves out just the turbines that were found to be unsure.
   claim before make_plan(_, _, _, unsure, _) {
     last follow_logs(_, _, _, _, _) returned logs and identical(logs.unsure, unsure)
@@ -406,6 +411,11 @@ fn make_plan(folder: Path, farm: Farm, ledger: Ledger, unsure: Set<Text>, now: M
       now <= wave.period.start
         and every _, record in ledger.turbines { is_over_by(record, wave.period.start) }
     }
+  }
+
+  // However far ahead the forecast or the farm's time is, no maneuver ends over 7 days from now.
+  claim if succeeds {
+    every wave in result.waves { wave.period.end - now <= 7 * 24h }
   }
 
   // A turbine is in the plan once if it's on the farm, is due, and isn't unsure or out already.
