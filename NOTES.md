@@ -15,6 +15,7 @@
 9. After an inspection, a turbine's twist is the inspected twist, changed only by its readings and maneuvers since.
 10. A turbine with its own limit is due by that limit alone, and every other by the farm's.
 11. Once its controller has lost a turn, a turbine isn't shown as sure, nor untwisted again, until an inspection records its remaining twist. A kill alone, at any moment, never calls for one.
+12. No maneuver is planned to end more than 7 days after `--now` (or the clock), whatever the farm's time.
 
 ## Other rules
 - A turbine's own `twist_limit` is read from farm.json by each command, and isn't kept in its record. One that's below `turn_back` is refused, and `null` is the same as leaving it out.

@@ -28,6 +28,16 @@ A run reads each log once, before it plans, so it can't know of rows that reach 
 
 It exits with 2 if an option or a file is wrong, a file can't be read or saved, or an inspection is refused. `plan` and `run` exit with 1 if a maneuver is abandoned or unconfirmed, a turbine that's due gets none, or a turbine is unsure. A skip because a turbine is no longer due doesn't cause that, and nor does a turbine that became due after the plan was made.
 
+## How far ahead it plans
+No maneuver is planned to end more than 7 days after `--now` (or the clock), whatever the farm's time. Exactly 7 days is fine. If the forecast's last hour ends after that, the line for a turbine that has to wait says so:
+
+    B is due at -750°, but the forecast has no calm time with a free outage slot in the next 7 days
+
+Limits:
+- A wrong date within 7 days isn't noticed. A run plays its maneuver then, and no turbine gets an earlier one afterward.
+- `--now` is taken on trust, so a run with a mistyped `--now` can still play a maneuver in any year that the forecast has.
+- A maneuver that's already on record isn't undone. If an older release played one far ahead, nothing is planned until that's within 7 days.
+
 ## A turbine's own limit
 A worn cable takes less twist than the others, and a new one may take more. Give its entry in farm.json a `twist_limit`, in whole degrees from the farm's `turn_back` to a million:
 
@@ -84,7 +94,7 @@ Limits:
 - Any movement between an inspection and the next counted reading is missed, apart from maneuvers. With `max_gap`, that reading has to come within `max_gap`, or the turbine is unsure again.
 - The twist is taken on trust, and isn't compared with the log's heading. To correct a wrong one, inspect again.
 - Its time can't be taken back, and the farm's time is never earlier from then on. So check `--now`: a date that's a few days ahead is accepted, and holds up the whole farm's plans. So is one near a last row whose own date is mistyped.
-- If a run has played a turbine's maneuver more than 7 days past both the clock and its log, every time is too early or too far ahead, until one of them catches up.
+- If an older release, or a run with a later `--now`, has played a turbine's maneuver more than 7 days past both the clock and its log, every time is too early or too far ahead, until one of them catches up.
 - Nothing notices if a record is restored from before an inspection, and loses it.
 - Older releases can't open a record that this one has saved.
 

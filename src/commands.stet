@@ -7,7 +7,7 @@ import ./counting { Count, counted, later_than, up_to }
 import ./farm { Farm, Listing, GivenTwist, is_due, is_limit_of }
 import ./forecast { Forecast }
 import ./inputs { BadFile }
-import ./ledger { Ledger }
+import ./ledger { Ledger, max_days_ahead }
 import ./maneuver { Period }
 import ./output
 import ./planner { Candidate, Plan, are_one_at_a_time, is_calm, queue }
@@ -107,8 +107,6 @@ spec fn is_rest_of_log(name: Str, later: RestOfLog, now: Moment) -> Bool {
   }
 }
 
-const max_days_ahead = 7
-
 pub data CannotInspect { name: Text, reason: Text }
 
 pub fn inspect(folder: Path, name: Str, twist: GivenTwist, now: Moment) {
@@ -192,7 +190,6 @@ fn record_inspection(folder: Path, name: Str, twist: GivenTwist, now: Moment) ->
 
   log = inputs.read_yaw_log(folder, name)
 
-  // The farm's time never goes back, so a mistyped year would hold up every plan.
   if now - yaw_log.happened_until(log, Clock.now()) > 24h * max_days_ahead {
     reason = "{report.timestamp(now)} is too far ahead: more than {max_days_ahead} days after both the clock and its log"
     fail CannotInspect { name, reason }
@@ -394,15 +391,16 @@ fn make_plan(folder: Path, farm: Farm, ledger: Ledger, unsure: Set<Text>, now: M
 
   // It's the planner's own plan, from the free slots, the recorded twists and the farm's time.
   claim if succeeds {
-    any planner.plan(_, _, _, _, _) returned made { identical(made, result) }
+    any planner.plan(_, _, _, _, _, _) returned made { identical(made, result) }
   }
 
-  claim before planner.plan(settings, forecast, offered, free_slots, from) {
+  claim before planner.plan(settings, forecast, offered, free_slots, from, to) {
     identical(settings, farm)
       and (any inputs.read_forecast(_) returned given { identical(given, forecast) })
       and (every each in offered { each.twist == ledger.turbines[each.turbine].twist })
       and free_slots == max(ledger.cap - ledger.slots.size, 0)
       and from == ledger.farm_time(now)
+      and to == now + 7 * 24h
   }
 
   // No wave goes back over the time that the clock or a record has passed.
@@ -436,8 +434,15 @@ fn make_plan(folder: Path, farm: Farm, ledger: Ledger, unsure: Set<Text>, now: M
     })
 
   earliest = ledger.farm_time(now)
-  planned =
-    planner.plan(farm, inputs.read_forecast(folder), candidates, ledger.free_slots(), earliest)
+  latest = now + 24h * max_days_ahead
+  planned = planner.plan(
+    farm,
+    inputs.read_forecast(folder),
+    candidates,
+    ledger.free_slots(),
+    earliest,
+    latest,
+  )
 
   prove every wave in planned.waves {
     every due in wave.turbines { is_limit_of(due.turbine, due.limit, farm) }

@@ -11,20 +11,24 @@ pub data Wave { period: Period, turbines: List<Candidate> }
 pub data Plan {
   waves: List<Wave>,
   waiting: List<Candidate>,  // These are due, but there's no calm time or no slot for them.
+  is_cut_short: Bool,        // The forecast goes on past the time that was planned for.
 }
 
-// Plans a maneuver for each candidate that's due, the most twisted first, at `earliest` or later.
+// Plans a maneuver for each candidate that's due, the most twisted first, from `earliest` to
+// `latest`.
 pub fn plan(
   farm: Farm,
   forecast: Forecast,
   candidates: [Candidate],
   free_slots: Size,
   earliest: Moment,
+  latest: Moment,
 ) -> Plan {
   claim every wave in result.waves {
     earliest <= wave.period.start and wave.period.end - wave.period.start == farm.maneuver_time()
   }
 
+  claim every wave in result.waves { wave.period.end <= latest }
   claim every wave in result.waves { is_whole_minute(wave.period.start) }
 
   // No maneuver touches an hour whose wind is at the threshold or above it, or one that the
@@ -56,6 +60,7 @@ pub fn plan(
   claim every time: Moment {
     if free_slots > 0
         and time >= earliest
+        and time + farm.maneuver_time() <= latest
         and could_start(time, farm.maneuver_time(), forecast, farm.wind_threshold) {
       (any wave in result.waves { wave.period.start <= time < wave.period.end })
         or (result.waiting.is_empty() and every wave in result.waves { wave.period.end <= time })
@@ -77,12 +82,14 @@ pub fn plan(
         and (wave.turbines.size == free_slots or (j == i - 1 and placed == due.size))
     }
 
+    if period.end > latest { break }
     next = min(placed + free_slots, due.size)
     waves.push(Wave { period, turbines: due[placed..next] })
     placed = next
   }
 
-  Plan { waves, waiting: due[placed..] }
+  is_cut_short = forecast.hours.last() is some(last) and last.end() > latest
+  Plan { waves, waiting: due[placed..], is_cut_short }
 }
 
 pub spec fn are_one_at_a_time(waves: [Wave]) -> Bool {

@@ -40,6 +40,7 @@ fn plan_for(
   minutes: Int,
   from: Int,
   own_limits: [Angle] = [],
+  to: Int = 24 * 60,
 ) -> Plan {
   candidates = List.filled_by(twists.size, i => Candidate {
     turbine: "{i}",
@@ -47,7 +48,7 @@ fn plan_for(
     limit: own_limits.get(i) else 720,
   })
 
-  plan(farm_with(slots, minutes), forecast_of(weather), candidates, slots, at(from))
+  plan(farm_with(slots, minutes), forecast_of(weather), candidates, slots, at(from), at(to))
 }
 
 // Returns each turbine's name and the minute at which it starts, in order.
@@ -89,15 +90,16 @@ test "a wave starts on a whole minute, even if the forecast's hours don't" {
     Candidate { turbine: "A", twist: 900, limit: 720 },
     Candidate { turbine: "B", twist: 800, limit: 720 },
   ]
-  expect outline(plan(farm_with(1, 59), Forecast { hours }, candidates, 1, at(0)))
+  expect outline(plan(farm_with(1, 59), Forecast { hours }, candidates, 1, at(0), at(180)))
     == ["A at 1", "B at 121"]
-  expect plan(farm_with(1, 60), Forecast { hours }, candidates, 1, at(0)).waves.is_empty()
+  expect plan(farm_with(1, 60), Forecast { hours }, candidates, 1, at(0), at(180)).waves.is_empty()
 }
 
 type Twist = Int where -1500 <= it <= 1500
 type Limit = Int where 300 <= it <= 1500
 type Slots = Int where 0 <= it <= 3
 type Minutes = Int where 1 <= it <= 150
+type Deadline = Int where 0 <= it <= 800
 type Weathers = List<Weather> where it.size <= 12
 
 test "matches a model that tries every minute" (
@@ -107,13 +109,15 @@ test "matches a model that tries every minute" (
   slots: Slots,
   minutes: Minutes,
   from: Minutes,
+  deadline: Deadline?,
 ) {
+  to: Int = deadline else (24 * 60)
   var expected = List<Text>(), turbines_out = List.filled(60 * weather.size, 0)
   for i in List.filled_by(twists.size, i => i).sorted_by(i => -twists[i].abs()) {
     limit: Int = own_limits.get(i) else 720
     if -limit < twists[i] < limit { continue }
     var line = "{i} waits"
-    for start in from..=turbines_out.size - minutes {
+    for start in from..=min(turbines_out.size, to) - minutes {
       if every t in start..start + minutes {
         weather[t / 60] == :calm and turbines_out[t] < slots
       } {
@@ -134,6 +138,7 @@ test "matches a model that tries every minute" (
       minutes,
       from,
       own_limits.map(limit => Angle(limit)),
+      to,
     )
   ) == expected
 }

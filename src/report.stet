@@ -2,7 +2,7 @@
 import time
 import unicode
 import ./farm { Farm, is_due }
-import ./ledger { Ledger }
+import ./ledger { Ledger, max_days_ahead }
 import ./maneuver { Direction, Entry, Order, Outcome, Period }
 import ./planner { Candidate, Plan }
 import ./turbine { Inspection }
@@ -60,9 +60,10 @@ pub fn plan(farm: Farm, planned: Plan, unconfirmed_turbines: [Text]) -> Text {
 
 pub fn left_out(planned: Plan) -> Text {
   var text = if planned.waves.is_empty() { "no maneuvers are planned\n" } else { "" }
+  ending = if planned.is_cut_short { " in the next {max_days_ahead} days" } else { "" }
   for candidate in planned.waiting {
     text.add("{candidate.turbine} is due at {candidate.twist}°, ")
-    text.add("but the forecast has no calm time with a free outage slot\n")
+    text.add("but the forecast has no calm time with a free outage slot{ending}\n")
   }
 
   text
