@@ -1891,3 +1891,60 @@ test "the 7 days are mentioned just if the forecast goes on past them" with scen
     expect untwist("plan").stdout.lines().last() == "B is due at 750°, {no_calm_time}{ending}"
   })
 }
+
+// The tests from here on are of turbines that a yaw fault keeps from turning.
+
+// Each of `turbines` has a fault from this time of day to the end of the day.
+fn set_faults(turbines: [Str], from: Str = "00:00") {
+  period = "\"start\": \"{at(from)}\", \"end\": \"{at("23:59")}\""
+  faults = turbines.map(name => "\{{period}, \"turbine\": \"{name}\"}")
+  write_file("farm/simulation.json", "\{\"faults\": [{faults.join(", ")}]}")
+}
+
+fn waits_line(name: Str, twist: Int, until: Str) -> Text {
+  "{name} is due at {twist}°, but waits until {at(until)} after a yaw fault"
+}
+
+test "a turbine that a fault kept from turning waits until that maneuver's planned end"
+    with scenarios {
+  turbines: List<(Str, Int, Text)> = [
+    ("A", 800, log_of([("07:00", 0)])),
+    ("B", 700, log_of([("07:00", 0)])),
+  ]
+  with_replay(turbines, () => {
+    write_file("farm/forecast.csv", "hour,wind\n{at("08:00")},3\n{at("09:00")},3\n")
+    set_faults(["A"])
+    expect untwist("run") == CommandResult {
+      exit_code: 1,
+      stdout: """
+        2027-01-07T08:00:00Z  A  started: 720° counterclockwise
+        2027-01-07T08:00:00Z  A  abandoned (a yaw fault): turned 0°, twist is now 800°
+
+        """,
+    }
+
+    a_waits = "A is due at 800°, but waits until 2027-01-07T08:24:00Z after a yaw fault\n"
+    for command in ["plan", "run"] {
+      expect untwist(command, "08:01")
+        == CommandResult { exit_code: 1, stdout: "no maneuvers are planned\n{a_waits}" }
+    }
+
+    write_file("farm/yaw/B.csv", log_of([("07:00", 0), ("08:20", 40)]))
+    expect untwist("run", "08:23") == CommandResult {
+      exit_code: 1,
+      stdout: """
+        2027-01-07T08:24:00Z  B  started: 720° counterclockwise
+        2027-01-07T08:48:00Z  B  completed: turned 720°, twist is now 20°
+        {a_waits}
+        """,
+    }
+
+    expect untwist("plan", "08:24") == CommandResult {
+      stdout: """
+        start                 end                   turbine  twist  turn
+        2027-01-07T08:48:00Z  2027-01-07T09:12:00Z  A         800°  720° counterclockwise
+
+        """,
+    }
+  })
+}
