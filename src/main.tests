@@ -1948,3 +1948,42 @@ test "a turbine that a fault kept from turning waits until that maneuver's plann
     }
   })
 }
+
+// A run, some minutes after the one before. One that's killed has had time for its first try.
+data RunAgain { minutes_later: Ticks, is_killed: Bool, is_faulty: [Bool; 2] }
+
+test "however often it runs, a faulty turbine has one try ahead at most, and is tried again" (
+  runs: [RunAgain; 10],
+  cap: Cap,
+) with scenarios {
+  still = log_of([("00:00", 0)])
+  with_replay([("A", 9000, still), ("B", -8000, still)], () => {
+    turn_quickly()
+    replace_in("farm/farm.json", `"outage_cap": 1`, "\"outage_cap\": {cap}")
+    write_file("farm/forecast.csv", "hour,wind\n{at("03:00")},2\n{at("04:00")},2\n")
+    var now = 180
+    for run in runs {
+      now += run.minutes_later
+      set_faults(["A", "B"].filter(name => run.is_faulty[if name == "A" { 0 } else { 1 }]))
+      process = start_command("farm run --now {at(time_of(now))} --pace 1m")
+      if process.wait_for_exit(if run.is_killed { 90s } else { 1h }) is none {
+        process.signal(:kill)
+      }
+
+      for name in ["A", "B"] {
+        // A try takes two minutes, and its row begins with its start.
+        ahead = rows_of("history").count(row => {
+          row.contains(" {name} ")
+            and row.contains(" 0° ")
+            and row.ends_with("(a yaw fault)")
+            and row >= at(time_of(now - 1))
+        })
+
+        expect ahead <= 1
+        if not run.is_killed {
+          expect ahead == 1 or process.stdout().contains("{name}  started")
+        }
+      }
+    }
+  })
+}
