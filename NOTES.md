@@ -16,6 +16,7 @@
 10. A turbine with its own limit is due by that limit alone, and every other by the farm's.
 11. Once its controller has lost a turn, a turbine isn't shown as sure, nor untwisted again, until an inspection records its remaining twist. A kill alone, at any moment, never calls for one.
 12. No maneuver is planned to end more than 7 days after `--now` (or the clock), whatever the farm's time.
+13. A turbine that a yaw fault keeps from turning has at most one such try on record that ends in the future, however often the tool runs.
 
 ## Other rules
 - A turbine's own `twist_limit` is read from farm.json by each command, and isn't kept in its record. One that's below `turn_back` is refused, and `null` is the same as leaving it out.
@@ -41,6 +42,7 @@
 - Before its first wave, a run gives each planned turbine's controller a file if it has none. If it can't, it exits with 2 and starts nothing.
 - The refusal of a turbine that may have been renamed names every listed one that has no record, and every one on record that isn't listed. A name that differs only in case gets its own message first.
 - If a record is renamed while its maneuver is unconfirmed, a run ends that under the new name. The controller's file may have either name, unless another record has taken the old one.
+- A turbine that waits after a yaw fault is `due` in `status`, and an inspection doesn't end its wait. If a killed run met the fault, the run that ends that maneuver already says that the turbine waits.
 - A turbine that's taken out of farm.json keeps its history, and any unconfirmed maneuver is still ended.
 - If nobody is reading a run's output, each maneuver waits at its next line, and none is abandoned for that. After a signal, a line that isn't read within 2 seconds is dropped. Messages on standard error still hold up the whole run until they're read.
 - Other commands wait while a run or an inspection is going on in the same folder. Their time is still the clock's when they began.

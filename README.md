@@ -38,6 +38,18 @@ Limits:
 - `--now` is taken on trust, so a run with a mistyped `--now` can still play a maneuver in any year that the forecast has.
 - A maneuver that's already on record isn't undone. If an older release played one far ahead, nothing is planned until that's within 7 days.
 
+## After a yaw fault
+If a turbine's last maneuver turned 0° because of a yaw fault, it gets no other until `--now` (or the clock) reaches that maneuver's planned end. Until then, if it's due and isn't unsure, `plan` and `run` exit with 1 and print:
+
+    A is due at 800°, but waits until 2027-01-07T08:24:00Z after a yaw fault
+
+These lines directly follow any "no calm time" lines, in the order of farm.json. The run that meets the fault only prints that the maneuver was abandoned.
+
+Limits:
+- Each try still uses up its planned time, so a healthy turbine may wait behind one try of each faulty one.
+- A maneuver that turned at all, or that something else stopped, causes no wait.
+- A turbine that's repaired sooner still waits.
+
 ## A turbine's own limit
 A worn cable takes less twist than the others, and a new one may take more. Give its entry in farm.json a `twist_limit`, in whole degrees from the farm's `turn_back` to a million:
 

@@ -10,13 +10,13 @@ import ./inputs { BadFile }
 import ./ledger { Ledger, max_days_ahead }
 import ./maneuver { Period }
 import ./output
-import ./planner { Candidate, Plan, are_one_at_a_time, is_calm, queue }
+import ./planner { Candidate, Held, Plan, are_one_at_a_time, is_calm, queue }
 import ./records
 import ./report
 import ./runner { Books, RestOfLog, Runner }
 import ./simulator { Simulator }
 import ./state_files { Saves }
-import ./turbine { Inspection, Turbine, count_of, is_over_by }
+import ./turbine { Inspection, Turbine, count_of, is_held_back, is_over_by }
 import ./yaw_log
 
 pub fn status(folder: Path, now: Moment) {
@@ -32,10 +32,14 @@ pub fn plan(folder: Path, now: Moment) -> Bool {
   var ledger = between_runs(folder, farm, () => load_checked(folder, farm))
   logs = follow_logs(folder, farm, edit ledger, now, keeps_later: false)
   planned = make_plan(folder, farm, ledger, logs.unsure, now)
+  held = held_by_faults(farm, ledger, logs.unsure, now)
   io.write_stdout(
-    report.plan(farm, planned, ledger.turbines_out()) + report.unsure(ledger, logs.unsure)
+    report.plan(farm, planned, held, ledger.turbines_out()) + report.unsure(ledger, logs.unsure)
   )
-  planned.waiting.is_empty() and ledger.slots.is_empty() and logs.unsure.is_empty()
+  planned.waiting.is_empty()
+    and held.is_empty()
+    and ledger.slots.is_empty()
+    and logs.unsure.is_empty()
 }
 
 // Returns whether every turbine that needed a maneuver completed it, and none was unsure.
@@ -55,9 +59,9 @@ pub fn run(folder: Path, now: Moment, pace: Duration) -> Bool {
     every wave in waves { wave.period.end - now <= 7 * 24h }
   }
 
-  // The plan leaves out just the turbines that were found to be unsure.
-  claim before make_plan(_, _, _, unsure, _) {
-    last follow_logs(_, _, _, _, _) returned logs and identical(logs.unsure, unsure)
+  // The plan is made as of now, and takes as unsure just the turbines that were found to be.
+  claim before make_plan(_, _, _, unsure, time) {
+    last follow_logs(_, _, _, _, _) returned logs and identical(logs.unsure, unsure) and time == now
   }
 
   // Its readings for a turbine are just those of that turbine's log which were too new to count.
@@ -92,10 +96,15 @@ pub fn run(folder: Path, now: Moment, pace: Duration) -> Bool {
       tasks.map(wave.turbines, due => simulator.set_up(due.turbine))
     }
 
-    last_lines = report.left_out(planned) + report.unsure(ledger, logs.unsure)
+    held = held_by_faults(farm, ledger, logs.unsure, now)
+    last_lines = report.left_out(planned, held) + report.unsure(ledger, logs.unsure)
     is_completed = with Books = ledger { runner.run(farm, planned.waves, logs.later) }
     output.print(last_lines)
-    is_settled and is_completed and planned.waiting.is_empty() and logs.unsure.is_empty()
+    is_settled
+      and is_completed
+      and planned.waiting.is_empty()
+      and held.is_empty()
+      and logs.unsure.is_empty()
   }
 }
 
@@ -416,17 +425,21 @@ fn make_plan(folder: Path, farm: Farm, ledger: Ledger, unsure: Set<Text>, now: M
     every wave in result.waves { wave.period.end - now <= 7 * 24h }
   }
 
-  // A turbine is in the plan once if it's on the farm, is due, and isn't unsure or out already.
-  // Else it isn't.
+  // A turbine is in the plan once if it's on the farm, is due, and isn't unsure, out already or
+  // held back by a fault. Else it isn't.
   claim if succeeds {
     every name: Text {
       queue(result).count(each => each.turbine == name)
-        == if needs_maneuver(name, farm, ledger, unsure) { 1 } else { 0 }
+        == if needs_maneuver(name, farm, ledger, unsure, now) { 1 } else { 0 }
     }
   }
 
   candidates = farm.turbines
-    .filter(listing => not ledger.slots.has(listing.name) and not unsure.has(listing.name))
+    .filter(listing => {
+      not ledger.slots.has(listing.name)
+        and not unsure.has(listing.name)
+        and ledger.turbines[listing.name].held_until(now) is none
+    })
     .map(listing => Candidate {
       turbine: listing.name,
       twist: ledger.turbines[listing.name].twist,
@@ -457,7 +470,7 @@ fn make_plan(folder: Path, farm: Farm, ledger: Ledger, unsure: Set<Text>, now: M
   // The plan has the candidates that are due, and no two candidates have the same name.
   prove every name: Text {
     queue(planned).count(each => each.turbine == name)
-      == if needs_maneuver(name, farm, ledger, unsure) { 1 } else { 0 }
+      == if needs_maneuver(name, farm, ledger, unsure, now) { 1 } else { 0 }
   } by {
     spec due = candidates.filter(each => each.twist.abs() >= each.limit)
     prove every j in 0..candidates.size {
@@ -465,10 +478,19 @@ fn make_plan(folder: Path, farm: Farm, ledger: Ledger, unsure: Set<Text>, now: M
     }
 
     is_named_once(candidates, name)
-    prove due.any(each => each.turbine == name) == needs_maneuver(name, farm, ledger, unsure)
+    prove due.any(each => each.turbine == name) == needs_maneuver(name, farm, ledger, unsure, now)
   }
 
   planned
+}
+
+// Returns the turbines that would be in the plan but for a yaw fault, in the farm's order.
+fn held_by_faults(farm: Farm, ledger: Ledger, unsure: Set<Text>, now: Moment) -> List<Held> {
+  farm.turbines.filter_map(listing => {
+    record = ledger.turbines[listing.name]
+    if unsure.has(listing.name) or not is_due(record.twist, farm.limit_for(listing)) { return none }
+    Held { turbine: listing.name, twist: record.twist, until: try record.held_until(now) }
+  })
 }
 
 proof fn is_named_once(candidates: [Candidate], name: Str) {
@@ -488,11 +510,18 @@ pub spec fn is_safe(period: Period, farm: Farm, forecast: Forecast) -> Bool {
     and is_calm(period, forecast, farm.wind_threshold)
 }
 
-spec fn needs_maneuver(name: Str, farm: Farm, ledger: Ledger, unsure: Set<Text>) -> Bool {
+spec fn needs_maneuver(
+  name: Str,
+  farm: Farm,
+  ledger: Ledger,
+  unsure: Set<Text>,
+  now: Moment,
+) -> Bool {
   record = ledger.turbines.get(name) else return false
   farm.turbines.any(
     listing => listing.name == name and record.twist.abs() >= farm.limit_for(listing)
   )
     and not ledger.slots.has(name)
     and not unsure.has(name)
+    and not is_held_back(record, now)
 }

@@ -1949,6 +1949,63 @@ test "a turbine that a fault kept from turning waits until that maneuver's plann
   })
 }
 
+test "the lines for faults follow those for no calm time, and leave out the unsure and those not due"
+    with scenarios {
+  still = log_of([("00:00", 0)])
+  turbines: List<(Str, Int, Text)> = [
+    ("A", 800, still),
+    ("B", -900, still),
+    ("C", 850, still),
+    ("D", 750, still),
+    ("E", 0, still),
+  ]
+  with_replay(turbines, () => {
+    replace_in("farm/farm.json", `"outage_cap": 1`, `"outage_cap": 4`)
+    set_faults(["A", "B", "C", "D"])
+    _ = untwist("run", "00:00")
+
+    // C's log has a gap, D has unwound, and E has become due.
+    set_max_gap(60)
+    write_file("farm/yaw/C.csv", log_of([("02:00", 0)]))
+    write_file("farm/yaw/D.csv", log_of([("00:00", 0), ("00:10", 300)]))
+    _ = untwist("inspect E --twist 720", "00:00")
+    write_file("farm/forecast.csv", "hour,wind\n")
+    outcome = untwist(each("plan", "run"), "00:10")
+    expect outcome.exit_code == 1
+    expect outcome.stdout == """
+      no maneuvers are planned
+      E is due at 720°, {no_calm_time}
+      {waits_line("A", 800, "03:24")}
+      {waits_line("B", -900, "03:24")}
+      {unsure_lines(["C"])}
+      """
+  })
+}
+
+test "a try that turned a little, or that the wind stopped, holds no turbine back" with scenarios {
+  with_replay([("A", 800, log_of([]))], () => {
+    if each(false, true) {
+      set_faults(["A"], from: "03:01")
+    } else {
+      write_file("farm/simulation.json", rising_wind.replace("09:10", "03:00"))
+    }
+
+    expect untwist("run", "00:00").stdout.contains("abandoned")
+    expect untwist("plan", "00:00").stdout.lines()[1].starts_with(at("03:24"))
+  })
+}
+
+test "a turbine whose next try is unconfirmed is only unconfirmed" with scenarios {
+  with_replay([("A", 800, log_of([]))], () => {
+    set_faults(["A"])
+    _ = untwist("run", "00:00")
+    write_file(controller_of_a, "damaged")
+    _ = untwist("run", "03:24")
+    expect untwist("plan", "00:00").stdout.lines()[1..]
+      == ["A has an unconfirmed maneuver, which keeps its outage slot until a run ends it"]
+  })
+}
+
 // A run, some minutes after the one before. One that's killed has had time for its first try.
 data RunAgain { minutes_later: Ticks, is_killed: Bool, is_faulty: [Bool; 2] }
 

@@ -4,7 +4,7 @@ import unicode
 import ./farm { Farm, is_due }
 import ./ledger { Ledger, max_days_ahead }
 import ./maneuver { Direction, Entry, Order, Outcome, Period }
-import ./planner { Candidate, Plan }
+import ./planner { Candidate, Held, Plan }
 import ./turbine { Inspection }
 
 pub fn status(farm: Farm, ledger: Ledger, unsure_turbines: Set<Text>) -> Text {
@@ -28,7 +28,7 @@ pub fn status(farm: Farm, ledger: Ledger, unsure_turbines: Set<Text>) -> Text {
   unicode.format_table(rows, [:left, :right])
 }
 
-pub fn plan(farm: Farm, planned: Plan, unconfirmed_turbines: [Text]) -> Text {
+pub fn plan(farm: Farm, planned: Plan, held: [Held], unconfirmed_turbines: [Text]) -> Text {
   var rows: List<List<Text>> = [["start", "end", "turbine", "twist", "turn"]]
   for wave in planned.waves {
     for candidate in wave.turbines {
@@ -48,7 +48,7 @@ pub fn plan(farm: Farm, planned: Plan, unconfirmed_turbines: [Text]) -> Text {
     unicode.format_table(rows, [:left, :left, :left, :right])
   }
 
-  text.add(left_out(planned))
+  text.add(left_out(planned, held))
   for name in unconfirmed_turbines {
     text.add(
       "{name} has an unconfirmed maneuver, which keeps its outage slot until a run ends it\n"
@@ -58,12 +58,17 @@ pub fn plan(farm: Farm, planned: Plan, unconfirmed_turbines: [Text]) -> Text {
   text
 }
 
-pub fn left_out(planned: Plan) -> Text {
+pub fn left_out(planned: Plan, held: [Held]) -> Text {
   var text = if planned.waves.is_empty() { "no maneuvers are planned\n" } else { "" }
   ending = if planned.is_cut_short { " in the next {max_days_ahead} days" } else { "" }
   for candidate in planned.waiting {
     text.add("{candidate.turbine} is due at {candidate.twist}°, ")
     text.add("but the forecast has no calm time with a free outage slot{ending}\n")
+  }
+
+  for each in held {
+    text.add("{each.turbine} is due at {each.twist}°, ")
+    text.add("but waits until {timestamp(each.until)} after a yaw fault\n")
   }
 
   text

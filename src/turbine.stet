@@ -79,6 +79,15 @@ pub spec fn accounts_for(record: Turbine, reading: Reading) -> Bool {
     or any entry in record.history { entry.order.period.start < reading.time < entry.stopped_at }
 }
 
+// Its last maneuver turned 0° because of a yaw fault, and was planned to end after this time.
+pub spec fn is_held_back(record: Turbine, time: Moment) -> Bool {
+  last = record.history.last() else return false
+  record.under_way is none
+    and last.outcome == :abandoned(:fault)
+    and last.turned == 0
+    and time < last.order.period.end
+}
+
 pub spec fn count_of(record: Turbine) -> Count {
   Count {
     twist: record.twist,
@@ -113,6 +122,17 @@ pub fn Turbine.own_time(self, now: Moment) -> Moment {
   if @history.last() is some(entry) { time = max(time, entry.order.period.end) }
   if @under_way is some(order) { time = max(time, order.period.end) }
   time
+}
+
+// Returns when the turbine may be planned again, if that's after `now`. A try uses up its period
+// even if a fault keeps it from turning, so frequent runs could otherwise use up the forecast.
+pub fn Turbine.held_until(self, now: Moment) -> Moment? {
+  claim (result is not none) == is_held_back(self, now)
+  claim if result is some(time) { @history.last()?.order.period.end == time }
+
+  last = try @history.last()
+  was_stuck = @under_way is none and last.outcome is :abandoned(:fault) and last.turned == 0
+  if was_stuck and now < last.order.period.end { last.order.period.end } else { none }
 }
 
 // Returns the time of the last counted reading or inspection.
