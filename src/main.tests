@@ -1,4 +1,6 @@
 // These tests run the real main on a simulated machine.
+import file_details
+import io
 import json
 import tasks
 import server/scenarios {
@@ -2041,6 +2043,33 @@ test "however often it runs, a faulty turbine has one try ahead at most, and is 
           expect ahead == 1 or process.stdout().contains("{name}  started")
         }
       }
+    }
+  })
+}
+
+// The tests from here on are of records that can't be reached.
+
+fn rename_path(from: Path, to: Path) { main_host().run_function(() => io.rename(from, to)) }
+
+// Makes a link to `target`, which is a name in the same folder.
+fn make_link(target: Path, link: Path) {
+  main_host().run_function(() => file_details.make_symlink(target, link))
+}
+
+test "a folder of state that's a link to nothing is named, and isn't taken for an empty one"
+    with scenarios {
+  with_farm(() => {
+    _ = untwist("run")
+    expect untwist("inspect D --twist 950").exit_code == 0
+    folder: Path = each("farm/state", "farm/state/turbines", "farm/state/controllers")
+    disk: Path = if "{folder}" == "farm/state" { "farm/disk" } else { "farm/state/disk" }
+    rename_path(folder, disk)
+    make_link("disk", folder)
+    expect status_of("D") == "D 950° never due"
+
+    rename_path(disk, "away")
+    for command in ["status", "plan", "history", "run", "inspect D --twist 0"] {
+      expect untwist(command) == refusal("{folder}: no such file or folder")
     }
   })
 }
