@@ -2073,3 +2073,42 @@ test "a folder of state that's a link to nothing is named, and isn't taken for a
     }
   })
 }
+
+type Obstacle = link_to_nothing | link_to_such_a_link | link_to_itself | plain_file
+
+test "whatever is in the way of the records, a command gives the true answer or names the place"
+    with scenarios {
+  with_replay([("A", 0, log_of([("00:00", 0)]))], () => {
+    _ = untwist("inspect A --twist 1950", "00:00")
+    turn_quickly()
+    _ = untwist("run", "00:00")
+    commands = ["status", "plan", "history"]
+    answers = commands.map(command => untwist(command, "00:00"))
+
+    place_in: (Path, Text) = each(
+      ("farm", "state"),
+      ("farm/state", "turbines"),
+      ("farm/state/turbines", "A.json"),
+      ("farm/state", "controllers"),
+      ("farm/state/controllers", "A.json"),
+    )
+    (parent, name) = place_in
+    place: Path = "{parent}/{name}"
+    rename_path(place, "away")
+    match each(Obstacle.all) {
+      :link_to_nothing => make_link("nothing", place)
+      :link_to_such_a_link => {
+        make_link("nothing", "{parent}/link")
+        make_link("link", place)
+      }
+      :link_to_itself => make_link("./{name}", place)
+      :plain_file => write_file("{place}", "")
+    }
+
+    for i, command in commands {
+      outcome = untwist(command, "00:00")
+      expect outcome == answers[i]
+        or (outcome.exit_code == 2 and outcome.stdout == "" and outcome.stderr.contains("{place}"))
+    }
+  })
+}
