@@ -32,7 +32,7 @@
 - With `max_gap`, a turbine's silence is the time since its last counted reading or inspection, less its own maneuvers from start to stop, and less any time past both `--now` (or the clock) and its log's last row. A row from during a maneuver doesn't end a silence. A reading that ends one longer than `max_gap` isn't counted, nor is any after it.
 - With `max_gap`, a turbine is unsure if its silence is longer than that, or it has no counted reading or inspection, unless it's unconfirmed. `plan` and `run` name those that are unsure as the plan is made, due or not. One that's only unsure by its maneuver's start is skipped then.
 - An inspection counts its turbine's log up to and including its own time, and then replaces the twist. The first reading at that time or later adds nothing, even if a maneuver came between, and earlier ones never count again.
-- An inspection can't be earlier than its turbine's last saved reading, last inspection or last maneuver's planned end. Only that turbine's files can stop it: another's damaged log or record doesn't, and nor does the forecast.
+- An inspection can't be earlier than its turbine's last saved reading, last inspection or last maneuver's planned end. Only that turbine's files, or a folder of state that can't be reached, can stop it: another's damaged log or record doesn't, and nor does the forecast.
 - An inspection is refused if it's more than 7 days after both the real clock and the last row that's now in its turbine's log, whether or not that row can be counted. The farm's time, the turbine's record and a half-written row make no difference. Any other reason to refuse it is given first.
 - `starting_twist` has no effect once a run or an inspection has saved the turbine's record.
 - A log or a forecast is damaged if its first line doesn't name its columns. A blank one has no rows.

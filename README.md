@@ -128,6 +128,8 @@ Limits:
 | `simulation.json` | Optional. The `winds` and `faults` that the controllers really meet, as in the example. A fault, or wind above the threshold, stops a maneuver. |
 | `state/` | The records and the simulated controllers' state, which `run` and `inspect` write. Back it up and restore it as a whole. If a turbine's record lacks a maneuver that its controller has had, `status`, `plan`, `run` and `inspect` refuse it. With no record, a turbine starts again from `starting_twist`, and its maneuvers and inspections are forgotten. |
 
+A new farm needs no `state/`. But if it, or either folder inside it, is a link to nothing, as to a disk that isn't mounted, every command exits with 2 and names it. If `state/` is itself the empty folder that a disk gets mounted on, or links to that, it can't be told from a new farm's. So link to a folder inside the disk.
+
 End every row of a log or the forecast with a line ending. A last row that has none may be half written, so it's left out, with a warning.
 
 | Setting | Meaning |

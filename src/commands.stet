@@ -76,6 +76,7 @@ pub fn run(folder: Path, now: Moment, pace: Duration) -> Bool {
   conditions = inputs.read_conditions(folder, farm)
   simulator = Simulator { farm, conditions, folder: controllers_folder(folder) }
   runner = Runner { folder: records_folder(folder), pace }
+  check_reachable(folder)
   io.make_folders(simulator.folder)
   io.make_folders(runner.folder)
 
@@ -181,6 +182,7 @@ fn record_inspection(folder: Path, name: Str, twist: GivenTwist, now: Moment) ->
   farm = inputs.read_farm(folder)
   listing = farm.turbines.first_where(each => each.name == name)
     else fail CannotInspect { name, reason: "it isn't listed in {folder}/farm.json" }
+  check_reachable(folder)
   io.make_folders(records_folder(folder))
 
   // A run would save its own copy of the record over this one.
@@ -223,6 +225,14 @@ fn records_folder(folder: Path) -> Path { "{folder}/state/turbines" }
 
 fn controllers_folder(folder: Path) -> Path { "{folder}/state/controllers" }
 
+// A link to nothing, such as a disk that isn't mounted, would pass for a new farm's missing folder.
+fn check_reachable(folder: Path) {
+  paths: List<Path> = ["{folder}/state", controllers_folder(folder), records_folder(folder)]
+  for path in paths {
+    if io.exists(path) and io.stat(path) is none { fail io.error(path, :missing) }
+  }
+}
+
 fn load(folder: Path, farm: Farm) -> Ledger {
   claim if succeeds { result.cap == farm.outage_cap }
 
@@ -259,6 +269,7 @@ fn load_one_checked(folder: Path, listing: Listing) -> Turbine {
 
 // Waits for any run to end, so a maneuver that's under way in the result is an unconfirmed one.
 fn between_runs<E>(folder: Path, farm: Farm, read_records: fn() -> Ledger fails E) -> Ledger {
+  check_reachable(folder)
   _lock = io.lock("{folder}/state/", shared: true) catch io.Error { reason: :missing, .. } {
     return Ledger.new(farm.outage_cap, Map())
   }

@@ -2074,7 +2074,7 @@ test "a folder of state that's a link to nothing is named, and isn't taken for a
   })
 }
 
-type Obstacle = link_to_nothing | link_to_such_a_link | link_to_itself | plain_file
+type Obstacle = link_to_nothing | link_to_such_a_link | link_to_a_loop | plain_file
 
 test "whatever is in the way of the records, a command gives the true answer or names the place"
     with scenarios {
@@ -2101,7 +2101,10 @@ test "whatever is in the way of the records, a command gives the true answer or 
         make_link("nothing", "{parent}/link")
         make_link("link", place)
       }
-      :link_to_itself => make_link("./{name}", place)
+      :link_to_a_loop => {
+        make_link("link", "{parent}/link")
+        make_link("link", place)
+      }
       :plain_file => write_file("{place}", "")
     }
 
