@@ -40,7 +40,7 @@ interrupt_run() {
   rm -r farm/state
   "$PROGRAM" farm run --now $now --pace 1s > out &
   tries=0
-  until [ -e farm/state/controllers/T01.json ]; do
+  until grep -qs '"number":1' farm/state/controllers/T01.json; do
     tries=$((tries + 1))
     [ $tries -le 600 ] || { echo "T01 never began to turn"; exit 1; }
     sleep 0.1
@@ -63,6 +63,15 @@ expect_exit 0 "$PROGRAM" farm history
 expect_text out unconfirmed
 expect_exit 1 "$PROGRAM" farm run --now 2027-01-08T00:00:00Z  # The forecast is over by then.
 expect_abandoned
+
+# The records may be on another disk, which may be away.
+mv farm/state disk
+ln -s "$PWD/disk" farm/state
+expect_exit 0 "$PROGRAM" farm history
+expect_text out abandoned
+mv disk away
+expect_exit 2 "$PROGRAM" farm history
+expect_text err 'farm/state: no such file or folder'
 
 expect_exit 2 "$PROGRAM" missing status
 expect_text err 'no such file or folder'
