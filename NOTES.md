@@ -1,7 +1,7 @@
 # Notes
 
 ## Open questions about the spec
-1. What should happen if a turbine's own `twist_limit` is below `turn_back`, as 540 would be in the example farm? It could be due at 540°, and a turn of 720° would take it past center, against rule 6. Today those settings are refused, as they are for the farm's limit, so `turn_back` has to be lowered for the whole farm. The other way is a shorter maneuver for that turbine.
+None.
 
 ## Rules that must always hold
 1. No maneuver is lost. Each one that starts ends as completed or abandoned, with its remaining twist recorded, even if the tool is killed partway. If its controller has lost it, rule 11 says how that twist is recorded.
@@ -38,7 +38,8 @@
 - A log or a forecast is damaged if its first line doesn't name its columns. A blank one has no rows.
 - A damaged or missing log stops `status`, `plan` and `run` for the whole farm, though `run` first ends any unconfirmed maneuvers. So does a listed turbine's record that's behind its controller, until the record is restored or the controller's file is deleted.
 - One unanswered order to turn abandons a maneuver. The order to stop is tried four times before it's left unconfirmed. Then no twist is guessed, and it keeps its outage slot until a later run hears from the controller and ends it.
-- A controller's file that goes during a run loses that maneuver too. A lost maneuver counts as having stopped at its start, so rows from its planned period are counted, and that time can be silence. A turbine that has both a lost maneuver and a gap is said to need an inspection.
+- A controller's file that goes during a run loses that maneuver too, and that run doesn't also name the turbine in its last lines.
+- A lost maneuver counts as having stopped at its start, so rows from its planned period are counted, and that time can be silence. A turbine that has both a lost maneuver and a gap is said to need an inspection.
 - Before its first wave, a run gives each planned turbine's controller a file if it has none. If it can't, it exits with 2 and starts nothing.
 - The refusal of a turbine that may have been renamed names every listed one that has no record, and every one on record that isn't listed. A name that differs only in case gets its own message first.
 - If a record is renamed while its maneuver is unconfirmed, a run ends that under the new name. The controller's file may have either name, unless another record has taken the old one.

@@ -26,7 +26,7 @@ A log may go on past the time of the run, as in a replay with `--now`. `status` 
 
 A run reads each log once, before it plans, so it can't know of rows that reach a log after that. A later command counts them, even those from before a maneuver's start. That maneuver's "before" leaves them out, so if they show the cable unwinding, it may have turned past center.
 
-It exits with 2 if an option or a file is wrong, a file can't be read or saved, or an inspection is refused. `plan` and `run` exit with 1 if a maneuver is abandoned or unconfirmed, a turbine that's due gets none, or a turbine is unsure. A skip because a turbine is no longer due doesn't cause that, and nor does a turbine that became due after the plan was made.
+It exits with 2 if an option or a file is wrong, a file can't be read or saved, a turbine may have been renamed, or an inspection is refused. `plan` and `run` exit with 1 if a maneuver is abandoned or unconfirmed, a turbine that's due gets none, or a turbine is unsure. A skip because a turbine is no longer due doesn't cause that, and nor does a turbine that became due after the plan was made.
 
 ## How far ahead it plans
 No maneuver is planned to end more than 7 days after `--now` (or the clock), whatever the farm's time. Exactly 7 days is fine. If the forecast's last hour ends after that, the line for a turbine that has to wait says so:
@@ -66,7 +66,7 @@ A log has only headings, so a nacelle can make a whole turn unseen while it's si
 
 A turbine's *silence* is the time since its last counted reading or inspection, less any that it spent in its own maneuvers, from start to stop. Time past both `--now` (or the clock) and its log's last row hasn't happened yet, so it isn't silence. A reading that ends a silence longer than `max_gap` isn't counted, nor is any after it.
 
-A turbine is *unsure* if its silence is longer than `max_gap`, or it has neither a counted reading nor an inspection. An unconfirmed one is only unconfirmed.
+A turbine is *unsure* if its silence is longer than `max_gap`, or it has neither a counted reading nor an inspection. An unconfirmed one is only unconfirmed. A lost maneuver, below, also makes a turbine unsure.
 - `status` shows an unsure turbine's twist as far as it's counted, with the state `unsure`.
 - It gets no maneuver, and the others go ahead. `plan` and `run` end with `A is unsure, and needs its log or an inspection`, and exit with 1.
 - If a planned turbine is unsure by its maneuver's start, `run` saves what it counted, prints `skipped: twist is unsure`, and exits with 1.
@@ -151,8 +151,9 @@ Proved of a plan:
 - A turbine with its own limit is due by that limit alone, and every other by the farm's.
 - Every moment of a maneuver is in a forecast hour whose wind is below the threshold, so never in one that the forecast leaves out. It starts on a whole minute, no earlier than the farm's time, and has just enough minutes to turn `turn_back`.
 - Waves don't overlap, and a wave's turbines and the unconfirmed ones together are within the cap.
-- Each turbine that's due, isn't unsure and has no unconfirmed maneuver is in exactly one wave or is waiting. No other is in the plan, and the most twisted go first.
-- No calm time is passed over, and no wave leaves a slot empty while someone waits. A turbine only waits if no slot is free, or no calm time is long enough after the last wave.
+- No maneuver ends more than 7 days after `--now` or the clock.
+- Each turbine that's due, isn't unsure, has no unconfirmed maneuver and isn't held back by a yaw fault is in exactly one wave or is waiting. No other is in the plan, and the most twisted go first. It's held back just as "After a yaw fault" says.
+- No calm time within those 7 days is passed over, and no wave leaves a slot empty while someone waits. A turbine only waits if no slot is free, or no calm time in them is long enough after the last wave.
 
 Proved of counting a log:
 - Each counted row adds the short way around from the one before, leaving out any maneuver between them. src/counting.stet has the exact rule. Nothing is counted while a turbine has an unconfirmed maneuver.
@@ -162,7 +163,7 @@ Proved of counting a log:
 - A run counts each turbine's own log up to the farm's time, and then on to its maneuver's start. No row is missed or counted twice between those two steps.
 
 Proved of gaps and inspections:
-- A turbine is found unsure just as "Gaps in a log" defines it. This supposes that its recorded maneuvers don't overlap, and that none stopped before it started.
+- A turbine is found unsure just if "Gaps in a log" says so, or it needs an inspection after a lost maneuver. This supposes that its recorded maneuvers don't overlap, and that none stopped before it started.
 - No reading is counted from a gap on. A turbine that isn't unsure has the count that it would have with no `max_gap`.
 - An inspection saves only its own turbine's record, with the twist that was seen. The twist that it replaces is the log's, counted up to its time or an earlier gap. It drops no maneuver or earlier inspection.
 - It's never saved over an unconfirmed maneuver, or with a time that its turbine's record has passed.
@@ -176,6 +177,7 @@ Proved of a run:
 - No maneuver is on record as under way without a slot, and no slot is given out beyond the cap. A maneuver under way leads toward center.
 - A controller is only told to turn once the maneuver is saved, only by the order that's on record, and never past the planned end.
 - A maneuver only ends, and frees its slot, when its controller answers the order to stop. It's completed if the controller reports the whole turn, and else abandoned.
+- If the controller answers that it has lost the maneuver, with less than the whole turn, the turbine needs an inspection. It's then unsure, and no maneuver starts on it, until it has one.
 - The twist is then the twist before, less the degrees reported as turned in the planned direction. If that was no more than was ordered, the twist is exactly that much nearer center. Unless the run fails, the record is then saved.
 - No change to the records in memory drops a maneuver. One that's under way stays so, or goes into the history with its remaining twist.
 
@@ -187,9 +189,12 @@ Only tested:
 - That a new turbine starts from its `starting_twist`, and that a run saves what it counted for the turbines that it doesn't plan.
 - That the records match what the controllers really did, and that the turbines really out stay within the cap, through lost and late answers, signals, crashes, power cuts, a failing disk and runs at the same time.
 - That a maneuver's "before" is the cable's true twist over whole commands, with records that are saved and read back in between.
-- That a damaged log or a record that's behind its controller is refused, and that a half-written row is left out.
+- That a controller whose file is gone answers that it has lost the maneuver, and that a kill, a power cut or a failing disk never makes it do so.
+- That a turbine which a fault keeps from turning has at most one such try ahead, over many runs.
+- That a damaged log, a record that's behind its controller, a turbine that may have been renamed and a link to nothing are refused, and that a half-written row is left out.
+- That a turbine keeps its twist when its files are renamed, even with an unconfirmed maneuver.
 - That an inspection is accepted unless there's a reason above to refuse it, gives any other reason before `too far ahead`, takes turns with a run, and is recorded wholly or not at all.
-- That `status` and `plan` show what was counted and planned, including who is due by which limit and who is unsure.
+- That `status` and `plan` show what was counted and planned, including who is due by which limit, who is unsure and who waits after a fault.
 - That older records still open.
 - That a tie goes to the turbine that's listed first.
 - Reading the options and the files, apart from a log's rows being in order. Saving the files, the simulated controllers, the exit codes and what's printed.
