@@ -4,9 +4,9 @@ import io
 import tasks
 import ./controllers { Controllers }
 import ./counting { Count, counted, later_than, up_to }
-import ./farm { Farm, Listing, GivenTwist, is_due, is_limit_of }
+import ./farm { Farm, GivenTwist, is_due, is_limit_of }
 import ./forecast { Forecast }
-import ./inputs { BadFile }
+import ./inputs
 import ./ledger { Ledger, max_days_ahead }
 import ./maneuver { Period }
 import ./output
@@ -16,6 +16,10 @@ import ./report
 import ./runner { Books, RestOfLog, Runner }
 import ./simulator { Simulator }
 import ./state_files { Saves }
+import ./state_folder {
+  between_runs, controllers_folder, load, load_checked, load_one_checked, lock_to_change,
+  records_folder,
+}
 import ./turbine { Inspection, Turbine, count_of, is_held_back, is_over_by }
 import ./yaw_log
 
@@ -76,12 +80,7 @@ pub fn run(folder: Path, now: Moment, pace: Duration) -> Bool {
   conditions = inputs.read_conditions(folder, farm)
   simulator = Simulator { farm, conditions, folder: controllers_folder(folder) }
   runner = Runner { folder: records_folder(folder), pace }
-  check_reachable(folder)
-  io.make_folders(simulator.folder)
-  io.make_folders(runner.folder)
-
-  // Two runs at once could each fill the cap.
-  _lock = io.lock("{folder}/state/")
+  _lock = lock_to_change(folder, [simulator.folder, runner.folder])
   with Saves = state_files.new_limit(), Controllers = simulator {
     // This comes first, so that the plan starts from the true positions.
     is_settled = with Books = load(folder, farm) { runner.settle() }
@@ -182,11 +181,7 @@ fn record_inspection(folder: Path, name: Str, twist: GivenTwist, now: Moment) ->
   farm = inputs.read_farm(folder)
   listing = farm.turbines.first_where(each => each.name == name)
     else fail CannotInspect { name, reason: "it isn't listed in {folder}/farm.json" }
-  check_reachable(folder)
-  io.make_folders(records_folder(folder))
-
-  // A run would save its own copy of the record over this one.
-  _lock = io.lock("{folder}/state/")
+  _lock = lock_to_change(folder, [records_folder(folder)])
   var record = load_one_checked(folder, listing)
   if record.under_way is not none {
     fail CannotInspect { name, reason: "it has an unconfirmed maneuver, which a run has to end" }
@@ -219,62 +214,6 @@ spec fn is_counted_to_inspection(record: Turbine, count: Count) -> Bool {
 pub fn history(folder: Path) {
   farm = inputs.read_farm(folder)
   io.write_stdout(report.history(between_runs(folder, farm, () => load(folder, farm))))
-}
-
-fn records_folder(folder: Path) -> Path { "{folder}/state/turbines" }
-
-fn controllers_folder(folder: Path) -> Path { "{folder}/state/controllers" }
-
-// A link to nothing, such as a disk that isn't mounted, would pass for a new farm's missing folder.
-fn check_reachable(folder: Path) {
-  paths: List<Path> = ["{folder}/state", controllers_folder(folder), records_folder(folder)]
-  for path in paths {
-    if io.exists(path) and io.stat(path) is none { fail io.error(path, :missing) }
-  }
-}
-
-fn load(folder: Path, farm: Farm) -> Ledger {
-  claim if succeeds { result.cap == farm.outage_cap }
-
-  Ledger.new(farm.outage_cap, records.load_all(records_folder(folder)))
-}
-
-// Returns the records, if they're safe to count and plan from.
-fn load_checked(folder: Path, farm: Farm) -> Ledger {
-  claim if succeeds { result.cap == farm.outage_cap }
-
-  // No turbine starts afresh while there's a record that could be its own, under another name.
-  claim if succeeds {
-    (every listing in farm.turbines { result.turbines.has(listing.name) })
-      or every name, _ in result.turbines {
-        any listing in farm.turbines { listing.name == name }
-      }
-  }
-
-  ledger = load(folder, farm)
-  check_names(folder, farm.turbines, ledger.turbines)
-  check_not_renamed(folder, farm.turbines, ledger.turbines)
-  check_up_to_date(folder, farm.turbines, ledger.turbines)
-  ledger
-}
-
-// Returns one turbine's record, if it's safe to count from, whatever state the others are in.
-fn load_one_checked(folder: Path, listing: Listing) -> Turbine {
-  found =
-    records.load_where(records_folder(folder), name => name.equals_no_case_ascii(listing.name))
-  check_names(folder, [listing], found)
-  check_up_to_date(folder, [listing], found)
-  found.get(listing.name) else Turbine.new(listing.starting_twist)
-}
-
-// Waits for any run to end, so a maneuver that's under way in the result is an unconfirmed one.
-fn between_runs<E>(folder: Path, farm: Farm, read_records: fn() -> Ledger fails E) -> Ledger {
-  check_reachable(folder)
-  _lock = io.lock("{folder}/state/", shared: true) catch io.Error { reason: :missing, .. } {
-    return Ledger.new(farm.outage_cap, Map())
-  }
-
-  read_records()
 }
 
 // What the logs show at the farm's time, beyond the twists.
@@ -344,48 +283,6 @@ fn follow_logs(
   }
 
   logs
-}
-
-// Some file systems ignore case, and there a new turbine's record could replace an old one's.
-fn check_names(folder: Path, listings: [Listing], turbines: Map<Text, Turbine>) {
-  recorded = Map.of(turbines.keys(), name => (name.lower_ascii(), name))
-  for listing in listings {
-    if turbines.has(listing.name) { continue }
-    other = recorded.get(listing.name.lower_ascii()) else continue
-    fail BadFile {
-      path: "{folder}/farm.json",
-      problem: "{listing.name} is on record as {other}, and two names can't differ only in case",
-    }
-  }
-}
-
-// A renamed turbine would go back to its starting twist, and make its maneuvers again.
-fn check_not_renamed(folder: Path, listings: [Listing], turbines: Map<Text, Turbine>) {
-  names: List<Text> = listings.map(listing => listing.name)
-  listed = Set.of(names)
-  new = names.filter(name => not turbines.has(name))
-  unlisted = turbines.keys().filter(name => not listed.has(name))
-  if new.is_empty() or unlisted.is_empty() { return }
-
-  problem =
-    "listed with no record: {new.join(", ")}. On record but not listed: {unlisted.join(", ")}"
-  files = "its record in {records_folder(folder)} and its controller's file in {controllers_folder(folder)}"
-  advice = "If a turbine was renamed, rename {files}. Or else inspect each new one"
-  fail BadFile { path: "{folder}/farm.json", problem: "{problem}. {advice}" }
-}
-
-// A record that lacks a maneuver has the wrong twist. Its next order would also have a number that
-// the controller has had, and the answer would be the old order's.
-fn check_up_to_date(folder: Path, listings: [Listing], turbines: Map<Text, Turbine>) {
-  for listing in listings {
-    name = listing.name
-    latest = simulator.latest_order(controllers_folder(folder), name) else continue
-    if turbines.get(name) is some(record) and record.maneuvers_started() >= latest { continue }
-
-    problem = "it's missing or out of date, since {name}'s controller has had maneuver {latest}"
-    advice = "Restore it, or delete {controllers_folder(folder)}/{name}.json to go on without that maneuver"
-    fail BadFile { path: "{records_folder(folder)}/{name}.json", problem: "{problem}. {advice}" }
-  }
 }
 
 fn make_plan(folder: Path, farm: Farm, ledger: Ledger, unsure: Set<Text>, now: Moment) -> Plan {

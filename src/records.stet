@@ -6,6 +6,8 @@ import ./inputs { BadFile }
 import ./state_files
 import ./turbine { Turbine }
 
+pub fn file_of(folder: Path, name: Str) -> Path { "{folder}/{name}.json" }
+
 // Returns every record in the folder, even that of a turbine which the farm no longer lists.
 pub fn load_all(folder: Path) -> Map<Text, Turbine> { load_where(folder, _ => true) }
 
@@ -28,5 +30,5 @@ pub fn load_where(folder: Path, is_wanted: fn(Str) -> Bool) -> Map<Text, Turbine
 }
 
 pub fn save(folder: Path, name: Str, record: Turbine) {
-  state_files.save("{folder}/{name}.json", json.encode(record))
+  state_files.save(file_of(folder, name), json.encode(record))
 }

@@ -74,10 +74,12 @@ fn Simulator.trouble(self, turbine: Str, time: Moment) -> Cause? {
   none
 }
 
+pub fn file_of(folder: Path, name: Str) -> Path { "{folder}/{name}.json" }
+
 // Returns the number of the latest order that a turbine's controller has had, if it has had one. A
 // controller whose state is damaged can't say, but nor does it answer any order.
 pub fn latest_order(folder: Path, name: Str) -> Size? {
-  saved = io.read("{folder}/{name}.json") catch io.Error { reason: :missing, .. } { return none }
+  saved = io.read(file_of(folder, name)) catch io.Error { reason: :missing, .. } { return none }
   progress = json.decode_saved<Progress>(saved) catch _ { return none }
   if progress.number == 0 { none } else { progress.number }
 }
@@ -85,14 +87,14 @@ pub fn latest_order(folder: Path, name: Str) -> Size? {
 // Gives a controller its file, if it has none. This has to come before a maneuver is put on record,
 // so that a missing file always means a lost one. It mustn't be done while one is unconfirmed.
 pub fn Simulator.set_up(self, name: Str) {
-  path: Path = "{@folder}/{name}.json"
+  path = file_of(@folder, name)
   if io.exists(path) { return }
   state_files.save(path, json.encode(Progress { number: 0, time: Moment.epoch() }))
 }
 
 // A controller that can't keep its state is down, and the log says why.
 fn try_update(folder: Path, order: Order, change: fn(edit Progress)) -> Progress? {
-  update("{folder}/{order.turbine}.json", order, change) catch e {
+  update(file_of(folder, order.turbine), order, change) catch e {
     if tasks.cancel_reason() is none | :timed_out {
       Log.line("untwist: the simulated controller of {order.turbine} is down: {e}")
     }
