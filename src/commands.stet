@@ -3,24 +3,23 @@
 import io
 import tasks
 import ./controllers { Controllers }
-import ./counting { Count, counted, later_than, up_to }
-import ./farm { Farm, GivenTwist, is_due, is_limit_of }
-import ./forecast { Forecast }
+import ./counting { Count, counted, up_to }
+import ./farm { GivenTwist }
+import ./farm_logs { follow_logs, is_rest_of_log }
+import ./farm_plan { held_by_faults, make_plan, max_days_ahead }
 import ./inputs
-import ./ledger { Ledger, max_days_ahead }
-import ./maneuver { Period }
 import ./output
-import ./planner { Candidate, Held, Plan, are_one_at_a_time, is_calm, queue }
+import ./planner { are_one_at_a_time }
 import ./records
 import ./report
-import ./runner { Books, RestOfLog, Runner }
+import ./runner { Books, Runner }
 import ./simulator { Simulator }
 import ./state_files { Saves }
 import ./state_folder {
   between_runs, controllers_folder, load, load_checked, load_one_checked, lock_to_change,
   records_folder,
 }
-import ./turbine { Inspection, Turbine, count_of, is_held_back, is_over_by }
+import ./turbine { Inspection, Turbine, count_of, is_over_by }
 import ./yaw_log
 
 pub fn status(folder: Path, now: Moment) {
@@ -105,14 +104,6 @@ pub fn run(folder: Path, now: Moment, pace: Duration) -> Bool {
       and planned.waiting.is_empty()
       and held.is_empty()
       and logs.unsure.is_empty()
-  }
-}
-
-spec fn is_rest_of_log(name: Str, later: RestOfLog, now: Moment) -> Bool {
-  any Ledger.follow_log(_, followed, log, until, _) returned _ {
-    followed == name
-      and later.readings == later_than(log, until)
-      and later.happened_until == yaw_log.happened_until(log, now)
   }
 }
 
@@ -214,222 +205,4 @@ spec fn is_counted_to_inspection(record: Turbine, count: Count) -> Bool {
 pub fn history(folder: Path) {
   farm = inputs.read_farm(folder)
   io.write_stdout(report.history(between_runs(folder, farm, () => load(folder, farm))))
-}
-
-// What the logs show at the farm's time, beyond the twists.
-data Followed {
-  unsure: Set<Text>,  // in the farm's order
-  later: Map<Text, RestOfLog>,
-}
-
-// Counts the logs up to the farm's time. With `keeps_later`, returns the later readings of each
-// turbine that then needs a maneuver.
-fn follow_logs(
-  folder: Path,
-  farm: Farm,
-  edit ledger: Ledger,
-  now: Moment,
-  keeps_later: Bool,
-) -> Followed {
-  // Each turbine is counted from its own log, and none is left out.
-  claim before Ledger.follow_log(_, name, log, until, max_gap) {
-    until == (old ledger).farm_time(now)
-      and max_gap == farm.gap_limit()
-      and last inputs.read_yaw_log(_, logged) returned rows
-      and logged == name
-      and rows == log
-  }
-
-  claim if succeeds {
-    every listing in farm.turbines { Ledger.follow_log(name: listing.name) returned _ }
-  }
-
-  claim if succeeds {
-    every name, later in result.later { is_rest_of_log(name, later, now) }
-  }
-
-  // Each is judged once its log is counted, at the farm's time or as much of it as has happened.
-  claim before Ledger.is_unsure(_, name, time, max_gap) {
-    last Ledger.follow_log(_, followed, log, until, _) returned _
-      and followed == name
-      and time == min(until, yaw_log.happened_until(log, now))
-      and max_gap == farm.gap_limit()
-  }
-
-  claim if succeeds {
-    every listing in farm.turbines { Ledger.is_unsure(name: listing.name) returned _ }
-  }
-
-  claim if succeeds {
-    every name: Text {
-      result.unsure.has(name) == (Ledger.is_unsure(name: name) returned true)
-    }
-  }
-
-  until = ledger.farm_time(now)
-  var logs = Followed { unsure: Set(), later: Map() }
-  for listing in farm.turbines {
-    log = inputs.read_yaw_log(folder, listing.name)
-    ledger.add_if_new(listing.name, listing.starting_twist)
-    twist = ledger.follow_log(listing.name, log, until, farm.gap_limit())
-    happened_until = yaw_log.happened_until(log, now)
-    if ledger.is_unsure(listing.name, min(until, happened_until), farm.gap_limit()) {
-      logs.unsure.add(listing.name)
-    } else if keeps_later and is_due(twist, farm.limit_for(listing)) {
-      var later = log.filter(reading => reading.time > until)
-      later.shrink_to_fit()  // It's held for the whole run.
-      logs.later[listing.name] = RestOfLog { readings: later, happened_until }
-    }
-  }
-
-  logs
-}
-
-fn make_plan(folder: Path, farm: Farm, ledger: Ledger, unsure: Set<Text>, now: Moment) -> Plan {
-  claim if succeeds {
-    any inputs.read_forecast(_) returned forecast {
-      every wave in result.waves { is_safe(wave.period, farm, forecast) }
-    }
-  }
-
-  // The waves only use the slots that unconfirmed maneuvers have left, one wave at a time.
-  claim if succeeds {
-    every wave in result.waves { wave.turbines.size + ledger.slots.size <= ledger.cap }
-  }
-
-  claim if succeeds { are_one_at_a_time(result.waves) }
-
-  // Each maneuver has its turbine's limit, to check at its start.
-  claim if succeeds {
-    every wave in result.waves {
-      every due in wave.turbines { is_limit_of(due.turbine, due.limit, farm) }
-    }
-  }
-
-  // It's the planner's own plan, from the free slots, the recorded twists and the farm's time.
-  claim if succeeds {
-    any planner.plan(_, _, _, _, _, _) returned made { identical(made, result) }
-  }
-
-  claim before planner.plan(settings, forecast, offered, free_slots, from, to) {
-    identical(settings, farm)
-      and (any inputs.read_forecast(_) returned given { identical(given, forecast) })
-      and (every each in offered { each.twist == ledger.turbines[each.turbine].twist })
-      and free_slots == max(ledger.cap - ledger.slots.size, 0)
-      and from == ledger.farm_time(now)
-      and to == now + 7 * 24h
-  }
-
-  // No wave goes back over the time that the clock or a record has passed.
-  claim if succeeds {
-    every wave in result.waves {
-      now <= wave.period.start
-        and every _, record in ledger.turbines { is_over_by(record, wave.period.start) }
-    }
-  }
-
-  // However far ahead the forecast or the farm's time is, no maneuver ends over 7 days from now.
-  claim if succeeds {
-    every wave in result.waves { wave.period.end - now <= 7 * 24h }
-  }
-
-  // A turbine is in the plan once if it's on the farm, is due, and isn't unsure, out already or
-  // held back by a fault. Else it isn't.
-  claim if succeeds {
-    every name: Text {
-      queue(result).count(each => each.turbine == name)
-        == if needs_maneuver(name, farm, ledger, unsure, now) { 1 } else { 0 }
-    }
-  }
-
-  candidates = farm.turbines
-    .filter(listing => {
-      not ledger.slots.has(listing.name)
-        and not unsure.has(listing.name)
-        and ledger.turbines[listing.name].held_until(now) is none
-    })
-    .map(listing => Candidate {
-      turbine: listing.name,
-      twist: ledger.turbines[listing.name].twist,
-      limit: farm.limit_for(listing),
-    })
-
-  earliest = ledger.farm_time(now)
-  latest = now + 24h * max_days_ahead
-  planned = planner.plan(
-    farm,
-    inputs.read_forecast(folder),
-    candidates,
-    ledger.free_slots(),
-    earliest,
-    latest,
-  )
-
-  prove every wave in planned.waves {
-    every due in wave.turbines { is_limit_of(due.turbine, due.limit, farm) }
-  } by {
-    prove every each in candidates { is_limit_of(each.turbine, each.limit, farm) }
-
-    // The planner only reorders the candidates, so each keeps the limit that it came with.
-    prove every each in queue(planned) { candidates.has(each) }
-    prove queue(planned).has(due)
-  }
-
-  // The plan has the candidates that are due, and no two candidates have the same name.
-  prove every name: Text {
-    queue(planned).count(each => each.turbine == name)
-      == if needs_maneuver(name, farm, ledger, unsure, now) { 1 } else { 0 }
-  } by {
-    spec due = candidates.filter(each => each.twist.abs() >= each.limit)
-    prove every j in 0..candidates.size {
-      every i in 0..j { candidates[i].turbine != candidates[j].turbine }
-    }
-
-    is_named_once(candidates, name)
-    prove due.any(each => each.turbine == name) == needs_maneuver(name, farm, ledger, unsure, now)
-  }
-
-  planned
-}
-
-// Returns the turbines that would be in the plan but for a yaw fault, in the farm's order.
-fn held_by_faults(farm: Farm, ledger: Ledger, unsure: Set<Text>, now: Moment) -> List<Held> {
-  farm.turbines.filter_map(listing => {
-    record = ledger.turbines[listing.name]
-    if unsure.has(listing.name) or not is_due(record.twist, farm.limit_for(listing)) { return none }
-    Held { turbine: listing.name, twist: record.twist, until: try record.held_until(now) }
-  })
-}
-
-proof fn is_named_once(candidates: [Candidate], name: Str) {
-  require every j in 0..candidates.size {
-    every i in 0..j { candidates[i].turbine != candidates[j].turbine }
-  }
-
-  claim candidates
-      .filter(each => each.twist.abs() >= each.limit)
-      .count(each => each.turbine == name)
-    <= 1
-}
-
-// The period is as long as a maneuver takes, and all of it is forecast to be calm.
-pub spec fn is_safe(period: Period, farm: Farm, forecast: Forecast) -> Bool {
-  period.end - period.start == farm.maneuver_time()
-    and is_calm(period, forecast, farm.wind_threshold)
-}
-
-spec fn needs_maneuver(
-  name: Str,
-  farm: Farm,
-  ledger: Ledger,
-  unsure: Set<Text>,
-  now: Moment,
-) -> Bool {
-  record = ledger.turbines.get(name) else return false
-  farm.turbines.any(
-    listing => listing.name == name and record.twist.abs() >= farm.limit_for(listing)
-  )
-    and not ledger.slots.has(name)
-    and not unsure.has(name)
-    and not is_held_back(record, now)
 }

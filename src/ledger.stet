@@ -61,10 +61,6 @@ pub fn Ledger.turbines_out(self) -> List<Text> { @slots.keys() }
 
 pub fn Ledger.free_slots(self) -> Size { max(@cap - @slots.size, 0) }
 
-// The farm's time never goes back, so a mistyped year would hold up every plan. Maneuvers and
-// inspections share this limit, so that a turbine can be inspected as of its maneuver's end.
-pub const max_days_ahead = 7
-
 // Returns the farm's time. A simulated run gets ahead of the clock, and what comes next mustn't go
 // back over the time that it has used.
 pub fn Ledger.farm_time(self, now: Moment) -> Moment {

@@ -5,6 +5,7 @@ import system
 import ./commands { CannotInspect }
 import ./controllers { Controllers }
 import ./farm { GivenTwist, is_limit_of }
+import ./farm_plan { is_safe }
 import ./inputs { BadFile }
 import ./ledger { Ledger }
 import ./runner { Runner }
@@ -13,9 +14,7 @@ import ./turbine { Turbine }
 // Every maneuver takes its settings from farm.json, and its period is calm in forecast.csv.
 claim before Runner.untwist(_, settings, _, _, _, period) {
   (any inputs.read_farm(_) returned farm { identical(farm, settings) })
-    and any inputs.read_forecast(_) returned forecast {
-      commands.is_safe(period, settings, forecast)
-    }
+    and any inputs.read_forecast(_) returned forecast { is_safe(period, settings, forecast) }
 }
 
 // Whether a turbine is still due goes by its own limit, or by the farm's if it has none.

@@ -14,9 +14,6 @@ pub data Plan {
   is_cut_short: Bool,        // The forecast goes on past the time that was planned for.
 }
 
-// A turbine that's due, but isn't a candidate yet because a yaw fault kept it from turning.
-pub data Held { turbine: Text, twist: Int, until: Moment }
-
 // Plans a maneuver for each candidate that's due, the most twisted first, from `earliest` to
 // `latest`.
 pub fn plan(

@@ -2,9 +2,10 @@
 import time
 import unicode
 import ./farm { Farm, is_due }
-import ./ledger { Ledger, max_days_ahead }
+import ./farm_plan { Held, max_days_ahead }
+import ./ledger { Ledger }
 import ./maneuver { Direction, Entry, Order, Outcome, Period }
-import ./planner { Candidate, Held, Plan }
+import ./planner { Plan }
 import ./turbine { Inspection }
 
 pub fn status(farm: Farm, ledger: Ledger, unsure_turbines: Set<Text>) -> Text {

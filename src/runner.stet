@@ -3,13 +3,13 @@ import backoff
 import tasks
 import ./controllers { Controllers }
 import ./farm { Angle, Farm, is_due }
+import ./farm_logs { RestOfLog }
 import ./ledger { Ledger, Maneuver }
 import ./maneuver { Arc, Entry, Order, Period, Stop }
 import ./output
 import ./planner { Wave }
 import ./records
 import ./report
-import ./turbine { Reading }
 
 pub shared port Books = Ledger {
   follow_log,
@@ -26,12 +26,6 @@ pub shared port Books = Ledger {
 pub data Runner {
   folder: Path,    // where the records are saved
   pace: Duration,  // the real time that a minute of turning takes
-}
-
-// What a turbine's log has past the farm's time.
-pub data RestOfLog {
-  readings: List<Reading>,
-  happened_until: Moment,  // The log isn't silent in any later time.
 }
 
 // Ctrl-C or another task's failure mustn't keep a maneuver's end from being recorded, so that work

@@ -5,7 +5,7 @@ import system { FakeDisk, FakeStdout }
 import ./maneuver { Outcome }
 import ./planner { Candidate }
 import ./state_files { Saves }
-import ./turbine { Turbine }
+import ./turbine { Reading, Turbine }
 
 const cap = 2
 const starting_twists = Map<Text, Int>.of_pairs([("A", 100), ("B", -200), ("C", 300), ("D", -90)])
