@@ -37,7 +37,7 @@ pub fn plan(folder: Path, now: Moment) -> Bool {
   planned = make_plan(folder, farm, ledger, logs.unsure, now)
   held = held_by_faults(farm, ledger, logs.unsure, now)
   io.write_stdout(
-    report.plan(farm, planned, held, ledger.turbines_out()) + report.unsure(ledger, logs.unsure)
+    report.plan(farm, planned, held, ledger.turbines_out()) + report.unsure(logs.unsure)
   )
   planned.waiting.is_empty()
     and held.is_empty()
@@ -96,7 +96,7 @@ pub fn run(folder: Path, now: Moment, pace: Duration) -> Bool {
     }
 
     held = held_by_faults(farm, ledger, logs.unsure, now)
-    last_lines = report.left_out(planned, held) + report.unsure(ledger, logs.unsure)
+    last_lines = report.left_out(planned, held) + report.unsure(logs.unsure)
     is_completed = with Books = ledger { runner.run(farm, planned.waves, logs.later) }
     output.print(last_lines)
     is_settled

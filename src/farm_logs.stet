@@ -3,7 +3,7 @@ import ./counting { later_than }
 import ./farm { Farm, is_due }
 import ./inputs
 import ./ledger { Ledger }
-import ./turbine { Reading }
+import ./turbine { Doubt, Reading }
 import ./yaw_log
 
 // What a turbine's log has past the farm's time.
@@ -14,7 +14,7 @@ pub data RestOfLog {
 
 // What the logs show at the farm's time, beyond the twists.
 pub data Followed {
-  unsure: Set<Text>,  // in the farm's order
+  unsure: Map<Text, Doubt>,  // in the farm's order
   later: Map<Text, RestOfLog>,
 }
 
@@ -45,7 +45,7 @@ pub fn follow_logs(
   }
 
   // Each is judged once its log is counted, at the farm's time or as much of it as has happened.
-  claim before Ledger.is_unsure(_, name, time, max_gap) {
+  claim before Ledger.why_unsure(_, name, time, max_gap) {
     last Ledger.follow_log(_, followed, log, until, _) returned _
       and followed == name
       and time == min(until, yaw_log.happened_until(log, now))
@@ -53,24 +53,25 @@ pub fn follow_logs(
   }
 
   claim if succeeds {
-    every listing in farm.turbines { Ledger.is_unsure(name: listing.name) returned _ }
+    every listing in farm.turbines { Ledger.why_unsure(name: listing.name) returned _ }
   }
 
   claim if succeeds {
     every name: Text {
-      result.unsure.has(name) == (Ledger.is_unsure(name: name) returned true)
+      result.unsure.has(name) == (Ledger.why_unsure(name: name) returned some(_))
     }
   }
 
   until = ledger.farm_time(now)
-  var logs = Followed { unsure: Set(), later: Map() }
+  var logs = Followed { unsure: Map(), later: Map() }
   for listing in farm.turbines {
     log = inputs.read_yaw_log(folder, listing.name)
     ledger.add_if_new(listing.name, listing.starting_twist)
     twist = ledger.follow_log(listing.name, log, until, farm.gap_limit())
     happened_until = yaw_log.happened_until(log, now)
-    if ledger.is_unsure(listing.name, min(until, happened_until), farm.gap_limit()) {
-      logs.unsure.add(listing.name)
+    if ledger.why_unsure(listing.name, min(until, happened_until), farm.gap_limit())
+        is some(doubt) {
+      logs.unsure[listing.name] = doubt
     } else if keeps_later and is_due(twist, farm.limit_for(listing)) {
       var later = log.filter(reading => reading.time > until)
       later.shrink_to_fit()  // It's held for the whole run.

@@ -5,7 +5,7 @@ import ./inputs
 import ./ledger { Ledger }
 import ./maneuver { Period }
 import ./planner { Candidate, Plan, are_one_at_a_time, is_calm, queue }
-import ./turbine { is_held_back, is_over_by }
+import ./turbine { Doubt, is_held_back, is_over_by }
 
 // The farm's time never goes back, so a mistyped year would hold up every plan. Maneuvers and
 // inspections share this limit, so that a turbine can be inspected as of its maneuver's end.
@@ -14,7 +14,13 @@ pub const max_days_ahead = 7
 // A turbine that's due, but isn't a candidate yet because a yaw fault kept it from turning.
 pub data Held { turbine: Text, twist: Int, until: Moment }
 
-pub fn make_plan(folder: Path, farm: Farm, ledger: Ledger, unsure: Set<Text>, now: Moment) -> Plan {
+pub fn make_plan(
+  folder: Path,
+  farm: Farm,
+  ledger: Ledger,
+  unsure: Map<Text, Doubt>,
+  now: Moment,
+) -> Plan {
   claim if succeeds {
     any inputs.read_forecast(_) returned forecast {
       every wave in result.waves { is_safe(wave.period, farm, forecast) }
@@ -122,7 +128,12 @@ pub fn make_plan(folder: Path, farm: Farm, ledger: Ledger, unsure: Set<Text>, no
 }
 
 // Returns the turbines that would be in the plan but for a yaw fault, in the farm's order.
-pub fn held_by_faults(farm: Farm, ledger: Ledger, unsure: Set<Text>, now: Moment) -> List<Held> {
+pub fn held_by_faults(
+  farm: Farm,
+  ledger: Ledger,
+  unsure: Map<Text, Doubt>,
+  now: Moment,
+) -> List<Held> {
   farm.turbines.filter_map(listing => {
     record = ledger.turbines[listing.name]
     if unsure.has(listing.name) or not is_due(record.twist, farm.limit_for(listing)) { return none }
@@ -151,7 +162,7 @@ spec fn needs_maneuver(
   name: Str,
   farm: Farm,
   ledger: Ledger,
-  unsure: Set<Text>,
+  unsure: Map<Text, Doubt>,
   now: Moment,
 ) -> Bool {
   record = ledger.turbines.get(name) else return false

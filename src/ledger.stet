@@ -1,7 +1,7 @@
 // The records of all of a farm's turbines, and the outage slots that they hold.
-import ./counting { counted, is_in_doubt, turned_clockwise, up_to }
+import ./counting { counted, turned_clockwise, up_to }
 import ./maneuver { Arc, Degrees, Entry, Order, Period, Stop }
-import ./turbine { Reading, Turbine, count_of, is_over_by }
+import ./turbine { Doubt, Reading, Turbine, count_of, is_over_by }
 
 pub type Ledger {
   pub readonly cap: Size,
@@ -117,13 +117,10 @@ pub fn Ledger.follow_log(
   @turbines[name].twist
 }
 
-pub fn Ledger.is_unsure(self, name: Str, time: Moment, max_gap: Duration?) -> Bool {
-  spec record = @turbines[name]
-  claim result
-    == (record.under_way is none
-      and (record.needs_inspection or is_in_doubt(count_of(record), record.history, time, max_gap)))
+pub fn Ledger.why_unsure(self, name: Str, time: Moment, max_gap: Duration?) -> Doubt? {
+  claim result == @turbines[name].why_unsure(time, max_gap)
 
-  @turbines[name].is_unsure(time, max_gap)
+  @turbines[name].why_unsure(time, max_gap)
 }
 
 // Returns false if every slot is taken, or this turbine has one already.

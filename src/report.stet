@@ -6,9 +6,9 @@ import ./farm_plan { Held, max_days_ahead }
 import ./ledger { Ledger }
 import ./maneuver { Direction, Entry, Order, Outcome, Period }
 import ./planner { Plan }
-import ./turbine { Inspection }
+import ./turbine { Doubt, Inspection }
 
-pub fn status(farm: Farm, ledger: Ledger, unsure_turbines: Set<Text>) -> Text {
+pub fn status(farm: Farm, ledger: Ledger, unsure_turbines: Map<Text, Doubt>) -> Text {
   var rows: List<List<Text>> = [["turbine", "twist", "logged until", "state"]]
   for listing in farm.turbines {
     record = ledger.turbines[listing.name]
@@ -75,12 +75,9 @@ pub fn left_out(planned: Plan, held: [Held]) -> Text {
   text
 }
 
-pub fn unsure(ledger: Ledger, names: Set<Text>) -> Text {
+pub fn unsure(doubts: Map<Text, Doubt>) -> Text {
   var text = ""
-  for name in names {
-    needs = if ledger.turbines[name].needs_inspection { "" } else { "its log or " }
-    text.add("{name} is unsure, and needs {needs}an inspection\n")
-  }
+  for name, doubt in doubts { text.add("{name} is unsure, and needs {doubt.remedy}\n") }
 
   text
 }

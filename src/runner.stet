@@ -13,7 +13,7 @@ import ./report
 
 pub shared port Books = Ledger {
   follow_log,
-  is_unsure,
+  why_unsure,
   claim_slot,
   start,
   resume,
@@ -107,13 +107,13 @@ fn Runner.untwist(
 
   // Nor does it start if the turbine is unsure at that time, with its log counted that far.
   claim before Books.start(starting, _, planned) {
-    last Books.is_unsure(asked, time, max_gap) returned false
+    last Books.why_unsure(asked, time, max_gap) returned none
       and asked == starting
       and time == min(planned.start, log.happened_until)
       and max_gap == farm.gap_limit()
   }
 
-  claim before Books.is_unsure(_, _, _) { Books.follow_log(name: name) returned _ }
+  claim before Books.why_unsure(_, _, _) { Books.follow_log(name: name) returned _ }
   claim Books.follow_log.calls.size <= 1
 
   // It puts one maneuver on record, of this turbine, in this period and by `turn_back`. The order
@@ -136,7 +136,7 @@ fn Runner.untwist(
   claim if succeeds { is_interrupted returned true or Books.follow_log called }
   claim if succeeds {
     after Books.follow_log(_, _, _, _) returned found {
-      Books.is_unsure(name: name) returned true
+      Books.why_unsure(name: name) returned some(_)
         or found.abs() < limit
         or Books.claim_slot(name) called
     }
@@ -153,7 +153,7 @@ fn Runner.untwist(
 
   // The nacelle has gone on following the wind since the plan was made.
   twist = Books.follow_log(name, log.readings, period.start, farm.gap_limit())
-  if Books.is_unsure(name, min(period.start, log.happened_until), farm.gap_limit()) {
+  if Books.why_unsure(name, min(period.start, log.happened_until), farm.gap_limit()) is not none {
     @save(name)
     output.print(report.unsure_at_start(name, period))
     return false

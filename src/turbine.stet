@@ -13,6 +13,12 @@ pub data Reading { time: Moment, heading: Heading }
 // Someone saw how twisted the cable was, and that replaced the twist on record.
 pub data Inspection { time: Moment, twist_before: Degrees, twist_seen: Degrees }
 
+// Why a turbine is unsure, and what would make it sure again.
+pub table Doubt | remedy: Str {
+  silent_log    | "its log or an inspection"
+  lost_maneuver | "an inspection"
+}
+
 pub type Turbine {
   pub readonly twist: Degrees,
   pub readonly last_reading: Reading? = none,  // The log is counted up to here.
@@ -263,17 +269,18 @@ fn Turbine.is_inspected_after(self, reading: Reading) -> Bool {
   @inspections.last() is some(inspection) and reading.time < inspection.time
 }
 
-// Returns whether the twist can't be trusted at this time, which has to be one that has happened.
-// A turbine with a maneuver under way is only unconfirmed.
-pub fn Turbine.is_unsure(self, time: Moment, max_gap: Duration?) -> Bool {
-  claim result
+// Returns why the twist can't be trusted at this time, which has to be one that has happened. A
+// turbine with a maneuver under way is only unconfirmed.
+pub fn Turbine.why_unsure(self, time: Moment, max_gap: Duration?) -> Doubt? {
+  claim (result is not none)
     == (@under_way is none
       and (@needs_inspection or is_in_doubt(count_of(self), @history, time, max_gap)))
+  claim if result is some(doubt) { (doubt is :lost_maneuver) == @needs_inspection }
 
-  if @under_way is not none { return false }
-  if @needs_inspection { return true }
-  limit = max_gap else return false
-  @known_at() is none or @is_silent_too_long(time, limit)
+  if @under_way is not none { return none }
+  if @needs_inspection { return :lost_maneuver }
+  limit = try max_gap
+  if @known_at() is none or @is_silent_too_long(time, limit) { :silent_log } else { none }
 }
 
 fn Turbine.is_silent_too_long(self, until: Moment, max_gap: Duration) -> Bool {

@@ -141,9 +141,10 @@ test "the first reading since an inspection adds nothing, even after a maneuver"
 
 test "an inspection ends a silence, and starts the next" {
   var turbine = Turbine.new(0)
-  expect turbine.is_unsure(at(0), 1h)
+  expect turbine.why_unsure(at(0), 1h) == :silent_log
   _ = turbine.inspect(at(100), 800)
-  expect not turbine.is_unsure(at(160), 1h) and turbine.is_unsure(at(161), 1h)
+  expect turbine.why_unsure(at(160), 1h) is none
+  expect turbine.why_unsure(at(161), 1h) == :silent_log
 
   minute = each(160, 161)
   turbine.follow_log([Reading { time: at(minute), heading: 0 }], 1h)
