@@ -6,7 +6,7 @@ import ./controllers { Controllers }
 import ./counting { Count, counted, up_to }
 import ./farm { GivenTwist }
 import ./farm_logs { follow_logs, is_rest_of_log }
-import ./farm_plan { held_by_faults, make_plan, max_days_ahead }
+import ./farm_plan { make_plan, max_days_ahead }
 import ./inputs
 import ./output
 import ./planner { are_one_at_a_time }
@@ -29,23 +29,17 @@ pub fn status(folder: Path, now: Moment) {
   io.write_stdout(report.status(farm, ledger, logs.unsure))
 }
 
-// Returns whether every turbine that needs a maneuver has one, and none is unsure.
+// Returns whether no turbine is left out.
 pub fn plan(folder: Path, now: Moment) -> Bool {
   farm = inputs.read_farm(folder)
   var ledger = between_runs(folder, farm, () => load_checked(folder, farm))
   logs = follow_logs(folder, farm, edit ledger, now, keeps_later: false)
   planned = make_plan(folder, farm, ledger, logs.unsure, now)
-  held = held_by_faults(farm, ledger, logs.unsure, now)
-  io.write_stdout(
-    report.plan(farm, planned, held, ledger.turbines_out()) + report.unsure(logs.unsure)
-  )
-  planned.waiting.is_empty()
-    and held.is_empty()
-    and ledger.slots.is_empty()
-    and logs.unsure.is_empty()
+  io.write_stdout(report.plan(farm, planned))
+  planned.left_out.is_empty()
 }
 
-// Returns whether every turbine that needed a maneuver completed it, and none was unsure.
+// Returns whether no turbine was left out, and each that needed its maneuver completed it.
 pub fn run(folder: Path, now: Moment, pace: Duration) -> Bool {
   // The runner is given the farm's own settings, and waves that keep within its cap.
   claim before Runner.run(_, settings, waves, _) {
@@ -86,7 +80,7 @@ pub fn run(folder: Path, now: Moment, pace: Duration) -> Bool {
 
     var ledger = load_checked(folder, farm)
     logs = follow_logs(folder, farm, edit ledger, now, keeps_later: true)
-    planned = make_plan(folder, farm, ledger, logs.unsure, now)
+    var planned = make_plan(folder, farm, ledger, logs.unsure, now)
     tasks.map(farm.turbines, listing => {
       records.save(runner.folder, listing.name, ledger.record(listing.name))
     })
@@ -95,15 +89,12 @@ pub fn run(folder: Path, now: Moment, pace: Duration) -> Bool {
       tasks.map(wave.turbines, due => simulator.set_up(due.turbine))
     }
 
-    held = held_by_faults(farm, ledger, logs.unsure, now)
-    last_lines = report.left_out(planned, held) + report.unsure(logs.unsure)
     is_completed = with Books = ledger { runner.run(farm, planned.waves, logs.later) }
-    output.print(last_lines)
-    is_settled
-      and is_completed
-      and planned.waiting.is_empty()
-      and held.is_empty()
-      and logs.unsure.is_empty()
+
+    // Settling has already named each maneuver that stays unconfirmed.
+    planned.left_out.retain(each => each.reason is not :unconfirmed)
+    output.print(report.last_lines(planned))
+    is_settled and is_completed and planned.left_out.is_empty()
   }
 }
 

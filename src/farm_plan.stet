@@ -4,15 +4,26 @@ import ./forecast { Forecast }
 import ./inputs
 import ./ledger { Ledger }
 import ./maneuver { Period }
-import ./planner { Candidate, Plan, are_one_at_a_time, is_calm, queue }
+import ./planner { Candidate, Plan, Wave, are_one_at_a_time, is_calm, queue }
 import ./turbine { Doubt, is_held_back, is_over_by }
 
 // The farm's time never goes back, so a mistyped year would hold up every plan. Maneuvers and
 // inspections share this limit, so that a turbine can be inspected as of its maneuver's end.
 pub const max_days_ahead = 7
 
-// A turbine that's due, but isn't a candidate yet because a yaw fault kept it from turning.
-pub data Held { turbine: Text, twist: Int, until: Moment }
+pub data FarmPlan {
+  waves: List<Wave>,
+  left_out: List<LeftOut>,  // in the order of Reason's cases
+}
+
+// A turbine that needs attention, and gets no maneuver.
+pub data LeftOut { turbine: Text, reason: Reason }
+
+pub type Reason =
+  | no_calm_time(twist: Int, is_cut_short: Bool)  // If it's cut short, the forecast goes on longer.
+  | yaw_fault(twist: Int, until: Moment)
+  | unconfirmed
+  | unsure(Doubt)
 
 pub fn make_plan(
   folder: Path,
@@ -20,7 +31,7 @@ pub fn make_plan(
   ledger: Ledger,
   unsure: Map<Text, Doubt>,
   now: Moment,
-) -> Plan {
+) -> FarmPlan {
   claim if succeeds {
     any inputs.read_forecast(_) returned forecast {
       every wave in result.waves { is_safe(wave.period, farm, forecast) }
@@ -43,7 +54,9 @@ pub fn make_plan(
 
   // It's the planner's own plan, from the free slots, the recorded twists and the farm's time.
   claim if succeeds {
-    any planner.plan(_, _, _, _, _, _) returned made { identical(made, result) }
+    any planner.plan(_, _, _, _, _, _) returned made {
+      made.waves == result.waves and begins_with_waiting(result.left_out, made)
+    }
   }
 
   claim before planner.plan(settings, forecast, offered, free_slots, from, to) {
@@ -72,23 +85,11 @@ pub fn make_plan(
   // held back by a fault. Else it isn't.
   claim if succeeds {
     every name: Text {
-      queue(result).count(each => each.turbine == name)
-        == if needs_maneuver(name, farm, ledger, unsure, now) { 1 } else { 0 }
+      places_in(result, name) == if needs_maneuver(name, farm, ledger, unsure, now) { 1 } else { 0 }
     }
   }
 
-  candidates = farm.turbines
-    .filter(listing => {
-      not ledger.slots.has(listing.name)
-        and not unsure.has(listing.name)
-        and ledger.turbines[listing.name].held_until(now) is none
-    })
-    .map(listing => Candidate {
-      turbine: listing.name,
-      twist: ledger.turbines[listing.name].twist,
-      limit: farm.limit_for(listing),
-    })
-
+  (candidates, held) = sift(farm, ledger, unsure, now)
   earliest = ledger.farm_time(now)
   latest = now + 24h * max_days_ahead
   planned = planner.plan(
@@ -103,53 +104,109 @@ pub fn make_plan(
   prove every wave in planned.waves {
     every due in wave.turbines { is_limit_of(due.turbine, due.limit, farm) }
   } by {
-    prove every each in candidates { is_limit_of(each.turbine, each.limit, farm) }
-
     // The planner only reorders the candidates, so each keeps the limit that it came with.
     prove every each in queue(planned) { candidates.has(each) }
     prove queue(planned).has(due)
   }
 
-  // The plan has the candidates that are due, and no two candidates have the same name.
   prove every name: Text {
-    queue(planned).count(each => each.turbine == name)
-      == if needs_maneuver(name, farm, ledger, unsure, now) { 1 } else { 0 }
-  } by {
-    spec due = candidates.filter(each => each.twist.abs() >= each.limit)
-    prove every j in 0..candidates.size {
-      every i in 0..j { candidates[i].turbine != candidates[j].turbine }
-    }
-
-    is_named_once(candidates, name)
-    prove due.any(each => each.turbine == name) == needs_maneuver(name, farm, ledger, unsure, now)
+    queue(planned).count(each => each.turbine == name) == times_due(candidates, name)
   }
 
-  planned
+  FarmPlan { waves: planned.waves, left_out: list_left_out(planned, held, ledger, unsure) }
 }
 
-// Returns the turbines that would be in the plan but for a yaw fault, in the farm's order.
-pub fn held_by_faults(
+fn list_left_out(
+  planned: Plan,
+  held: [LeftOut],
+  ledger: Ledger,
+  unsure: Map<Text, Doubt>,
+) -> List<LeftOut> {
+  proved require every each in held { each.reason is :yaw_fault(_, _) }
+  claim begins_with_waiting(result, planned)
+  claim every name: Text {
+    times_waiting(result, name) == planned.waiting.count(each => each.turbine == name)
+  }
+
+  waiting = planned.waiting.map(due => LeftOut {
+    turbine: due.turbine,
+    reason: :no_calm_time(due.twist, planned.is_cut_short),
+  })
+
+  unconfirmed = ledger.turbines_out().map(turbine => LeftOut { turbine, reason: :unconfirmed })
+  in_doubt = unsure.map((turbine, doubt) => LeftOut { turbine, reason: :unsure(doubt) })
+  waiting + held + unconfirmed + in_doubt
+}
+
+// Of the turbines that are neither out nor unsure, returns those that the planner may choose from,
+// and those that are due but held back by a yaw fault. Both are in the farm's order.
+fn sift(
   farm: Farm,
   ledger: Ledger,
   unsure: Map<Text, Doubt>,
   now: Moment,
-) -> List<Held> {
-  farm.turbines.filter_map(listing => {
-    record = ledger.turbines[listing.name]
-    if unsure.has(listing.name) or not is_due(record.twist, farm.limit_for(listing)) { return none }
-    Held { turbine: listing.name, twist: record.twist, until: try record.held_until(now) }
-  })
-}
-
-proof fn is_named_once(candidates: [Candidate], name: Str) {
-  require every j in 0..candidates.size {
-    every i in 0..j { candidates[i].turbine != candidates[j].turbine }
+) -> (List<Candidate>, List<LeftOut>) {
+  claim every each in result.0 {
+    ledger.turbines.get(each.turbine)?.twist == each.twist
+      and is_limit_of(each.turbine, each.limit, farm)
   }
 
-  claim candidates
-      .filter(each => each.twist.abs() >= each.limit)
-      .count(each => each.turbine == name)
-    <= 1
+  claim every name: Text {
+    times_due(result.0, name) == if needs_maneuver(name, farm, ledger, unsure, now) { 1 } else { 0 }
+  }
+
+  claim every each in result.1 { each.reason is :yaw_fault(_, _) }
+
+  var candidates = List<Candidate>(), held = List<LeftOut>()
+  for i, listing in farm.turbines {
+    invariant every each in candidates {
+      ledger.turbines.get(each.turbine)?.twist == each.twist
+        and is_limit_of(each.turbine, each.limit, farm)
+    }
+
+    invariant every name: Text {
+      is_done = farm.turbines[..i].any(done => done.name == name)
+      times_due(candidates, name)
+        == if is_done and needs_maneuver(name, farm, ledger, unsure, now) { 1 } else { 0 }
+    }
+
+    name = listing.name
+    if ledger.slots.has(name) or unsure.has(name) { continue }
+
+    record = ledger.turbines[name]
+    limit = farm.limit_for(listing)
+    if record.held_until(now) is some(until) {
+      if is_due(record.twist, limit) {
+        held.push(LeftOut { turbine: name, reason: :yaw_fault(record.twist, until) })
+      }
+    } else {
+      candidates.push(Candidate { turbine: name, twist: record.twist, limit })
+    }
+  }
+
+  (candidates, held)
+}
+
+spec fn begins_with_waiting(left_out: [LeftOut], planned: Plan) -> Bool {
+  every i, due in planned.waiting {
+    left_out.get(i) is some(each)
+      and each.turbine == due.turbine
+      and each.reason == :no_calm_time(due.twist, planned.is_cut_short)
+  }
+}
+
+spec fn times_due(candidates: [Candidate], name: Str) -> Int {
+  candidates.filter(each => each.twist.abs() >= each.limit).count(each => each.turbine == name)
+}
+
+// How many times this turbine is in a wave, or is waiting for calm time.
+spec fn places_in(planned: FarmPlan, name: Str) -> Int {
+  planned.waves.flat_map(wave => wave.turbines).count(each => each.turbine == name)
+    + times_waiting(planned.left_out, name)
+}
+
+spec fn times_waiting(left_out: [LeftOut], name: Str) -> Int {
+  left_out.count(each => each.turbine == name and each.reason is :no_calm_time(_, _))
 }
 
 // The period is as long as a maneuver takes, and all of it is forecast to be calm.

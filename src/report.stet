@@ -2,20 +2,19 @@
 import time
 import unicode
 import ./farm { Farm, is_due }
-import ./farm_plan { Held, max_days_ahead }
+import ./farm_plan { FarmPlan, Reason, max_days_ahead }
 import ./ledger { Ledger }
 import ./maneuver { Direction, Entry, Order, Outcome, Period }
-import ./planner { Plan }
 import ./turbine { Doubt, Inspection }
 
-pub fn status(farm: Farm, ledger: Ledger, unsure_turbines: Map<Text, Doubt>) -> Text {
+pub fn status(farm: Farm, ledger: Ledger, unsure: Map<Text, Doubt>) -> Text {
   var rows: List<List<Text>> = [["turbine", "twist", "logged until", "state"]]
   for listing in farm.turbines {
     record = ledger.turbines[listing.name]
     logged_until = if record.last_reading is some(last) { timestamp(last.time) } else { "never" }
     state = if record.under_way is not none {
       "unconfirmed"
-    } else if unsure_turbines.has(listing.name) {
+    } else if unsure.has(listing.name) {
       "unsure"
     } else if is_due(record.twist, farm.limit_for(listing)) {
       "due"
@@ -29,7 +28,9 @@ pub fn status(farm: Farm, ledger: Ledger, unsure_turbines: Map<Text, Doubt>) -> 
   unicode.format_table(rows, [:left, :right])
 }
 
-pub fn plan(farm: Farm, planned: Plan, held: [Held], unconfirmed_turbines: [Text]) -> Text {
+pub fn plan(farm: Farm, planned: FarmPlan) -> Text {
+  if planned.waves.is_empty() { return last_lines(planned) }
+
   var rows: List<List<Text>> = [["start", "end", "turbine", "twist", "turn"]]
   for wave in planned.waves {
     for candidate in wave.turbines {
@@ -43,43 +44,27 @@ pub fn plan(farm: Farm, planned: Plan, held: [Held], unconfirmed_turbines: [Text
     }
   }
 
-  var text = if planned.waves.is_empty() {
-    ""
-  } else {
-    unicode.format_table(rows, [:left, :left, :left, :right])
-  }
-
-  text.add(left_out(planned, held))
-  for name in unconfirmed_turbines {
-    text.add(
-      "{name} has an unconfirmed maneuver, which keeps its outage slot until a run ends it\n"
-    )
-  }
-
-  text
+  unicode.format_table(rows, [:left, :left, :left, :right]) + last_lines(planned)
 }
 
-pub fn left_out(planned: Plan, held: [Held]) -> Text {
+// What `plan` and `run` print after the maneuvers.
+pub fn last_lines(planned: FarmPlan) -> Text {
   var text = if planned.waves.is_empty() { "no maneuvers are planned\n" } else { "" }
-  ending = if planned.is_cut_short { " in the next {max_days_ahead} days" } else { "" }
-  for candidate in planned.waiting {
-    text.add("{candidate.turbine} is due at {candidate.twist}°, ")
-    text.add("but the forecast has no calm time with a free outage slot{ending}\n")
-  }
-
-  for each in held {
-    text.add("{each.turbine} is due at {each.twist}°, ")
-    text.add("but waits until {timestamp(each.until)} after a yaw fault\n")
-  }
-
+  for each in planned.left_out { text.add("{each.turbine} {explain(each.reason)}\n") }
   text
 }
 
-pub fn unsure(doubts: Map<Text, Doubt>) -> Text {
-  var text = ""
-  for name, doubt in doubts { text.add("{name} is unsure, and needs {doubt.remedy}\n") }
-
-  text
+fn explain(reason: Reason) -> Text {
+  match reason {
+    :no_calm_time(twist, is_cut_short) => {
+      ending = if is_cut_short { " in the next {max_days_ahead} days" } else { "" }
+      "is due at {twist}°, but the forecast has no calm time with a free outage slot{ending}"
+    }
+    :yaw_fault(twist, until) =>
+      "is due at {twist}°, but waits until {timestamp(until)} after a yaw fault"
+    :unconfirmed => "has an unconfirmed maneuver, which keeps its outage slot until a run ends it"
+    :unsure(doubt) => "is unsure, and needs {doubt.remedy}"
+  }
 }
 
 // Lists every maneuver and inspection on record, in the order that they started.
