@@ -1,11 +1,13 @@
 // These tests run the real main on a simulated machine.
 import file_details
-import io
-import json
 import tasks
 import server/scenarios {
-  CommandResult, HostProcess, check_all_or_nothing, check_concurrent, main_host, move_clock,
-  read_file, remove_file, run_command, start_command, wait, write_file,
+  CommandResult, check_all_or_nothing, check_concurrent, main_host, move_clock, read_file,
+  remove_file, run_command, start_command, wait, write_file,
+}
+import ./end_to_end/helpers {
+  at, is_under_way, recorded_turns, refusal, rename_path, rows_of, saved, sorted_lines,
+  start_slow_run, status_of, time_of, untwist,
 }
 
 const farm_json = """
@@ -47,25 +49,10 @@ fn with_farm(scene: fn()) {
   )
 }
 
-fn untwist(command: Str, now: Str = "08:00") -> CommandResult {
-  run_command("farm {command} --now 2027-01-07T{now}:00Z")
-}
-
-fn refusal(message: Str) -> CommandResult {
-  CommandResult { exit_code: 2, stderr: "untwist: {message}\n" }
-}
-
 fn replace_in(path: Str, before: Str, after: Str) {
   text = read_file(path) else panic("the file is missing")
   expect text.contains(before)
   write_file(path, text.replace(before, after))
-}
-
-// Returns a turbine's row of `status`, with one space between its columns.
-fn status_of(name: Str, now: Str = "08:00") -> Text {
-  listing = untwist("status", now).stdout
-  row = listing.lines().first_where(line => line.starts_with("{name} ")) else panic("no such row")
-  row.words().list().join(" ")
 }
 
 test "status shows each turbine's twist" with scenarios {
@@ -196,9 +183,6 @@ test "a damaged forecast is named" with scenarios {
 
 const rising_wind =
   `{"winds": [{"start": "2027-01-07T09:10:00Z", "end": "2027-01-07T09:20:00Z", "speed": 9}]}`
-
-// Maneuvers that run at once may report in any order.
-fn sorted_lines(outcome: CommandResult) -> List<Str> { outcome.stdout.lines().sorted() }
 
 test "run carries out the plan, and then nothing is due" with scenarios {
   with_farm(() => {
@@ -387,16 +371,9 @@ test "a lost record doesn't make an old maneuver pass for a new one" with scenar
   })
 }
 
-// Starts a run, and returns once A and B have turned for five minutes.
-fn start_slow_run() -> HostProcess {
-  process = start_command("farm run --now 2027-01-07T08:00:00Z --pace 1m")
-  wait(330s)
-  process
-}
-
 test "a signal abandons the maneuvers under way, and starts no more" with scenarios {
   with_farm(() => {
-    process = start_slow_run()
+    process = start_slow_run(minutes: 5)
     process.signal(:int)
     expect process.wait_for_exit(5s) == 130 and process.stderr() == ""
     expect untwist("history").stdout.lines()[1..] == [
@@ -408,7 +385,7 @@ test "a signal abandons the maneuvers under way, and starts no more" with scenar
 
 test "a reader that goes away leaves no maneuver unconfirmed" with scenarios {
   with_farm(() => {
-    process = start_slow_run()
+    process = start_slow_run(minutes: 5)
     process.close_output()
     expect process.wait_for_exit(1h) == 141
     expect not untwist("history").stdout.contains("unconfirmed")
@@ -417,7 +394,7 @@ test "a reader that goes away leaves no maneuver unconfirmed" with scenarios {
 
 test "after a kill, the next run finds out where the nacelles stopped" with scenarios {
   with_farm(() => {
-    start_slow_run().signal(:kill)
+    start_slow_run(minutes: 5).signal(:kill)
     expect status_of("B") == "B -900° 2027-01-07T07:00:00Z unconfirmed"
 
     expect untwist("run").exit_code == 1
@@ -433,16 +410,6 @@ test "after a kill, the next run finds out where the nacelles stopped" with scen
 // Each maneuver then takes two minutes, which leaves a simulation fewer steps to try.
 fn turn_quickly() {
   replace_in("farm/farm.json", `"yaw_rate": 30`, `"yaw_rate": 360`)
-}
-
-fn saved(path: Str) -> json.Doc? {
-  json.parse(try read_file("farm/state/{path}.json")) catch _ { panic("a saved file is whole") }
-}
-
-// Returns how far each of this turbine's maneuvers turned, according to its saved record.
-fn recorded_turns(name: Str) -> List<Int> {
-  record = saved("turbines/{name}") else return []
-  record.at("history").items().map(entry => entry.at("turned").int())
 }
 
 test "whatever fails, the next run records all that the controllers did" with scenarios {
@@ -503,8 +470,6 @@ test "a signal in the middle of a save isn't taken for a controller's failure" (
 
 // The tests from here on replay recorded logs, whose readings go on past the time of the run.
 
-fn at(time: Str) -> Text { "2027-01-07T{time}:00Z" }
-
 // Each of `readings` is a time of day and a heading.
 fn log_of(readings: [(Text, Int)]) -> Text {
   "time,heading\n" + readings.map(((time, heading)) => "{at(time)},{heading}\n").join("")
@@ -529,11 +494,6 @@ fn with_replay(turbines: [(Str, Int, Text)], scene: fn()) {
     for (name, _, log) in turbines { write_file("farm/yaw/{name}.csv", log) }
     scene()
   })
-}
-
-// Returns the rows that `history` or `plan` prints, with one space between their columns.
-fn rows_of(command: Str) -> List<Text> {
-  untwist(command, "00:00").stdout.lines()[1..].map(row => row.words().list().join(" "))
 }
 
 test "a turbine that has unwound by its maneuver's start is skipped" with scenarios {
@@ -616,8 +576,7 @@ test "a turbine that has wound up the other way turns toward center from there" 
 
 test "a row that reaches the log during a run is counted later, and once" with scenarios {
   with_replay([("A", 900, log_of([("00:00", 0)])), ("B", 800, log_of([("00:00", 0)]))], () => {
-    process = start_command("farm run --now {at("00:00")} --pace 1m")
-    wait(5m)
+    process = start_slow_run(minutes: 5, now: "00:00")
     write_file("farm/yaw/B.csv", log_of([("00:00", 0), ("02:00", 30), ("04:00", 40)]))
     expect process.wait_for_exit(1h) == 0
     expect rows_of("history")[1] == "2027-01-07T03:24:00Z B 800° 720° 80° completed"
@@ -666,10 +625,7 @@ type Swing = Int where -180 < it < 180
 data Nacelle { starting_twist: Twist, swings: [Swing; 12] }
 
 // Readings are as far apart as a maneuver is long, so one falls on each maneuver's start and end.
-fn reading_time(number: Int) -> Text {
-  minutes = 12 + 24 * number
-  "{(minutes / 60).zero_pad(2)}:{(minutes % 60).zero_pad(2)}"
-}
+fn reading_time(number: Int) -> Text { time_of(12 + 24 * number) }
 
 fn Nacelle.log(self) -> Text {
   log_of(
@@ -1041,7 +997,7 @@ test "an inspection needs a listed turbine, and whole degrees up to a million" w
 
 test "an unconfirmed turbine can't be inspected, but the others can" with scenarios {
   with_farm(() => {
-    start_slow_run().signal(:kill)
+    start_slow_run(minutes: 5).signal(:kill)
     kept = saved_records()
     expect untwist("inspect A --twist 0", "12:00")
       == refusal("can't inspect A: it has an unconfirmed maneuver, which a run has to end")
@@ -1124,7 +1080,7 @@ test "any other reason to refuse an inspection comes before being too far ahead"
     far = "2127-01-07T08:00:00Z"
     expect run_command("farm inspect Z --twist 0 --now {far}").stderr.contains("isn't listed")
 
-    start_slow_run().signal(:kill)
+    start_slow_run(minutes: 5).signal(:kill)
     expect inspect_at(far).stderr.contains("unconfirmed")
 
     _ = untwist("run")
@@ -1181,7 +1137,7 @@ test "an inspection takes turns with a run, or with another inspection" with sce
 
 test "an inspection waits for a run to end" with scenarios {
   with_farm(() => {
-    process = start_slow_run()
+    process = start_slow_run(minutes: 5)
     inspection = start_command("farm inspect C --twist 0 --now {at("10:00")}")
     expect inspection.wait_for_exit(30m) is none
     expect process.wait_for_exit(1h) == 0 and inspection.wait_for_exit(5s) == 0
@@ -1201,8 +1157,6 @@ type Model {
   log: List<(Int, Int)> = [],
   own_limit: Int? = none,
 }
-
-fn time_of(minute: Int) -> Text { "{(minute / 60).zero_pad(2)}:{(minute % 60).zero_pad(2)}" }
 
 fn Model.known_at(self) -> Int? { [@counted_at, @inspected_at].filter_map(time => time).max() }
 
@@ -1304,11 +1258,11 @@ fn expect_to_match(edit saved: Map<Text, Model>, now: Int, max_gap: Int, runs: B
   saved = models
 }
 
-type Ticks = Int where 0 <= it <= 4
+type Ticks = Int where 0 <= it <= 4  // A tick is 12 minutes.
 type OwnLimit = Int where 720 <= it <= 2200
 type Action = status | run | inspect_a(Twist) | inspect_b(Twist)
 
-// A command, and how things stand when it's given. A tick is 12 minutes.
+// A command, and how things stand when it's given.
 data Visit {
   action: Action,
   ticks_later: Ticks,
@@ -1504,18 +1458,11 @@ fn with_two_due(scene: fn()) {
   })
 }
 
-// Kills a run once A has turned 360°.
-fn kill_halfway() {
-  process = start_command("farm run --now {at("08:00")} --pace 1m")
-  wait(750s)
-  process.signal(:kill)
-}
-
 test "a maneuver that its controller has lost leaves the turbine unsure until it's inspected"
     with scenarios {
   with_two_due(() => {
     if each(false, true) { set_max_gap(600) }
-    kill_halfway()
+    start_slow_run(minutes: 12).signal(:kill)
     remove_file(controller_of_a)
     expect untwist("run") == CommandResult {
       exit_code: 1,
@@ -1567,10 +1514,6 @@ fn Cable.look(edit self) {
   turned = max(turned, controller.at("turned").int())
 }
 
-fn is_under_way(name: Str) -> Bool {
-  read_file("farm/state/turbines/{name}.json") is some(record) and record.contains("under_way")
-}
-
 test "whatever becomes of a controller, a twist is the true one or else waits for an inspection" (
   events: [ControllerEvent; 10],
   has_max_gap: Bool,
@@ -1583,8 +1526,7 @@ test "whatever becomes of a controller, a twist is the true one or else waits fo
       now = time_of(180 + 3 * i)
       match event {
         :run | :killed_run | :lose_file_during_run => {
-          process = start_command("farm run --now {at(now)} --pace 1m")
-          wait(90s)
+          process = start_slow_run(minutes: 1, now: now)
           cable.look()
           if is_lost { expect not process.stdout().contains("started") }
           if event is :killed_run { process.signal(:kill) }
@@ -1642,7 +1584,7 @@ test "a lost maneuver's twist goes on from its before, and no earlier inspection
     with scenarios {
   with_two_due(() => {
     _ = untwist("inspect A --twist 900", "09:00")
-    kill_halfway()
+    start_slow_run(minutes: 12).signal(:kill)
     remove_file(controller_of_a)
     _ = untwist("run")
     write_file("farm/yaw/A.csv", log_of([("09:00", 0), ("10:00", 30)]))
@@ -1656,20 +1598,15 @@ test "a lost maneuver's twist goes on from its before, and no earlier inspection
 
 // The tests from here on are of turbines that are renamed.
 
-fn move_file(from: Str, to: Str) {
-  contents = read_file(from) else return
-  write_file(to, contents)
-  remove_file(from)
-}
-
 fn rename_on_farm(from: Str, to: Str) {
   replace_in("farm/farm.json", "\"name\": \"{from}\"", "\"name\": \"{to}\"")
-  move_file("farm/yaw/{from}.csv", "farm/yaw/{to}.csv")
+  rename_path("farm/yaw/{from}.csv", "farm/yaw/{to}.csv")
 }
 
 fn rename_in_state(from: Str, to: Str) {
   for folder in ["turbines", "controllers"] {
-    move_file("farm/state/{folder}/{from}.json", "farm/state/{folder}/{to}.json")
+    file: Path = "farm/state/{folder}/{from}.json"
+    if read_file("{file}") is not none { rename_path(file, "farm/state/{folder}/{to}.json") }
   }
 }
 
@@ -1727,7 +1664,7 @@ test "a turbine may join or leave, but each that joins after one has left needs 
 
 test "a run ends the unconfirmed maneuvers before it refuses a renamed turbine" with scenarios {
   with_two_due(() => {
-    kill_halfway()
+    start_slow_run(minutes: 12).signal(:kill)
     rename_on_farm("A", "N")
     expect untwist("run") == CommandResult {
       ..maybe_renamed("N", "A"),
@@ -1739,10 +1676,13 @@ test "a run ends the unconfirmed maneuvers before it refuses a renamed turbine" 
 test "an unconfirmed maneuver is ended under its record's new name, from its own controller"
     with scenarios {
   with_two_due(() => {
-    kill_halfway()
+    start_slow_run(minutes: 12).signal(:kill)
     rename_on_farm("A", "N")
-    move_file("farm/state/turbines/A.json", "farm/state/turbines/N.json")
-    if each(false, true) { move_file(controller_of_a, "farm/state/controllers/N.json") }
+    rename_path("farm/state/turbines/A.json", "farm/state/turbines/N.json")
+    if each(false, true) {
+      rename_path("farm/state/controllers/A.json", "farm/state/controllers/N.json")
+    }
+
     expect untwist("run").stdout.lines()[0]
       == "2027-01-07T09:12:00Z  N  abandoned (the run was interrupted): turned 360°, twist is now 440°"
     expect status_of("N") == "N 440° 2027-01-07T07:00:00Z ok"
@@ -1752,7 +1692,7 @@ test "an unconfirmed maneuver is ended under its record's new name, from its own
 test "a turbine that has taken another's old name doesn't answer for its lost maneuver"
     with scenarios {
   with_two_due(() => {
-    kill_halfway()
+    start_slow_run(minutes: 12).signal(:kill)
     remove_file(controller_of_a)
     for (from, to) in [("A", "N"), ("B", "A")] {
       rename_on_farm(from, to)
@@ -1782,8 +1722,7 @@ test "however turbines are renamed, a twist that's shown is that of the same cab
       now = time_of(180 + 3 * i)
       match event {
         :run | :killed_run => {
-          process = start_command("farm run --now {at(now)} --pace 1m")
-          wait(90s)
+          process = start_slow_run(minutes: 1, now: now)
           if event is :killed_run { process.signal(:kill) }
           expect process.wait_for_exit(1h) is not none
           for edit cable in cables {
@@ -2008,8 +1947,10 @@ test "a turbine whose next try is unconfirmed is only unconfirmed" with scenario
   })
 }
 
+type MinutesLater = Int where 0 <= it <= 4
+
 // A run, some minutes after the one before. One that's killed has had time for its first try.
-data RunAgain { minutes_later: Ticks, is_killed: Bool, is_faulty: [Bool; 2] }
+data RunAgain { minutes_later: MinutesLater, is_killed: Bool, is_faulty: [Bool; 2] }
 
 test "however often it runs, a faulty turbine has one try ahead at most, and is tried again" (
   runs: [RunAgain; 10],
@@ -2048,8 +1989,6 @@ test "however often it runs, a faulty turbine has one try ahead at most, and is 
 }
 
 // The tests from here on are of records that can't be reached.
-
-fn rename_path(from: Path, to: Path) { main_host().run_function(() => io.rename(from, to)) }
 
 // Makes a link to `target`, which is a name in the same folder.
 fn make_link(target: Path, link: Path) {
