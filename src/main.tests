@@ -9,6 +9,9 @@ import ./end_to_end/helpers {
   at, is_under_way, recorded_turns, refusal, rename_path, rows_of, saved, sorted_lines,
   start_slow_run, status_of, time_of, untwist,
 }
+import ./end_to_end/test_farm {
+  TestFarm, TestTurbine, change_listing, change_settings, quick_yaw_rate, set_raw_setting,
+}
 
 const farm_json = """
   \{
@@ -90,25 +93,25 @@ test "a log's last row may be cut off in the middle of a character" with scenari
 }
 
 test "settings that make no sense are refused" with scenarios {
-  (before, after, problem) = each(
-    (`"turn_back": 720`, `"turn_back": 721`, "turn_back is above twist_limit"),
-    (`"yaw_rate": 30`, `"yaw_rate": 0`, "must be 1 to 1000000"),
-    (`"yaw_rate"`, `"max_gap": 0, "yaw_rate"`, "must be 1 to 1000000"),
-    (`"yaw_rate"`, `"max_gap": 1000001, "yaw_rate"`, "must be 1 to 1000000"),
-    (`"yaw_rate"`, `"max_gap": 1.5, "yaw_rate"`, "max_gap"),
-    (`"outage_cap": 2`, `"outage_cap": -1`, "outage_cap"),
-    (`"wind_threshold": 6`, `"wind_threshold": -6`, "must be a number from 0 up"),
-    (`"name": "B"`, `"name": "a"`, "two turbines have the same name"),
-    (`"name": "B"`, `"name": "../B"`, "must be letters, digits, - and _"),
-    (`"starting_twist": 700`, `"startingtwist": 700`, "startingtwist"),
-    (`"name": "B"`, `"name": "B", "twist_limit": 0`, "twist_limit"),
-    (`"name": "B"`, `"name": "B", "twist_limit": -900`, "twist_limit"),
-    (`"name": "B"`, `"name": "B", "twist_limit": 900.5`, "twist_limit"),
-    (`"name": "B"`, `"name": "B", "twist_limit": "900"`, "twist_limit"),
-    (`"name": "B"`, `"name": "B", "twist_limit": 1000001`, "twist_limit"),
+  (setting, value, problem) = each(
+    ("turn_back", "721", "turn_back is above twist_limit"),
+    ("yaw_rate", "0", "must be 1 to 1000000"),
+    ("max_gap", "0", "must be 1 to 1000000"),
+    ("max_gap", "1000001", "must be 1 to 1000000"),
+    ("max_gap", "1.5", "max_gap"),
+    ("outage_cap", "-1", "outage_cap"),
+    ("wind_threshold", "-6", "must be a number from 0 up"),
+    ("turbines/1/name", `"a"`, "two turbines have the same name"),
+    ("turbines/1/name", `"../B"`, "must be letters, digits, - and _"),
+    ("turbines/3/startingtwist", "700", "startingtwist"),
+    ("turbines/1/twist_limit", "0", "twist_limit"),
+    ("turbines/1/twist_limit", "-900", "twist_limit"),
+    ("turbines/1/twist_limit", "900.5", "twist_limit"),
+    ("turbines/1/twist_limit", `"900"`, "twist_limit"),
+    ("turbines/1/twist_limit", "1000001", "twist_limit"),
   )
   with_farm(() => {
-    replace_in("farm/farm.json", before, after)
+    set_raw_setting(setting, value)
     outcome = untwist("status")
     expect outcome.exit_code == 2 and outcome.stdout == ""
     expect outcome.stderr.starts_with("untwist: farm/farm.json: ")
@@ -203,7 +206,7 @@ test "run carries out the plan, and then nothing is due" with scenarios {
 
 test "rising wind abandons maneuvers, and the next plan starts from what remains" with scenarios {
   with_farm(() => {
-    replace_in("farm/farm.json", "-900", "-1100")
+    change_listing("B", listing => listing.starting_twist = -1100)
     write_file("farm/simulation.json", rising_wind)
     outcome = untwist("run")
     expect outcome.exit_code == 1
@@ -269,7 +272,7 @@ test "a run saves what it has counted for every turbine, even one that it doesn'
     expect status_of("D") == "D 100° 2027-01-07T07:50:00Z ok"
 
     for name in ["A", "B", "C", "D"] { write_file("farm/yaw/{name}.csv", "time,heading\n") }
-    replace_in("farm/farm.json", "750", "0")
+    change_listing("C", listing => listing.starting_twist = 0)
     expect untwist("status") == counted
   })
 }
@@ -295,12 +298,12 @@ test "a controller that's down keeps its turbine out of the plan, and its slot" 
         """,
     }
 
-    replace_in("farm/farm.json", `"outage_cap": 2`, `"outage_cap": 1`)
-    replace_in(
-      "farm/farm.json",
-      `{"name": "D"}`,
-      `{"name": "D"}, {"name": "E", "starting_twist": 999}`,
-    )
+    change_settings(settings => settings.outage_cap = 1)
+    change_settings(settings => settings.turbines.push(TestTurbine {
+      name: "E",
+      starting_twist: 999,
+    }))
+
     write_file("farm/yaw/E.csv", still_log)
     expect untwist("plan").stdout.lines() == [
       "no maneuvers are planned",
@@ -317,7 +320,7 @@ test "a controller that's down keeps its turbine out of the plan, and its slot" 
 test "a controller that goes down during a run keeps later waves within the cap" with scenarios {
   with_farm(() => {
     cap = each(1, 2)
-    replace_in("farm/farm.json", `"outage_cap": 2`, "\"outage_cap\": {cap}")
+    change_settings(settings => settings.outage_cap = cap)
     for name in ["B", "A"][..cap] { write_file("farm/state/controllers/{name}.json", "damaged") }
     outcome = untwist("run")
     expect outcome.exit_code == 1 and outcome.stdout.count("  started: ") == cap
@@ -329,7 +332,7 @@ test "history lists every maneuver, even of a turbine that has left the farm" wi
   with_farm(() => {
     write_file("farm/simulation.json", rising_wind)
     _ = untwist("run")
-    replace_in("farm/farm.json", `"name": "A"`, `"name": "E"`)
+    change_listing("A", listing => listing.name = "E")
     expect untwist("history") == CommandResult {
       stdout: """
         start                 turbine  before  turned  after  outcome
@@ -348,7 +351,7 @@ test "changing only the case of a name doesn't overwrite that turbine's history"
     expect untwist("run").exit_code == 0
     history = untwist("history")
 
-    replace_in("farm/farm.json", `"name": "B"`, `"name": "b"`)
+    change_listing("B", listing => listing.name = "b")
     outcome = untwist(each("run", "plan", "status"))
     expect untwist("history") == history
     expect outcome
@@ -407,14 +410,9 @@ test "after a kill, the next run finds out where the nacelles stopped" with scen
   })
 }
 
-// Each maneuver then takes two minutes, which leaves a simulation fewer steps to try.
-fn turn_quickly() {
-  replace_in("farm/farm.json", `"yaw_rate": 30`, `"yaw_rate": 360`)
-}
-
 test "whatever fails, the next run records all that the controllers did" with scenarios {
   with_farm(() => {
-    turn_quickly()
+    change_settings(settings => settings.yaw_rate = quick_yaw_rate)
     _ = simulate(() => untwist("run"))
 
     // With no forecast, this run starts nothing, and each controller still has its only maneuver.
@@ -437,7 +435,7 @@ test "whatever fails, the next run records all that the controllers did" with sc
 
 test "runs that start together untwist each turbine once" with scenarios {
   with_farm(() => {
-    turn_quickly()
+    change_settings(settings => settings.yaw_rate = quick_yaw_rate)
     outcomes = simulate(only: [], () => tasks.map_index(3, _ => untwist("run")))
     expect outcomes.all(outcome => outcome.exit_code == 0)
     expect ["A", "B", "C"].all(name => recorded_turns(name) == [720])
@@ -446,7 +444,7 @@ test "runs that start together untwist each turbine once" with scenarios {
 
 test "a command that reads never sees a run half done" with scenarios {
   with_farm(() => {
-    turn_quickly()
+    change_settings(settings => settings.yaw_rate = quick_yaw_rate)
     reader = "farm {each("status", "plan", "history")} --now 2027-01-07T08:00:00Z"
     check_concurrent(reader, "farm run --now 2027-01-07T08:00:00Z", reads: ["farm history"])
   })
@@ -457,7 +455,7 @@ type Delay = Int where 0 <= it <= 400
 test "a signal in the middle of a save isn't taken for a controller's failure" (delay: Delay)
     with scenarios {
   with_farm(() => {
-    turn_quickly()
+    change_settings(settings => settings.yaw_rate = quick_yaw_rate)
     process = start_command("farm run --now 2027-01-07T08:00:00Z --pace 0s")
     wait(1ms * delay)
     process.signal(:term)
@@ -591,7 +589,7 @@ fn with_drifting_farm(scene: fn()) {
     ("B", -730, log_of([("00:00", 130), ("03:00", 0), ("04:00", 10)])),
   ]
   with_replay(turbines, () => {
-    turn_quickly()
+    change_settings(settings => settings.yaw_rate = quick_yaw_rate)
     scene()
   })
 }
@@ -659,7 +657,7 @@ test "in any replay, each maneuver goes by the cable's true twist at its start" 
   farm = Map<Text, Nacelle>.of_pairs([("A", nacelles[0]), ("B", nacelles[1]), ("C", nacelles[2])])
   turbines = farm.map((name, nacelle) => (name[..], Int(nacelle.starting_twist), nacelle.log()))
   with_replay(turbines, () => {
-    replace_in("farm/farm.json", `"outage_cap": 1`, "\"outage_cap\": {cap}")
+    change_settings(settings => settings.outage_cap = cap)
     write_file("farm/forecast.csv", "hour,wind\n{at("03:00")},2\n{at("04:00")},2\n")
     now = reading_time(first_run)
     var turned = Map<Text, Int>.of(farm.keys(), name => (name, 0)), history = List<Text>()
@@ -703,7 +701,7 @@ type RecordEvent = run | killed_run | back_up | restore | delete
 test "whatever becomes of a record, a twist that's shown is the true one" (events: [RecordEvent; 8])
     with scenarios {
   with_replay([("A", 9000, log_of([("00:00", 0)]))], () => {
-    turn_quickly()
+    change_settings(settings => settings.yaw_rate = quick_yaw_rate)
     path = "farm/state/turbines/A.json"
     var backup: Text? = none, latest: Text? = none, truth = 9000
     for event in events {
@@ -742,15 +740,11 @@ test "whatever becomes of a record, a twist that's shown is the true one" (event
 
 // The tests from here on are of gaps in the logs.
 
-fn set_max_gap(minutes: Int) {
-  replace_in("farm/farm.json", `"yaw_rate"`, "\"max_gap\": {minutes}, \"yaw_rate\"")
-}
-
 test "counting stops at a gap, until rows fill it or max_gap is raised" with scenarios {
   with_replay(
     [("A", 0, log_of([("00:00", 0), ("01:00", 10), ("03:00", 100), ("04:00", 90)]))],
     () => {
-      set_max_gap(60)
+      change_settings(settings => settings.max_gap = 60)
       _ = untwist("run", "04:00")
       expect status_of("A", "04:00").starts_with("A 10° 2027-01-07T01:00:00Z ")
 
@@ -758,12 +752,12 @@ test "counting stops at a gap, until rows fill it or max_gap is raised" with sce
       expect status_of("A", "04:00") == "A -270° 2027-01-07T04:00:00Z ok"
 
       write_file("farm/yaw/A.csv", log_of([("03:00", 100), ("04:00", 90)]))
-      replace_in("farm/farm.json", `"max_gap": 60`, `"max_gap": 120`)
+      change_settings(settings => settings.max_gap = 120)
       expect status_of("A", "04:00") == "A 90° 2027-01-07T04:00:00Z ok"
 
       // What's saved as counted stays counted.
       _ = untwist("run", "04:00")
-      replace_in("farm/farm.json", `"max_gap": 120`, `"max_gap": 1`)
+      change_settings(settings => settings.max_gap = 1)
       expect status_of("A", "04:00") == "A 90° 2027-01-07T04:00:00Z ok"
     },
   )
@@ -783,7 +777,7 @@ fn with_gappy_farm(scene: fn()) {
     ("D", 900, log_of([])),
   ]
   with_replay(turbines, () => {
-    set_max_gap(60)
+    change_settings(settings => settings.max_gap = 60)
     write_file("farm/forecast.csv", "hour,wind\n{at("04:00")},9\n{at("05:00")},2\n")
     scene()
   })
@@ -859,7 +853,7 @@ test "a turbine that's unsure by its maneuver's start is skipped" with scenarios
     ("B", 800, log_of([("00:00", 0), ("01:00", 10), ("02:00", 20), ("03:00", 30), ("04:24", 70)])),
   ]
   with_replay(turbines, () => {
-    set_max_gap(60)
+    change_settings(settings => settings.max_gap = 60)
     expect untwist("run", "00:00") == CommandResult {
       exit_code: 1,
       stdout: """
@@ -902,7 +896,7 @@ test "being unsure comes before any other reason for a skip" with scenarios {
   with_replay(turbines, () => {
     // B has been silent for 144 minutes at its start, and A's maneuver has kept the only slot.
     (max_gap, reason) = each((143, "twist is unsure"), (144, other_reason))
-    set_max_gap(max_gap)
+    change_settings(settings => settings.max_gap = max_gap)
     write_file("farm/state/controllers/A.json", "damaged")
     expect untwist("run", "00:00").stdout.ends_with("2027-01-07T03:24:00Z  B  skipped: {reason}\n")
   })
@@ -1018,7 +1012,7 @@ test "what status refuses of a turbine stops its inspection, and no other's" wit
       :no_log => remove_file("farm/yaw/A.csv")
       :bad_record => write_file("farm/state/turbines/A.json", "damaged")
       :no_record => remove_file("farm/state/turbines/A.json")
-      :name_in_other_case => replace_in("farm/farm.json", `"name": "A"`, `"name": "a"`)
+      :name_in_other_case => change_listing("A", listing => listing.name = "a")
     }
 
     name = if damage is :name_in_other_case { "a" } else { "A" }
@@ -1068,7 +1062,7 @@ test "an inspection may be 7 days after the clock, if its own log has no later r
 test "a row that's past a gap still makes room for an inspection, and a deleted one doesn't"
     with scenarios {
   with_replay([("A", 200, future_log)], () => {
-    set_max_gap(59)
+    change_settings(settings => settings.max_gap = 59)
     expect inspect_at("2127-01-14T08:00:00Z").stdout.contains("twist was 200°")
     write_file("farm/yaw/A.csv", log_of([]))
     expect inspect_at("2127-01-14T08:00:00Z") == too_far_ahead("2127-01-14T08:00:00Z")
@@ -1128,7 +1122,7 @@ test "whatever fails, an inspection is recorded wholly or not at all" with scena
 test "an inspection takes turns with a run, or with another inspection" with scenarios {
   set_time_limit(120s)
   with_farm(() => {
-    turn_quickly()
+    change_settings(settings => settings.yaw_rate = quick_yaw_rate)
     other = "farm {each("run", "inspect A --twist 5")} --now 2027-01-07T08:00:00Z"
     (first, second) = each((inspect_a[..], other[..]), (other[..], inspect_a[..]))
     check_concurrent(first, second, reads: state_reads)
@@ -1281,8 +1275,7 @@ test "any mix of gaps, late rows, inspections, limits and runs matches the model
       "farm/forecast.csv",
       "hour,wind\n" + List.filled_by(23, i => "{at(time_of(60 * (i + 1)))},2\n").join(""),
     )
-    replace_in("farm/farm.json", `"twist_limit": 720`, "\"twist_limit\": {model_farm_limit}")
-    settings = read_file("farm/farm.json") else panic("the file is missing")
+    change_settings(settings => settings.twist_limit = model_farm_limit)
     var models = Map<Text, Model>.of(turbines, ((name, twist, _)) => (name, Model { twist }))
     var now = 0
     for visit in visits {
@@ -1301,11 +1294,10 @@ test "any mix of gaps, late rows, inspections, limits and runs matches the model
 
       now += 12 * visit.ticks_later
       max_gap = 12 * (visit.gap_ticks + 1)
-      write_file("farm/farm.json", settings)
-      set_max_gap(max_gap)
+      change_settings(settings => settings.max_gap = max_gap)
       for i, (name, _, _) in turbines {
         models[name].own_limit = visit.own_limits[i].map(limit => Int(limit))
-        if visit.own_limits[i] is some(limit) { set_own_limit(name, limit) }
+        change_listing(name, listing => listing.twist_limit = models[name].own_limit)
       }
 
       match visit.action {
@@ -1321,20 +1313,16 @@ test "any mix of gaps, late rows, inspections, limits and runs matches the model
 
 // The tests from here on are of turbines that have their own limits.
 
-// Gives a turbine that has no limit of its own this one.
-fn set_own_limit(name: Str, limit: Int) {
-  replace_in(
-    "farm/farm.json",
-    "\"name\": \"{name}\"",
-    "\"name\": \"{name}\", \"twist_limit\": {limit}",
-  )
-}
-
 // Makes a replay whose farm is due at 1080°, turns back 360°, and is only calm at 01:00.
 fn with_own_limits(turbines: [(Str, Int, Text)], limits: [(Str, Int)], scene: fn()) {
   with_replay(turbines, () => {
-    replace_in("farm/farm.json", `720, "turn_back": 720`, `1080, "turn_back": 360`)
-    for (name, limit) in limits { set_own_limit(name, limit) }
+    change_settings(settings => settings = TestFarm {
+      ..settings,
+      twist_limit: 1080,
+      turn_back: 360,
+    })
+
+    for (name, limit) in limits { change_listing(name, listing => listing.twist_limit = limit) }
     write_file(
       "farm/forecast.csv",
       "hour,wind\n{at("00:00")},9\n{at("01:00")},2\n{at("02:00")},9\n",
@@ -1355,8 +1343,8 @@ test "status and plan go by a turbine's own limit, whether it's lower or higher"
     ("G", -600, still),
   ]
   with_own_limits(turbines, [("A", 540), ("B", 540), ("D", 1440), ("F", 540), ("G", 540)], () => {
-    replace_in("farm/farm.json", `"yaw_rate": 30`, `"yaw_rate": 12`)
-    set_max_gap(120)
+    change_settings(settings => settings.yaw_rate = 12)
+    change_settings(settings => settings.max_gap = 120)
     expect untwist("status", "00:00") == CommandResult {
       stdout: """
         turbine   twist  logged until          state
@@ -1404,9 +1392,9 @@ test "a maneuver's start goes by its turbine's own limit, which can change after
         """,
     }
 
-    replace_in("farm/farm.json", `"A", "twist_limit": 540`, `"A", "twist_limit": 500`)
-    replace_in("farm/farm.json", `, "twist_limit": 1440`, each("", `, "twist_limit": null`))
-    set_own_limit("D", 900)
+    change_listing("A", listing => listing.twist_limit = 500)
+    change_listing("D", listing => listing.twist_limit = 900)
+    set_raw_setting("turbines/2/twist_limit", if each(false, true) { "null" } else { none })
     expect untwist("status", "00:00") == CommandResult {
       stdout: """
         turbine  twist  logged until          state
@@ -1430,7 +1418,7 @@ test "a turbine's own limit may be from turn_back to a million, so no maneuver p
         "farm/farm.json: turn_back is above a turbine's own twist_limit, so it could turn past center"
       )
 
-      replace_in("farm/farm.json", "359", "360")
+      change_listing("A", listing => listing.twist_limit = 360)
       expect untwist("run", "00:00").exit_code == 0
       expect rows_of("history") == ["2027-01-07T01:00:00Z A 360° 360° 0° completed"]
     },
@@ -1439,7 +1427,7 @@ test "a turbine's own limit may be from turn_back to a million, so no maneuver p
 
 test "the farm's limit is required, even if every turbine has its own" with scenarios {
   with_own_limits([("A", 0, log_of([]))], [("A", 540)], () => {
-    replace_in("farm/farm.json", `"twist_limit": 1080, `, "")
+    set_raw_setting("twist_limit", none)
     outcome = untwist("status")
     expect outcome.exit_code == 2 and outcome.stderr.contains("twist_limit")
   })
@@ -1461,7 +1449,7 @@ fn with_two_due(scene: fn()) {
 test "a maneuver that its controller has lost leaves the turbine unsure until it's inspected"
     with scenarios {
   with_two_due(() => {
-    if each(false, true) { set_max_gap(600) }
+    if each(false, true) { change_settings(settings => settings.max_gap = 600) }
     start_slow_run(minutes: 12).signal(:kill)
     remove_file(controller_of_a)
     expect untwist("run") == CommandResult {
@@ -1519,8 +1507,8 @@ test "whatever becomes of a controller, a twist is the true one or else waits fo
   has_max_gap: Bool,
 ) with scenarios {
   with_replay([("A", 9000, log_of([("00:00", 0)]))], () => {
-    turn_quickly()
-    if has_max_gap { set_max_gap(600) }
+    change_settings(settings => settings.yaw_rate = quick_yaw_rate)
+    if has_max_gap { change_settings(settings => settings.max_gap = 600) }
     var cable = Cable {}, is_lost = false
     for i, event in events {
       now = time_of(180 + 3 * i)
@@ -1566,7 +1554,7 @@ test "whatever becomes of a controller, a twist is the true one or else waits fo
 test "whatever fails, no turbine needs an inspection unless its controller's file was deleted"
     with scenarios {
   with_replay([("A", 9000, log_of([("00:00", 0)]))], () => {
-    turn_quickly()
+    change_settings(settings => settings.yaw_rate = quick_yaw_rate)
 
     // The maneuver is its first, or its first since the file was deleted.
     if each(false, true) {
@@ -1599,7 +1587,7 @@ test "a lost maneuver's twist goes on from its before, and no earlier inspection
 // The tests from here on are of turbines that are renamed.
 
 fn rename_on_farm(from: Str, to: Str) {
-  replace_in("farm/farm.json", "\"name\": \"{from}\"", "\"name\": \"{to}\"")
+  change_listing(from, listing => listing.name = to)
   rename_path("farm/yaw/{from}.csv", "farm/yaw/{to}.csv")
 }
 
@@ -1646,14 +1634,15 @@ test "a turbine may join or leave, but each that joins after one has left needs 
     with scenarios {
   with_farm(() => {
     _ = untwist("run")
-    replace_in("farm/farm.json", `{"name": "D"}`, `{"name": "D"}, {"name": "E"}`)
+    change_settings(settings => settings.turbines.push(TestTurbine { name: "E" }))
     for name in ["E", "F", "G"] { write_file("farm/yaw/{name}.csv", still_log) }
     expect untwist("run").exit_code == 0
 
-    replace_in("farm/farm.json", `{"name": "D"}, {"name": "E"}`, `{"name": "D"}`)
+    change_settings(settings => settings.turbines.retain(listing => listing.name != "E"))
     expect untwist("run").exit_code == 0
 
-    replace_in("farm/farm.json", `{"name": "D"}`, `{"name": "G"}, {"name": "F"}`)
+    change_listing("D", listing => listing.name = "G")
+    change_settings(settings => settings.turbines.push(TestTurbine { name: "F" }))
     expect untwist("run") == maybe_renamed("G, F", "D, E")
     expect untwist("inspect G --twist 0").exit_code == 0
     expect untwist("run") == maybe_renamed("F", "D, E")
@@ -1715,8 +1704,8 @@ test "however turbines are renamed, a twist that's shown is that of the same cab
 ) with scenarios {
   still = log_of([("00:00", 0)])
   with_replay([("A", 9000, still), ("B", -8000, still)], () => {
-    turn_quickly()
-    replace_in("farm/farm.json", `"outage_cap": 1`, `"outage_cap": 2`)
+    change_settings(settings => settings.yaw_rate = quick_yaw_rate)
+    change_settings(settings => settings.outage_cap = 2)
     var cables = [NamedCable { name: "A", twist: 9000 }, NamedCable { name: "B", twist: -8000 }]
     for i, event in events {
       now = time_of(180 + 3 * i)
@@ -1803,7 +1792,7 @@ test "a maneuver may end just 7 days ahead, whatever the farm's time, and can th
       "farm/forecast.csv",
       "hour,wind\n{at("09:00")},9\n2027-01-14T09:00:00Z,3\n2072-01-14T10:00:00Z,3\n",
     )
-    replace_in("farm/farm.json", "750", "-750")
+    change_listing("B", listing => listing.starting_twist = -750)
     expect run_command("farm plan --now 2027-01-07T09:23:59Z").stdout.starts_with("no maneuvers")
 
     b_waits = "B is due at -750°, {no_calm_time} in the next 7 days\n"
@@ -1901,12 +1890,12 @@ test "the lines for faults follow those for no calm time, and leave out the unsu
     ("E", 0, still),
   ]
   with_replay(turbines, () => {
-    replace_in("farm/farm.json", `"outage_cap": 1`, `"outage_cap": 4`)
+    change_settings(settings => settings.outage_cap = 4)
     set_faults(["A", "B", "C", "D"])
     _ = untwist("run", "00:00")
 
     // C's log has a gap, D has unwound, and E has become due.
-    set_max_gap(60)
+    change_settings(settings => settings.max_gap = 60)
     write_file("farm/yaw/C.csv", log_of([("02:00", 0)]))
     write_file("farm/yaw/D.csv", log_of([("00:00", 0), ("00:10", 300)]))
     _ = untwist("inspect E --twist 720", "00:00")
@@ -1958,8 +1947,8 @@ test "however often it runs, a faulty turbine has one try ahead at most, and is 
 ) with scenarios {
   still = log_of([("00:00", 0)])
   with_replay([("A", 9000, still), ("B", -8000, still)], () => {
-    turn_quickly()
-    replace_in("farm/farm.json", `"outage_cap": 1`, "\"outage_cap\": {cap}")
+    change_settings(settings => settings.yaw_rate = quick_yaw_rate)
+    change_settings(settings => settings.outage_cap = cap)
     write_file("farm/forecast.csv", "hour,wind\n{at("03:00")},2\n{at("04:00")},2\n")
     var now = 180
     for run in runs {
@@ -2019,7 +2008,7 @@ test "whatever is in the way of the records, a command gives the true answer or 
     with scenarios {
   with_replay([("A", 0, log_of([("00:00", 0)]))], () => {
     _ = untwist("inspect A --twist 1950", "00:00")
-    turn_quickly()
+    change_settings(settings => settings.yaw_rate = quick_yaw_rate)
     _ = untwist("run", "00:00")
     commands = ["status", "plan", "history"]
     answers = commands.map(command => untwist(command, "00:00"))
