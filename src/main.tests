@@ -10,46 +10,8 @@ import ./end_to_end/helpers {
   start_slow_run, status_of, time_of, untwist,
 }
 import ./end_to_end/test_farm {
-  TestFarm, TestTurbine, change_listing, change_settings, quick_yaw_rate, set_raw_setting,
-}
-
-const farm_json = """
-  \{
-    "outage_cap": 2, "wind_threshold": 6, "twist_limit": 720, "turn_back": 720, "yaw_rate": 30,
-    "turbines": [
-      \{"name": "A", "starting_twist": 700},
-      \{"name": "B", "starting_twist": -900},
-      \{"name": "C", "starting_twist": 750},
-      \{"name": "D"}
-    ]
-  }
-  """
-
-const forecast_csv = """
-  hour,wind
-  2027-01-07T08:00:00Z,11
-  2027-01-07T09:00:00Z,4.5
-  2027-01-07T10:00:00Z,5
-
-  """
-
-const still_log = "time,heading\n2027-01-07T07:00:00Z,90\n"
-const turning_log = "time,heading\n2027-01-07T07:00:00Z,350\n2027-01-07T07:50:00Z,90\n"
-
-fn with_farm(scene: fn()) {
-  scenarios.run(
-    main,
-    autostart: false,
-    files: [
-      ("farm/farm.json", farm_json),
-      ("farm/forecast.csv", forecast_csv),
-      ("farm/yaw/A.csv", turning_log),
-      ("farm/yaw/B.csv", still_log),
-      ("farm/yaw/C.csv", still_log),
-      ("farm/yaw/D.csv", "time,heading\n"),
-    ],
-    scene,
-  )
+  TestFarm, TestTurbine, change_listing, change_settings, forecast_of, four_turbines, gappy_farm,
+  log_of, quick_yaw_rate, set_raw_setting, still_log, turbine, turning_log, two_due, with_farm,
 }
 
 fn replace_in(path: Str, before: Str, after: Str) {
@@ -59,7 +21,7 @@ fn replace_in(path: Str, before: Str, after: Str) {
 }
 
 test "status shows each turbine's twist" with scenarios {
-  with_farm(() => {
+  with_farm(four_turbines, () => {
     expect untwist("status") == CommandResult {
       stdout: """
         turbine  twist  logged until          state
@@ -74,7 +36,7 @@ test "status shows each turbine's twist" with scenarios {
 }
 
 test "a reading isn't counted before its time, or while it's half written" with scenarios {
-  with_farm(() => {
+  with_farm(four_turbines, () => {
     expect status_of("A", "07:49") == "A 700° 2027-01-07T07:00:00Z ok"
 
     replace_in("farm/yaw/A.csv", "90\n", "9")
@@ -84,7 +46,7 @@ test "a reading isn't counted before its time, or while it's half written" with 
 }
 
 test "a log's last row may be cut off in the middle of a character" with scenarios {
-  with_farm(() => {
+  with_farm(four_turbines, () => {
     log = "time,heading,unit\n2027-01-07T07:00:00Z,350,°\n2027-01-07T07:50:00Z,90,°"
     write_file("farm/yaw/A.csv", log.bytes[..log.size - 1])
     expect untwist("status").exit_code == 0
@@ -110,7 +72,7 @@ test "settings that make no sense are refused" with scenarios {
     ("turbines/1/twist_limit", `"900"`, "twist_limit"),
     ("turbines/1/twist_limit", "1000001", "twist_limit"),
   )
-  with_farm(() => {
+  with_farm(four_turbines, () => {
     set_raw_setting(setting, value)
     outcome = untwist("status")
     expect outcome.exit_code == 2 and outcome.stdout == ""
@@ -120,7 +82,7 @@ test "settings that make no sense are refused" with scenarios {
 }
 
 test "a yaw log that's damaged or missing is named" with scenarios {
-  with_farm(() => {
+  with_farm(four_turbines, () => {
     replace_in("farm/yaw/B.csv", ",90", ",900")
     expect untwist("status") == refusal("farm/yaw/B.csv: heading: must be 0 to 360, on line 2")
 
@@ -130,7 +92,7 @@ test "a yaw log that's damaged or missing is named" with scenarios {
 }
 
 test "a log that's been overwritten isn't taken for one with no rows" with scenarios {
-  with_farm(() => {
+  with_farm(four_turbines, () => {
     damaged: Text = each("\0".repeat(80), "<h1>502 Bad Gateway</h1>\n", "2027-01-07T07:50:00Z,0\n")
     write_file("farm/yaw/C.csv", damaged)
     expect untwist("run") == refusal("farm/yaw/C.csv: time: is missing from the header, on line 1")
@@ -138,7 +100,7 @@ test "a log that's been overwritten isn't taken for one with no rows" with scena
 }
 
 test "plan puts the due turbines in the first calm hour, two at a time" with scenarios {
-  with_farm(() => {
+  with_farm(four_turbines, () => {
     expect untwist("plan") == CommandResult {
       stdout: """
         start                 end                   turbine  twist  turn
@@ -152,7 +114,7 @@ test "plan puts the due turbines in the first calm hour, two at a time" with sce
 }
 
 test "plan names a due turbine that it can't place, and exits with 1" with scenarios {
-  with_farm(() => {
+  with_farm(four_turbines, () => {
     outcome = untwist("plan", "10:30")
     expect outcome.exit_code == 1
     expect outcome.stdout.lines().last()
@@ -161,14 +123,14 @@ test "plan names a due turbine that it can't place, and exits with 1" with scena
 }
 
 test "a plan that's made partway through a minute starts on the next" with scenarios {
-  with_farm(() => {
+  with_farm(four_turbines, () => {
     outcome = run_command("farm plan --now 2027-01-07T09:00:01Z")
     expect outcome.stdout.lines()[1].starts_with("2027-01-07T09:01:00Z  2027-01-07T09:25:00Z  B")
   })
 }
 
 test "a forecast that's cut short doesn't turn a wind of 25 into a wind of 2" with scenarios {
-  with_farm(() => {
+  with_farm(four_turbines, () => {
     write_file("farm/forecast.csv", "hour,wind\n2027-01-07T08:00:00Z,11\n2027-01-07T09:00:00Z,2")
     outcome = untwist("run")
     expect outcome.exit_code == 1 and outcome.stdout.starts_with("no maneuvers are planned\n")
@@ -177,7 +139,7 @@ test "a forecast that's cut short doesn't turn a wind of 25 into a wind of 2" wi
 }
 
 test "a damaged forecast is named" with scenarios {
-  with_farm(() => {
+  with_farm(four_turbines, () => {
     replace_in("farm/forecast.csv", "4.5", "-4.5")
     expect untwist("plan")
       == refusal("farm/forecast.csv: wind: must be a number from 0 up, on line 3")
@@ -188,7 +150,7 @@ const rising_wind =
   `{"winds": [{"start": "2027-01-07T09:10:00Z", "end": "2027-01-07T09:20:00Z", "speed": 9}]}`
 
 test "run carries out the plan, and then nothing is due" with scenarios {
-  with_farm(() => {
+  with_farm(four_turbines, () => {
     outcome = untwist("run")
     expect outcome.exit_code == 0 and outcome.stderr == ""
     expect sorted_lines(outcome) == [
@@ -205,7 +167,7 @@ test "run carries out the plan, and then nothing is due" with scenarios {
 }
 
 test "rising wind abandons maneuvers, and the next plan starts from what remains" with scenarios {
-  with_farm(() => {
+  with_farm(four_turbines, () => {
     change_listing("B", listing => listing.starting_twist = -1100)
     write_file("farm/simulation.json", rising_wind)
     outcome = untwist("run")
@@ -222,7 +184,7 @@ test "rising wind abandons maneuvers, and the next plan starts from what remains
 }
 
 test "a fault stops only its own turbine, which has to be on the farm" with scenarios {
-  with_farm(() => {
+  with_farm(four_turbines, () => {
     period = `"start": "2027-01-07T09:01:00Z", "end": "2027-01-08T00:00:00Z"`
     write_file("farm/simulation.json", "\{\"faults\": [\{\"turbine\": \"Z\", {period}}]}")
     expect untwist("run") == refusal(`farm/simulation.json: the farm has no turbine "Z"`)
@@ -235,7 +197,7 @@ test "a fault stops only its own turbine, which has to be on the farm" with scen
 }
 
 test "a run starts nothing if simulation.json makes no sense" with scenarios {
-  with_farm(() => {
+  with_farm(four_turbines, () => {
     write_file("farm/simulation.json", rising_wind.replace("09:20", "09:10"))
     outcome = untwist("run")
     expect outcome.exit_code == 2 and outcome.stdout == ""
@@ -245,7 +207,7 @@ test "a run starts nothing if simulation.json makes no sense" with scenarios {
 }
 
 test "a log can be started afresh once a run has counted it" with scenarios {
-  with_farm(() => {
+  with_farm(four_turbines, () => {
     expect untwist("run").exit_code == 0
 
     // The first reading is from before the maneuver, and the second from the middle of it.
@@ -265,7 +227,7 @@ test "a log can be started afresh once a run has counted it" with scenarios {
 
 test "a run saves what it has counted for every turbine, even one that it doesn't turn"
     with scenarios {
-  with_farm(() => {
+  with_farm(four_turbines, () => {
     for name in ["A", "B", "C", "D"] { write_file("farm/yaw/{name}.csv", turning_log) }
     expect untwist("run", "11:00").exit_code == 1  // It's too late for any maneuver.
     counted = untwist("status")
@@ -281,7 +243,7 @@ test "a run saves what it has counted for every turbine, even one that it doesn'
 const idle_controller = `{"number":0,"time":"1970-01-01T00:00:00.000Z","turned":0}`
 
 test "a controller that's down keeps its turbine out of the plan, and its slot" with scenarios {
-  with_farm(() => {
+  with_farm(four_turbines, () => {
     expect untwist("run", "11:00").exit_code == 1  // It's too late for any maneuver.
     write_file("farm/state/controllers/B.json", "damaged")
     outcome = untwist("run")
@@ -318,7 +280,7 @@ test "a controller that's down keeps its turbine out of the plan, and its slot" 
 }
 
 test "a controller that goes down during a run keeps later waves within the cap" with scenarios {
-  with_farm(() => {
+  with_farm(four_turbines, () => {
     cap = each(1, 2)
     change_settings(settings => settings.outage_cap = cap)
     for name in ["B", "A"][..cap] { write_file("farm/state/controllers/{name}.json", "damaged") }
@@ -329,7 +291,7 @@ test "a controller that goes down during a run keeps later waves within the cap"
 }
 
 test "history lists every maneuver, even of a turbine that has left the farm" with scenarios {
-  with_farm(() => {
+  with_farm(four_turbines, () => {
     write_file("farm/simulation.json", rising_wind)
     _ = untwist("run")
     change_listing("A", listing => listing.name = "E")
@@ -346,7 +308,7 @@ test "history lists every maneuver, even of a turbine that has left the farm" wi
 }
 
 test "changing only the case of a name doesn't overwrite that turbine's history" with scenarios {
-  with_farm(() => {
+  with_farm(four_turbines, () => {
     main_host().edit_disk(disk => disk.ignores_case = true)
     expect untwist("run").exit_code == 0
     history = untwist("history")
@@ -360,7 +322,7 @@ test "changing only the case of a name doesn't overwrite that turbine's history"
 }
 
 test "a lost record doesn't make an old maneuver pass for a new one" with scenarios {
-  with_farm(() => {
+  with_farm(four_turbines, () => {
     expect untwist("run").exit_code == 0
     remove_file("farm/state/turbines/A.json")
     problem = "it's missing or out of date, since A's controller has had maneuver 1"
@@ -375,7 +337,7 @@ test "a lost record doesn't make an old maneuver pass for a new one" with scenar
 }
 
 test "a signal abandons the maneuvers under way, and starts no more" with scenarios {
-  with_farm(() => {
+  with_farm(four_turbines, () => {
     process = start_slow_run(minutes: 5)
     process.signal(:int)
     expect process.wait_for_exit(5s) == 130 and process.stderr() == ""
@@ -387,7 +349,7 @@ test "a signal abandons the maneuvers under way, and starts no more" with scenar
 }
 
 test "a reader that goes away leaves no maneuver unconfirmed" with scenarios {
-  with_farm(() => {
+  with_farm(four_turbines, () => {
     process = start_slow_run(minutes: 5)
     process.close_output()
     expect process.wait_for_exit(1h) == 141
@@ -396,7 +358,7 @@ test "a reader that goes away leaves no maneuver unconfirmed" with scenarios {
 }
 
 test "after a kill, the next run finds out where the nacelles stopped" with scenarios {
-  with_farm(() => {
+  with_farm(four_turbines, () => {
     start_slow_run(minutes: 5).signal(:kill)
     expect status_of("B") == "B -900° 2027-01-07T07:00:00Z unconfirmed"
 
@@ -411,12 +373,11 @@ test "after a kill, the next run finds out where the nacelles stopped" with scen
 }
 
 test "whatever fails, the next run records all that the controllers did" with scenarios {
-  with_farm(() => {
-    change_settings(settings => settings.yaw_rate = quick_yaw_rate)
+  with_farm(TestFarm { ..four_turbines, yaw_rate: quick_yaw_rate }, () => {
     _ = simulate(() => untwist("run"))
 
     // With no forecast, this run starts nothing, and each controller still has its only maneuver.
-    write_file("farm/forecast.csv", "hour,wind\n")
+    write_file("farm/forecast.csv", forecast_of([]))
     _ = untwist("run")
     expect not untwist("history").stdout.contains("unconfirmed")
     for (name, twist) in [("A", 800), ("B", -900), ("C", 750)] {
@@ -434,8 +395,7 @@ test "whatever fails, the next run records all that the controllers did" with sc
 }
 
 test "runs that start together untwist each turbine once" with scenarios {
-  with_farm(() => {
-    change_settings(settings => settings.yaw_rate = quick_yaw_rate)
+  with_farm(TestFarm { ..four_turbines, yaw_rate: quick_yaw_rate }, () => {
     outcomes = simulate(only: [], () => tasks.map_index(3, _ => untwist("run")))
     expect outcomes.all(outcome => outcome.exit_code == 0)
     expect ["A", "B", "C"].all(name => recorded_turns(name) == [720])
@@ -443,8 +403,7 @@ test "runs that start together untwist each turbine once" with scenarios {
 }
 
 test "a command that reads never sees a run half done" with scenarios {
-  with_farm(() => {
-    change_settings(settings => settings.yaw_rate = quick_yaw_rate)
+  with_farm(TestFarm { ..four_turbines, yaw_rate: quick_yaw_rate }, () => {
     reader = "farm {each("status", "plan", "history")} --now 2027-01-07T08:00:00Z"
     check_concurrent(reader, "farm run --now 2027-01-07T08:00:00Z", reads: ["farm history"])
   })
@@ -454,8 +413,7 @@ type Delay = Int where 0 <= it <= 400
 
 test "a signal in the middle of a save isn't taken for a controller's failure" (delay: Delay)
     with scenarios {
-  with_farm(() => {
-    change_settings(settings => settings.yaw_rate = quick_yaw_rate)
+  with_farm(TestFarm { ..four_turbines, yaw_rate: quick_yaw_rate }, () => {
     process = start_command("farm run --now 2027-01-07T08:00:00Z --pace 0s")
     wait(1ms * delay)
     process.signal(:term)
@@ -468,34 +426,12 @@ test "a signal in the middle of a save isn't taken for a controller's failure" (
 
 // The tests from here on replay recorded logs, whose readings go on past the time of the run.
 
-// Each of `readings` is a time of day and a heading.
-fn log_of(readings: [(Text, Int)]) -> Text {
-  "time,heading\n" + readings.map(((time, heading)) => "{at(time)},{heading}\n").join("")
-}
-
-// Makes a farm with one outage slot, whose only calm hour is 03:00. Each of `turbines` is a name,
-// a starting twist and a log.
-fn with_replay(turbines: [(Str, Int, Text)], scene: fn()) {
-  scenarios.run(main, autostart: false, () => {
-    settings = `"outage_cap": 1, "wind_threshold": 6, "twist_limit": 720, "turn_back": 720`
-    listings =
-      turbines.map(((name, twist, _)) => { "\{\"name\": \"{name}\", \"starting_twist\": {twist}}" })
-
-    write_file(
-      "farm/farm.json",
-      "\{{settings}, \"yaw_rate\": 30, \"turbines\": [{listings.join(", ")}]}",
-    )
-    write_file(
-      "farm/forecast.csv",
-      "hour,wind\n{at("00:00")},9\n{at("01:00")},9\n{at("02:00")},9\n{at("03:00")},2\n",
-    )
-    for (name, _, log) in turbines { write_file("farm/yaw/{name}.csv", log) }
-    scene()
-  })
-}
-
 test "a turbine that has unwound by its maneuver's start is skipped" with scenarios {
-  with_replay([("A", 730, log_of([("00:00", 0), ("01:00", 200), ("02:00", 40)]))], () => {
+  farm = TestFarm {
+    turbines: [turbine("A", 730, log_of([("00:00", 0), ("01:00", 200), ("02:00", 40)]))],
+  }
+
+  with_farm(farm, () => {
     expect untwist("plan", "00:00") == CommandResult {
       stdout: """
         start                 end                   turbine  twist  turn
@@ -513,7 +449,7 @@ test "a turbine that has unwound by its maneuver's start is skipped" with scenar
 
 test "a maneuver starts from the readings up to and including its start" with scenarios {
   log = log_of([("00:00", 0), ("02:00", 100), ("03:00", 130), ("04:00", 150)])
-  with_replay([("A", 730, log)], () => {
+  with_farm(TestFarm { turbines: [turbine("A", 730, log)] }, () => {
     expect untwist("run", "00:00") == CommandResult {
       stdout: """
         2027-01-07T03:00:00Z  A  started: 720° counterclockwise
@@ -528,12 +464,15 @@ test "a maneuver starts from the readings up to and including its start" with sc
 }
 
 test "a skip moves no other maneuver, and a turbine that has become due waits" with scenarios {
-  turbines: List<(Str, Int, Text)> = [
-    ("A", 900, log_of([("00:00", 0), ("01:00", 270), ("02:00", 179)])),
-    ("B", -800, log_of([("00:00", 10), ("03:20", 90)])),
-    ("C", 700, log_of([("00:00", 0), ("02:00", 100)])),
-  ]
-  with_replay(turbines, () => {
+  farm = TestFarm {
+    turbines: [
+      turbine("A", 900, log_of([("00:00", 0), ("01:00", 270), ("02:00", 179)])),
+      turbine("B", -800, log_of([("00:00", 10), ("03:20", 90)])),
+      turbine("C", 700, log_of([("00:00", 0), ("02:00", 100)])),
+    ],
+  }
+
+  with_farm(farm, () => {
     expect untwist("run", "00:00") == CommandResult {
       stdout: """
         2027-01-07T03:00:00Z  A  skipped: no longer due at 719°
@@ -548,7 +487,8 @@ test "a skip moves no other maneuver, and a turbine that has become due waits" w
 }
 
 test "an abandoned maneuver's remaining twist is from the twist at its start" with scenarios {
-  with_replay([("A", -730, log_of([("00:00", 100), ("02:30", 30)]))], () => {
+  farm = TestFarm { turbines: [turbine("A", -730, log_of([("00:00", 100), ("02:30", 30)]))] }
+  with_farm(farm, () => {
     write_file(
       "farm/simulation.json",
       `{"faults": [{"start": "2027-01-07T03:05:00Z", "end": "2027-01-07T03:30:00Z", "turbine": "A"}]}`,
@@ -566,14 +506,21 @@ test "an abandoned maneuver's remaining twist is from the twist at its start" wi
 
 test "a turbine that has wound up the other way turns toward center from there" with scenarios {
   log = log_of(List.filled_by(10, i => ("00:0{i}", (-170 * i).floor_mod(360))))
-  with_replay([("A", 730, log)], () => {
+  with_farm(TestFarm { turbines: [turbine("A", 730, log)] }, () => {
     expect untwist("run", "00:00").stdout.contains("A  started: 720° clockwise")
     expect rows_of("history") == ["2027-01-07T03:00:00Z A -800° 720° -80° completed"]
   })
 }
 
 test "a row that reaches the log during a run is counted later, and once" with scenarios {
-  with_replay([("A", 900, log_of([("00:00", 0)])), ("B", 800, log_of([("00:00", 0)]))], () => {
+  farm = TestFarm {
+    turbines: [
+      turbine("A", 900, log_of([("00:00", 0)])),
+      turbine("B", 800, log_of([("00:00", 0)])),
+    ],
+  }
+
+  with_farm(farm, () => {
     process = start_slow_run(minutes: 5, now: "00:00")
     write_file("farm/yaw/B.csv", log_of([("00:00", 0), ("02:00", 30), ("04:00", 40)]))
     expect process.wait_for_exit(1h) == 0
@@ -583,22 +530,19 @@ test "a row that reaches the log during a run is counted later, and once" with s
 }
 
 // By 03:00, A has unwound to 700°, and B has wound up to -860°. B moves by 10° afterward.
-fn with_drifting_farm(scene: fn()) {
-  turbines: List<(Str, Int, Text)> = [
-    ("A", 800, log_of([("00:00", 100), ("02:00", 0)])),
-    ("B", -730, log_of([("00:00", 130), ("03:00", 0), ("04:00", 10)])),
-  ]
-  with_replay(turbines, () => {
-    change_settings(settings => settings.yaw_rate = quick_yaw_rate)
-    scene()
-  })
+const drifting_farm = TestFarm {
+  yaw_rate: quick_yaw_rate,
+  turbines: [
+    turbine("A", 800, log_of([("00:00", 100), ("02:00", 0)])),
+    turbine("B", -730, log_of([("00:00", 130), ("03:00", 0), ("04:00", 10)])),
+  ],
 }
 
 test "whatever fails in a replay, each reading is counted once" with scenarios {
-  with_drifting_farm(() => {
+  with_farm(drifting_farm, () => {
     _ = simulate(() => untwist("run", "00:00"))
 
-    write_file("farm/forecast.csv", "hour,wind\n")
+    write_file("farm/forecast.csv", forecast_of([]))
     _ = untwist("run", "00:00")
     expect rows_of("history").all(row => row.starts_with("2027-01-07T03:02:00Z B -860° "))
     expect status_of("A", "04:00").starts_with("A 700° ")
@@ -608,7 +552,7 @@ test "whatever fails in a replay, each reading is counted once" with scenarios {
 
 test "replays that start together skip one turbine once, and untwist the other once"
     with scenarios {
-  with_drifting_farm(() => {
+  with_farm(drifting_farm, () => {
     outcomes = simulate(only: [], () => tasks.map_index(3, _ => untwist("run", "00:00")))
     expect outcomes.all(outcome => outcome.exit_code == 0)
     expect outcomes.count(outcome => outcome.stdout.contains("no longer due at 700°")) == 1
@@ -654,19 +598,18 @@ test "in any replay, each maneuver goes by the cable's true twist at its start" 
   cap: Cap,
   first_run: ReadingNumber,
 ) with scenarios {
-  farm = Map<Text, Nacelle>.of_pairs([("A", nacelles[0]), ("B", nacelles[1]), ("C", nacelles[2])])
-  turbines = farm.map((name, nacelle) => (name[..], Int(nacelle.starting_twist), nacelle.log()))
-  with_replay(turbines, () => {
-    change_settings(settings => settings.outage_cap = cap)
-    write_file("farm/forecast.csv", "hour,wind\n{at("03:00")},2\n{at("04:00")},2\n")
+  cables = Map<Text, Nacelle>.of_pairs([("A", nacelles[0]), ("B", nacelles[1]), ("C", nacelles[2])])
+  turbines = cables.map((name, nacelle) => turbine(name, nacelle.starting_twist, nacelle.log()))
+  farm = TestFarm { outage_cap: cap, turbines, forecast: forecast_of([("03:00", 2), ("04:00", 2)]) }
+  with_farm(farm, () => {
     now = reading_time(first_run)
-    var turned = Map<Text, Int>.of(farm.keys(), name => (name, 0)), history = List<Text>()
+    var turned = Map<Text, Int>.of(cables.keys(), name => (name, 0)), history = List<Text>()
     for _ in 0..2 {
       planned = untwist("plan", now)
       var events = List<Text>()
       for row in timed_lines(planned) {
         [start, end, name, ..] = row.words().list() else panic("a row of the plan")
-        before = farm[name].twist_at(start) + turned[name]
+        before = cables[name].twist_at(start) + turned[name]
         if before.abs() < 720 {
           events.push("{start}  {name}  skipped: no longer due at {before}°")
           continue
@@ -688,7 +631,7 @@ test "in any replay, each maneuver goes by the cable's true twist at its start" 
     expect rows_of("history").sorted() == history.sorted()
 
     // In the end, each movement has been counted once.
-    for name, nacelle in farm {
+    for name, nacelle in cables {
       twist = nacelle.twist_at(at("23:00")) + turned[name]
       expect status_of(name, "23:00").starts_with("{name} {twist}° ")
     }
@@ -700,8 +643,12 @@ type RecordEvent = run | killed_run | back_up | restore | delete
 
 test "whatever becomes of a record, a twist that's shown is the true one" (events: [RecordEvent; 8])
     with scenarios {
-  with_replay([("A", 9000, log_of([("00:00", 0)]))], () => {
-    change_settings(settings => settings.yaw_rate = quick_yaw_rate)
+  farm = TestFarm {
+    yaw_rate: quick_yaw_rate,
+    turbines: [turbine("A", 9000, log_of([("00:00", 0)]))],
+  }
+
+  with_farm(farm, () => {
     path = "farm/state/turbines/A.json"
     var backup: Text? = none, latest: Text? = none, truth = 9000
     for event in events {
@@ -741,45 +688,28 @@ test "whatever becomes of a record, a twist that's shown is the true one" (event
 // The tests from here on are of gaps in the logs.
 
 test "counting stops at a gap, until rows fill it or max_gap is raised" with scenarios {
-  with_replay(
-    [("A", 0, log_of([("00:00", 0), ("01:00", 10), ("03:00", 100), ("04:00", 90)]))],
-    () => {
-      change_settings(settings => settings.max_gap = 60)
-      _ = untwist("run", "04:00")
-      expect status_of("A", "04:00").starts_with("A 10° 2027-01-07T01:00:00Z ")
+  farm = TestFarm {
+    max_gap: 60,
+    turbines: [
+      turbine("A", 0, log_of([("00:00", 0), ("01:00", 10), ("03:00", 100), ("04:00", 90)])),
+    ],
+  }
 
-      write_file("farm/yaw/A.csv", log_of([("02:00", 220), ("03:00", 100), ("04:00", 90)]))
-      expect status_of("A", "04:00") == "A -270° 2027-01-07T04:00:00Z ok"
+  with_farm(farm, () => {
+    _ = untwist("run", "04:00")
+    expect status_of("A", "04:00").starts_with("A 10° 2027-01-07T01:00:00Z ")
 
-      write_file("farm/yaw/A.csv", log_of([("03:00", 100), ("04:00", 90)]))
-      change_settings(settings => settings.max_gap = 120)
-      expect status_of("A", "04:00") == "A 90° 2027-01-07T04:00:00Z ok"
+    write_file("farm/yaw/A.csv", log_of([("02:00", 220), ("03:00", 100), ("04:00", 90)]))
+    expect status_of("A", "04:00") == "A -270° 2027-01-07T04:00:00Z ok"
 
-      // What's saved as counted stays counted.
-      _ = untwist("run", "04:00")
-      change_settings(settings => settings.max_gap = 1)
-      expect status_of("A", "04:00") == "A 90° 2027-01-07T04:00:00Z ok"
-    },
-  )
-}
+    write_file("farm/yaw/A.csv", log_of([("03:00", 100), ("04:00", 90)]))
+    change_settings(settings => settings.max_gap = 120)
+    expect status_of("A", "04:00") == "A 90° 2027-01-07T04:00:00Z ok"
 
-// At 04:00, A's log has a gap, B's has been silent for just `max_gap`, C's for a minute longer, and
-// D's has no rows. The only calm hour is 05:00.
-fn with_gappy_farm(scene: fn()) {
-  turbines: List<(Str, Int, Text)> = [
-    (
-      "A",
-      -800,
-      log_of([("00:00", 0), ("01:00", 340), ("02:01", 60), ("03:00", 20), ("04:00", 50)]),
-    ),
-    ("B", 750, log_of([("01:00", 0), ("02:00", 10), ("03:00", 20)])),
-    ("C", 0, log_of([("02:00", 10), ("02:59", 30)])),
-    ("D", 900, log_of([])),
-  ]
-  with_replay(turbines, () => {
-    change_settings(settings => settings.max_gap = 60)
-    write_file("farm/forecast.csv", "hour,wind\n{at("04:00")},9\n{at("05:00")},2\n")
-    scene()
+    // What's saved as counted stays counted.
+    _ = untwist("run", "04:00")
+    change_settings(settings => settings.max_gap = 1)
+    expect status_of("A", "04:00") == "A 90° 2027-01-07T04:00:00Z ok"
   })
 }
 
@@ -788,7 +718,7 @@ fn unsure_lines(names: [Str]) -> Text {
 }
 
 test "status shows an unsure turbine's twist as far as it's counted" with scenarios {
-  with_gappy_farm(() => {
+  with_farm(gappy_farm, () => {
     expect untwist("status", "04:00") == CommandResult {
       stdout: """
         turbine  twist  logged until          state
@@ -803,7 +733,7 @@ test "status shows an unsure turbine's twist as far as it's counted" with scenar
 }
 
 test "plan and run leave out the unsure turbines, and name them last" with scenarios {
-  with_gappy_farm(() => {
+  with_farm(gappy_farm, () => {
     expect untwist("plan", "04:00") == CommandResult {
       exit_code: 1,
       stdout: """
@@ -829,7 +759,7 @@ test "plan and run leave out the unsure turbines, and name them last" with scena
 }
 
 test "an unconfirmed turbine is only unconfirmed, however long it's silent" with scenarios {
-  with_gappy_farm(() => {
+  with_farm(gappy_farm, () => {
     write_file("farm/state/controllers/B.json", "damaged")
     _ = untwist("run", "04:00")
     expect status_of("B", "09:00") == "B 770° 2027-01-07T03:00:00Z unconfirmed"
@@ -848,12 +778,21 @@ test "an unconfirmed turbine is only unconfirmed, however long it's silent" with
 }
 
 test "a turbine that's unsure by its maneuver's start is skipped" with scenarios {
-  turbines: List<(Str, Int, Text)> = [
-    ("A", 900, log_of([("00:00", 0), ("01:00", 10), ("04:00", 100)])),
-    ("B", 800, log_of([("00:00", 0), ("01:00", 10), ("02:00", 20), ("03:00", 30), ("04:24", 70)])),
-  ]
-  with_replay(turbines, () => {
-    change_settings(settings => settings.max_gap = 60)
+  farm = TestFarm {
+    max_gap: 60,
+    turbines: [
+      turbine("A", 900, log_of([("00:00", 0), ("01:00", 10), ("04:00", 100)])),
+      turbine("B", 800, log_of([
+        ("00:00", 0),
+        ("01:00", 10),
+        ("02:00", 20),
+        ("03:00", 30),
+        ("04:24", 70),
+      ])),
+    ],
+  }
+
+  with_farm(farm, () => {
     expect untwist("run", "00:00") == CommandResult {
       exit_code: 1,
       stdout: """
@@ -889,11 +828,14 @@ test "a turbine that's unsure by its maneuver's start is skipped" with scenarios
 
 test "being unsure comes before any other reason for a skip" with scenarios {
   (heading, other_reason) = each((200, "no longer due at 640°"), (10, "no outage slot is free"))
-  turbines: List<(Str, Int, Text)> = [
-    ("A", 900, log_of([("00:00", 0)])),
-    ("B", 800, log_of([("00:00", 0), ("01:00", heading), ("09:00", 0)])),
-  ]
-  with_replay(turbines, () => {
+  farm = TestFarm {
+    turbines: [
+      turbine("A", 900, log_of([("00:00", 0)])),
+      turbine("B", 800, log_of([("00:00", 0), ("01:00", heading), ("09:00", 0)])),
+    ],
+  }
+
+  with_farm(farm, () => {
     // B has been silent for 144 minutes at its start, and A's maneuver has kept the only slot.
     (max_gap, reason) = each((143, "twist is unsure"), (144, other_reason))
     change_settings(settings => settings.max_gap = max_gap)
@@ -905,7 +847,7 @@ test "being unsure comes before any other reason for a skip" with scenarios {
 // The tests from here on are of inspections.
 
 test "an inspection replaces an unsure turbine's twist, and a run goes by it" with scenarios {
-  with_gappy_farm(() => {
+  with_farm(gappy_farm, () => {
     _ = untwist("run", "04:00")
     expect untwist("inspect A --twist -1130", "02:30") == CommandResult {
       stdout: "2027-01-07T02:30:00Z  A  inspected: twist was -820°, and is now -1130°\n",
@@ -945,7 +887,7 @@ fn saved_records() -> List<Text?> {
 
 test "an inspection counts and saves just its own turbine, and moves the farm's time"
     with scenarios {
-  with_farm(() => {
+  with_farm(four_turbines, () => {
     expect untwist("inspect A --twist 1000000", "09:30").stdout.contains("was 800°")
     expect saved_records().map(record => record is not none) == [true, false, false, false]
     expect status_of("A") == "A 1000000° 2027-01-07T07:50:00Z due"
@@ -960,7 +902,7 @@ test "an inspection counts and saves just its own turbine, and moves the farm's 
 
 test "an inspection may be as early as its turbine's record has got, and no earlier"
     with scenarios {
-  with_farm(() => {
+  with_farm(four_turbines, () => {
     write_file("farm/simulation.json", rising_wind)
     write_file("farm/yaw/D.csv", turning_log)
     _ = untwist("run")
@@ -977,7 +919,7 @@ test "an inspection may be as early as its turbine's record has got, and no earl
 }
 
 test "an inspection needs a listed turbine, and whole degrees up to a million" with scenarios {
-  with_farm(() => {
+  with_farm(four_turbines, () => {
     expect untwist("inspect a --twist 0")
       == refusal("can't inspect a: it isn't listed in farm/farm.json")
     for operands in ["A", "--twist 0", "A --twist 1000001", "A --twist -1000001", "A --twist 1.5"] {
@@ -990,7 +932,7 @@ test "an inspection needs a listed turbine, and whole degrees up to a million" w
 }
 
 test "an unconfirmed turbine can't be inspected, but the others can" with scenarios {
-  with_farm(() => {
+  with_farm(four_turbines, () => {
     start_slow_run(minutes: 5).signal(:kill)
     kept = saved_records()
     expect untwist("inspect A --twist 0", "12:00")
@@ -1004,7 +946,7 @@ test "an unconfirmed turbine can't be inspected, but the others can" with scenar
 type Damage = bad_log | no_log | bad_record | no_record | name_in_other_case
 
 test "what status refuses of a turbine stops its inspection, and no other's" with scenarios {
-  with_farm(() => {
+  with_farm(four_turbines, () => {
     _ = untwist("run")
     damage = each(Damage.all)
     match damage {
@@ -1034,7 +976,7 @@ fn too_far_ahead(time: Str) -> CommandResult {
 const future_log = "time,heading\n2127-01-07T07:00:00Z,10\n2127-01-07T08:00:00Z,40\n"
 
 test "an inspection may be 7 days after its log's last row, and no more" with scenarios {
-  with_replay([("A", 200, future_log)], () => {
+  with_farm(TestFarm { turbines: [turbine("A", 200, future_log)] }, () => {
     expect inspect_at("2127-01-14T08:00:01Z") == too_far_ahead("2127-01-14T08:00:01Z")
     expect saved_records().all(record => record is none)
     expect inspect_at("2127-01-14T08:00:00Z") == CommandResult {
@@ -1050,7 +992,7 @@ test "an inspection may be 7 days after its log's last row, and no more" with sc
 
 test "an inspection may be 7 days after the clock, if its own log has no later row" with scenarios {
   log: Text = each(log_of([]), still_log, log_of([]) + "2127-01-07T08:00:00Z,4")
-  with_replay([("A", 0, log), ("B", 0, future_log)], () => {
+  with_farm(TestFarm { turbines: [turbine("A", 0, log), turbine("B", 0, future_log)] }, () => {
     move_clock(Moment.from_seconds(1_893_456_000) - Clock.now())  // 2030-01-01
 
     // This is a whole minute over, since the clock moves on while a command runs.
@@ -1061,8 +1003,7 @@ test "an inspection may be 7 days after the clock, if its own log has no later r
 
 test "a row that's past a gap still makes room for an inspection, and a deleted one doesn't"
     with scenarios {
-  with_replay([("A", 200, future_log)], () => {
-    change_settings(settings => settings.max_gap = 59)
+  with_farm(TestFarm { max_gap: 59, turbines: [turbine("A", 200, future_log)] }, () => {
     expect inspect_at("2127-01-14T08:00:00Z").stdout.contains("twist was 200°")
     write_file("farm/yaw/A.csv", log_of([]))
     expect inspect_at("2127-01-14T08:00:00Z") == too_far_ahead("2127-01-14T08:00:00Z")
@@ -1070,7 +1011,7 @@ test "a row that's past a gap still makes room for an inspection, and a deleted 
 }
 
 test "any other reason to refuse an inspection comes before being too far ahead" with scenarios {
-  with_farm(() => {
+  with_farm(four_turbines, () => {
     far = "2127-01-07T08:00:00Z"
     expect run_command("farm inspect Z --twist 0 --now {far}").stderr.contains("isn't listed")
 
@@ -1089,7 +1030,7 @@ test "any other reason to refuse an inspection comes before being too far ahead"
 }
 
 test "history keeps a turbine's rows at the same time in the order they happened" with scenarios {
-  with_replay([("A", 0, log_of([]))], () => {
+  with_farm(TestFarm { turbines: [turbine("A", 0, log_of([]))] }, () => {
     for command in ["inspect A --twist 900", "inspect A --twist -1500", "run"] {
       expect untwist(command, "03:00").exit_code == 0
     }
@@ -1112,7 +1053,7 @@ const inspect_a = "farm inspect A --twist -1000 --now 2027-01-07T08:00:00Z"
 const state_reads: List<Text> = ["farm history", "farm status --now 2027-01-07T08:00:00Z"]
 
 test "whatever fails, an inspection is recorded wholly or not at all" with scenarios {
-  with_farm(() => {
+  with_farm(four_turbines, () => {
     has_record = each(false, true)
     if has_record { _ = untwist("inspect A --twist 5", "07:00") }
     check_all_or_nothing(inspect_a, reads: state_reads)
@@ -1121,8 +1062,7 @@ test "whatever fails, an inspection is recorded wholly or not at all" with scena
 
 test "an inspection takes turns with a run, or with another inspection" with scenarios {
   set_time_limit(120s)
-  with_farm(() => {
-    change_settings(settings => settings.yaw_rate = quick_yaw_rate)
+  with_farm(TestFarm { ..four_turbines, yaw_rate: quick_yaw_rate }, () => {
     other = "farm {each("run", "inspect A --twist 5")} --now 2027-01-07T08:00:00Z"
     (first, second) = each((inspect_a[..], other[..]), (other[..], inspect_a[..]))
     check_concurrent(first, second, reads: state_reads)
@@ -1130,7 +1070,7 @@ test "an inspection takes turns with a run, or with another inspection" with sce
 }
 
 test "an inspection waits for a run to end" with scenarios {
-  with_farm(() => {
+  with_farm(four_turbines, () => {
     process = start_slow_run(minutes: 5)
     inspection = start_command("farm inspect C --twist 0 --now {at("10:00")}")
     expect inspection.wait_for_exit(30m) is none
@@ -1269,18 +1209,19 @@ test "any mix of gaps, late rows, inspections, limits and runs matches the model
   nacelles: [Nacelle; 2],
   visits: [Visit; 6],
 ) with scenarios {
-  turbines: List<(Str, Int, Text)> = [("A", 2000, ""), ("B", -800, "")]
-  with_replay(turbines, () => {
-    write_file(
-      "farm/forecast.csv",
-      "hour,wind\n" + List.filled_by(23, i => "{at(time_of(60 * (i + 1)))},2\n").join(""),
-    )
-    change_settings(settings => settings.twist_limit = model_farm_limit)
-    var models = Map<Text, Model>.of(turbines, ((name, twist, _)) => (name, Model { twist }))
+  farm = TestFarm {
+    twist_limit: model_farm_limit,
+    turbines: [turbine("A", 2000, ""), turbine("B", -800, "")],
+    forecast: forecast_of(List.filled_by(23, i => (time_of(60 * (i + 1)), 2))),
+  }
+
+  with_farm(farm, () => {
+    var models =
+      Map<Text, Model>.of_pairs([("A", Model { twist: 2000 }), ("B", Model { twist: -800 })])
     var now = 0
     for visit in visits {
       // The headings are never half a turn apart, since they're multiples of 8.
-      for i, (name, _, _) in turbines {
+      for i, name in ["A", "B"] {
         rows = List.filled_by(
           13,
           row => (12 * row, (8 * nacelles[i].swings[..row].sum()).floor_mod(360)),
@@ -1295,7 +1236,7 @@ test "any mix of gaps, late rows, inspections, limits and runs matches the model
       now += 12 * visit.ticks_later
       max_gap = 12 * (visit.gap_ticks + 1)
       change_settings(settings => settings.max_gap = max_gap)
-      for i, (name, _, _) in turbines {
+      for i, name in ["A", "B"] {
         models[name].own_limit = visit.own_limits[i].map(limit => Int(limit))
         change_listing(name, listing => listing.twist_limit = models[name].own_limit)
       }
@@ -1313,38 +1254,37 @@ test "any mix of gaps, late rows, inspections, limits and runs matches the model
 
 // The tests from here on are of turbines that have their own limits.
 
-// Makes a replay whose farm is due at 1080°, turns back 360°, and is only calm at 01:00.
-fn with_own_limits(turbines: [(Str, Int, Text)], limits: [(Str, Int)], scene: fn()) {
-  with_replay(turbines, () => {
-    change_settings(settings => settings = TestFarm {
-      ..settings,
-      twist_limit: 1080,
-      turn_back: 360,
-    })
-
-    for (name, limit) in limits { change_listing(name, listing => listing.twist_limit = limit) }
-    write_file(
-      "farm/forecast.csv",
-      "hour,wind\n{at("00:00")},9\n{at("01:00")},2\n{at("02:00")},9\n",
-    )
-    scene()
-  })
+// Each test here gives this farm its own turbines.
+const high_limit_farm = TestFarm {
+  twist_limit: 1080,
+  turn_back: 360,
+  turbines: [],
+  forecast: forecast_of([("00:00", 9), ("01:00", 2), ("02:00", 9)]),
 }
 
 test "status and plan go by a turbine's own limit, whether it's lower or higher" with scenarios {
   still = log_of([("00:00", 0)])
-  turbines: List<(Str, Int, Text)> = [
-    ("A", 500, "time,heading\n2027-01-06T23:00:00Z,350\n{at("00:00")},30\n"),
-    ("B", -539, still),
-    ("C", 900, still),
-    ("D", -1200, still),
-    ("E", -1080, still),
-    ("F", 700, "time,heading\n2027-01-06T21:00:00Z,0\n"),
-    ("G", -600, still),
-  ]
-  with_own_limits(turbines, [("A", 540), ("B", 540), ("D", 1440), ("F", 540), ("G", 540)], () => {
-    change_settings(settings => settings.yaw_rate = 12)
-    change_settings(settings => settings.max_gap = 120)
+  farm = TestFarm {
+    ..high_limit_farm,
+    yaw_rate: 12,
+    max_gap: 120,
+    turbines: [
+      turbine(
+        "A",
+        500,
+        "time,heading\n2027-01-06T23:00:00Z,350\n{at("00:00")},30\n",
+        twist_limit: 540,
+      ),
+      turbine("B", -539, still, twist_limit: 540),
+      turbine("C", 900, still),
+      turbine("D", -1200, still, twist_limit: 1440),
+      turbine("E", -1080, still),
+      turbine("F", 700, "time,heading\n2027-01-06T21:00:00Z,0\n", twist_limit: 540),
+      turbine("G", -600, still, twist_limit: 540),
+    ],
+  }
+
+  with_farm(farm, () => {
     expect untwist("status", "00:00") == CommandResult {
       stdout: """
         turbine   twist  logged until          state
@@ -1375,13 +1315,17 @@ test "status and plan go by a turbine's own limit, whether it's lower or higher"
 
 test "a maneuver's start goes by its turbine's own limit, which can change after that"
     with scenarios {
-  turbines: List<(Str, Int, Text)> = [
-    ("A", 560, log_of([("00:00", 100), ("00:30", 79)])),
-    ("B", -600, log_of([("00:00", 100), ("00:30", 160)])),
-    ("C", 1450, log_of([("00:00", 100), ("00:30", 50)])),
-    ("D", 900, log_of([("00:00", 100)])),
-  ]
-  with_own_limits(turbines, [("A", 540), ("B", 540), ("C", 1440)], () => {
+  farm = TestFarm {
+    ..high_limit_farm,
+    turbines: [
+      turbine("A", 560, log_of([("00:00", 100), ("00:30", 79)]), twist_limit: 540),
+      turbine("B", -600, log_of([("00:00", 100), ("00:30", 160)]), twist_limit: 540),
+      turbine("C", 1450, log_of([("00:00", 100), ("00:30", 50)]), twist_limit: 1440),
+      turbine("D", 900, log_of([("00:00", 100)])),
+    ],
+  }
+
+  with_farm(farm, () => {
     expect untwist("run", "00:00") == CommandResult {
       stdout: """
         2027-01-07T01:00:00Z  C  skipped: no longer due at 1400°
@@ -1410,23 +1354,28 @@ test "a maneuver's start goes by its turbine's own limit, which can change after
 
 test "a turbine's own limit may be from turn_back to a million, so no maneuver passes center"
     with scenarios {
-  with_own_limits(
-    [("A", 360, log_of([])), ("B", 999_999, log_of([]))],
-    [("A", 359), ("B", 1_000_000)],
-    () => {
-      expect untwist(each("status", "plan", "run"), "00:00") == refusal(
-        "farm/farm.json: turn_back is above a turbine's own twist_limit, so it could turn past center"
-      )
+  farm = TestFarm {
+    ..high_limit_farm,
+    turbines: [
+      turbine("A", 360, log_of([]), twist_limit: 359),
+      turbine("B", 999_999, log_of([]), twist_limit: 1_000_000),
+    ],
+  }
 
-      change_listing("A", listing => listing.twist_limit = 360)
-      expect untwist("run", "00:00").exit_code == 0
-      expect rows_of("history") == ["2027-01-07T01:00:00Z A 360° 360° 0° completed"]
-    },
-  )
+  with_farm(farm, () => {
+    expect untwist(each("status", "plan", "run"), "00:00") == refusal(
+      "farm/farm.json: turn_back is above a turbine's own twist_limit, so it could turn past center"
+    )
+
+    change_listing("A", listing => listing.twist_limit = 360)
+    expect untwist("run", "00:00").exit_code == 0
+    expect rows_of("history") == ["2027-01-07T01:00:00Z A 360° 360° 0° completed"]
+  })
 }
 
 test "the farm's limit is required, even if every turbine has its own" with scenarios {
-  with_own_limits([("A", 0, log_of([]))], [("A", 540)], () => {
+  farm = TestFarm { ..high_limit_farm, turbines: [turbine("A", 0, log_of([]), twist_limit: 540)] }
+  with_farm(farm, () => {
     set_raw_setting("twist_limit", none)
     outcome = untwist("status")
     expect outcome.exit_code == 2 and outcome.stderr.contains("twist_limit")
@@ -1437,19 +1386,10 @@ test "the farm's limit is required, even if every turbine has its own" with scen
 
 const controller_of_a = "farm/state/controllers/A.json"
 
-// A is at 800° and B at 750°, and the forecast is calm from 09:00 to 11:00.
-fn with_two_due(scene: fn()) {
-  still = log_of([("07:00", 0)])
-  with_replay([("A", 800, still), ("B", 750, still)], () => {
-    write_file("farm/forecast.csv", "hour,wind\n{at("09:00")},3\n{at("10:00")},3\n")
-    scene()
-  })
-}
-
 test "a maneuver that its controller has lost leaves the turbine unsure until it's inspected"
     with scenarios {
-  with_two_due(() => {
-    if each(false, true) { change_settings(settings => settings.max_gap = 600) }
+  max_gap: Int? = if each(false, true) { 600 } else { none }
+  with_farm(TestFarm { ..two_due, max_gap }, () => {
     start_slow_run(minutes: 12).signal(:kill)
     remove_file(controller_of_a)
     expect untwist("run") == CommandResult {
@@ -1506,8 +1446,12 @@ test "whatever becomes of a controller, a twist is the true one or else waits fo
   events: [ControllerEvent; 10],
   has_max_gap: Bool,
 ) with scenarios {
-  with_replay([("A", 9000, log_of([("00:00", 0)]))], () => {
-    change_settings(settings => settings.yaw_rate = quick_yaw_rate)
+  farm = TestFarm {
+    yaw_rate: quick_yaw_rate,
+    turbines: [turbine("A", 9000, log_of([("00:00", 0)]))],
+  }
+
+  with_farm(farm, () => {
     if has_max_gap { change_settings(settings => settings.max_gap = 600) }
     var cable = Cable {}, is_lost = false
     for i, event in events {
@@ -1553,9 +1497,12 @@ test "whatever becomes of a controller, a twist is the true one or else waits fo
 
 test "whatever fails, no turbine needs an inspection unless its controller's file was deleted"
     with scenarios {
-  with_replay([("A", 9000, log_of([("00:00", 0)]))], () => {
-    change_settings(settings => settings.yaw_rate = quick_yaw_rate)
+  farm = TestFarm {
+    yaw_rate: quick_yaw_rate,
+    turbines: [turbine("A", 9000, log_of([("00:00", 0)]))],
+  }
 
+  with_farm(farm, () => {
     // The maneuver is its first, or its first since the file was deleted.
     if each(false, true) {
       _ = untwist("run", "00:00")
@@ -1570,7 +1517,7 @@ test "whatever fails, no turbine needs an inspection unless its controller's fil
 
 test "a lost maneuver's twist goes on from its before, and no earlier inspection makes it sure"
     with scenarios {
-  with_two_due(() => {
+  with_farm(two_due, () => {
     _ = untwist("inspect A --twist 900", "09:00")
     start_slow_run(minutes: 12).signal(:kill)
     remove_file(controller_of_a)
@@ -1608,7 +1555,7 @@ fn maybe_renamed(new: Str, unlisted: Str) -> CommandResult {
 
 test "a renamed turbine is refused until its files are renamed too, or it's inspected"
     with scenarios {
-  with_replay([("T01", 800, log_of([("00:00", 0)]))], () => {
+  with_farm(TestFarm { turbines: [turbine("T01", 800, log_of([("00:00", 0)]))] }, () => {
     expect untwist("run", "00:00").exit_code == 0
     history = untwist("history")
     rename_on_farm("T01", "N01")
@@ -1632,7 +1579,7 @@ test "a renamed turbine is refused until its files are renamed too, or it's insp
 
 test "a turbine may join or leave, but each that joins after one has left needs an inspection"
     with scenarios {
-  with_farm(() => {
+  with_farm(four_turbines, () => {
     _ = untwist("run")
     change_settings(settings => settings.turbines.push(TestTurbine { name: "E" }))
     for name in ["E", "F", "G"] { write_file("farm/yaw/{name}.csv", still_log) }
@@ -1652,7 +1599,7 @@ test "a turbine may join or leave, but each that joins after one has left needs 
 }
 
 test "a run ends the unconfirmed maneuvers before it refuses a renamed turbine" with scenarios {
-  with_two_due(() => {
+  with_farm(two_due, () => {
     start_slow_run(minutes: 12).signal(:kill)
     rename_on_farm("A", "N")
     expect untwist("run") == CommandResult {
@@ -1664,7 +1611,7 @@ test "a run ends the unconfirmed maneuvers before it refuses a renamed turbine" 
 
 test "an unconfirmed maneuver is ended under its record's new name, from its own controller"
     with scenarios {
-  with_two_due(() => {
+  with_farm(two_due, () => {
     start_slow_run(minutes: 12).signal(:kill)
     rename_on_farm("A", "N")
     rename_path("farm/state/turbines/A.json", "farm/state/turbines/N.json")
@@ -1680,7 +1627,7 @@ test "an unconfirmed maneuver is ended under its record's new name, from its own
 
 test "a turbine that has taken another's old name doesn't answer for its lost maneuver"
     with scenarios {
-  with_two_due(() => {
+  with_farm(two_due, () => {
     start_slow_run(minutes: 12).signal(:kill)
     remove_file(controller_of_a)
     for (from, to) in [("A", "N"), ("B", "A")] {
@@ -1703,9 +1650,13 @@ test "however turbines are renamed, a twist that's shown is that of the same cab
   events: [NameEvent; 10],
 ) with scenarios {
   still = log_of([("00:00", 0)])
-  with_replay([("A", 9000, still), ("B", -8000, still)], () => {
-    change_settings(settings => settings.yaw_rate = quick_yaw_rate)
-    change_settings(settings => settings.outage_cap = 2)
+  farm = TestFarm {
+    outage_cap: 2,
+    yaw_rate: quick_yaw_rate,
+    turbines: [turbine("A", 9000, still), turbine("B", -8000, still)],
+  }
+
+  with_farm(farm, () => {
     var cables = [NamedCable { name: "A", twist: 9000 }, NamedCable { name: "B", twist: -8000 }]
     for i, event in events {
       now = time_of(180 + 3 * i)
@@ -1767,7 +1718,7 @@ const no_calm_time = "but the forecast has no calm time with a free outage slot"
 
 test "a mistyped year in the forecast gets no maneuver, and planning goes on once it's corrected"
     with scenarios {
-  with_two_due(() => {
+  with_farm(two_due, () => {
     write_file("farm/forecast.csv", "hour,wind\n{at("08:00")},9\n2072-01-07T09:00:00Z,3\n")
     expect untwist(each("plan", "run")) == CommandResult {
       exit_code: 1,
@@ -1786,7 +1737,7 @@ test "a mistyped year in the forecast gets no maneuver, and planning goes on onc
 
 test "a maneuver may end just 7 days ahead, whatever the farm's time, and can then be inspected"
     with scenarios {
-  with_two_due(() => {
+  with_farm(two_due, () => {
     move_clock(Moment.from_seconds(1_799_313_840) - Clock.now())  // 2027-01-07T09:24:00Z
     write_file(
       "farm/forecast.csv",
@@ -1811,7 +1762,7 @@ test "a maneuver may end just 7 days ahead, whatever the farm's time, and can th
 }
 
 test "the 7 days are mentioned just if the forecast goes on past them" with scenarios {
-  with_two_due(() => {
+  with_farm(two_due, () => {
     (hours, ending) = each(
       ("", ""),
       ("2027-01-14T07:00:00Z,9\n", ""),
@@ -1837,12 +1788,15 @@ fn waits_line(name: Str, twist: Int, until: Str) -> Text {
 
 test "a turbine that a fault kept from turning waits until that maneuver's planned end"
     with scenarios {
-  turbines: List<(Str, Int, Text)> = [
-    ("A", 800, log_of([("07:00", 0)])),
-    ("B", 700, log_of([("07:00", 0)])),
-  ]
-  with_replay(turbines, () => {
-    write_file("farm/forecast.csv", "hour,wind\n{at("08:00")},3\n{at("09:00")},3\n")
+  farm = TestFarm {
+    turbines: [
+      turbine("A", 800, log_of([("07:00", 0)])),
+      turbine("B", 700, log_of([("07:00", 0)])),
+    ],
+    forecast: forecast_of([("08:00", 3), ("09:00", 3)]),
+  }
+
+  with_farm(farm, () => {
     set_faults(["A"])
     expect untwist("run") == CommandResult {
       exit_code: 1,
@@ -1882,15 +1836,18 @@ test "a turbine that a fault kept from turning waits until that maneuver's plann
 test "the lines for faults follow those for no calm time, and leave out the unsure and those not due"
     with scenarios {
   still = log_of([("00:00", 0)])
-  turbines: List<(Str, Int, Text)> = [
-    ("A", 800, still),
-    ("B", -900, still),
-    ("C", 850, still),
-    ("D", 750, still),
-    ("E", 0, still),
-  ]
-  with_replay(turbines, () => {
-    change_settings(settings => settings.outage_cap = 4)
+  farm = TestFarm {
+    outage_cap: 4,
+    turbines: [
+      turbine("A", 800, still),
+      turbine("B", -900, still),
+      turbine("C", 850, still),
+      turbine("D", 750, still),
+      turbine("E", 0, still),
+    ],
+  }
+
+  with_farm(farm, () => {
     set_faults(["A", "B", "C", "D"])
     _ = untwist("run", "00:00")
 
@@ -1899,7 +1856,7 @@ test "the lines for faults follow those for no calm time, and leave out the unsu
     write_file("farm/yaw/C.csv", log_of([("02:00", 0)]))
     write_file("farm/yaw/D.csv", log_of([("00:00", 0), ("00:10", 300)]))
     _ = untwist("inspect E --twist 720", "00:00")
-    write_file("farm/forecast.csv", "hour,wind\n")
+    write_file("farm/forecast.csv", forecast_of([]))
     outcome = untwist(each("plan", "run"), "00:10")
     expect outcome.exit_code == 1
     expect outcome.stdout == """
@@ -1913,7 +1870,7 @@ test "the lines for faults follow those for no calm time, and leave out the unsu
 }
 
 test "a try that turned a little, or that the wind stopped, holds no turbine back" with scenarios {
-  with_replay([("A", 800, log_of([]))], () => {
+  with_farm(TestFarm { turbines: [turbine("A", 800, log_of([]))] }, () => {
     if each(false, true) {
       set_faults(["A"], from: "03:01")
     } else {
@@ -1926,7 +1883,7 @@ test "a try that turned a little, or that the wind stopped, holds no turbine bac
 }
 
 test "a turbine whose next try is unconfirmed is only unconfirmed" with scenarios {
-  with_replay([("A", 800, log_of([]))], () => {
+  with_farm(TestFarm { turbines: [turbine("A", 800, log_of([]))] }, () => {
     set_faults(["A"])
     _ = untwist("run", "00:00")
     write_file(controller_of_a, "damaged")
@@ -1946,10 +1903,14 @@ test "however often it runs, a faulty turbine has one try ahead at most, and is 
   cap: Cap,
 ) with scenarios {
   still = log_of([("00:00", 0)])
-  with_replay([("A", 9000, still), ("B", -8000, still)], () => {
-    change_settings(settings => settings.yaw_rate = quick_yaw_rate)
-    change_settings(settings => settings.outage_cap = cap)
-    write_file("farm/forecast.csv", "hour,wind\n{at("03:00")},2\n{at("04:00")},2\n")
+  farm = TestFarm {
+    outage_cap: cap,
+    yaw_rate: quick_yaw_rate,
+    turbines: [turbine("A", 9000, still), turbine("B", -8000, still)],
+    forecast: forecast_of([("03:00", 2), ("04:00", 2)]),
+  }
+
+  with_farm(farm, () => {
     var now = 180
     for run in runs {
       now += run.minutes_later
@@ -1986,7 +1947,7 @@ fn make_link(target: Path, link: Path) {
 
 test "a folder of state that's a link to nothing is named, and isn't taken for an empty one"
     with scenarios {
-  with_farm(() => {
+  with_farm(four_turbines, () => {
     _ = untwist("run")
     expect untwist("inspect D --twist 950").exit_code == 0
     folder: Path = each("farm/state", "farm/state/turbines", "farm/state/controllers")
@@ -2006,7 +1967,7 @@ type Obstacle = link_to_nothing | link_to_such_a_link | link_to_a_loop | plain_f
 
 test "whatever is in the way of the records, a command gives the true answer or names the place"
     with scenarios {
-  with_replay([("A", 0, log_of([("00:00", 0)]))], () => {
+  with_farm(TestFarm { turbines: [turbine("A", 0, log_of([("00:00", 0)]))] }, () => {
     _ = untwist("inspect A --twist 1950", "00:00")
     change_settings(settings => settings.yaw_rate = quick_yaw_rate)
     _ = untwist("run", "00:00")
