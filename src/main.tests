@@ -6,18 +6,14 @@ import server/scenarios {
   remove_file, run_command, start_command, wait, write_file,
 }
 import ./end_to_end/helpers {
-  at, is_under_way, recorded_turns, refusal, rename_path, rows_of, saved, sorted_lines,
-  start_slow_run, status_of, time_of, untwist,
+  at, controller_of_a, idle_controller, is_under_way, no_calm_time, recorded_turns, refusal,
+  rename_path, rows_of, saved, sorted_lines, start_slow_run, status_of, time_of, too_early,
+  unsure_lines, untwist,
 }
 import ./end_to_end/test_farm {
   TestFarm, TestTurbine, change_listing, change_settings, forecast_of, four_turbines, gappy_farm,
-  log_of, quick_yaw_rate, set_raw_setting, still_log, turbine, turning_log, two_due, with_farm,
-}
-
-fn replace_in(path: Str, before: Str, after: Str) {
-  text = read_file(path) else panic("the file is missing")
-  expect text.contains(before)
-  write_file(path, text.replace(before, after))
+  log_of, quick_yaw_rate, replace_in, set_faults, set_raw_setting, set_winds, still_log, turbine,
+  turning_log, two_due, with_farm,
 }
 
 test "status shows each turbine's twist" with scenarios {
@@ -146,9 +142,6 @@ test "a damaged forecast is named" with scenarios {
   })
 }
 
-const rising_wind =
-  `{"winds": [{"start": "2027-01-07T09:10:00Z", "end": "2027-01-07T09:20:00Z", "speed": 9}]}`
-
 test "run carries out the plan, and then nothing is due" with scenarios {
   with_farm(four_turbines, () => {
     outcome = untwist("run")
@@ -169,7 +162,7 @@ test "run carries out the plan, and then nothing is due" with scenarios {
 test "rising wind abandons maneuvers, and the next plan starts from what remains" with scenarios {
   with_farm(four_turbines, () => {
     change_listing("B", listing => listing.starting_twist = -1100)
-    write_file("farm/simulation.json", rising_wind)
+    set_winds([("09:10", "09:20", 9.0)])
     outcome = untwist("run")
     expect outcome.exit_code == 1
     expect sorted_lines(outcome)[2..4] == [
@@ -185,11 +178,10 @@ test "rising wind abandons maneuvers, and the next plan starts from what remains
 
 test "a fault stops only its own turbine, which has to be on the farm" with scenarios {
   with_farm(four_turbines, () => {
-    period = `"start": "2027-01-07T09:01:00Z", "end": "2027-01-08T00:00:00Z"`
-    write_file("farm/simulation.json", "\{\"faults\": [\{\"turbine\": \"Z\", {period}}]}")
+    set_faults(["Z"], from: "09:01")
     expect untwist("run") == refusal(`farm/simulation.json: the farm has no turbine "Z"`)
 
-    replace_in("farm/simulation.json", `"Z",`, `"A",`)
+    set_faults(["A"], from: "09:01")
     expect untwist("run").stdout.contains("A  abandoned (a yaw fault): turned 30°")
     expect status_of("A") == "A 770° 2027-01-07T07:50:00Z due"
     expect status_of("B") == "B -180° 2027-01-07T07:00:00Z ok"
@@ -198,7 +190,7 @@ test "a fault stops only its own turbine, which has to be on the farm" with scen
 
 test "a run starts nothing if simulation.json makes no sense" with scenarios {
   with_farm(four_turbines, () => {
-    write_file("farm/simulation.json", rising_wind.replace("09:20", "09:10"))
+    set_winds([("09:10", "09:10", 9.0)])
     outcome = untwist("run")
     expect outcome.exit_code == 2 and outcome.stdout == ""
     expect outcome.stderr.contains("farm/simulation.json")
@@ -238,9 +230,6 @@ test "a run saves what it has counted for every turbine, even one that it doesn'
     expect untwist("status") == counted
   })
 }
-
-// The file of a controller that has had no order.
-const idle_controller = `{"number":0,"time":"1970-01-01T00:00:00.000Z","turned":0}`
 
 test "a controller that's down keeps its turbine out of the plan, and its slot" with scenarios {
   with_farm(four_turbines, () => {
@@ -292,7 +281,7 @@ test "a controller that goes down during a run keeps later waves within the cap"
 
 test "history lists every maneuver, even of a turbine that has left the farm" with scenarios {
   with_farm(four_turbines, () => {
-    write_file("farm/simulation.json", rising_wind)
+    set_winds([("09:10", "09:20", 9.0)])
     _ = untwist("run")
     change_listing("A", listing => listing.name = "E")
     expect untwist("history") == CommandResult {
@@ -489,10 +478,7 @@ test "a skip moves no other maneuver, and a turbine that has become due waits" w
 test "an abandoned maneuver's remaining twist is from the twist at its start" with scenarios {
   farm = TestFarm { turbines: [turbine("A", -730, log_of([("00:00", 100), ("02:30", 30)]))] }
   with_farm(farm, () => {
-    write_file(
-      "farm/simulation.json",
-      `{"faults": [{"start": "2027-01-07T03:05:00Z", "end": "2027-01-07T03:30:00Z", "turbine": "A"}]}`,
-    )
+    set_faults(["A"], from: "03:05", to: "03:30")
     expect untwist("run", "00:00") == CommandResult {
       exit_code: 1,
       stdout: """
@@ -713,10 +699,6 @@ test "counting stops at a gap, until rows fill it or max_gap is raised" with sce
   })
 }
 
-fn unsure_lines(names: [Str]) -> Text {
-  names.map(name => "{name} is unsure, and needs its log or an inspection\n").join("")
-}
-
 test "status shows an unsure turbine's twist as far as it's counted" with scenarios {
   with_farm(gappy_farm, () => {
     expect untwist("status", "04:00") == CommandResult {
@@ -875,12 +857,6 @@ test "an inspection replaces an unsure turbine's twist, and a run goes by it" wi
   })
 }
 
-fn too_early(name: Str, earliest: Str) -> CommandResult {
-  refusal(
-    "can't inspect {name}: its record goes on past that time. The earliest allowed is {at(earliest)}"
-  )
-}
-
 fn saved_records() -> List<Text?> {
   ["A", "B", "C", "D"].map(name => read_file("farm/state/turbines/{name}.json"))
 }
@@ -903,7 +879,7 @@ test "an inspection counts and saves just its own turbine, and moves the farm's 
 test "an inspection may be as early as its turbine's record has got, and no earlier"
     with scenarios {
   with_farm(four_turbines, () => {
-    write_file("farm/simulation.json", rising_wind)
+    set_winds([("09:10", "09:20", 9.0)])
     write_file("farm/yaw/D.csv", turning_log)
     _ = untwist("run")
     expect untwist("inspect C --twist 5", "11:00").exit_code == 0
@@ -1384,8 +1360,6 @@ test "the farm's limit is required, even if every turbine has its own" with scen
 
 // The tests from here on are of controllers that have lost a maneuver.
 
-const controller_of_a = "farm/state/controllers/A.json"
-
 test "a maneuver that its controller has lost leaves the turbine unsure until it's inspected"
     with scenarios {
   max_gap: Int? = if each(false, true) { 600 } else { none }
@@ -1714,8 +1688,6 @@ test "however turbines are renamed, a twist that's shown is that of the same cab
 
 // The tests from here on are of how far ahead a plan goes.
 
-const no_calm_time = "but the forecast has no calm time with a free outage slot"
-
 test "a mistyped year in the forecast gets no maneuver, and planning goes on once it's corrected"
     with scenarios {
   with_farm(two_due, () => {
@@ -1757,7 +1729,7 @@ test "a maneuver may end just 7 days ahead, whatever the farm's time, and can th
     }
 
     expect run_command("farm run").stdout == "no maneuvers are planned\n{b_waits}"
-    expect inspect_at("2027-01-14T09:24:00Z").exit_code == 0
+    expect run_command("farm inspect A --twist 590 --now 2027-01-14T09:24:00Z").exit_code == 0
   })
 }
 
@@ -1774,13 +1746,6 @@ test "the 7 days are mentioned just if the forecast goes on past them" with scen
 }
 
 // The tests from here on are of turbines that a yaw fault keeps from turning.
-
-// Each of `turbines` has a fault from this time of day to the end of the day.
-fn set_faults(turbines: [Str], from: Str = "00:00") {
-  period = "\"start\": \"{at(from)}\", \"end\": \"{at("23:59")}\""
-  faults = turbines.map(name => "\{{period}, \"turbine\": \"{name}\"}")
-  write_file("farm/simulation.json", "\{\"faults\": [{faults.join(", ")}]}")
-}
 
 fn waits_line(name: Str, twist: Int, until: Str) -> Text {
   "{name} is due at {twist}°, but waits until {at(until)} after a yaw fault"
@@ -1874,7 +1839,7 @@ test "a try that turned a little, or that the wind stopped, holds no turbine bac
     if each(false, true) {
       set_faults(["A"], from: "03:01")
     } else {
-      write_file("farm/simulation.json", rising_wind.replace("09:10", "03:00"))
+      set_winds([("03:00", "09:20", 9.0)])
     }
 
     expect untwist("run", "00:00").stdout.contains("abandoned")

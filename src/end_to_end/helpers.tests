@@ -57,3 +57,20 @@ pub fn is_under_way(name: Str) -> Bool {
 }
 
 pub fn rename_path(from: Path, to: Path) { main_host().run_function(() => io.rename(from, to)) }
+
+pub const controller_of_a = "farm/state/controllers/A.json"
+
+// The file of a controller that has had no order.
+pub const idle_controller = `{"number":0,"time":"1970-01-01T00:00:00.000Z","turned":0}`
+
+pub const no_calm_time = "but the forecast has no calm time with a free outage slot"
+
+pub fn unsure_lines(names: [Str]) -> Text {
+  names.map(name => "{name} is unsure, and needs its log or an inspection\n").join("")
+}
+
+pub fn too_early(name: Str, earliest: Str) -> CommandResult {
+  refusal(
+    "can't inspect {name}: its record goes on past that time. The earliest allowed is {at(earliest)}"
+  )
+}

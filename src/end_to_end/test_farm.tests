@@ -137,3 +137,23 @@ pub fn set_raw_setting(path: Str, value: Str?) {
 
   write_file("farm/farm.json", farm.json())
 }
+
+// Writes simulation.json. Each of `winds` is two times of day, and the wind between them.
+pub fn set_winds(winds: [(Text, Text, F64)]) {
+  listed = winds.map(((from, to, speed)) => "\{{period(from, to)}, \"speed\": {speed}}")
+  write_file("farm/simulation.json", "\{\"winds\": [{listed.join(", ")}]}")
+}
+
+// Writes simulation.json, with a fault in each of `turbines` between these times of day.
+pub fn set_faults(turbines: [Str], from: Str = "00:00", to: Str = "23:59") {
+  listed = turbines.map(name => "\{{period(from, to)}, \"turbine\": \"{name}\"}")
+  write_file("farm/simulation.json", "\{\"faults\": [{listed.join(", ")}]}")
+}
+
+fn period(from: Str, to: Str) -> Text { "\"start\": \"{at(from)}\", \"end\": \"{at(to)}\"" }
+
+pub fn replace_in(path: Str, before: Str, after: Str) {
+  text = read_file(path) else panic("the file is missing")
+  expect text.contains(before)
+  write_file(path, text.replace(before, after))
+}
