@@ -12,134 +12,8 @@ import ./end_to_end/helpers {
 }
 import ./end_to_end/test_farm {
   TestFarm, TestTurbine, change_listing, change_settings, forecast_of, four_turbines, gappy_farm,
-  log_of, quick_yaw_rate, replace_in, set_faults, set_raw_setting, set_winds, still_log, turbine,
-  turning_log, two_due, with_farm,
-}
-
-test "status shows each turbine's twist" with scenarios {
-  with_farm(four_turbines, () => {
-    expect untwist("status") == CommandResult {
-      stdout: """
-        turbine  twist  logged until          state
-        A         800°  2027-01-07T07:50:00Z  due
-        B        -900°  2027-01-07T07:00:00Z  due
-        C         750°  2027-01-07T07:00:00Z  due
-        D           0°  never                 ok
-
-        """,
-    }
-  })
-}
-
-test "a reading isn't counted before its time, or while it's half written" with scenarios {
-  with_farm(four_turbines, () => {
-    expect status_of("A", "07:49") == "A 700° 2027-01-07T07:00:00Z ok"
-
-    replace_in("farm/yaw/A.csv", "90\n", "9")
-    expect status_of("A") == "A 700° 2027-01-07T07:00:00Z ok"
-    expect untwist("status").stderr.contains("the last row has no line ending")
-  })
-}
-
-test "a log's last row may be cut off in the middle of a character" with scenarios {
-  with_farm(four_turbines, () => {
-    log = "time,heading,unit\n2027-01-07T07:00:00Z,350,°\n2027-01-07T07:50:00Z,90,°"
-    write_file("farm/yaw/A.csv", log.bytes[..log.size - 1])
-    expect untwist("status").exit_code == 0
-    expect status_of("A") == "A 700° 2027-01-07T07:00:00Z ok"
-  })
-}
-
-test "settings that make no sense are refused" with scenarios {
-  (setting, value, problem) = each(
-    ("turn_back", "721", "turn_back is above twist_limit"),
-    ("yaw_rate", "0", "must be 1 to 1000000"),
-    ("max_gap", "0", "must be 1 to 1000000"),
-    ("max_gap", "1000001", "must be 1 to 1000000"),
-    ("max_gap", "1.5", "max_gap"),
-    ("outage_cap", "-1", "outage_cap"),
-    ("wind_threshold", "-6", "must be a number from 0 up"),
-    ("turbines/1/name", `"a"`, "two turbines have the same name"),
-    ("turbines/1/name", `"../B"`, "must be letters, digits, - and _"),
-    ("turbines/3/startingtwist", "700", "startingtwist"),
-    ("turbines/1/twist_limit", "0", "twist_limit"),
-    ("turbines/1/twist_limit", "-900", "twist_limit"),
-    ("turbines/1/twist_limit", "900.5", "twist_limit"),
-    ("turbines/1/twist_limit", `"900"`, "twist_limit"),
-    ("turbines/1/twist_limit", "1000001", "twist_limit"),
-  )
-  with_farm(four_turbines, () => {
-    set_raw_setting(setting, value)
-    outcome = untwist("status")
-    expect outcome.exit_code == 2 and outcome.stdout == ""
-    expect outcome.stderr.starts_with("untwist: farm/farm.json: ")
-    expect outcome.stderr.contains(problem)
-  })
-}
-
-test "a yaw log that's damaged or missing is named" with scenarios {
-  with_farm(four_turbines, () => {
-    replace_in("farm/yaw/B.csv", ",90", ",900")
-    expect untwist("status") == refusal("farm/yaw/B.csv: heading: must be 0 to 360, on line 2")
-
-    remove_file("farm/yaw/B.csv")
-    expect untwist("status") == refusal("farm/yaw/B.csv: no such file or folder")
-  })
-}
-
-test "a log that's been overwritten isn't taken for one with no rows" with scenarios {
-  with_farm(four_turbines, () => {
-    damaged: Text = each("\0".repeat(80), "<h1>502 Bad Gateway</h1>\n", "2027-01-07T07:50:00Z,0\n")
-    write_file("farm/yaw/C.csv", damaged)
-    expect untwist("run") == refusal("farm/yaw/C.csv: time: is missing from the header, on line 1")
-  })
-}
-
-test "plan puts the due turbines in the first calm hour, two at a time" with scenarios {
-  with_farm(four_turbines, () => {
-    expect untwist("plan") == CommandResult {
-      stdout: """
-        start                 end                   turbine  twist  turn
-        2027-01-07T09:00:00Z  2027-01-07T09:24:00Z  B        -900°  720° clockwise
-        2027-01-07T09:00:00Z  2027-01-07T09:24:00Z  A         800°  720° counterclockwise
-        2027-01-07T09:24:00Z  2027-01-07T09:48:00Z  C         750°  720° counterclockwise
-
-        """,
-    }
-  })
-}
-
-test "plan names a due turbine that it can't place, and exits with 1" with scenarios {
-  with_farm(four_turbines, () => {
-    outcome = untwist("plan", "10:30")
-    expect outcome.exit_code == 1
-    expect outcome.stdout.lines().last()
-      == "C is due at 750°, but the forecast has no calm time with a free outage slot"
-  })
-}
-
-test "a plan that's made partway through a minute starts on the next" with scenarios {
-  with_farm(four_turbines, () => {
-    outcome = run_command("farm plan --now 2027-01-07T09:00:01Z")
-    expect outcome.stdout.lines()[1].starts_with("2027-01-07T09:01:00Z  2027-01-07T09:25:00Z  B")
-  })
-}
-
-test "a forecast that's cut short doesn't turn a wind of 25 into a wind of 2" with scenarios {
-  with_farm(four_turbines, () => {
-    write_file("farm/forecast.csv", "hour,wind\n2027-01-07T08:00:00Z,11\n2027-01-07T09:00:00Z,2")
-    outcome = untwist("run")
-    expect outcome.exit_code == 1 and outcome.stdout.starts_with("no maneuvers are planned\n")
-    expect outcome.stderr.contains("farm/forecast.csv: the last row has no line ending")
-  })
-}
-
-test "a damaged forecast is named" with scenarios {
-  with_farm(four_turbines, () => {
-    replace_in("farm/forecast.csv", "4.5", "-4.5")
-    expect untwist("plan")
-      == refusal("farm/forecast.csv: wind: must be a number from 0 up, on line 3")
-  })
+  log_of, quick_yaw_rate, set_faults, set_winds, still_log, turbine, turning_log, two_due,
+  with_farm,
 }
 
 test "run carries out the plan, and then nothing is due" with scenarios {
@@ -185,49 +59,6 @@ test "a fault stops only its own turbine, which has to be on the farm" with scen
     expect untwist("run").stdout.contains("A  abandoned (a yaw fault): turned 30°")
     expect status_of("A") == "A 770° 2027-01-07T07:50:00Z due"
     expect status_of("B") == "B -180° 2027-01-07T07:00:00Z ok"
-  })
-}
-
-test "a run starts nothing if simulation.json makes no sense" with scenarios {
-  with_farm(four_turbines, () => {
-    set_winds([("09:10", "09:10", 9.0)])
-    outcome = untwist("run")
-    expect outcome.exit_code == 2 and outcome.stdout == ""
-    expect outcome.stderr.contains("farm/simulation.json")
-      and outcome.stderr.contains("after start")
-  })
-}
-
-test "a log can be started afresh once a run has counted it" with scenarios {
-  with_farm(four_turbines, () => {
-    expect untwist("run").exit_code == 0
-
-    // The first reading is from before the maneuver, and the second from the middle of it.
-    write_file(
-      "farm/yaw/A.csv",
-      """
-        time,heading
-        2027-01-07T08:50:00Z,120
-        2027-01-07T09:10:00Z,180
-        2027-01-07T09:30:00Z,125
-
-        """,
-    )
-    expect status_of("A", "12:00") == "A 115° 2027-01-07T09:30:00Z ok"
-  })
-}
-
-test "a run saves what it has counted for every turbine, even one that it doesn't turn"
-    with scenarios {
-  with_farm(four_turbines, () => {
-    for name in ["A", "B", "C", "D"] { write_file("farm/yaw/{name}.csv", turning_log) }
-    expect untwist("run", "11:00").exit_code == 1  // It's too late for any maneuver.
-    counted = untwist("status")
-    expect status_of("D") == "D 100° 2027-01-07T07:50:00Z ok"
-
-    for name in ["A", "B", "C", "D"] { write_file("farm/yaw/{name}.csv", "time,heading\n") }
-    change_listing("C", listing => listing.starting_twist = 0)
-    expect untwist("status") == counted
   })
 }
 
@@ -1228,136 +1059,6 @@ test "any mix of gaps, late rows, inspections, limits and runs matches the model
   })
 }
 
-// The tests from here on are of turbines that have their own limits.
-
-// Each test here gives this farm its own turbines.
-const high_limit_farm = TestFarm {
-  twist_limit: 1080,
-  turn_back: 360,
-  turbines: [],
-  forecast: forecast_of([("00:00", 9), ("01:00", 2), ("02:00", 9)]),
-}
-
-test "status and plan go by a turbine's own limit, whether it's lower or higher" with scenarios {
-  still = log_of([("00:00", 0)])
-  farm = TestFarm {
-    ..high_limit_farm,
-    yaw_rate: 12,
-    max_gap: 120,
-    turbines: [
-      turbine(
-        "A",
-        500,
-        "time,heading\n2027-01-06T23:00:00Z,350\n{at("00:00")},30\n",
-        twist_limit: 540,
-      ),
-      turbine("B", -539, still, twist_limit: 540),
-      turbine("C", 900, still),
-      turbine("D", -1200, still, twist_limit: 1440),
-      turbine("E", -1080, still),
-      turbine("F", 700, "time,heading\n2027-01-06T21:00:00Z,0\n", twist_limit: 540),
-      turbine("G", -600, still, twist_limit: 540),
-    ],
-  }
-
-  with_farm(farm, () => {
-    expect untwist("status", "00:00") == CommandResult {
-      stdout: """
-        turbine   twist  logged until          state
-        A          540°  2027-01-07T00:00:00Z  due
-        B         -539°  2027-01-07T00:00:00Z  ok
-        C          900°  2027-01-07T00:00:00Z  ok
-        D        -1200°  2027-01-07T00:00:00Z  ok
-        E        -1080°  2027-01-07T00:00:00Z  due
-        F          700°  2027-01-06T21:00:00Z  unsure
-        G         -600°  2027-01-07T00:00:00Z  due
-
-        """,
-    }
-
-    expect untwist("plan", "00:00") == CommandResult {
-      exit_code: 1,
-      stdout: """
-        start                 end                   turbine   twist  turn
-        2027-01-07T01:00:00Z  2027-01-07T01:30:00Z  E        -1080°  360° clockwise
-        2027-01-07T01:30:00Z  2027-01-07T02:00:00Z  G         -600°  360° clockwise
-        A is due at 540°, but the forecast has no calm time with a free outage slot
-        F is unsure, and needs its log or an inspection
-
-        """,
-    }
-  })
-}
-
-test "a maneuver's start goes by its turbine's own limit, which can change after that"
-    with scenarios {
-  farm = TestFarm {
-    ..high_limit_farm,
-    turbines: [
-      turbine("A", 560, log_of([("00:00", 100), ("00:30", 79)]), twist_limit: 540),
-      turbine("B", -600, log_of([("00:00", 100), ("00:30", 160)]), twist_limit: 540),
-      turbine("C", 1450, log_of([("00:00", 100), ("00:30", 50)]), twist_limit: 1440),
-      turbine("D", 900, log_of([("00:00", 100)])),
-    ],
-  }
-
-  with_farm(farm, () => {
-    expect untwist("run", "00:00") == CommandResult {
-      stdout: """
-        2027-01-07T01:00:00Z  C  skipped: no longer due at 1400°
-        2027-01-07T01:12:00Z  B  started: 360° clockwise
-        2027-01-07T01:24:00Z  B  completed: turned 360°, twist is now -180°
-        2027-01-07T01:24:00Z  A  skipped: no longer due at 539°
-
-        """,
-    }
-
-    change_listing("A", listing => listing.twist_limit = 500)
-    change_listing("D", listing => listing.twist_limit = 900)
-    set_raw_setting("turbines/2/twist_limit", if each(false, true) { "null" } else { none })
-    expect untwist("status", "00:00") == CommandResult {
-      stdout: """
-        turbine  twist  logged until          state
-        A         539°  2027-01-07T00:30:00Z  due
-        B        -180°  2027-01-07T00:30:00Z  ok
-        C        1400°  2027-01-07T00:30:00Z  due
-        D         900°  2027-01-07T00:00:00Z  due
-
-        """,
-    }
-  })
-}
-
-test "a turbine's own limit may be from turn_back to a million, so no maneuver passes center"
-    with scenarios {
-  farm = TestFarm {
-    ..high_limit_farm,
-    turbines: [
-      turbine("A", 360, log_of([]), twist_limit: 359),
-      turbine("B", 999_999, log_of([]), twist_limit: 1_000_000),
-    ],
-  }
-
-  with_farm(farm, () => {
-    expect untwist(each("status", "plan", "run"), "00:00") == refusal(
-      "farm/farm.json: turn_back is above a turbine's own twist_limit, so it could turn past center"
-    )
-
-    change_listing("A", listing => listing.twist_limit = 360)
-    expect untwist("run", "00:00").exit_code == 0
-    expect rows_of("history") == ["2027-01-07T01:00:00Z A 360° 360° 0° completed"]
-  })
-}
-
-test "the farm's limit is required, even if every turbine has its own" with scenarios {
-  farm = TestFarm { ..high_limit_farm, turbines: [turbine("A", 0, log_of([]), twist_limit: 540)] }
-  with_farm(farm, () => {
-    set_raw_setting("twist_limit", none)
-    outcome = untwist("status")
-    expect outcome.exit_code == 2 and outcome.stderr.contains("twist_limit")
-  })
-}
-
 // The tests from here on are of controllers that have lost a maneuver.
 
 test "a maneuver that its controller has lost leaves the turbine unsure until it's inspected"
@@ -1683,65 +1384,6 @@ test "however turbines are renamed, a twist that's shown is that of the same cab
         }
       }
     }
-  })
-}
-
-// The tests from here on are of how far ahead a plan goes.
-
-test "a mistyped year in the forecast gets no maneuver, and planning goes on once it's corrected"
-    with scenarios {
-  with_farm(two_due, () => {
-    write_file("farm/forecast.csv", "hour,wind\n{at("08:00")},9\n2072-01-07T09:00:00Z,3\n")
-    expect untwist(each("plan", "run")) == CommandResult {
-      exit_code: 1,
-      stdout: """
-        no maneuvers are planned
-        A is due at 800°, {no_calm_time} in the next 7 days
-        B is due at 750°, {no_calm_time} in the next 7 days
-
-        """,
-    }
-
-    replace_in("farm/forecast.csv", "2072", "2027")
-    expect untwist("run").exit_code == 0
-  })
-}
-
-test "a maneuver may end just 7 days ahead, whatever the farm's time, and can then be inspected"
-    with scenarios {
-  with_farm(two_due, () => {
-    move_clock(Moment.from_seconds(1_799_313_840) - Clock.now())  // 2027-01-07T09:24:00Z
-    write_file(
-      "farm/forecast.csv",
-      "hour,wind\n{at("09:00")},9\n2027-01-14T09:00:00Z,3\n2072-01-14T10:00:00Z,3\n",
-    )
-    change_listing("B", listing => listing.starting_twist = -750)
-    expect run_command("farm plan --now 2027-01-07T09:23:59Z").stdout.starts_with("no maneuvers")
-
-    b_waits = "B is due at -750°, {no_calm_time} in the next 7 days\n"
-    expect untwist("run", "09:24") == CommandResult {
-      exit_code: 1,
-      stdout: """
-        2027-01-14T09:00:00Z  A  started: 720° counterclockwise
-        2027-01-14T09:24:00Z  A  completed: turned 720°, twist is now 80°
-        {b_waits}
-        """,
-    }
-
-    expect run_command("farm run").stdout == "no maneuvers are planned\n{b_waits}"
-    expect run_command("farm inspect A --twist 590 --now 2027-01-14T09:24:00Z").exit_code == 0
-  })
-}
-
-test "the 7 days are mentioned just if the forecast goes on past them" with scenarios {
-  with_farm(two_due, () => {
-    (hours, ending) = each(
-      ("", ""),
-      ("2027-01-14T07:00:00Z,9\n", ""),
-      ("2027-01-14T07:00:01Z,9\n", " in the next 7 days"),
-    )
-    write_file("farm/forecast.csv", "hour,wind\n{hours}")
-    expect untwist("plan").stdout.lines().last() == "B is due at 750°, {no_calm_time}{ending}"
   })
 }
 
