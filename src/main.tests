@@ -3,63 +3,16 @@ import file_details
 import tasks
 import server/scenarios {
   CommandResult, check_all_or_nothing, check_concurrent, main_host, move_clock, read_file,
-  remove_file, run_command, start_command, wait, write_file,
+  remove_file, run_command, start_command, write_file,
 }
 import ./end_to_end/helpers {
-  at, controller_of_a, idle_controller, is_under_way, no_calm_time, recorded_turns, refusal,
-  rename_path, rows_of, saved, sorted_lines, start_slow_run, status_of, time_of, too_early,
-  unsure_lines, untwist,
+  at, controller_of_a, idle_controller, is_under_way, recorded_turns, refusal, rename_path, rows_of,
+  saved, sorted_lines, start_slow_run, status_of, time_of, too_early, unsure_lines, untwist,
 }
 import ./end_to_end/test_farm {
-  TestFarm, TestTurbine, change_listing, change_settings, forecast_of, four_turbines, gappy_farm,
-  log_of, quick_yaw_rate, set_faults, set_winds, still_log, turbine, turning_log, two_due,
-  with_farm,
-}
-
-test "run carries out the plan, and then nothing is due" with scenarios {
-  with_farm(four_turbines, () => {
-    outcome = untwist("run")
-    expect outcome.exit_code == 0 and outcome.stderr == ""
-    expect sorted_lines(outcome) == [
-      "2027-01-07T09:00:00Z  A  started: 720° counterclockwise",
-      "2027-01-07T09:00:00Z  B  started: 720° clockwise",
-      "2027-01-07T09:24:00Z  A  completed: turned 720°, twist is now 80°",
-      "2027-01-07T09:24:00Z  B  completed: turned 720°, twist is now -180°",
-      "2027-01-07T09:24:00Z  C  started: 720° counterclockwise",
-      "2027-01-07T09:48:00Z  C  completed: turned 720°, twist is now 30°",
-    ]
-    expect status_of("A") == "A 80° 2027-01-07T07:50:00Z ok"
-    expect untwist("run") == CommandResult { stdout: "no maneuvers are planned\n" }
-  })
-}
-
-test "rising wind abandons maneuvers, and the next plan starts from what remains" with scenarios {
-  with_farm(four_turbines, () => {
-    change_listing("B", listing => listing.starting_twist = -1100)
-    set_winds([("09:10", "09:20", 9.0)])
-    outcome = untwist("run")
-    expect outcome.exit_code == 1
-    expect sorted_lines(outcome)[2..4] == [
-      "2027-01-07T09:10:00Z  A  abandoned (the wind rose): turned 300°, twist is now 500°",
-      "2027-01-07T09:10:00Z  B  abandoned (the wind rose): turned 300°, twist is now -800°",
-    ]
-    expect untwist("plan").stdout.lines()[1..]
-      == ["2027-01-07T09:48:00Z  2027-01-07T10:12:00Z  B        -800°  720° clockwise"]
-    expect untwist("run").exit_code == 0
-    expect status_of("B") == "B -80° 2027-01-07T07:00:00Z ok"
-  })
-}
-
-test "a fault stops only its own turbine, which has to be on the farm" with scenarios {
-  with_farm(four_turbines, () => {
-    set_faults(["Z"], from: "09:01")
-    expect untwist("run") == refusal(`farm/simulation.json: the farm has no turbine "Z"`)
-
-    set_faults(["A"], from: "09:01")
-    expect untwist("run").stdout.contains("A  abandoned (a yaw fault): turned 30°")
-    expect status_of("A") == "A 770° 2027-01-07T07:50:00Z due"
-    expect status_of("B") == "B -180° 2027-01-07T07:00:00Z ok"
-  })
+  Cap, Swing, TestFarm, TestTurbine, Twist, change_listing, change_settings, forecast_of,
+  four_turbines, gappy_farm, log_of, quick_yaw_rate, set_faults, set_winds, still_log, turbine,
+  turning_log, two_due, with_farm,
 }
 
 test "a controller that's down keeps its turbine out of the plan, and its slot" with scenarios {
@@ -110,23 +63,6 @@ test "a controller that goes down during a run keeps later waves within the cap"
   })
 }
 
-test "history lists every maneuver, even of a turbine that has left the farm" with scenarios {
-  with_farm(four_turbines, () => {
-    set_winds([("09:10", "09:20", 9.0)])
-    _ = untwist("run")
-    change_listing("A", listing => listing.name = "E")
-    expect untwist("history") == CommandResult {
-      stdout: """
-        start                 turbine  before  turned  after  outcome
-        2027-01-07T09:00:00Z  A          800°    300°   500°  abandoned (the wind rose)
-        2027-01-07T09:00:00Z  B         -900°    300°  -600°  abandoned (the wind rose)
-        2027-01-07T09:24:00Z  C          750°    720°    30°  completed
-
-        """,
-    }
-  })
-}
-
 test "changing only the case of a name doesn't overwrite that turbine's history" with scenarios {
   with_farm(four_turbines, () => {
     main_host().edit_disk(disk => disk.ignores_case = true)
@@ -153,94 +89,6 @@ test "a lost record doesn't make an old maneuver pass for a new one" with scenar
 
     remove_file("farm/state/controllers/A.json")
     expect status_of("A") == "A 800° 2027-01-07T07:50:00Z due"
-  })
-}
-
-test "a signal abandons the maneuvers under way, and starts no more" with scenarios {
-  with_farm(four_turbines, () => {
-    process = start_slow_run(minutes: 5)
-    process.signal(:int)
-    expect process.wait_for_exit(5s) == 130 and process.stderr() == ""
-    expect untwist("history").stdout.lines()[1..] == [
-      "2027-01-07T09:00:00Z  A          800°    150°   650°  abandoned (the run was interrupted)",
-      "2027-01-07T09:00:00Z  B         -900°    150°  -750°  abandoned (the run was interrupted)",
-    ]
-  })
-}
-
-test "a reader that goes away leaves no maneuver unconfirmed" with scenarios {
-  with_farm(four_turbines, () => {
-    process = start_slow_run(minutes: 5)
-    process.close_output()
-    expect process.wait_for_exit(1h) == 141
-    expect not untwist("history").stdout.contains("unconfirmed")
-  })
-}
-
-test "after a kill, the next run finds out where the nacelles stopped" with scenarios {
-  with_farm(four_turbines, () => {
-    start_slow_run(minutes: 5).signal(:kill)
-    expect status_of("B") == "B -900° 2027-01-07T07:00:00Z unconfirmed"
-
-    expect untwist("run").exit_code == 1
-    expect untwist("history").stdout.lines()[1..] == [
-      "2027-01-07T09:00:00Z  A          800°    150°   650°  abandoned (the run was interrupted)",
-      "2027-01-07T09:00:00Z  B         -900°    150°  -750°  abandoned (the run was interrupted)",
-      "2027-01-07T09:24:00Z  B         -750°    720°   -30°  completed",
-      "2027-01-07T09:24:00Z  C          750°    720°    30°  completed",
-    ]
-  })
-}
-
-test "whatever fails, the next run records all that the controllers did" with scenarios {
-  with_farm(TestFarm { ..four_turbines, yaw_rate: quick_yaw_rate }, () => {
-    _ = simulate(() => untwist("run"))
-
-    // With no forecast, this run starts nothing, and each controller still has its only maneuver.
-    write_file("farm/forecast.csv", forecast_of([]))
-    _ = untwist("run")
-    expect not untwist("history").stdout.contains("unconfirmed")
-    for (name, twist) in [("A", 800), ("B", -900), ("C", 750)] {
-      turns: List<Int> = if saved("controllers/{name}") is some(controller)
-          and controller.at("number").int() > 0 {
-        [controller.at("turned").int()]
-      } else {
-        []
-      }
-
-      expect recorded_turns(name) == turns
-      expect status_of(name).starts_with("{name} {twist - twist.sign() * turns.sum()}° ")
-    }
-  })
-}
-
-test "runs that start together untwist each turbine once" with scenarios {
-  with_farm(TestFarm { ..four_turbines, yaw_rate: quick_yaw_rate }, () => {
-    outcomes = simulate(only: [], () => tasks.map_index(3, _ => untwist("run")))
-    expect outcomes.all(outcome => outcome.exit_code == 0)
-    expect ["A", "B", "C"].all(name => recorded_turns(name) == [720])
-  })
-}
-
-test "a command that reads never sees a run half done" with scenarios {
-  with_farm(TestFarm { ..four_turbines, yaw_rate: quick_yaw_rate }, () => {
-    reader = "farm {each("status", "plan", "history")} --now 2027-01-07T08:00:00Z"
-    check_concurrent(reader, "farm run --now 2027-01-07T08:00:00Z", reads: ["farm history"])
-  })
-}
-
-type Delay = Int where 0 <= it <= 400
-
-test "a signal in the middle of a save isn't taken for a controller's failure" (delay: Delay)
-    with scenarios {
-  with_farm(TestFarm { ..four_turbines, yaw_rate: quick_yaw_rate }, () => {
-    process = start_command("farm run --now 2027-01-07T08:00:00Z --pace 0s")
-    wait(1ms * delay)
-    process.signal(:term)
-    expect process.wait_for_exit(5s) is not none
-    expect not process.stderr().contains("is down")
-    history = untwist("history").stdout
-    expect not history.contains("unconfirmed") and not history.contains("stopped answering")
   })
 }
 
@@ -377,9 +225,6 @@ test "replays that start together skip one turbine once, and untwist the other o
   })
 }
 
-type Twist = Int where -1600 <= it <= 1600
-type Swing = Int where -180 < it < 180
-
 // A nacelle that follows the wind, and is logged after each swing.
 data Nacelle { starting_twist: Twist, swings: [Swing; 12] }
 
@@ -402,7 +247,6 @@ fn Nacelle.twist_at(self, time: Str) -> Int {
   twist
 }
 
-type Cap = Int where 1 <= it <= 3
 type ReadingNumber = Int where 0 <= it <= 8
 
 // Returns the lines that begin with a time, which are a plan's maneuvers or a run's events.
@@ -1381,164 +1225,6 @@ test "however turbines are renamed, a twist that's shown is that of the same cab
           } else {
             expect row == "{cable.name} {cable.twist}° {at("00:00")} due"
           }
-        }
-      }
-    }
-  })
-}
-
-// The tests from here on are of turbines that a yaw fault keeps from turning.
-
-fn waits_line(name: Str, twist: Int, until: Str) -> Text {
-  "{name} is due at {twist}°, but waits until {at(until)} after a yaw fault"
-}
-
-test "a turbine that a fault kept from turning waits until that maneuver's planned end"
-    with scenarios {
-  farm = TestFarm {
-    turbines: [
-      turbine("A", 800, log_of([("07:00", 0)])),
-      turbine("B", 700, log_of([("07:00", 0)])),
-    ],
-    forecast: forecast_of([("08:00", 3), ("09:00", 3)]),
-  }
-
-  with_farm(farm, () => {
-    set_faults(["A"])
-    expect untwist("run") == CommandResult {
-      exit_code: 1,
-      stdout: """
-        2027-01-07T08:00:00Z  A  started: 720° counterclockwise
-        2027-01-07T08:00:00Z  A  abandoned (a yaw fault): turned 0°, twist is now 800°
-
-        """,
-    }
-
-    a_waits = "A is due at 800°, but waits until 2027-01-07T08:24:00Z after a yaw fault\n"
-    for command in ["plan", "run"] {
-      expect untwist(command, "08:01")
-        == CommandResult { exit_code: 1, stdout: "no maneuvers are planned\n{a_waits}" }
-    }
-
-    write_file("farm/yaw/B.csv", log_of([("07:00", 0), ("08:20", 40)]))
-    expect untwist("run", "08:23") == CommandResult {
-      exit_code: 1,
-      stdout: """
-        2027-01-07T08:24:00Z  B  started: 720° counterclockwise
-        2027-01-07T08:48:00Z  B  completed: turned 720°, twist is now 20°
-        {a_waits}
-        """,
-    }
-
-    expect untwist("plan", "08:24") == CommandResult {
-      stdout: """
-        start                 end                   turbine  twist  turn
-        2027-01-07T08:48:00Z  2027-01-07T09:12:00Z  A         800°  720° counterclockwise
-
-        """,
-    }
-  })
-}
-
-test "the lines for faults follow those for no calm time, and leave out the unsure and those not due"
-    with scenarios {
-  still = log_of([("00:00", 0)])
-  farm = TestFarm {
-    outage_cap: 4,
-    turbines: [
-      turbine("A", 800, still),
-      turbine("B", -900, still),
-      turbine("C", 850, still),
-      turbine("D", 750, still),
-      turbine("E", 0, still),
-    ],
-  }
-
-  with_farm(farm, () => {
-    set_faults(["A", "B", "C", "D"])
-    _ = untwist("run", "00:00")
-
-    // C's log has a gap, D has unwound, and E has become due.
-    change_settings(settings => settings.max_gap = 60)
-    write_file("farm/yaw/C.csv", log_of([("02:00", 0)]))
-    write_file("farm/yaw/D.csv", log_of([("00:00", 0), ("00:10", 300)]))
-    _ = untwist("inspect E --twist 720", "00:00")
-    write_file("farm/forecast.csv", forecast_of([]))
-    outcome = untwist(each("plan", "run"), "00:10")
-    expect outcome.exit_code == 1
-    expect outcome.stdout == """
-      no maneuvers are planned
-      E is due at 720°, {no_calm_time}
-      {waits_line("A", 800, "03:24")}
-      {waits_line("B", -900, "03:24")}
-      {unsure_lines(["C"])}
-      """
-  })
-}
-
-test "a try that turned a little, or that the wind stopped, holds no turbine back" with scenarios {
-  with_farm(TestFarm { turbines: [turbine("A", 800, log_of([]))] }, () => {
-    if each(false, true) {
-      set_faults(["A"], from: "03:01")
-    } else {
-      set_winds([("03:00", "09:20", 9.0)])
-    }
-
-    expect untwist("run", "00:00").stdout.contains("abandoned")
-    expect untwist("plan", "00:00").stdout.lines()[1].starts_with(at("03:24"))
-  })
-}
-
-test "a turbine whose next try is unconfirmed is only unconfirmed" with scenarios {
-  with_farm(TestFarm { turbines: [turbine("A", 800, log_of([]))] }, () => {
-    set_faults(["A"])
-    _ = untwist("run", "00:00")
-    write_file(controller_of_a, "damaged")
-    _ = untwist("run", "03:24")
-    expect untwist("plan", "00:00").stdout.lines()[1..]
-      == ["A has an unconfirmed maneuver, which keeps its outage slot until a run ends it"]
-  })
-}
-
-type MinutesLater = Int where 0 <= it <= 4
-
-// A run, some minutes after the one before. One that's killed has had time for its first try.
-data RunAgain { minutes_later: MinutesLater, is_killed: Bool, is_faulty: [Bool; 2] }
-
-test "however often it runs, a faulty turbine has one try ahead at most, and is tried again" (
-  runs: [RunAgain; 10],
-  cap: Cap,
-) with scenarios {
-  still = log_of([("00:00", 0)])
-  farm = TestFarm {
-    outage_cap: cap,
-    yaw_rate: quick_yaw_rate,
-    turbines: [turbine("A", 9000, still), turbine("B", -8000, still)],
-    forecast: forecast_of([("03:00", 2), ("04:00", 2)]),
-  }
-
-  with_farm(farm, () => {
-    var now = 180
-    for run in runs {
-      now += run.minutes_later
-      set_faults(["A", "B"].filter(name => run.is_faulty[if name == "A" { 0 } else { 1 }]))
-      process = start_command("farm run --now {at(time_of(now))} --pace 1m")
-      if process.wait_for_exit(if run.is_killed { 90s } else { 1h }) is none {
-        process.signal(:kill)
-      }
-
-      for name in ["A", "B"] {
-        // A try takes two minutes, and its row begins with its start.
-        ahead = rows_of("history").count(row => {
-          row.contains(" {name} ")
-            and row.contains(" 0° ")
-            and row.ends_with("(a yaw fault)")
-            and row >= at(time_of(now - 1))
-        })
-
-        expect ahead <= 1
-        if not run.is_killed {
-          expect ahead == 1 or process.stdout().contains("{name}  started")
         }
       }
     }

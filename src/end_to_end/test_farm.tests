@@ -157,3 +157,8 @@ pub fn replace_in(path: Str, before: Str, after: Str) {
   expect text.contains(before)
   write_file(path, text.replace(before, after))
 }
+
+// What tests draw their farms from.
+pub type Twist = Int where -1600 <= it <= 1600
+pub type Swing = Int where -180 < it < 180
+pub type Cap = Int where 1 <= it <= 3
