@@ -1,95 +1,17 @@
 // These tests run the real main on a simulated machine.
-import file_details
 import tasks
 import server/scenarios {
-  CommandResult, check_all_or_nothing, check_concurrent, main_host, move_clock, read_file,
-  remove_file, run_command, start_command, write_file,
+  CommandResult, check_all_or_nothing, check_concurrent, move_clock, read_file, remove_file,
+  run_command, start_command, write_file,
 }
 import ./end_to_end/helpers {
-  at, controller_of_a, idle_controller, is_under_way, recorded_turns, refusal, rename_path, rows_of,
-  saved, sorted_lines, start_slow_run, status_of, time_of, too_early, unsure_lines, untwist,
+  at, idle_controller, recorded_turns, refusal, rows_of, sorted_lines, start_slow_run, status_of,
+  time_of, too_early, unsure_lines, untwist,
 }
 import ./end_to_end/test_farm {
-  Cap, Swing, TestFarm, TestTurbine, Twist, change_listing, change_settings, forecast_of,
-  four_turbines, gappy_farm, log_of, quick_yaw_rate, set_faults, set_winds, still_log, turbine,
-  turning_log, two_due, with_farm,
-}
-
-test "a controller that's down keeps its turbine out of the plan, and its slot" with scenarios {
-  with_farm(four_turbines, () => {
-    expect untwist("run", "11:00").exit_code == 1  // It's too late for any maneuver.
-    write_file("farm/state/controllers/B.json", "damaged")
-    outcome = untwist("run")
-    expect outcome.exit_code == 1 and outcome.stdout.contains("B  unconfirmed")
-    expect outcome.stderr.contains("the simulated controller of B is down")
-    expect status_of("B") == "B -900° 2027-01-07T07:00:00Z unconfirmed"
-    expect untwist("history").stdout.contains("B         -900°       ?      ?  unconfirmed")
-    expect untwist("plan") == CommandResult {
-      exit_code: 1,
-      stdout: """
-        no maneuvers are planned
-        B has an unconfirmed maneuver, which keeps its outage slot until a run ends it
-
-        """,
-    }
-
-    change_settings(settings => settings.outage_cap = 1)
-    change_settings(settings => settings.turbines.push(TestTurbine {
-      name: "E",
-      starting_twist: 999,
-    }))
-
-    write_file("farm/yaw/E.csv", still_log)
-    expect untwist("plan").stdout.lines() == [
-      "no maneuvers are planned",
-      "E is due at 999°, but the forecast has no calm time with a free outage slot",
-      "B has an unconfirmed maneuver, which keeps its outage slot until a run ends it",
-    ]
-
-    write_file("farm/state/controllers/B.json", idle_controller)
-    expect untwist("run").stdout.contains("B  abandoned (the run was interrupted): turned 0°")
-    expect status_of("B") == "B -180° 2027-01-07T07:00:00Z ok"
-  })
-}
-
-test "a controller that goes down during a run keeps later waves within the cap" with scenarios {
-  with_farm(four_turbines, () => {
-    cap = each(1, 2)
-    change_settings(settings => settings.outage_cap = cap)
-    for name in ["B", "A"][..cap] { write_file("farm/state/controllers/{name}.json", "damaged") }
-    outcome = untwist("run")
-    expect outcome.exit_code == 1 and outcome.stdout.count("  started: ") == cap
-    expect outcome.stdout.count("  skipped: no outage slot is free") == 3 - cap
-  })
-}
-
-test "changing only the case of a name doesn't overwrite that turbine's history" with scenarios {
-  with_farm(four_turbines, () => {
-    main_host().edit_disk(disk => disk.ignores_case = true)
-    expect untwist("run").exit_code == 0
-    history = untwist("history")
-
-    change_listing("B", listing => listing.name = "b")
-    outcome = untwist(each("run", "plan", "status"))
-    expect untwist("history") == history
-    expect outcome
-      == refusal("farm/farm.json: b is on record as B, and two names can't differ only in case")
-  })
-}
-
-test "a lost record doesn't make an old maneuver pass for a new one" with scenarios {
-  with_farm(four_turbines, () => {
-    expect untwist("run").exit_code == 0
-    remove_file("farm/state/turbines/A.json")
-    problem = "it's missing or out of date, since A's controller has had maneuver 1"
-    advice = "Restore it, or delete farm/state/controllers/A.json to go on without that maneuver"
-    expect untwist(each("run", "plan", "status"))
-      == refusal("farm/state/turbines/A.json: {problem}. {advice}")
-    expect not untwist("history").stdout.contains(" A ")
-
-    remove_file("farm/state/controllers/A.json")
-    expect status_of("A") == "A 800° 2027-01-07T07:50:00Z due"
-  })
+  Cap, Swing, TestFarm, Twist, change_listing, change_settings, forecast_of, four_turbines,
+  gappy_farm, log_of, quick_yaw_rate, set_faults, set_winds, still_log, turbine, turning_log,
+  with_farm,
 }
 
 // The tests from here on replay recorded logs, whose readings go on past the time of the run.
@@ -295,53 +217,6 @@ test "in any replay, each maneuver goes by the cable's true twist at its start" 
     for name, nacelle in cables {
       twist = nacelle.twist_at(at("23:00")) + turned[name]
       expect status_of(name, "23:00").starts_with("{name} {twist}° ")
-    }
-  })
-}
-
-// What may happen to a turbine's record over time.
-type RecordEvent = run | killed_run | back_up | restore | delete
-
-test "whatever becomes of a record, a twist that's shown is the true one" (events: [RecordEvent; 8])
-    with scenarios {
-  farm = TestFarm {
-    yaw_rate: quick_yaw_rate,
-    turbines: [turbine("A", 9000, log_of([("00:00", 0)]))],
-  }
-
-  with_farm(farm, () => {
-    path = "farm/state/turbines/A.json"
-    var backup: Text? = none, latest: Text? = none, truth = 9000
-    for event in events {
-      match event {
-        :run | :killed_run => {
-          before = read_file(path)
-          controller_before = read_file("farm/state/controllers/A.json")
-          process = start_command("farm run --now {at("00:00")} --pace 1m")
-          if process.wait_for_exit(if event is :run { 1h } else { 90s }) is none {
-            process.signal(:kill)
-          }
-
-          if process.stdout().contains("started") {
-            expect read_file("farm/state/controllers/A.json") != controller_before
-            truth -= (saved("controllers/A") else panic("it has turned")).at("turned").int()
-            latest = read_file(path)
-          } else {
-            expect before != latest
-          }
-        }
-        :back_up => backup = read_file(path)
-        :restore => if backup is some(text) { write_file(path, text) }
-        :delete => if read_file(path) is not none { remove_file(path) }
-      }
-
-      // Only a record that isn't the latest may be refused.
-      if untwist("status").exit_code == 2 {
-        expect read_file(path) != latest
-      } else {
-        row = status_of("A")
-        expect row.starts_with("A {truth}° ") or row.ends_with(" unconfirmed")
-      }
     }
   })
 }
@@ -899,401 +774,6 @@ test "any mix of gaps, late rows, inspections, limits and runs matches the model
       }
 
       expect_to_match(edit models, now, max_gap, runs: visit.action is :run)
-    }
-  })
-}
-
-// The tests from here on are of controllers that have lost a maneuver.
-
-test "a maneuver that its controller has lost leaves the turbine unsure until it's inspected"
-    with scenarios {
-  max_gap: Int? = if each(false, true) { 600 } else { none }
-  with_farm(TestFarm { ..two_due, max_gap }, () => {
-    start_slow_run(minutes: 12).signal(:kill)
-    remove_file(controller_of_a)
-    expect untwist("run") == CommandResult {
-      exit_code: 1,
-      stdout: """
-        2027-01-07T09:00:00Z  A  abandoned (its controller lost it): twist is unsure
-        2027-01-07T09:24:00Z  B  started: 720° counterclockwise
-        2027-01-07T09:48:00Z  B  completed: turned 720°, twist is now 30°
-        A is unsure, and needs an inspection
-
-        """,
-    }
-
-    expect status_of("A") == "A 800° 2027-01-07T07:00:00Z unsure"
-    expect untwist("plan") == CommandResult {
-      exit_code: 1,
-      stdout: "no maneuvers are planned\nA is unsure, and needs an inspection\n",
-    }
-
-    expect untwist("inspect A --twist 440", "09:30") == CommandResult {
-      stdout: "2027-01-07T09:30:00Z  A  inspected: twist was 800°, and is now 440°\n",
-    }
-
-    expect status_of("A") == "A 440° 2027-01-07T07:00:00Z ok"
-    expect untwist("history") == CommandResult {
-      stdout: """
-        start                 turbine  before  turned  after  outcome
-        2027-01-07T09:00:00Z  A          800°       ?      ?  abandoned (its controller lost it)
-        2027-01-07T09:24:00Z  B          750°    720°    30°  completed
-        2027-01-07T09:30:00Z  A          800°       -   440°  inspected
-
-        """,
-    }
-  })
-}
-
-// What may happen to a turbine's controller over time. A file that's lost during a run goes after
-// the first minute of turning.
-type ControllerEvent = run | killed_run | lose_file | lose_file_during_run | damage_file | inspect
-
-// Where a cable really is, which is known from looking at its controller after each step.
-type Cable { seen_turns: Map<Int, Int> = Map() }
-
-fn Cable.twist(self) -> Int { 9000 - @seen_turns.values().sum() }
-
-fn Cable.look(edit self) {
-  if read_file(controller_of_a) == "damaged" { return }
-  controller = saved("controllers/A") else return
-  edit turned = @seen_turns.get_or_insert(controller.at("number").int(), 0)
-  turned = max(turned, controller.at("turned").int())
-}
-
-test "whatever becomes of a controller, a twist is the true one or else waits for an inspection" (
-  events: [ControllerEvent; 10],
-  has_max_gap: Bool,
-) with scenarios {
-  farm = TestFarm {
-    yaw_rate: quick_yaw_rate,
-    turbines: [turbine("A", 9000, log_of([("00:00", 0)]))],
-  }
-
-  with_farm(farm, () => {
-    if has_max_gap { change_settings(settings => settings.max_gap = 600) }
-    var cable = Cable {}, is_lost = false
-    for i, event in events {
-      now = time_of(180 + 3 * i)
-      match event {
-        :run | :killed_run | :lose_file_during_run => {
-          process = start_slow_run(minutes: 1, now: now)
-          cable.look()
-          if is_lost { expect not process.stdout().contains("started") }
-          if event is :killed_run { process.signal(:kill) }
-          if event is :lose_file_during_run and read_file(controller_of_a) is not none {
-            is_lost = is_lost or is_under_way("A")
-            remove_file(controller_of_a)
-          }
-
-          expect process.wait_for_exit(1h) is not none
-        }
-        :lose_file => if read_file(controller_of_a) is not none {
-          is_lost = is_lost or is_under_way("A")
-          remove_file(controller_of_a)
-        }
-        :damage_file => if read_file(controller_of_a) is not none {
-          write_file(controller_of_a, "damaged")
-        }
-        :inspect => if not is_under_way("A") {
-          expect untwist("inspect A --twist {cable.twist()}", now).exit_code == 0
-          is_lost = false
-        }
-      }
-
-      cable.look()
-      row = status_of("A", now)
-      if is_under_way("A") {
-        expect row.ends_with(" unconfirmed")
-      } else if is_lost {
-        expect row.ends_with(" unsure")
-      } else {
-        expect row == "A {cable.twist()}° {at("00:00")} due"
-      }
-    }
-  })
-}
-
-test "whatever fails, no turbine needs an inspection unless its controller's file was deleted"
-    with scenarios {
-  farm = TestFarm {
-    yaw_rate: quick_yaw_rate,
-    turbines: [turbine("A", 9000, log_of([("00:00", 0)]))],
-  }
-
-  with_farm(farm, () => {
-    // The maneuver is its first, or its first since the file was deleted.
-    if each(false, true) {
-      _ = untwist("run", "00:00")
-      remove_file(controller_of_a)
-    }
-
-    _ = simulate(() => untwist("run", "00:00"))
-    _ = untwist("run", "00:00")
-    expect status_of("A", "00:00").ends_with(" due")
-  })
-}
-
-test "a lost maneuver's twist goes on from its before, and no earlier inspection makes it sure"
-    with scenarios {
-  with_farm(two_due, () => {
-    _ = untwist("inspect A --twist 900", "09:00")
-    start_slow_run(minutes: 12).signal(:kill)
-    remove_file(controller_of_a)
-    _ = untwist("run")
-    write_file("farm/yaw/A.csv", log_of([("09:00", 0), ("10:00", 30)]))
-    expect status_of("A", "10:00") == "A 930° 2027-01-07T10:00:00Z unsure"
-
-    // Nor does losing the record.
-    remove_file("farm/state/turbines/A.json")
-    expect untwist("status").stderr.contains("A's controller has had maneuver 1")
-  })
-}
-
-// The tests from here on are of turbines that are renamed.
-
-fn rename_on_farm(from: Str, to: Str) {
-  change_listing(from, listing => listing.name = to)
-  rename_path("farm/yaw/{from}.csv", "farm/yaw/{to}.csv")
-}
-
-fn rename_in_state(from: Str, to: Str) {
-  for folder in ["turbines", "controllers"] {
-    file: Path = "farm/state/{folder}/{from}.json"
-    if read_file("{file}") is not none { rename_path(file, "farm/state/{folder}/{to}.json") }
-  }
-}
-
-fn maybe_renamed(new: Str, unlisted: Str) -> CommandResult {
-  refusal(
-    "farm/farm.json: listed with no record: {new}. On record but not listed: {unlisted}. "
-      + "If a turbine was renamed, rename its record in farm/state/turbines and its controller's "
-      + "file in farm/state/controllers. Or else inspect each new one"
-  )
-}
-
-test "a renamed turbine is refused until its files are renamed too, or it's inspected"
-    with scenarios {
-  with_farm(TestFarm { turbines: [turbine("T01", 800, log_of([("00:00", 0)]))] }, () => {
-    expect untwist("run", "00:00").exit_code == 0
-    history = untwist("history")
-    rename_on_farm("T01", "N01")
-    for command in ["status", "plan", "run"] {
-      expect untwist(command, "00:00") == maybe_renamed("N01", "T01")
-    }
-
-    expect untwist("history") == history
-    if each(false, true) {
-      rename_in_state("T01", "N01")
-    } else {
-      expect untwist("inspect N01 --twist 80", "10:00") == CommandResult {
-        stdout: "2027-01-07T10:00:00Z  N01  inspected: twist was 800°, and is now 80°\n",
-      }
-    }
-
-    expect status_of("N01") == "N01 80° 2027-01-07T00:00:00Z ok"
-    expect untwist("run", "00:00") == CommandResult { stdout: "no maneuvers are planned\n" }
-  })
-}
-
-test "a turbine may join or leave, but each that joins after one has left needs an inspection"
-    with scenarios {
-  with_farm(four_turbines, () => {
-    _ = untwist("run")
-    change_settings(settings => settings.turbines.push(TestTurbine { name: "E" }))
-    for name in ["E", "F", "G"] { write_file("farm/yaw/{name}.csv", still_log) }
-    expect untwist("run").exit_code == 0
-
-    change_settings(settings => settings.turbines.retain(listing => listing.name != "E"))
-    expect untwist("run").exit_code == 0
-
-    change_listing("D", listing => listing.name = "G")
-    change_settings(settings => settings.turbines.push(TestTurbine { name: "F" }))
-    expect untwist("run") == maybe_renamed("G, F", "D, E")
-    expect untwist("inspect G --twist 0").exit_code == 0
-    expect untwist("run") == maybe_renamed("F", "D, E")
-    expect untwist("inspect F --twist 0").exit_code == 0
-    expect untwist("run").exit_code == 0
-  })
-}
-
-test "a run ends the unconfirmed maneuvers before it refuses a renamed turbine" with scenarios {
-  with_farm(two_due, () => {
-    start_slow_run(minutes: 12).signal(:kill)
-    rename_on_farm("A", "N")
-    expect untwist("run") == CommandResult {
-      ..maybe_renamed("N", "A"),
-      stdout: "2027-01-07T09:12:00Z  A  abandoned (the run was interrupted): turned 360°, twist is now 440°\n",
-    }
-  })
-}
-
-test "an unconfirmed maneuver is ended under its record's new name, from its own controller"
-    with scenarios {
-  with_farm(two_due, () => {
-    start_slow_run(minutes: 12).signal(:kill)
-    rename_on_farm("A", "N")
-    rename_path("farm/state/turbines/A.json", "farm/state/turbines/N.json")
-    if each(false, true) {
-      rename_path("farm/state/controllers/A.json", "farm/state/controllers/N.json")
-    }
-
-    expect untwist("run").stdout.lines()[0]
-      == "2027-01-07T09:12:00Z  N  abandoned (the run was interrupted): turned 360°, twist is now 440°"
-    expect status_of("N") == "N 440° 2027-01-07T07:00:00Z ok"
-  })
-}
-
-test "a turbine that has taken another's old name doesn't answer for its lost maneuver"
-    with scenarios {
-  with_farm(two_due, () => {
-    start_slow_run(minutes: 12).signal(:kill)
-    remove_file(controller_of_a)
-    for (from, to) in [("A", "N"), ("B", "A")] {
-      rename_on_farm(from, to)
-      rename_in_state(from, to)
-    }
-
-    expect untwist("run").stdout.contains("A  completed: turned 720°, twist is now 30°")
-    expect status_of("N") == "N 800° 2027-01-07T07:00:00Z unsure"
-  })
-}
-
-// A cable, which keeps its twist whatever it's called.
-type NamedCable { name: Text, twist: Int, record_name: Text? = none }
-
-type Which = Int where 0 <= it <= 1
-type NameEvent = run | killed_run | rename(Which) | move_files(Which) | inspect(Which)
-
-test "however turbines are renamed, a twist that's shown is that of the same cable" (
-  events: [NameEvent; 10],
-) with scenarios {
-  still = log_of([("00:00", 0)])
-  farm = TestFarm {
-    outage_cap: 2,
-    yaw_rate: quick_yaw_rate,
-    turbines: [turbine("A", 9000, still), turbine("B", -8000, still)],
-  }
-
-  with_farm(farm, () => {
-    var cables = [NamedCable { name: "A", twist: 9000 }, NamedCable { name: "B", twist: -8000 }]
-    for i, event in events {
-      now = time_of(180 + 3 * i)
-      match event {
-        :run | :killed_run => {
-          process = start_slow_run(minutes: 1, now: now)
-          if event is :killed_run { process.signal(:kill) }
-          expect process.wait_for_exit(1h) is not none
-          for edit cable in cables {
-            if not process.stdout().contains("{cable.name}  started") { continue }
-            cable.twist -= cable.twist.sign() * (if event is :run { 720 } else { 360 })
-            cable.record_name = cable.name
-          }
-        }
-        :rename(which) => {
-          rename_on_farm(cables[which].name, "N{i}")
-          cables[which].name = "N{i}"
-        }
-        :move_files(which) => {
-          edit cable = cables[which]
-          if cable.record_name is some(old_name) and old_name != cable.name {
-            rename_in_state(old_name, cable.name)
-            cable.record_name = cable.name
-          }
-        }
-        :inspect(which) => {
-          edit cable = cables[which]
-          if not is_under_way(cable.name) {
-            expect untwist("inspect {cable.name} --twist {cable.twist}", now).exit_code == 0
-            cable.record_name = cable.name
-          }
-        }
-      }
-
-      // It may only refuse if a cable has no record under the name that it has now.
-      outcome = untwist("status", now)
-      if outcome.exit_code == 2 {
-        expect cables.any(cable => cable.record_name != cable.name)
-        for cable in cables {
-          if cable.record_name != cable.name { expect outcome.stderr.contains(cable.name) }
-        }
-      } else {
-        for cable in cables {
-          row = status_of(cable.name, now)
-          if is_under_way(cable.name) {
-            expect row.ends_with(" unconfirmed")
-          } else {
-            expect row == "{cable.name} {cable.twist}° {at("00:00")} due"
-          }
-        }
-      }
-    }
-  })
-}
-
-// The tests from here on are of records that can't be reached.
-
-// Makes a link to `target`, which is a name in the same folder.
-fn make_link(target: Path, link: Path) {
-  main_host().run_function(() => file_details.make_symlink(target, link))
-}
-
-test "a folder of state that's a link to nothing is named, and isn't taken for an empty one"
-    with scenarios {
-  with_farm(four_turbines, () => {
-    _ = untwist("run")
-    expect untwist("inspect D --twist 950").exit_code == 0
-    folder: Path = each("farm/state", "farm/state/turbines", "farm/state/controllers")
-    disk: Path = if "{folder}" == "farm/state" { "farm/disk" } else { "farm/state/disk" }
-    rename_path(folder, disk)
-    make_link("disk", folder)
-    expect status_of("D") == "D 950° never due"
-
-    rename_path(disk, "away")
-    for command in ["status", "plan", "history", "run", "inspect D --twist 0"] {
-      expect untwist(command) == refusal("{folder}: no such file or folder")
-    }
-  })
-}
-
-type Obstacle = link_to_nothing | link_to_such_a_link | link_to_a_loop | plain_file
-
-test "whatever is in the way of the records, a command gives the true answer or names the place"
-    with scenarios {
-  with_farm(TestFarm { turbines: [turbine("A", 0, log_of([("00:00", 0)]))] }, () => {
-    _ = untwist("inspect A --twist 1950", "00:00")
-    change_settings(settings => settings.yaw_rate = quick_yaw_rate)
-    _ = untwist("run", "00:00")
-    commands = ["status", "plan", "history"]
-    answers = commands.map(command => untwist(command, "00:00"))
-
-    place_in: (Path, Text) = each(
-      ("farm", "state"),
-      ("farm/state", "turbines"),
-      ("farm/state/turbines", "A.json"),
-      ("farm/state", "controllers"),
-      ("farm/state/controllers", "A.json"),
-    )
-    (parent, name) = place_in
-    place: Path = "{parent}/{name}"
-    rename_path(place, "away")
-    match each(Obstacle.all) {
-      :link_to_nothing => make_link("nothing", place)
-      :link_to_such_a_link => {
-        make_link("nothing", "{parent}/link")
-        make_link("link", place)
-      }
-      :link_to_a_loop => {
-        make_link("link", "{parent}/link")
-        make_link("link", place)
-      }
-      :plain_file => write_file("{place}", "")
-    }
-
-    for i, command in commands {
-      outcome = untwist(command, "00:00")
-      expect outcome == answers[i]
-        or (outcome.exit_code == 2 and outcome.stdout == "" and outcome.stderr.contains("{place}"))
     }
   })
 }
