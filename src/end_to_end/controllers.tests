@@ -1,8 +1,8 @@
 // Controllers that are down, or have lost a maneuver.
 import server/scenarios { CommandResult, read_file, remove_file, write_file }
 import ./helpers {
-  at, controller_of_a, idle_controller, is_under_way, saved, start_slow_run, status_of, time_of,
-  untwist,
+  at, controller_of_a, idle_controller, is_under_way, no_calm_time, saved, start_slow_run,
+  status_of, time_of, untwist,
 }
 import ./test_farm {
   TestFarm, TestTurbine, change_settings, four_turbines, log_of, quick_yaw_rate, still_log, turbine,
@@ -43,6 +43,30 @@ test "a controller that's down keeps its turbine out of the plan, and its slot" 
     write_file("farm/state/controllers/B.json", idle_controller)
     expect untwist("run").stdout.contains("B  abandoned (the run was interrupted): turned 0°")
     expect status_of("B") == "B -180° 2027-01-07T07:00:00Z ok"
+  })
+}
+
+test "a controller that's down in the only slot holds up the next turbine" with scenarios {
+  with_farm(two_due, () => {
+    write_file(controller_of_a, `{"num`)
+    outcome = untwist("run")
+    expect outcome.exit_code == 1 and outcome.stderr.contains("is down")
+    expect outcome.stdout == """
+      2027-01-07T09:00:00Z  A  started: 720° counterclockwise
+      2027-01-07T09:24:00Z  A  unconfirmed: no answer, so it keeps its outage slot
+      2027-01-07T09:24:00Z  B  skipped: no outage slot is free
+
+      """
+
+    expect untwist("plan") == CommandResult {
+      exit_code: 1,
+      stdout: """
+        no maneuvers are planned
+        B is due at 750°, {no_calm_time}
+        A has an unconfirmed maneuver, which keeps its outage slot until a run ends it
+
+        """,
+    }
   })
 }
 
@@ -94,6 +118,25 @@ test "a maneuver that its controller has lost leaves the turbine unsure until it
 
         """,
     }
+  })
+}
+
+test "a lost maneuver, and a controller that has had no order, are saved in the same form as ever"
+    with scenarios {
+  with_farm(two_due, () => {
+    start_slow_run(minutes: 12).signal(:kill)
+    expect read_file("farm/state/controllers/B.json") == idle_controller
+
+    remove_file(controller_of_a)
+    _ = untwist("run")
+    expect read_file(controller_of_a)
+      == `{"number":1,"time":"2027-01-07T09:00:00.000Z","turned":0,"halt":"lost"}`
+    expect read_file("farm/state/turbines/A.json")
+      == `{"twist":800,"last_reading":{"time":"2027-01-07T07:00:00.000Z","heading":0},`
+        + `"history":[{"order":{"turbine":"A","number":1,"direction":"counterclockwise","degrees":720,`
+        + `"period":{"start":"2027-01-07T09:00:00.000Z","end":"2027-01-07T09:24:00.000Z"}},`
+        + `"outcome":{"abandoned":"lost"},"stopped_at":"2027-01-07T09:00:00.000Z",`
+        + `"twist_before":800,"turned":0,"twist_left":800}],"inspections":[],"needs_inspection":true}`
   })
 }
 

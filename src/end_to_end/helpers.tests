@@ -63,6 +63,15 @@ pub const controller_of_a = "farm/state/controllers/A.json"
 // The file of a controller that has had no order.
 pub const idle_controller = `{"number":0,"time":"1970-01-01T00:00:00.000Z","turned":0}`
 
+// The file of a controller that has turned 360° of its first order, which began at 09:00.
+pub const halfway_controller = `{"number":1,"time":"2027-01-07T09:12:00.000Z","turned":360}`
+
+// The record of a turbine that has made no maneuver, and whose log is counted up to 07:00.
+pub fn unturned_record(twist: Int) -> Text {
+  reading = `"last_reading":{"time":"2027-01-07T07:00:00.000Z","heading":0}`
+  "\{\"twist\":{twist},{reading},\"history\":[],\"inspections\":[]}"
+}
+
 pub const no_calm_time = "but the forecast has no calm time with a free outage slot"
 
 pub fn unsure_lines(names: [Str]) -> Text {

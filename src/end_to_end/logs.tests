@@ -1,7 +1,9 @@
 // Reading the yaw logs, and counting them into twists.
 import server/scenarios { CommandResult, remove_file, write_file }
-import ./helpers { refusal, status_of, untwist }
-import ./test_farm { change_listing, four_turbines, replace_in, turning_log, with_farm }
+import ./helpers { at, refusal, status_of, untwist }
+import ./test_farm {
+  TestFarm, change_listing, four_turbines, log_of, replace_in, turbine, turning_log, with_farm,
+}
 
 test "status shows each turbine's twist" with scenarios {
   with_farm(four_turbines, () => {
@@ -15,6 +17,30 @@ test "status shows each turbine's twist" with scenarios {
 
         """,
     }
+  })
+}
+
+test "headings are rounded, and half a turn goes the way that adds twist" with scenarios {
+  half_turn = log_of([("07:00", 90), ("07:10", 270)])
+  fractions = "time,heading\n{at("07:00")},359.6\n{at("07:10")},9.6\n{at("07:20")},2"
+  farm = TestFarm {
+    turbines: [
+      turbine("A", 100, half_turn),
+      turbine("B", -100, half_turn),
+      turbine("C", 710, fractions),
+    ],
+  }
+
+  with_farm(farm, () => {
+    outcome = untwist("status")
+    expect outcome.exit_code == 0 and outcome.stderr.contains("no line ending")
+    expect outcome.stdout == """
+      turbine  twist  logged until          state
+      A         280°  2027-01-07T07:10:00Z  ok
+      B        -280°  2027-01-07T07:10:00Z  ok
+      C         720°  2027-01-07T07:10:00Z  due
+
+      """
   })
 }
 

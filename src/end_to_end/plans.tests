@@ -1,7 +1,9 @@
 // Placing maneuvers in the forecast, and how far ahead that goes.
 import server/scenarios { CommandResult, move_clock, run_command, write_file }
 import ./helpers { at, no_calm_time, refusal, untwist }
-import ./test_farm { change_listing, four_turbines, replace_in, two_due, with_farm }
+import ./test_farm {
+  TestFarm, change_listing, four_turbines, log_of, replace_in, turbine, two_due, with_farm,
+}
 
 test "plan puts the due turbines in the first calm hour, two at a time" with scenarios {
   with_farm(four_turbines, () => {
@@ -11,6 +13,38 @@ test "plan puts the due turbines in the first calm hour, two at a time" with sce
         2027-01-07T09:00:00Z  2027-01-07T09:24:00Z  B        -900°  720° clockwise
         2027-01-07T09:00:00Z  2027-01-07T09:24:00Z  A         800°  720° counterclockwise
         2027-01-07T09:24:00Z  2027-01-07T09:48:00Z  C         750°  720° counterclockwise
+
+        """,
+    }
+  })
+}
+
+test "a maneuver spans calm hours, but not one at the threshold or one that's left out"
+    with scenarios {
+  still = log_of([("07:00", 0)])
+  farm = TestFarm {
+    outage_cap: 2,
+    yaw_rate: 10,
+    turbines: [turbine("B", -800, still), turbine("A", 800, still), turbine("C", 900, still)],
+    forecast: """
+      hour,wind
+      2027-01-07T08:00:00Z,3
+      2027-01-07T09:00:00Z,6
+      2027-01-07T10:00:00Z,3
+      2027-01-07T12:00:00Z,3
+      2027-01-07T13:00:00Z,5.9
+      2027-01-07T14:00:00Z,2
+
+      """,
+  }
+
+  with_farm(farm, () => {
+    expect untwist("plan") == CommandResult {
+      stdout: """
+        start                 end                   turbine  twist  turn
+        2027-01-07T12:00:00Z  2027-01-07T13:12:00Z  C         900°  720° counterclockwise
+        2027-01-07T12:00:00Z  2027-01-07T13:12:00Z  B        -800°  720° clockwise
+        2027-01-07T13:12:00Z  2027-01-07T14:24:00Z  A         800°  720° counterclockwise
 
         """,
     }

@@ -1,7 +1,10 @@
 // Records that are lost, restored or out of reach.
 import file_details
 import server/scenarios { main_host, read_file, remove_file, start_command, write_file }
-import ./helpers { at, refusal, rename_path, saved, status_of, untwist }
+import ./helpers {
+  at, controller_of_a, halfway_controller, refusal, rename_path, saved, status_of, unturned_record,
+  untwist,
+}
 import ./test_farm {
   TestFarm, change_settings, four_turbines, log_of, quick_yaw_rate, turbine, with_farm,
 }
@@ -18,6 +21,17 @@ test "a lost record doesn't make an old maneuver pass for a new one" with scenar
 
     remove_file("farm/state/controllers/A.json")
     expect status_of("A") == "A 800° 2027-01-07T07:50:00Z due"
+  })
+}
+
+test "a record that's behind its controller is refused" with scenarios {
+  with_farm(TestFarm { turbines: [turbine("A", 800, log_of([("07:00", 0)]))] }, () => {
+    write_file("farm/state/turbines/A.json", unturned_record(800))
+    write_file(controller_of_a, halfway_controller)
+    outcome = untwist("status")
+    expect outcome.exit_code == 2
+      and outcome.stdout == ""
+      and outcome.stderr.contains("out of date")
   })
 }
 

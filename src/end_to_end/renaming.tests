@@ -1,8 +1,8 @@
 // Turbines that are renamed, join or leave.
 import server/scenarios { CommandResult, main_host, read_file, remove_file, write_file }
 import ./helpers {
-  at, controller_of_a, is_under_way, refusal, rename_path, start_slow_run, status_of, time_of,
-  untwist,
+  at, controller_of_a, halfway_controller, idle_controller, is_under_way, refusal, rename_path,
+  start_slow_run, status_of, time_of, unturned_record, untwist,
 }
 import ./test_farm {
   TestFarm, TestTurbine, change_listing, change_settings, four_turbines, log_of, quick_yaw_rate,
@@ -127,6 +127,47 @@ test "a turbine that has taken another's old name doesn't answer for its lost ma
 
     expect untwist("run").stdout.contains("A  completed: turned 720°, twist is now 30°")
     expect status_of("N") == "N 800° 2027-01-07T07:00:00Z unsure"
+  })
+}
+
+// A turbine's record while its first maneuver is under way, which began when it was called A.
+const record_started_as_a =
+  `{"twist":800,"last_reading":{"time":"2027-01-07T07:00:00.000Z","heading":0},`
+    + `"under_way":{"turbine":"A","number":1,"direction":"counterclockwise","degrees":720,`
+    + `"period":{"start":"2027-01-07T09:00:00.000Z","end":"2027-01-07T09:24:00.000Z"}},`
+    + `"history":[],"inspections":[]}`
+
+test "a saved maneuver is ended by the controller that still has the old name" with scenarios {
+  with_farm(TestFarm { ..two_due, turbines: [turbine("N", 800, log_of([("07:00", 0)]))] }, () => {
+    write_file("farm/state/turbines/N.json", record_started_as_a)
+    write_file(controller_of_a, halfway_controller)
+    expect untwist("run") == CommandResult {
+      exit_code: 1,
+      stdout: """
+        2027-01-07T09:12:00Z  N  abandoned (the run was interrupted): turned 360°, twist is now 440°
+        no maneuvers are planned
+
+        """,
+    }
+  })
+}
+
+test "a saved maneuver is lost if another turbine's record has the old name" with scenarios {
+  still = log_of([("07:00", 0)])
+  farm = TestFarm { ..two_due, turbines: [turbine("N", 800, still), turbine("A", 100, still)] }
+  with_farm(farm, () => {
+    write_file("farm/state/turbines/N.json", record_started_as_a)
+    write_file("farm/state/turbines/A.json", unturned_record(100))
+    write_file(controller_of_a, idle_controller)
+    expect untwist("run") == CommandResult {
+      exit_code: 1,
+      stdout: """
+        2027-01-07T09:00:00Z  N  abandoned (its controller lost it): twist is unsure
+        no maneuvers are planned
+        N is unsure, and needs an inspection
+
+        """,
+    }
   })
 }
 

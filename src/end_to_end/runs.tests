@@ -2,7 +2,9 @@
 import tasks
 import server/scenarios { CommandResult, check_concurrent }
 import ./helpers { recorded_turns, sorted_lines, status_of, untwist }
-import ./test_farm { TestFarm, change_listing, four_turbines, quick_yaw_rate, set_winds, with_farm }
+import ./test_farm {
+  TestFarm, change_listing, four_turbines, quick_yaw_rate, set_winds, two_due, with_farm,
+}
 
 test "run carries out the plan, and then nothing is due" with scenarios {
   with_farm(four_turbines, () => {
@@ -35,6 +37,23 @@ test "rising wind abandons maneuvers, and the next plan starts from what remains
       == ["2027-01-07T09:48:00Z  2027-01-07T10:12:00Z  B        -800°  720° clockwise"]
     expect untwist("run").exit_code == 0
     expect status_of("B") == "B -80° 2027-01-07T07:00:00Z ok"
+  })
+}
+
+test "wind just above the threshold stops a maneuver, and wind at it doesn't" with scenarios {
+  with_farm(two_due, () => {
+    change_listing("B", listing => listing.starting_twist = -750)
+    set_winds([("09:10", "09:20", 6.1), ("09:24", "10:00", 6.0)])
+    expect untwist("run") == CommandResult {
+      exit_code: 1,
+      stdout: """
+        2027-01-07T09:00:00Z  A  started: 720° counterclockwise
+        2027-01-07T09:10:00Z  A  abandoned (the wind rose): turned 300°, twist is now 500°
+        2027-01-07T09:24:00Z  B  started: 720° clockwise
+        2027-01-07T09:48:00Z  B  completed: turned 720°, twist is now -30°
+
+        """,
+    }
   })
 }
 
