@@ -36,7 +36,13 @@ spec fn changes_only(name: Str, before: Ledger, after: Ledger) -> Bool {
 
 // A maneuver that's under way. It can't be dropped: whoever holds one has to hand it back to
 // `finish`, or to `leave_unconfirmed`, which keeps it on record.
-pub unique type Maneuver { pub readonly name: Text, pub readonly order: Order } must finish
+pub unique type Maneuver {
+  pub readonly order: Order,  // under the name that the turbine has now
+  // If the turbine has been renamed since the start, the order as it was first given. Its
+  // controller may still go by the old name.
+  pub readonly under_old_name: Order?,
+} must finish
+  claim if @under_old_name is some(first) { first.turbine != @order.turbine }
 
 // A maneuver that an earlier run left under way keeps its slot, even if the cap is lower now.
 pub fn Ledger.new(cap: Size, take turbines: Map<Text, Turbine>) -> Ledger {
@@ -54,8 +60,6 @@ pub fn Ledger.new(cap: Size, take turbines: Map<Text, Turbine>) -> Ledger {
 }
 
 pub fn Ledger.record(self, name: Str) -> Turbine { @turbines[name] }
-
-pub fn Ledger.has_record(self, name: Str) -> Bool { @turbines.has(name) }
 
 pub fn Ledger.turbines_out(self) -> List<Text> { @slots.keys() }
 
@@ -134,45 +138,56 @@ pub fn Ledger.claim_slot(edit self, name: Str) -> Bool {
 
 pub fn Ledger.start(edit self, name: Str, degrees: Arc, period: Period) -> Maneuver {
   require @slots.has(name)
-  claim result.name == name and result.order.turbine == name
+  claim result.order.turbine == name and result.under_old_name is none
   claim result.order.degrees == degrees and result.order.period == period
   claim @turbines[name].under_way == result.order
   claim count_of(@turbines[name]) == count_of((old @turbines)[name])
   claim changes_only(name, old self, self) and identical(@slots, old @slots)
 
-  Maneuver { name, order: @turbines[name].start(name, degrees, period) }
+  Maneuver { order: @turbines[name].start(name, degrees, period), under_old_name: none }
 }
 
 // Takes over the maneuver that an earlier run left under way, if there is one.
 pub fn Ledger.resume(self, name: Str) -> Maneuver? {
-  claim result?.order == @turbines[name].under_way
-  claim if result is some(resumed) { resumed.name == name }
+  claim (result is none) == (@turbines[name].under_way is none)
+  claim if result is some(resumed) and @turbines[name].under_way is some(saved) {
+    is_renamed = saved.turbine != name
+    resumed.order == Order { ..saved, turbine: name }
+      and resumed.under_old_name
+        == if is_renamed and not @turbines.has(saved.turbine) { saved } else { none }
+  }
 
-  Maneuver { name, order: try @turbines[name].under_way }
+  saved = try @turbines[name].under_way
+  Maneuver {
+    order: Order { ..saved, turbine: name },
+    // A name that's on record is this turbine's still, or else another's, whose controller it is.
+    under_old_name: if @turbines.has(saved.turbine) { none } else { saved },
+  }
 }
 
 // Records how a maneuver ended, and frees its slot.
 pub fn Ledger.finish(edit self, take under_way: Maneuver, stop: Stop) -> Entry {
+  spec name = old under_way.order.turbine
   claim result.turned == stop.turned
-  claim result.twist_before == (old @turbines)[old under_way.name].twist
-  claim result.twist_left == @turbines[old under_way.name].twist
+  claim result.twist_before == (old @turbines)[name].twist
+  claim result.twist_left == @turbines[name].twist
   claim result.twist_left == result.twist_before + turned_clockwise(result)
 
   // The maneuver goes into its turbine's history, and that's the only slot that's freed.
-  spec before = (old @turbines)[old under_way.name]
+  spec before = (old @turbines)[name]
   claim result.order == before.under_way and result.stopped_at == stop.time
-  claim @turbines[old under_way.name].history == before.history + [result]
-  claim @turbines[old under_way.name].last_reading == before.last_reading
-  claim @turbines[old under_way.name].inspections == before.inspections
+  claim @turbines[name].history == before.history + [result]
+  claim @turbines[name].last_reading == before.last_reading
+  claim @turbines[name].inspections == before.inspections
   claim if stop.cause is :lost and stop.turned < result.order.degrees {
-    @turbines[old under_way.name].needs_inspection
+    @turbines[name].needs_inspection
   }
 
-  claim not @slots.has(old under_way.name) and changes_only(old under_way.name, old self, self)
+  claim not @slots.has(name) and changes_only(name, old self, self)
 
-  Maneuver { name, .. } = take under_way
-  entry = @turbines[name].finish(stop)
-  @slots.swap_remove(name)
+  Maneuver { order, .. } = take under_way
+  entry = @turbines[order.turbine].finish(stop)
+  @slots.swap_remove(order.turbine)
   entry
 }
 

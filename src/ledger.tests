@@ -35,6 +35,18 @@ test "an unconfirmed maneuver keeps its slot in the next run, which can end it" 
   expect ledger.free_slots() == cap
 }
 
+test "a resumed maneuver has its turbine's new name, and the old one unless another has taken it" {
+  var earlier = three_turbines(1)
+  earlier.claim_and_start("A").leave_unconfirmed()
+
+  other = each("B", "A")
+  ledger = Ledger.new(1, Map.of_pairs([("N", earlier.record("A")), (other, earlier.record("B"))]))
+  resumed = ledger.resume("N") else panic("N is under way")
+  expect resumed.order.turbine == "N"
+  expect resumed.under_old_name?.turbine == if other == "A" { none } else { "A" }
+  resumed.leave_unconfirmed()
+}
+
 test "the farm's time never goes back over a maneuver or a reading" {
   var ledger = three_turbines(1)
   now = period.start - 1h

@@ -18,8 +18,8 @@ pub fn Direction.toward_center(twist: Int) -> Direction {
 pub data Period { start: Moment, end: Moment }
 
 pub data Order {
-  turbine: Text,
-  number: Size,  // A turbine's maneuvers are numbered from 1.
+  turbine: Text,  // On record, this stays the name that it had at the start.
+  number: Size,   // A turbine's maneuvers are numbered from 1.
   direction: Direction,
   degrees: Arc,
   period: Period,

@@ -116,8 +116,8 @@ pub fn no_slot(name: Str, period: Period) -> Text {
   event(period.start, name, "skipped: no outage slot is free")
 }
 
-pub fn unconfirmed(name: Str, order: Order) -> Text {
-  event(order.period.end, name, "unconfirmed: no answer, so it keeps its outage slot")
+pub fn unconfirmed(order: Order) -> Text {
+  event(order.period.end, order.turbine, "unconfirmed: no answer, so it keeps its outage slot")
 }
 
 pub fn ended(name: Str, entry: Entry) -> Text {

@@ -19,7 +19,6 @@ pub shared port Books = Ledger {
   resume,
   finish,
   record,
-  has_record,
   turbines_out,
 }
 
@@ -217,51 +216,77 @@ fn Runner.drive(self, order: Order) -> Bool {
 fn Runner.conclude(self, take under_way: Maneuver, is_answering: Bool) -> Bool {
   claim if succeeds { confirm_stop called }
 
-  // What goes on record is the controller's own answer, and a slot isn't freed without one.
-  claim before Books.finish(_, stop) {
-    any Controllers.stop(stopping) returned :stopped(answer) {
-      (stopping == Order { ..old under_way.order, turbine: old under_way.name }
-          or stopping == old under_way.order)
-        and answer.turned == stop.turned
-        and answer.time == stop.time
-        and (answer.cause is :lost) == (stop.cause is :lost)
+  spec ordered = old under_way.order
+  spec first_ordered = old under_way.under_old_name
+
+  // The controller is asked under the turbine's name. If it answers that it doesn't have the order,
+  // and only then, it's asked under any old name before the maneuver is ended.
+  claim before Controllers.stop(stopping) {
+    stopping == ordered or (stopping == first_ordered and has_lost(ordered))
+  }
+
+  claim before Books.finish(_, _) {
+    if first_ordered is some(first) and has_lost(ordered) {
+      last Controllers.stop(stopping) returned _ and stopping == first
     }
   }
 
-  // An answer ends the maneuver, unless it's just that a turbine's new name doesn't know the order.
+  // What goes on record is the controller's last answer, and a slot isn't freed without one.
+  claim before Books.finish(_, stop) {
+    last Controllers.stop(_) returned :stopped(answer)
+      and answer.turned == stop.turned
+      and answer.time == stop.time
+      and (answer.cause is :lost) == (stop.cause is :lost)
+  }
+
+  // Its last answer ends the maneuver.
+  claim if succeeds {
+    Books.finish called or not last Controllers.stop returned :stopped(_)
+  }
+
+  // An answer is the last, unless it's that the new name doesn't have the order.
   claim if succeeds {
     after Controllers.stop(stopping) returned :stopped(answer) {
-      Books.finish called or (answer.cause is :lost and stopping != old under_way.order)
+      if answer.cause is :lost and stopping == ordered and first_ordered is some(first) {
+        Controllers.stop(first) called
+      } else {
+        Books.finish called and Controllers.stop never called
+      }
     }
   }
 
   claim if succeeds {
-    after Books.finish(_, _) returned _ { records.save(name: old under_way.name) returned _ }
+    after Books.finish(_, _) returned _ { records.save(name: ordered.turbine) returned _ }
   }
 
-  name = copy under_way.name
   order = copy under_way.order
-  var stop = tasks.uncanceled(time_to_finish, () => find_stop(name, order)) catch NoAnswer(_) {
+  under_old_name = copy under_way.under_old_name
+  var stop = tasks.uncanceled(
+    time_to_finish,
+    () => find_stop(order, under_old_name),
+  ) catch NoAnswer(_) {
     under_way.leave_unconfirmed()
-    output.print(report.unconfirmed(name, order))
+    output.print(report.unconfirmed(order))
     return false
   }
 
   // The controller only knows that it was told to stop, and not why.
   if stop.cause is :interrupted and not is_answering { stop.cause = :no_answer }
   entry = Books.finish(take under_way, stop)
-  @save(name)
-  output.print(report.ended(name, entry))
+  @save(order.turbine)
+  output.print(report.ended(order.turbine, entry))
   entry.outcome is :completed
 }
 
-// An order has the name that its turbine had at its start. If the record has been renamed since,
-// the controller may have either name, unless another turbine has taken the old one.
-fn find_stop(name: Str, order: Order) -> Stop {
-  if name == order.turbine { return confirm_stop(order) }
-  stop = confirm_stop(Order { ..order, turbine: name })
-  if stop.cause is :lost and not Books.has_record(order.turbine) { return confirm_stop(order) }
-  stop
+spec fn has_lost(order: Order) -> Bool {
+  any Controllers.stop(stopping) returned :stopped(answer) {
+    stopping == order and answer.cause is :lost
+  }
+}
+
+fn find_stop(order: Order, under_old_name: Order?) -> Stop {
+  stop = confirm_stop(order)
+  if stop.cause is :lost and under_old_name is some(first) { confirm_stop(first) } else { stop }
 }
 
 fn confirm_stop(order: Order) -> Stop {
