@@ -1,5 +1,5 @@
 // How the tool talks to the turbines' yaw controllers. Either call is safe to repeat.
-import ./maneuver { Order, Stop }
+import ./maneuver { Ending, Order }
 
 pub port Controllers {
   // Carries out an order as far as the farm time `until`. The nacelle only moves when it's told to.
@@ -7,7 +7,6 @@ pub port Controllers {
   turn(order: Order, until: Moment) keeps within 30s -> turning | halted | down
 
   // Ends an order for good, even one that never began, and returns the turbine to service. A `turn`
-  // that arrives after this does nothing, so the answer stays true. A controller that can't tell
-  // how far it turned gives the cause `lost`.
-  stop(order: Order) keeps within 30s -> stopped(Stop) | down
+  // that arrives after this does nothing, so the answer stays true.
+  stop(order: Order) keeps within 30s -> ended(Ending) | down
 }

@@ -1,6 +1,6 @@
 // The records of all of a farm's turbines, and the outage slots that they hold.
 import ./counting { counted, turned_clockwise, up_to }
-import ./maneuver { Arc, Degrees, Entry, Order, Period, Stop }
+import ./maneuver { Arc, Degrees, Ending, Entry, Order, Period }
 import ./turbine { Doubt, Reading, Turbine, count_of, is_over_by }
 
 pub type Ledger {
@@ -166,27 +166,33 @@ pub fn Ledger.resume(self, name: Str) -> Maneuver? {
 }
 
 // Records how a maneuver ended, and frees its slot.
-pub fn Ledger.finish(edit self, take under_way: Maneuver, stop: Stop) -> Entry {
+pub fn Ledger.finish(edit self, take under_way: Maneuver, ending: Ending) -> Entry {
   spec name = old under_way.order.turbine
-  claim result.turned == stop.turned
+  claim match ending {
+    :stopped(stop) => result.turned == stop.turned and result.stopped_at == stop.time
+    :lost => @turbines[name].needs_inspection
+      and result.turned == 0
+      and result.stopped_at == result.order.period.start
+  }
+
   claim result.twist_before == (old @turbines)[name].twist
   claim result.twist_left == @turbines[name].twist
   claim result.twist_left == result.twist_before + turned_clockwise(result)
 
   // The maneuver goes into its turbine's history, and that's the only slot that's freed.
   spec before = (old @turbines)[name]
-  claim result.order == before.under_way and result.stopped_at == stop.time
+  claim result.order == before.under_way
   claim @turbines[name].history == before.history + [result]
   claim @turbines[name].last_reading == before.last_reading
   claim @turbines[name].inspections == before.inspections
-  claim if stop.cause is :lost and stop.turned < result.order.degrees {
-    @turbines[name].needs_inspection
-  }
-
   claim not @slots.has(name) and changes_only(name, old self, self)
 
   Maneuver { order, .. } = take under_way
-  entry = @turbines[order.turbine].finish(stop)
+  entry = match ending {
+    :stopped(stop) => @turbines[order.turbine].finish(stop)
+    :lost => @turbines[order.turbine].write_off()
+  }
+
   @slots.swap_remove(order.turbine)
   entry
 }

@@ -1,5 +1,7 @@
+import ./maneuver { Stop }
+
 const period = Period { start: Moment.epoch(), end: Moment.epoch() + 24m }
-const fault = Stop { turned: 300, time: Moment.epoch() + 10m, cause: :fault }
+const fault = Ending.stopped(Stop { turned: 300, time: Moment.epoch() + 10m, cause: :fault })
 
 fn three_turbines(cap: Size) -> Ledger {
   Ledger.new(cap, Map.of(["A", "B", "C"], name => (name, Turbine.new(800))))

@@ -29,6 +29,7 @@ claim never uses Ledger.start except [Runner.untwist]
 claim never uses Controllers.turn except [Runner.untwist]
 claim never uses Controllers.stop except [Runner.conclude]
 claim never uses Turbine.finish except [Ledger.finish]
+claim never uses Turbine.write_off except [Ledger.finish]
 claim never uses Ledger.finish except [Runner.conclude]
 
 // No other command can replace a twist.

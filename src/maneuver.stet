@@ -25,7 +25,7 @@ pub data Order {
   period: Period,
 }
 
-// Why a maneuver stopped short.
+// Why a maneuver was abandoned.
 pub table Cause | text: Str {
   high_wind     | "the wind rose"
   fault         | "a yaw fault"
@@ -34,9 +34,11 @@ pub table Cause | text: Str {
   lost          | "its controller lost it"
 }
 
-// Where a nacelle came to rest. `cause` only counts if that was short of the order. If it's
-// `lost`, nobody knows where, and this is just where the maneuver began.
-pub data Stop { turned: Arc, time: Moment, cause: Cause }
+// Where a nacelle came to rest. `cause` only counts if that was short of the order.
+pub data Stop { turned: Arc, time: Moment, cause: Cause } where cause is not :lost
+
+// What a controller says of an order that has ended. If it's lost, nobody knows how far it turned.
+pub type Ending = stopped(Stop) | lost
 
 pub type Outcome = completed | abandoned(Cause)
 

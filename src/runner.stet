@@ -5,7 +5,7 @@ import ./controllers { Controllers }
 import ./farm { Angle, Farm, is_due }
 import ./farm_logs { RestOfLog }
 import ./ledger { Ledger, Maneuver }
-import ./maneuver { Arc, Entry, Order, Period, Stop }
+import ./maneuver { Arc, Ending, Order, Period }
 import ./output
 import ./planner { Wave }
 import ./records
@@ -222,32 +222,30 @@ fn Runner.conclude(self, take under_way: Maneuver, is_answering: Bool) -> Bool {
   // The controller is asked under the turbine's name. If it answers that it doesn't have the order,
   // and only then, it's asked under any old name before the maneuver is ended.
   claim before Controllers.stop(stopping) {
-    stopping == ordered or (stopping == first_ordered and has_lost(ordered))
+    stopping == ordered
+      or (stopping == first_ordered and Controllers.stop(ordered) returned :ended(:lost))
   }
 
   claim before Books.finish(_, _) {
-    if first_ordered is some(first) and has_lost(ordered) {
+    if first_ordered is some(first) and Controllers.stop(ordered) returned :ended(:lost) {
       last Controllers.stop(stopping) returned _ and stopping == first
     }
   }
 
   // What goes on record is the controller's last answer, and a slot isn't freed without one.
-  claim before Books.finish(_, stop) {
-    last Controllers.stop(_) returned :stopped(answer)
-      and answer.turned == stop.turned
-      and answer.time == stop.time
-      and (answer.cause is :lost) == (stop.cause is :lost)
+  claim before Books.finish(_, ending) {
+    last Controllers.stop(_) returned :ended(answer) and has_same_turn(ending, answer)
   }
 
   // Its last answer ends the maneuver.
   claim if succeeds {
-    Books.finish called or not last Controllers.stop returned :stopped(_)
+    Books.finish called or not last Controllers.stop returned :ended(_)
   }
 
   // An answer is the last, unless it's that the new name doesn't have the order.
   claim if succeeds {
-    after Controllers.stop(stopping) returned :stopped(answer) {
-      if answer.cause is :lost and stopping == ordered and first_ordered is some(first) {
+    after Controllers.stop(stopping) returned :ended(answer) {
+      if answer is :lost and stopping == ordered and first_ordered is some(first) {
         Controllers.stop(first) called
       } else {
         Books.finish called and Controllers.stop never called
@@ -261,9 +259,9 @@ fn Runner.conclude(self, take under_way: Maneuver, is_answering: Bool) -> Bool {
 
   order = copy under_way.order
   under_old_name = copy under_way.under_old_name
-  var stop = tasks.uncanceled(
+  var ending = tasks.uncanceled(
     time_to_finish,
-    () => find_stop(order, under_old_name),
+    () => find_ending(order, under_old_name),
   ) catch NoAnswer(_) {
     under_way.leave_unconfirmed()
     output.print(report.unconfirmed(order))
@@ -271,28 +269,30 @@ fn Runner.conclude(self, take under_way: Maneuver, is_answering: Bool) -> Bool {
   }
 
   // The controller only knows that it was told to stop, and not why.
-  if stop.cause is :interrupted and not is_answering { stop.cause = :no_answer }
-  entry = Books.finish(take under_way, stop)
+  if not is_answering and edit ending is :stopped(stop) and stop.cause is :interrupted {
+    stop.cause = :no_answer
+  }
+
+  entry = Books.finish(take under_way, ending)
   @save(order.turbine)
   output.print(report.ended(order.turbine, entry))
   entry.outcome is :completed
 }
 
-spec fn has_lost(order: Order) -> Bool {
-  any Controllers.stop(stopping) returned :stopped(answer) {
-    stopping == order and answer.cause is :lost
-  }
+spec fn has_same_turn(ending: Ending, answer: Ending) -> Bool {
+  :stopped(stop) = ending else return answer is :lost
+  answer is :stopped(reported) and reported.turned == stop.turned and reported.time == stop.time
 }
 
-fn find_stop(order: Order, under_old_name: Order?) -> Stop {
-  stop = confirm_stop(order)
-  if stop.cause is :lost and under_old_name is some(first) { confirm_stop(first) } else { stop }
+fn find_ending(order: Order, under_old_name: Order?) -> Ending {
+  ending = confirm_stop(order)
+  if ending is :lost and under_old_name is some(first) { confirm_stop(first) } else { ending }
 }
 
-fn confirm_stop(order: Order) -> Stop {
+fn confirm_stop(order: Order) -> Ending {
   backoff.retry_any_failure(() => {
-    :stopped(stop) = Controllers.stop(order) else fail NoAnswer {}
-    stop
+    :ended(ending) = Controllers.stop(order) else fail NoAnswer {}
+    ending
   })
 }
 

@@ -2,7 +2,7 @@
 import io
 import sim
 import system { FakeDisk, FakeStdout }
-import ./maneuver { Outcome }
+import ./maneuver { Outcome, Stop }
 import ./planner { Candidate }
 import ./state_files { Saves }
 import ./turbine { Reading, Turbine }
@@ -47,19 +47,19 @@ FakeFarm is Controllers {
 
   fn stop(edit self, order: Order) -> Controllers.stop {
     if @silent.has(order.turbine) or sim.should_fail("stop") { return :down }
-    if not @twists.has(order.turbine) {
-      return :stopped(Stop { turned: 0, time: order.period.start, cause: :lost })
-    }
+    if not @twists.has(order.turbine) { return :ended(:lost) }
 
     key = (order.turbine, Int(order.number))
     if @stopped.add(key) { @out.swap_remove(order.turbine) }
     turned = @turned.get(key) else 0
     is_windy = order.turbine == "B" and turned == 30
-    :stopped(Stop {
+    stop = Stop {
       turned,
       time: order.period.start + 1m * (turned / 30),
       cause: if is_windy { :high_wind } else { :interrupted },
-    })
+    }
+
+    :ended(:stopped(stop))
   }
 }
 

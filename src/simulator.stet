@@ -5,7 +5,7 @@ import json { Json }
 import tasks
 import ./controllers { Controllers }
 import ./farm { Farm, WindSpeed }
-import ./maneuver { Arc, Cause, Order, Stop }
+import ./maneuver { Arc, Cause, Ending, Order, Stop }
 import ./state_files
 
 // What really happens on the farm, whatever the forecast said.
@@ -42,13 +42,20 @@ pub Simulator is Controllers {
   fn stop(self, order: Order) -> Controllers.stop {
     progress =
       try_update(@folder, order, progress => progress.halt = progress.cause()) else return :down
-    :stopped(Stop { turned: progress.turned, time: progress.time, cause: progress.cause() })
+    :ended(progress.ending())
   }
 }
 
 fn Progress.is_turning(self, order: Order) -> Bool { @halt is none and @turned < order.degrees }
 
 fn Progress.cause(self) -> Cause { @halt else :interrupted }
+
+fn Progress.ending(self) -> Ending {
+  match @cause() {
+    :lost => :lost
+    cause => :stopped(Stop { turned: @turned, time: @time, cause })
+  }
+}
 
 fn Simulator.advance(self, edit progress: Progress, order: Order, until: Moment) {
   while progress.is_turning(order) and progress.time < until {

@@ -34,7 +34,7 @@ fn order(number: Size) -> Order {
 fn stop_under(take conditions: Conditions) -> Stop {
   with Controllers = new_controller(conditions) {
     expect Controllers.turn(order(1), at(14)) == :halted
-    :stopped(stop) = Controllers.stop(order(1)) else panic("the controller is down")
+    :ended(:stopped(stop)) = Controllers.stop(order(1)) else panic("the controller is down")
     stop
   }
 }
@@ -76,12 +76,12 @@ test "a repeated or late call moves nothing" with Controllers = new_controller(C
   expect Controllers.turn(order(1), at(11)) == :turning
   expect Controllers.turn(order(1), at(11)) == :turning
   stopped = Controllers.stop(order(1))
-  expect stopped == :stopped(Stop { turned: 30, time: at(11), cause: :interrupted })
+  expect stopped == :ended(:stopped(Stop { turned: 30, time: at(11), cause: :interrupted }))
 
   expect Controllers.turn(order(1), at(12)) == :halted
   expect Controllers.stop(order(1)) == stopped
 
-  expect Controllers.stop(order(2)) is :stopped(stop) and stop.turned == 0
+  expect Controllers.stop(order(2)) is :ended(:stopped(stop)) and stop.turned == 0
   expect Controllers.turn(order(1), at(13)) == :down
 }
 
@@ -96,9 +96,7 @@ test "a controller whose state is gone has lost the order, and doesn't begin it 
   expect Controllers.turn(order(1), at(11)) == :turning
   io.remove("A.json")
   if each(false, true) { expect Controllers.turn(order(1), at(12)) == :halted }
-  for _ in 0..2 {
-    expect Controllers.stop(order(1)) == :stopped(Stop { turned: 0, time: at(10), cause: :lost })
-  }
+  for _ in 0..2 { expect Controllers.stop(order(1)) == :ended(:lost) }
 
   expect Controllers.turn(order(2), at(11)) == :turning
 }

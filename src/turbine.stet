@@ -175,7 +175,7 @@ pub fn Turbine.start(edit self, name: Str, degrees: Arc, period: Period) -> Orde
   order
 }
 
-// Ends the maneuver that's under way.
+// Ends the maneuver that's under way, where its controller says that it stopped.
 pub fn Turbine.finish(edit self, stop: Stop) -> Entry {
   require @under_way is not none
   claim @under_way is none and @history == old @history + [result]
@@ -184,8 +184,7 @@ pub fn Turbine.finish(edit self, stop: Stop) -> Entry {
   claim @inspections == old @inspections
   claim result.twist_before == old @twist and result.twist_left == @twist
   claim (result.outcome is :completed) == (stop.turned >= result.order.degrees)
-  claim @needs_inspection
-    == (old @needs_inspection or (stop.cause is :lost and stop.turned < result.order.degrees))
+  claim @needs_inspection == old @needs_inspection
   claim @twist == match result.order.direction {
     :clockwise => old @twist + stop.turned
     :counterclockwise => old @twist - stop.turned
@@ -207,7 +206,32 @@ pub fn Turbine.finish(edit self, stop: Stop) -> Entry {
     twist_left: @twist,
   }
 
-  if entry.is_lost() { @needs_inspection = true }
+  @history.push(entry)
+  entry
+}
+
+// Ends the maneuver that's under way, which its controller has lost. It counts as having stopped at
+// its start, so the twist goes on from what it was, until an inspection gives the true one.
+pub fn Turbine.write_off(edit self) -> Entry {
+  require @under_way is not none
+  claim @needs_inspection and result.outcome == :abandoned(:lost)
+  claim @under_way is none and @history == old @history + [result]
+  claim result.order == old @under_way and result.stopped_at == result.order.period.start
+  claim @last_reading == old @last_reading and @inspections == old @inspections
+  claim @twist == old @twist and result.twist_before == @twist
+  claim result.turned == 0 and result.twist_left == @twist
+
+  order = @under_way.take() else panic("a maneuver is under way")
+  entry = Entry {
+    order,
+    outcome: :abandoned(:lost),
+    stopped_at: order.period.start,
+    twist_before: @twist,
+    turned: 0,
+    twist_left: @twist,
+  }
+
+  @needs_inspection = true
   @history.push(entry)
   entry
 }

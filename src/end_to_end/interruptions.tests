@@ -1,7 +1,9 @@
 // Runs that a signal, a kill or a failing machine cuts short.
-import server/scenarios { start_command, wait, write_file }
-import ./helpers { recorded_turns, saved, start_slow_run, status_of, untwist }
-import ./test_farm { TestFarm, forecast_of, four_turbines, quick_yaw_rate, with_farm }
+import server/scenarios { remove_file, start_command, wait, write_file }
+import ./helpers {
+  controller_of_a, recorded_turns, rows_of, saved, start_slow_run, status_of, untwist,
+}
+import ./test_farm { TestFarm, forecast_of, four_turbines, quick_yaw_rate, two_due, with_farm }
 
 test "a signal abandons the maneuvers under way, and starts no more" with scenarios {
   with_farm(four_turbines, () => {
@@ -12,6 +14,17 @@ test "a signal abandons the maneuvers under way, and starts no more" with scenar
       "2027-01-07T09:00:00Z  A          800°    150°   650°  abandoned (the run was interrupted)",
       "2027-01-07T09:00:00Z  B         -900°    150°  -750°  abandoned (the run was interrupted)",
     ]
+  })
+}
+
+test "a signal guesses no twist for a maneuver that its controller has lost" with scenarios {
+  with_farm(two_due, () => {
+    process = start_slow_run(minutes: 5)
+    remove_file(controller_of_a)
+    process.signal(:int)
+    expect process.wait_for_exit(5s) == 130
+    expect rows_of("history")
+      == ["2027-01-07T09:00:00Z A 800° ? ? abandoned (its controller lost it)"]
   })
 }
 

@@ -1,8 +1,9 @@
 // Replays of recorded logs, whose readings go on past the time of the run.
 import tasks
-import server/scenarios { CommandResult, write_file }
+import server/scenarios { CommandResult, remove_file, write_file }
 import ./helpers {
-  at, recorded_turns, rows_of, sorted_lines, start_slow_run, status_of, time_of, untwist,
+  at, controller_of_a, recorded_turns, rows_of, sorted_lines, start_slow_run, status_of, time_of,
+  untwist,
 }
 import ./test_farm {
   Cap, Swing, TestFarm, Twist, forecast_of, log_of, quick_yaw_rate, set_faults, turbine, with_farm,
@@ -106,6 +107,19 @@ test "a row that reaches the log during a run is counted later, and once" with s
     expect rows_of("history")[1] == "2027-01-07T03:24:00Z B 800° 720° 80° completed"
     expect status_of("B", "04:00") == "B 120° 2027-01-07T04:00:00Z ok"
   })
+}
+
+test "a lost maneuver stopped at its start, so a row from its planned period is counted"
+    with scenarios {
+  with_farm(
+    TestFarm { turbines: [turbine("A", 800, log_of([("00:00", 0), ("03:10", 30)]))] },
+    () => {
+      start_slow_run(minutes: 12, now: "00:00").signal(:kill)
+      remove_file(controller_of_a)
+      _ = untwist("run", "00:00")
+      expect status_of("A", "04:00") == "A 830° 2027-01-07T03:10:00Z unsure"
+    },
+  )
 }
 
 // By 03:00, A has unwound to 700°, and B has wound up to -860°. B moves by 10° afterward.
