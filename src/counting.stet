@@ -1,5 +1,5 @@
 // How a yaw log should be counted, written plainly for claims to use. None of this runs.
-import ./maneuver { Entry }
+import ./maneuver { Entry, turned_clockwise }
 import ./turbine { Reading }
 
 // A cable's twist, the reading that it's counted up to, and when it was last inspected.
@@ -68,10 +68,6 @@ pub spec fn silent_between(history: [Entry], from: Moment, to: Moment) -> Durati
 // The clockwise movement of the maneuvers that ended after `from`, and by `to`.
 pub spec fn turned_between(history: [Entry], from: Moment, to: Moment) -> Int {
   history.sum(entry => if from < entry.stopped_at <= to { turned_clockwise(entry) } else { 0 })
-}
-
-pub spec fn turned_clockwise(entry: Entry) -> Int {
-  if entry.order.direction is :clockwise { entry.turned } else { -entry.turned }
 }
 
 // The smallest turn that changes a heading by `step`. Half a turn goes the way that adds twist.

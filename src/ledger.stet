@@ -1,6 +1,6 @@
 // The records of all of a farm's turbines, and the outage slots that they hold.
-import ./counting { counted, turned_clockwise, up_to }
-import ./maneuver { Arc, Degrees, Ending, Entry, Order, Period }
+import ./counting { counted, up_to }
+import ./maneuver { Arc, Degrees, Ending, Entry, Order, Period, turned_clockwise, twist_after }
 import ./turbine { Doubt, Reading, Turbine, count_of, is_over_by }
 
 pub type Ledger {
@@ -169,15 +169,15 @@ pub fn Ledger.resume(self, name: Str) -> Maneuver? {
 pub fn Ledger.finish(edit self, take under_way: Maneuver, ending: Ending) -> Entry {
   spec name = old under_way.order.turbine
   claim match ending {
-    :stopped(stop) => result.turned == stop.turned and result.stopped_at == stop.time
+    :stopped(stop) => result.turn()?.degrees == stop.turned and result.stopped_at == stop.time
     :lost => @turbines[name].needs_inspection
-      and result.turned == 0
+      and turned_clockwise(result) == 0
       and result.stopped_at == result.order.period.start
   }
 
   claim result.twist_before == (old @turbines)[name].twist
-  claim result.twist_left == @turbines[name].twist
-  claim result.twist_left == result.twist_before + turned_clockwise(result)
+  claim twist_after(result) == @turbines[name].twist
+  claim twist_after(result) == result.twist_before + turned_clockwise(result)
 
   // The maneuver goes into its turbine's history, and that's the only slot that's freed.
   spec before = (old @turbines)[name]

@@ -19,7 +19,7 @@ test "a slot is taken until its maneuver ends" {
   second = ledger.claim_and_start("B")
   expect not ledger.claim_slot("C")
 
-  expect ledger.finish(take first, fault).twist_left == 500
+  expect ledger.finish(take first, fault).turn()?.twist_left == 500
   expect ledger.claim_slot("C")
   second.leave_unconfirmed()
   expect ledger.free_slots() == 0

@@ -79,8 +79,8 @@ pub fn history(ledger: Ledger) -> Text {
     }
 
     for entry in record.history {
-      turned = if entry.is_lost() { "?" } else { "{entry.turned}°" }
-      after = if entry.is_lost() { "?" } else { "{entry.twist_left}°" }
+      turned = entry.turn().map(turn => "{turn.degrees}°") else "?"
+      after = entry.turn().map(turn => "{turn.twist_left}°") else "?"
       events.push(
         (
           entry.order.period.start,
@@ -121,10 +121,10 @@ pub fn unconfirmed(order: Order) -> Text {
 }
 
 pub fn ended(name: Str, entry: Entry) -> Text {
-  result = if entry.is_lost() {
-    "twist is unsure"
+  result = if entry.turn() is some(turn) {
+    "turned {turn.degrees}°, twist is now {turn.twist_left}°"
   } else {
-    "turned {entry.turned}°, twist is now {entry.twist_left}°"
+    "twist is unsure"
   }
 
   event(entry.stopped_at, name, "{describe(entry.outcome)}: {result}")

@@ -117,8 +117,9 @@ fn expect_true_records() {
   for name, record in saved.turbines { expect record.twist == Controllers.twists[name] }
   for (name, number), turned in Controllers.turned {
     entry = saved.record(name).history[number - 1]
-    expect entry.turned == turned and (entry.outcome is :completed) == (turned == degrees)
-    expect entry.twist_left.abs() == entry.twist_before.abs() - turned
+    turn = entry.turn() else panic("no controller here loses an order that it has had")
+    expect turn.degrees == turned and (entry.outcome is :completed) == (turned == degrees)
+    expect turn.twist_left.abs() == entry.twist_before.abs() - turned
   }
 }
 

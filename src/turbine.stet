@@ -3,7 +3,7 @@ import json { Json }
 import ./counting {
   Count, counted, is_as_far, is_in_doubt, short_way, silent_between, turned_between,
 }
-import ./maneuver { Arc, Degrees, Direction, Entry, Order, Period, Stop }
+import ./maneuver { Arc, Degrees, Direction, Entry, Order, Period, Stop, Turn }
 
 // A compass bearing, in whole degrees.
 pub type Heading = Int where 0 <= it < 360
@@ -60,7 +60,7 @@ pub spec fn loses_no_maneuver(before: Turbine, after: Turbine) -> Bool {
     return after.under_way == order and after.twist == before.twist
   }
 
-  after.history[ended].order == order and after.history[ended].twist_left == after.twist
+  after.history[ended].order == order and maneuver.twist_after(after.history[ended]) == after.twist
 }
 
 spec fn loses_no_inspection(before: Turbine, after: Turbine) -> Bool {
@@ -90,7 +90,7 @@ pub spec fn is_held_back(record: Turbine, time: Moment) -> Bool {
   last = record.history.last() else return false
   record.under_way is none
     and last.outcome == :abandoned(:fault)
-    and last.turned == 0
+    and last.turn()?.degrees == 0
     and time < last.order.period.end
 }
 
@@ -137,7 +137,8 @@ pub fn Turbine.held_until(self, now: Moment) -> Moment? {
   claim if result is some(time) { @history.last()?.order.period.end == time }
 
   last = try @history.last()
-  was_stuck = @under_way is none and last.outcome is :abandoned(:fault) and last.turned == 0
+  was_stuck =
+    @under_way is none and last.outcome is :abandoned(:fault) and last.turn()?.degrees == 0
   if was_stuck and now < last.order.period.end { last.order.period.end } else { none }
 }
 
@@ -179,10 +180,10 @@ pub fn Turbine.start(edit self, name: Str, degrees: Arc, period: Period) -> Orde
 pub fn Turbine.finish(edit self, stop: Stop) -> Entry {
   require @under_way is not none
   claim @under_way is none and @history == old @history + [result]
-  claim result.order == old @under_way and result.turned == stop.turned
+  claim result.order == old @under_way and result.twist_before == old @twist
   claim result.stopped_at == stop.time and @last_reading == old @last_reading
   claim @inspections == old @inspections
-  claim result.twist_before == old @twist and result.twist_left == @twist
+  claim result.turn() == Turn { degrees: stop.turned, twist_left: @twist }
   claim (result.outcome is :completed) == (stop.turned >= result.order.degrees)
   claim @needs_inspection == old @needs_inspection
   claim @twist == match result.order.direction {
@@ -197,21 +198,13 @@ pub fn Turbine.finish(edit self, stop: Stop) -> Entry {
   order = @under_way.take() else panic("a maneuver is under way")
   twist_before = @twist
   @twist += order.direction.sign * stop.turned
-  entry = Entry {
-    order,
-    outcome: if stop.turned >= order.degrees { :completed } else { :abandoned(stop.cause) },
-    stopped_at: stop.time,
-    twist_before,
-    turned: stop.turned,
-    twist_left: @twist,
-  }
-
+  entry = Entry.stopped(order, stop, twist_before, @twist)
   @history.push(entry)
   entry
 }
 
-// Ends the maneuver that's under way, which its controller has lost. It counts as having stopped at
-// its start, so the twist goes on from what it was, until an inspection gives the true one.
+// Ends the maneuver that's under way, which its controller has lost. The twist goes on from what it
+// was, until an inspection gives the true one.
 pub fn Turbine.write_off(edit self) -> Entry {
   require @under_way is not none
   claim @needs_inspection and result.outcome == :abandoned(:lost)
@@ -219,18 +212,10 @@ pub fn Turbine.write_off(edit self) -> Entry {
   claim result.order == old @under_way and result.stopped_at == result.order.period.start
   claim @last_reading == old @last_reading and @inspections == old @inspections
   claim @twist == old @twist and result.twist_before == @twist
-  claim result.turned == 0 and result.twist_left == @twist
+  claim maneuver.turned_clockwise(result) == 0 and maneuver.twist_after(result) == @twist
 
   order = @under_way.take() else panic("a maneuver is under way")
-  entry = Entry {
-    order,
-    outcome: :abandoned(:lost),
-    stopped_at: order.period.start,
-    twist_before: @twist,
-    turned: 0,
-    twist_left: @twist,
-  }
-
+  entry = Entry.lost(order, @twist)
   @needs_inspection = true
   @history.push(entry)
   entry

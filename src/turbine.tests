@@ -55,8 +55,8 @@ fn ending(twist: Degrees, turned: Arc) -> (Outcome, Int) {
   var turbine = Turbine.new(twist)
   _ = turbine.start_at(0, 720)
   entry = turbine.finish(Stop { turned, time: at(24), cause: :high_wind })
-  expect turbine.history == [entry] and turbine.twist == entry.twist_left
-  (entry.outcome, entry.twist_left)
+  expect turbine.history == [entry] and entry.turn()?.twist_left == turbine.twist
+  (entry.outcome, turbine.twist)
 }
 
 test ending {
