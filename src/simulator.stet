@@ -20,10 +20,20 @@ pub data Fault { start: Moment, end: Moment, turbine: Text }
 
 pub data Simulator { farm: Farm, conditions: Conditions, folder: Path }
 
-// One controller's progress with the latest order that it has heard of. Before the first, the
-// number is 0.
+// One controller's progress with the latest order that it has heard of.
 data Progress { number: Size, time: Moment, turned: Arc = 0, halt: Cause? = none }
 Progress is Json { is_saved = true }
+
+// A controller's file has its latest progress, or none before its first order. That's saved as
+// order 0, since real ones are numbered from 1.
+fn save(path: Path, latest: Progress?) {
+  state_files.save(path, json.encode(latest else Progress { number: 0, time: Moment.epoch() }))
+}
+
+fn decode(saved: [u8]) -> Progress? {
+  progress = json.decode_saved<Progress>(saved)
+  if progress.number == 0 { none } else { progress }
+}
 
 // The order is older than one that the controller has had since.
 data Superseded {}
@@ -87,16 +97,15 @@ pub fn file_of(folder: Path, name: Str) -> Path { "{folder}/{name}.json" }
 // controller whose state is damaged can't say, but nor does it answer any order.
 pub fn latest_order(folder: Path, name: Str) -> Size? {
   saved = io.read(file_of(folder, name)) catch io.Error { reason: :missing, .. } { return none }
-  progress = json.decode_saved<Progress>(saved) catch _ { return none }
-  if progress.number == 0 { none } else { progress.number }
+  latest = decode(saved) catch _ { return none }
+  latest?.number
 }
 
 // Gives a controller its file, if it has none. This has to come before a maneuver is put on record,
 // so that a missing file always means a lost one. It mustn't be done while one is unconfirmed.
 pub fn Simulator.set_up(self, name: Str) {
   path = file_of(@folder, name)
-  if io.exists(path) { return }
-  state_files.save(path, json.encode(Progress { number: 0, time: Moment.epoch() }))
+  if not io.exists(path) { save(path, none) }
 }
 
 // A controller that can't keep its state is down, and the log says why.
@@ -111,16 +120,20 @@ fn try_update(folder: Path, order: Order, change: fn(edit Progress)) -> Progress
 }
 
 fn update(path: Path, order: Order, change: fn(edit Progress)) -> Progress {
-  var progress = Progress { number: order.number, time: order.period.start }
-  if io.exists(path) {
-    saved = json.decode_saved<Progress>(io.read(path))
-    if saved.number > order.number { fail Superseded {} }
-    if saved.number == order.number { progress = saved }
-  } else {
-    progress.halt = :lost
-  }
-
+  var progress = progress_with(path, order)
   change(edit progress)
-  state_files.save(path, json.encode(progress))
+  save(path, progress)
   progress
+}
+
+fn progress_with(path: Path, order: Order) -> Progress {
+  not_begun = Progress { number: order.number, time: order.period.start }
+
+  // `set_up` made the file before this order could start. Without it, there's no telling how far
+  // the nacelle has turned, so it mustn't turn again or be taken not to have moved.
+  if not io.exists(path) { return Progress { ..not_begun, halt: :lost } }
+
+  latest = decode(io.read(path)) else return not_begun
+  if latest.number > order.number { fail Superseded {} }
+  if latest.number == order.number { latest } else { not_begun }
 }
