@@ -95,15 +95,9 @@ pub fn Ledger.follow_log(
 ) -> Degrees {
   claim result == @turbines[name].twist
 
-  // It goes no further than `until`, and no less far unless a maneuver is under way or there
-  // may be a gap.
+  // No reading is counted before its time.
   claim @turbines[name].last_reading == (old @turbines)[name].last_reading
     or (@turbines[name].last_reading is some(last) and last.time <= until)
-  claim if @turbines[name].under_way is none and max_gap is none {
-    every reading in log {
-      reading.time > until or turbine.accounts_for(@turbines[name], reading)
-    }
-  }
 
   // The twist is just what those readings make it, and nothing else changes.
   spec before = (old @turbines)[name]

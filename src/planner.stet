@@ -33,7 +33,6 @@ pub fn plan(
 
   // No maneuver touches an hour whose wind is at the threshold or above it, or one that the
   // forecast leaves out.
-  claim every wave in result.waves { avoids_wind(wave.period, forecast, farm.wind_threshold) }
   claim every wave in result.waves { is_calm(wave.period, forecast, farm.wind_threshold) }
 
   // No wave needs more slots than are free, and each is over before any later one begins.
@@ -105,12 +104,6 @@ pub spec fn queue(planned: Plan) -> [Candidate] {
 
 spec fn is_whole_minute(time: Moment) -> Bool { (time - Moment.epoch()) % 1m == 0s }
 
-spec fn avoids_wind(period: Period, forecast: Forecast, threshold: F64) -> Bool {
-  every hour in forecast.hours {
-    hour.wind < threshold or hour.start + 1h <= period.start or period.end <= hour.start
-  }
-}
-
 // Each moment of the period is in an hour that's forecast to be calm.
 pub spec fn is_calm(period: Period, forecast: Forecast, threshold: F64) -> Bool {
   every time: Moment {
@@ -150,7 +143,6 @@ fn calm_periods(
     earliest <= period.start and period.end - period.start == length
   }
 
-  claim every period in result { avoids_wind(period, forecast, threshold) }
   claim every period in result { is_calm(period, forecast, threshold) }
   claim every later in 0..result.size {
     every earlier in 0..later { result[earlier].end <= result[later].start }
@@ -164,10 +156,7 @@ fn calm_periods(
 
   var periods = List<Period>(), start = earliest
   for i, hour in forecast.hours {
-    invariant every period in periods {
-      period.end <= start and avoids_wind(period, forecast, threshold)
-    }
-
+    invariant every period in periods { period.end <= start }
     invariant i == 0
       or is_calm(Period { start, end: forecast.hours[i - 1].end() }, forecast, threshold)
 

@@ -91,9 +91,6 @@ fn Runner.untwist(
   log: RestOfLog,
   period: Period,
 ) -> Bool {
-  // The start is saved before the nacelle moves, so that no crash can lose the maneuver.
-  claim before Controllers.turn(_, _) { records.save(name: name) returned _ }
-
   // It only starts once the log has been followed to its start, and has left the turbine due.
   claim before Books.start(starting, _, planned) {
     last Books.follow_log(followed, readings, until, max_gap) returned found
@@ -116,7 +113,7 @@ fn Runner.untwist(
   claim Books.follow_log.calls.size <= 1
 
   // It puts one maneuver on record, of this turbine, in this period and by `turn_back`. The order
-  // that `Ledger.start` makes from those is the only one that's sent, and only once it's saved.
+  // that `Ledger.start` makes from those is the only one that's sent.
   claim Books.start.calls.size <= 1
   claim before Books.start(starting, degrees, planned) {
     starting == name and degrees == farm.turn_back and planned == period
@@ -126,6 +123,7 @@ fn Runner.untwist(
     any Books.start(_, _, _) returned started { started.order == order }
   }
 
+  // The start is saved before the nacelle moves, so that no crash can lose the maneuver.
   claim before Controllers.turn(_, _) {
     after Books.start(_, _, _) returned _ { records.save(name: name) returned _ }
   }

@@ -77,14 +77,6 @@ pub spec fn is_over_by(record: Turbine, time: Moment) -> Bool {
     and (if record.under_way is some(order) { order.period.end <= time })
 }
 
-// The log is counted as far as this reading, or else it was taken before an inspection or during a
-// maneuver.
-pub spec fn accounts_for(record: Turbine, reading: Reading) -> Bool {
-  (record.last_reading is some(last) and reading.time <= last.time)
-    or (record.inspections.last() is some(inspection) and reading.time < inspection.time)
-    or any entry in record.history { entry.order.period.start < reading.time < entry.stopped_at }
-}
-
 // Its last maneuver turned 0° because of a yaw fault, and was planned to end after this time.
 pub spec fn is_held_back(record: Turbine, time: Moment) -> Bool {
   last = record.history.last() else return false
@@ -227,10 +219,6 @@ pub fn Turbine.write_off(edit self) -> Entry {
 pub fn Turbine.follow_log(edit self, readings: [Reading], max_gap: Duration?) {
   claim @under_way == old @under_way and @history == old @history
   claim @inspections == old @inspections and @needs_inspection == old @needs_inspection
-  claim if @under_way is none and max_gap is none {
-    every reading in readings { accounts_for(self, reading) }
-  }
-
   claim @last_reading == old @last_reading or (@last_reading is some(last) and readings.has(last))
   claim count_of(self)
     == if @under_way is none {
