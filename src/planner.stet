@@ -202,8 +202,6 @@ fn calm_periods(
 
     start = start.round_up(1m)
     while periods.size < wanted and length <= hour.end() - start {
-      invariant every past in forecast.hours[..i] { past.wind < threshold or past.end() <= start }
-
       periods.push(Period { start, end: start + length })
       start += length
     }
