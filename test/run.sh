@@ -23,9 +23,27 @@ now=2027-01-07T08:00:00Z
 
 # The README's example.
 cp -R "$example" farm
+expect_exit 0 "$PROGRAM" farm status --now $now
+diff - out <<'END'
+turbine   twist  logged until          state
+T01        806°  2027-01-07T07:00:00Z  due
+T02      -1120°  2027-01-07T07:00:00Z  due
+T03        750°  2027-01-07T07:00:00Z  due
+T04       -120°  2027-01-07T07:00:00Z  ok
+END
 expect_exit 0 "$PROGRAM" farm plan --now $now
+diff - out <<'END'
+start                 end                   turbine   twist  turn
+2027-01-07T09:00:00Z  2027-01-07T09:24:00Z  T02      -1120°  720° clockwise
+2027-01-07T09:00:00Z  2027-01-07T09:24:00Z  T01        806°  720° counterclockwise
+2027-01-07T09:24:00Z  2027-01-07T09:48:00Z  T03        750°  720° counterclockwise
+END
 expect_exit 1 "$PROGRAM" farm run --now $now
 expect_exit 0 "$PROGRAM" farm run --now $now
+diff - out <<'END'
+2027-01-07T11:00:00Z  T02  started: 720° clockwise
+2027-01-07T11:24:00Z  T02  completed: turned 720°, twist is now -250°
+END
 expect_exit 0 "$PROGRAM" farm history
 diff - out <<'END'
 start                 turbine  before  turned  after  outcome
@@ -34,6 +52,8 @@ start                 turbine  before  turned  after  outcome
 2027-01-07T09:24:00Z  T03        750°    330°   420°  abandoned (the wind rose)
 2027-01-07T11:00:00Z  T02       -970°    720°  -250°  completed
 END
+expect_exit 0 "$PROGRAM" farm inspect T04 --twist -480 --now $now
+expect_text out '2027-01-07T08:00:00Z  T04  inspected: twist was -120°, and is now -480°'
 
 # Sends a signal to a slow run, once T01 has begun to turn.
 interrupt_run() {
